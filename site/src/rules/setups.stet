@@ -1,0 +1,25 @@
+// The states that the hall is found in.
+import ./desk { Strip, off }
+import ./rig { Rig }
+
+// The band is plugged in, each input peaks at 0 dB, and everyone has a mix. Channel 5 is spare.
+pub fn working_rig() -> Rig {
+  strips = [
+    Strip { gain: 40, fader: -4, sends: [-6, -10, -12], is_in_main: true },
+    Strip { has_phantom: true, gain: 34, fader: -9, sends: [-12, -14, off], is_in_main: true },
+    Strip { gain: 16, fader: -8, sends: [-9, -5, -11], is_in_main: true },
+    Strip { gain: 26, fader: -10, sends: [off, -13, -8], is_in_main: true },
+    Strip {},
+  ]
+
+  Rig { strips, powered: [true; 4] }.after([
+    :plug_source(:voice, 0),
+    :plug_source(:guitar, 1),
+    :plug_source(:keys, 2),
+    :plug_source(:drums, 3),
+    :plug_speaker(:audience, :main),
+    :plug_speaker(:singer, :aux1),
+    :plug_speaker(:keyboardist, :aux2),
+    :plug_speaker(:drummer, :aux3),
+  ])
+}
