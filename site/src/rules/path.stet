@@ -93,15 +93,24 @@ fn after_send(rig: Rig, source: Source, bus: Bus) -> Signal {
   }
 }
 
+// The level at which a source goes into a bus, if it does.
+pub fn sent_level(rig: Rig, source: Source, bus: Bus) -> Int? {
+  sent = after_send(rig, source, bus) catch _ { return none }
+  sent.level
+}
+
 // All that's sent to a bus, added up, before the bus clips it. An empty bus has only its hiss.
-fn mix_load(rig: Rig, bus: Bus) -> Int {
-  var load = mix_hiss
-  for source in Source.all {
-    sent = after_send(rig, source, bus) catch _ { continue }
-    load = combined(load, sent.level)
+pub fn mix_load(rig: Rig, bus: Bus) -> Int {
+  added_to(mix_hiss, Source.all.map(source => sent_level(rig, source, bus)))
+}
+
+fn added_to(start: Int, levels: [Int?]) -> Int {
+  var total = start
+  for level in levels {
+    if level is some(added) { total = combined(total, added) }
   }
 
-  load
+  total
 }
 
 fn after_mix(rig: Rig, source: Source, bus: Bus) -> Signal {

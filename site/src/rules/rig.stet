@@ -60,6 +60,12 @@ pub fn Rig.apply(edit self, change: Change) {
   }
 }
 
+pub fn Rig.changed(self, change: Change) -> Rig {
+  var rig = self
+  rig.apply(change)
+  rig
+}
+
 pub fn Rig.after(self, changes: [Change]) -> Rig {
   var rig = self
   for change in changes { rig.apply(change) }

@@ -1,0 +1,108 @@
+// What always holds of a signal's path, however the desk is patched and set. These are stated from
+// the cables and the controls alone, and share no helper with path.stet.
+import ./band { Listener, Source }
+import ./desk { Aux, Bus, Channel, Volume, off }
+import ./path { Stage, arrival, input_meter, mix_load, probe, sent_level }
+import ./rig { Change, Rig }
+
+spec fn feeds_channel(rig: Rig, source: Source, channel: Channel) -> Bool {
+  rig.channel_of(source) == channel
+    and rig.broken_line != channel
+    and (rig.strips[channel].has_phantom or not source.needs_phantom)
+}
+
+spec fn feeds_bus(rig: Rig, channel: Channel, bus: Bus) -> Bool {
+  strip = rig.strips[channel]
+  by_main_switch = bus == :main and strip.is_in_main and strip.fader > off
+  by_send = any aux: Aux {
+    aux.bus == bus and strip.send(aux) > off and (strip.fader > off or not rig.is_post_fader(aux))
+  }
+
+  not strip.is_muted and (by_main_switch or by_send)
+}
+
+spec fn feeds_speaker(rig: Rig, bus: Bus, listener: Listener) -> Bool {
+  not rig.master(bus).is_muted
+    and rig.master(bus).fader > off
+    and rig.bus_of(listener) == bus
+    and rig.is_powered(listener)
+}
+
+pub proof fn reaches_exactly_what_is_connected(rig: Rig, source: Source, listener: Listener) {
+  claim (arrival(rig, source, listener) is not none) == (any channel: Channel {
+    any bus: Bus {
+      feeds_channel(rig, source, channel)
+        and feeds_bus(rig, channel, bus)
+        and feeds_speaker(rig, bus, listener)
+    }
+  })
+}
+
+// An input clips above +12 dB, and every later stage carries at least what was clipped there.
+pub proof fn input_distortion_is_carried_on(
+  rig: Rig,
+  source: Source,
+  channel: Channel,
+  listener: Listener,
+  stage: Stage,
+) {
+  require rig.channel_of(source) == channel and Int(stage) >= Int(Stage.gain)
+  claim if probe(rig, source, listener, stage) is some(signal) {
+    signal.distortion >= source.level + rig.strips[channel].gain - 12
+  }
+}
+
+spec fn comes_after_the_gain(change: Change) -> Bool {
+  change is not (:plug_source(_, _) | :phantom(_, _) | :gain(_, _))
+}
+
+pub proof fn no_later_control_cures_an_input(
+  before: Rig,
+  change: Change,
+  source: Source,
+  listener: Listener,
+) {
+  require input_meter(before, source)?.is_clipping == true and comes_after_the_gain(change)
+  claim input_meter(before.changed(change), source)?.is_clipping == true
+  claim if arrival(before.changed(change), source, listener) is some(heard) { heard.is_distorted() }
+}
+
+proof fn same_sends_give_the_same_load(before: Rig, after: Rig, bus: Bus) {
+  require every source: Source {
+    sent_level(after, source, bus) == sent_level(before, source, bus)
+  }
+
+  claim mix_load(after, bus) == mix_load(before, bus)
+}
+
+pub proof fn a_send_changes_only_its_own_speaker(
+  before: Rig,
+  channel: Channel,
+  aux: Aux,
+  volume: Volume,
+  source: Source,
+  listener: Listener,
+) {
+  require before.bus_of(listener) != aux.bus
+
+  spec after = before.changed(:send(channel, aux, volume))
+  claim arrival(after, source, listener) == arrival(before, source, listener)
+
+  if before.bus_of(listener) is some(bus) { same_sends_give_the_same_load(before, after, bus) }
+}
+
+pub proof fn a_fader_leaves_a_pre_fader_mix_alone(
+  before: Rig,
+  channel: Channel,
+  aux: Aux,
+  volume: Volume,
+  source: Source,
+  listener: Listener,
+) {
+  require before.bus_of(listener) == aux.bus and not before.is_post_fader(aux)
+
+  spec after = before.changed(:fader(channel, volume))
+  claim arrival(after, source, listener) == arrival(before, source, listener)
+
+  same_sends_give_the_same_load(before, after, aux.bus)
+}
