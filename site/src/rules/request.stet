@@ -1,0 +1,96 @@
+// When a request is met, and what stands in its way.
+import ./band { Listener, Source }
+import ./faults { distortion_stage, distorts, feeds_back, hiss_stage, hisses }
+import ./goals { Goal }
+import ./path { Stage, loudness, probe }
+import ./rig { Rig }
+
+// Nobody notices a part of their mix moving by this many decibels.
+pub const tolerance = 2
+
+// `before` is the rig as it was when the request was made.
+pub data Request { before: Rig, goals: List<Goal> }
+
+// The worst comes first.
+pub table Fault | label: Str {
+  feedback      | "Feedback"
+  distortion    | "Distortion"
+  hiss          | "Hiss"
+  change        | "Unwanted change"
+}
+
+// A fault in one source, as one listener hears it.
+pub data Trouble { fault: Fault, source: Source, listener: Listener }
+
+pub fn Request.is_met(self, rig: Rig) -> Bool {
+  spec is_clean = every trouble: Trouble { not @has_trouble(rig, trouble) }
+  claim result == (is_clean and every goal in @goals { goal.is_reached(rig) })
+
+  @goals.all(goal => goal.is_reached(rig)) and @troubles(rig).is_empty()
+}
+
+pub fn Request.troubles(self, rig: Rig) -> List<Trouble> {
+  claim every trouble: Trouble { result.has(trouble) == @has_trouble(rig, trouble) }
+
+  possible_troubles().filter(trouble => @has_trouble(rig, trouble))
+}
+
+fn possible_troubles() -> List<Trouble> {
+  claim every trouble: Trouble { result.has(trouble) }
+
+  Fault.all.flat_map(fault => {
+    Source.all.flat_map(source => Listener.all.map(listener => Trouble { fault, source, listener }))
+  })
+}
+
+pub fn Request.has_trouble(self, rig: Rig, trouble: Trouble) -> Bool {
+  Trouble { fault, source, listener } = trouble
+  match fault {
+    :feedback => feeds_back(rig, source, listener)
+    :distortion => distorts(rig, source, listener)
+    :hiss => hisses(rig, source, listener)
+    :change => not @frees(source, listener) and @shift(rig, source, listener).abs() > tolerance
+  }
+}
+
+pub fn Request.frees(self, source: Source, listener: Listener) -> Bool {
+  @goals.any(goal => goal.frees(source, listener))
+}
+
+// How much louder a source has become for a listener since the request was made.
+pub fn Request.shift(self, rig: Rig, source: Source, listener: Listener) -> Int {
+  loudness(rig, source, listener) - loudness(@before, source, listener)
+}
+
+// The stage at which a trouble comes in.
+pub fn Request.origin(self, rig: Rig, trouble: Trouble) -> Stage? {
+  Trouble { fault, source, listener } = trouble
+  match fault {
+    :feedback => :speaker
+    :distortion => distortion_stage(rig, source, listener)
+    :hiss => hiss_stage(rig, source, listener)
+    :change => @change_stage(rig, source, listener)
+  }
+}
+
+// A change that a later control makes up for does no harm, so this is the first stage from which
+// the level stays out of tolerance all the way to the speaker.
+fn Request.change_stage(self, rig: Rig, source: Source, listener: Listener) -> Stage? {
+  // A speaker on another output hears another mix, whose stages can't be compared with the old's.
+  if rig.bus_of(listener) != @before.bus_of(listener) { return :speaker }
+
+  var found: Stage? = none
+  for stage in reverse Stage.all {
+    was = probe(@before, source, listener, stage)
+    now = probe(rig, source, listener, stage)
+    if is_alike(was?.level, now?.level) { break }
+    found = stage
+  }
+
+  found
+}
+
+fn is_alike(before: Int?, after: Int?) -> Bool {
+  (some(was), some(now)) = (before, after) else return before == after
+  (now - was).abs() <= tolerance
+}

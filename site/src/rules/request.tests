@@ -1,0 +1,75 @@
+import ./rig { Change }
+import ./setups { working_rig }
+
+// Dev has the voice at -12 dB.
+fn more_voice_for_dev() -> Request {
+  Request { before: working_rig(), goals: [:level(:voice, :drummer, -8, -4)] }
+}
+
+fn is_met_by(changes: [Change]) -> Bool {
+  more_voice_for_dev().is_met(working_rig().after(changes))
+}
+
+fn origins(changes: [Change]) -> List<(Fault, Source, Listener, Stage?)> {
+  (request, rig) = (more_voice_for_dev(), working_rig().after(changes))
+  request.troubles(rig).map(it => (it.fault, it.source, it.listener, request.origin(rig, it)))
+}
+
+test "Dev's send meets his request, within the range that he asked for" {
+  volume = each(-12..=0)
+  expect is_met_by([:send(0, :aux3, volume)]) == (-8 <= volume <= -4)
+}
+
+test "the gain gives Dev his voice, but changes it for everyone else" {
+  expect not is_met_by([:gain(0, 45)])
+  expect origins([:gain(0, 45)]) == [
+    (:change, :voice, :audience, :gain),
+    (:change, :voice, :singer, :gain),
+    (:change, :voice, :keyboardist, :gain),
+  ]
+}
+
+test "Dev's master changes the rest of his own mix" {
+  expect origins([:master_fader(:aux3, 5)])
+    == [(:change, :keys, :drummer, :master), (:change, :drums, :drummer, :master)]
+}
+
+test "another mix may move by 2 dB either way, and no more" {
+  step = each(-4..=4)
+  expect is_met_by([:send(0, :aux3, -6), :fader(2, -8 + step)]) == (-2 <= step <= 2)
+}
+
+test "a sound that vanishes or appears is a change, unless it's too quiet to hear" {
+  expect origins([:main_switch(3, false)]) == [(:change, :drums, :audience, :send)]
+  expect origins([:send(3, :aux1, -20)]) == [(:change, :drums, :singer, :send)]
+  expect origins([:send(3, :aux1, -39)]) == []
+}
+
+test "a change is blamed on the stage after which it's never made up for" {
+  made_up_for: List<Change> = [
+    :gain(3, 31), :fader(3, -15), :send(3, :aux2, -18), :send(3, :aux3, -13),
+  ]
+  expect origins(made_up_for) == []
+  expect origins(made_up_for + [:master_fader(:main, -3)])
+    .has((:change, :drums, :audience, :master))
+}
+
+test "a speaker that's moved to another output is blamed for what changes" {
+  expect origins([:plug_speaker(:audience, :aux3)]).has((:change, :voice, :audience, :speaker))
+}
+
+test "a voice is on top only while what's under it can still be heard" {
+  goal = Goal.on_top(:voice, :keys, :singer)
+  volume = each(-40, -25, -24, -12, -11)
+  expect goal.is_reached(working_rig().changed(:send(2, :aux1, volume))) == [-24, -12].has(volume)
+}
+
+test "an input is good from -6 to +6 dB" {
+  gain = each(33, 34, 46, 47)
+  rig = working_rig().changed(:gain(0, gain))
+  expect Goal.good_input(:voice).is_reached(rig) == [34, 46].has(gain)
+}
+
+test "every trouble has a stage at which it came in" (changes: List<Change>) {
+  expect origins(changes).all(found => found.3 is not none)
+}

@@ -1,0 +1,30 @@
+// The harm that a met request never does, whatever it asked for.
+import ./band { Listener, Source }
+import ./path { arrival, input_meter, loudness }
+import ./request { Request, Trouble }
+import ./rig { Rig }
+
+pub proof fn other_listeners_stay_within_tolerance(
+  request: Request,
+  rig: Rig,
+  source: Source,
+  listener: Listener,
+) {
+  require request.is_met(rig)
+  require every goal in request.goals { goal.listener() != listener }
+  claim -2 <= loudness(rig, source, listener) - loudness(request.before, source, listener) <= 2
+
+  prove not request.has_trouble(rig, Trouble { fault: :change, source, listener })
+}
+
+pub proof fn nobody_is_left_with_a_clipped_input(
+  request: Request,
+  rig: Rig,
+  source: Source,
+  listener: Listener,
+) {
+  require request.is_met(rig) and input_meter(rig, source)?.is_clipping == true
+  claim arrival(rig, source, listener) is none
+
+  prove not request.has_trouble(rig, Trouble { fault: :distortion, source, listener })
+}
