@@ -1,0 +1,56 @@
+import ./faults { distorts, hisses }
+import ./path { Gap, first_gap, loudness }
+import ./setups { working_rig }
+
+fn mixes(rig: Rig) -> List<List<Int>> {
+  Listener.all.map(listener => Source.all.map(source => loudness(rig, source, listener)))
+}
+
+test "a mishap finds its source and its speaker after they've been moved" {
+  moved = working_rig().after([
+    :plug_source(:guitar, 2),
+    :phantom(2, true),
+    :plug_speaker(:singer, :aux3),
+  ])
+
+  cases: List<(Mishap, Listener, Gap)> = [
+    (:cable_pulled(:guitar), :singer, :unplugged),
+    (:line_broken(:guitar), :singer, :broken_line),
+    (:phantom_off(:guitar), :singer, :no_phantom),
+    (:muted(:guitar), :singer, :muted),
+    (:fader_moved(:guitar, off), :audience, :fader_down),
+    (:out_of_main(:guitar), :audience, :not_in_main),
+    (:send_moved(:guitar, :singer, off), :singer, :send_down),
+    (:master_moved(:singer, off), :singer, :master_down),
+    (:master_muted(:singer), :singer, :master_muted),
+    (:speaker_pulled(:singer), :singer, :speaker_unplugged),
+    (:speaker_off(:singer), :singer, :speaker_off),
+  ]
+
+  for (mishap, listener, gap) in cases {
+    expect first_gap(moved, :guitar, listener) is none
+    expect first_gap(mishap.strike(moved), :guitar, listener) == gap
+  }
+}
+
+test "a hidden gain leaves every level as it was, but distorts or hisses" {
+  hot = Mishap.gain_hidden(:keys, 19).strike(working_rig())
+  weak = Mishap.gain_hidden(:guitar, -18).strike(working_rig())
+  expect mixes(hot) == mixes(working_rig()) and distorts(hot, :keys, :audience)
+  expect mixes(weak) == mixes(working_rig()) and hisses(weak, :guitar, :audience)
+}
+
+test "a mix that's made post-fader sounds the same until a fader moves" {
+  rig = Mishap.made_post_fader(:drummer).strike(working_rig())
+  expect mixes(rig) == mixes(working_rig())
+  expect loudness(rig.changed(:fader(2, -3)), :keys, :drummer) == -6
+}
+
+test "swapped speakers each get the other's output" {
+  rig = Mishap.speakers_swapped(:singer, :drummer).strike(working_rig())
+  expect rig.bus_of(:singer) == :aux3 and rig.bus_of(:drummer) == :aux1
+}
+
+test "a mishap does nothing to a rig that has nothing plugged in" (mishap: Mishap) {
+  expect mishap.strike(Rig {}) == Rig {}
+}
