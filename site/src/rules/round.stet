@@ -1,0 +1,94 @@
+// The work on one request, with a record of each move for the debrief.
+import ./cue { Cue }
+import ./request { Fault, Request, Trouble }
+import ./rig { Change, Rig }
+
+pub type Act = change(Change) | start_again
+
+// `brought_in` has the troubles that were there after the move, and not before it.
+pub data Move { act: Act, after: Rig, brought_in: List<Trouble> }
+
+// What the musician said about the rig as it stands.
+pub type Verdict = not_asked | refused | accepted
+
+pub type Round {
+  pub readonly cue: Cue,
+  // The rig before the cue's mishaps.
+  pub readonly unharmed: Rig,
+  pub readonly request: Request,
+  pub readonly rig: Rig,
+  pub readonly moves: List<Move> = [],
+  pub readonly verdict: Verdict = :not_asked,
+  pub readonly was_ever_refused: Bool = false,
+}
+  claim if @verdict == :accepted { @request.is_met(@rig) }
+  claim if @verdict == :refused { not @request.is_met(@rig) }
+
+pub fn Round.new(cue: Cue, rig: Rig) -> Round {
+  claim identical(result.request.before, result.rig)
+
+  request = cue.request(rig)
+  Round { cue, unharmed: rig, rig: request.before, request }
+}
+
+pub fn Round.act(edit self, act: Act) {
+  // No move shifts the levels that the tolerance is measured from.
+  claim identical(@request, old @request)
+
+  after = match act {
+    :change(change) => @rig.changed(change)
+    :start_again => @request.before
+  }
+
+  if after == @rig { return }
+  @verdict = :not_asked
+  @rig = after
+  @record(act)
+}
+
+// One sweep of a control is one move. But a sweep into trouble and out again is two, so that the
+// debrief still shows the trouble.
+fn Round.record(edit self, act: Act) {
+  troubles = @request.troubles(@rig)
+  continues_sweep = @moves.last() is some(last)
+    and is_same_control(last.act, act)
+    and last.brought_in.all(trouble => troubles.has(trouble))
+
+  if continues_sweep { @moves.pop() }
+  previous = @rig_after(@moves.size)
+  if previous == @rig { return }
+  brought_in = troubles.filter(trouble => not @request.has_trouble(previous, trouble))
+  @moves.push(Move { act, after: @rig, brought_in })
+}
+
+fn is_same_control(earlier: Act, later: Act) -> Bool {
+  (:change(first), :change(second)) = (earlier, later) else return false
+  match (first, second) {
+    (:gain(a, _), :gain(b, _)) | (:fader(a, _), :fader(b, _)) => a == b
+    (:send(a, a_aux, _), :send(b, b_aux, _)) => a == b and a_aux == b_aux
+    (:master_fader(a, _), :master_fader(b, _)) => a == b
+    else => false
+  }
+}
+
+// The rig as it was after this many moves.
+pub fn Round.rig_after(self, count: Size) -> Rig {
+  if count == 0 { @request.before } else { @moves[count - 1].after }
+}
+
+pub fn Round.ask(edit self) {
+  claim @verdict == if @request.is_met(@rig) { :accepted } else { :refused }
+  claim identical(@rig, old @rig) and identical(@request, old @request)
+
+  if @request.is_met(@rig) {
+    @verdict = :accepted
+  } else {
+    @verdict = :refused
+    @was_ever_refused = true
+  }
+}
+
+// Whether one of the volunteer's own moves brought this fault in.
+pub fn Round.has_caused(self, fault: Fault) -> Bool {
+  @moves.any(move => move.brought_in.any(trouble => trouble.fault == fault))
+}

@@ -1,0 +1,79 @@
+import ./cue { Wish }
+import ./mishap { Mishap }
+import ./setups { working_rig }
+
+fn round_for(wish: Wish, mishaps: List<Mishap> = []) -> Round {
+  Round(
+    Cue { asker: :drummer, words: "", wishes: [wish], mishaps, hint: "", moral: "" },
+    working_rig(),
+  )
+}
+
+fn played(changes: [Change]) -> Round {
+  var round = round_for(:more(:voice, :drummer))
+  for change in changes { round.act(:change(change)) }
+  round
+}
+
+test "more and less are measured from where the level is" {
+  expect round_for(:more(:voice, :drummer)).request.goals == [:level(:voice, :drummer, -8, -4)]
+  expect round_for(:less(:keys, :singer)).request.goals == [:level(:keys, :singer, -17, -13)]
+  expect round_for(:less(:drums, :singer)).request.goals == [:level(:drums, :singer, -40, -40)]
+}
+
+test "a repair asks for just the levels that the mishap changed" {
+  expect round_for(:as_it_was, mishaps: [:muted(:guitar)]).request.goals == [
+    :level(:guitar, :audience, -11, -7),
+    :level(:guitar, :singer, -14, -10),
+    :level(:guitar, :keyboardist, -16, -12),
+  ]
+}
+
+test "touching the desk withdraws a verdict, unless nothing moves" {
+  var round = played([:send(0, :aux3, -6)])
+  round.ask()
+  round.act(:change(:send(0, :aux3, -6)))
+  expect round.verdict == :accepted
+  round.act(:change(:mute(2, true)))
+  expect round.verdict == :not_asked
+}
+
+test "small steps add up against the tolerance" {
+  var round = played([:send(0, :aux3, -6), :fader(2, -6)])
+  round.ask()
+  round.act(:change(:fader(2, -4)))
+  round.ask()
+  expect round.verdict == :refused and round.was_ever_refused
+}
+
+test "a sweep of one control is one move, and none if it ends where it began" {
+  round = played([:send(0, :aux3, -11), :send(0, :aux3, -10), :send(0, :aux2, -9)])
+  expect round.moves.map(move => move.act)
+    == [:change(:send(0, :aux3, -10)), :change(:send(0, :aux2, -9))]
+
+  expect played([:fader(0, -3), :fader(0, -4)]).moves.is_empty()
+}
+
+test "a howl stays on the record after it's turned down, or the request is started again" {
+  var round = played([:send(0, :aux1, 3), :send(0, :aux1, -6), :mute(0, true)])
+  round.act(:start_again)
+  expect round.rig == working_rig() and round.has_caused(:feedback)
+}
+
+test "a howl that a mishap began isn't blamed on the volunteer" {
+  var round = round_for(:as_it_was, mishaps: [:master_moved(:singer, 10)])
+  round.act(:change(:master_fader(:aux1, 9)))
+  expect round.request.troubles(round.rig).any(trouble => trouble.fault == :feedback)
+  expect not round.has_caused(:feedback)
+}
+
+test "the record ends at the rig, and has every trouble that was ever heard" (acts: List<Act>) {
+  var round = played([]), heard = Set<Trouble>()
+  for act in acts {
+    round.act(act)
+    for trouble in round.request.troubles(round.rig) { heard.add(trouble) }
+  }
+
+  expect round.rig_after(round.moves.size) == round.rig
+  expect Set.of(round.moves.flat_map(move => move.brought_in)) == heard
+}
