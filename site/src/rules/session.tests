@@ -1,0 +1,66 @@
+import ./rig { Change }
+import ./setups { working_rig }
+
+// The keys get muted, and then Dev wants more voice.
+fn two_requests() -> Session {
+  blank = Cue { asker: :drummer, words: "", wishes: [], hint: "", moral: "" }
+  repair = Cue { ..blank, wishes: [:as_it_was], mishaps: [:muted(:keys)] }
+  Session([repair, Cue { ..blank, wishes: [:more(:voice, :drummer)] }], working_rig())
+}
+
+fn answer(edit session: Session, changes: [Change]) {
+  for change in changes { session.act(:change(change)) }
+  session.ask()
+  session.move_on()
+}
+
+fn stars(session: Session) -> List<Star> { Star.all.filter(star => session.has_earned(star)) }
+
+test "a clean run earns every star" {
+  var session = two_requests()
+  answer(edit session, [:mute(2, false)])
+  expect stars(session) == []
+  answer(edit session, [:send(0, :aux3, -6)])
+  expect session.current is none and session.met_count() == 2 and session.star_count() == 3
+}
+
+test "asking too soon costs a star" {
+  var session = two_requests()
+  session.ask()
+  answer(edit session, [:mute(2, false)])
+  answer(edit session, [:send(0, :aux3, -6)])
+  expect stars(session) == [:complete, :gentle]
+}
+
+test "feedback or distortion on the way costs a star" {
+  howl: List<Change> = [:send(0, :aux1, 3), :send(0, :aux1, -6)]
+  fuzz: List<Change> = [:gain(2, 29), :gain(2, 16)]
+  var session = two_requests()
+  answer(edit session, [:mute(2, false)])
+  answer(edit session, each(howl, fuzz) + [:send(0, :aux3, -6)])
+  expect stars(session) == [:complete, :first_time]
+}
+
+test "the next request starts from the rig that was accepted" {
+  var session = two_requests()
+  answer(edit session, [:mute(2, false), :fader(0, -3)])
+  expect session.current?.rig == working_rig().changed(:fader(0, -3))
+}
+
+test "a skipped request is undone, and earns nothing" {
+  var session = two_requests()
+  session.act(:change(:gain(0, 60)))
+  session.move_on()
+  expect session.current?.rig == working_rig()
+  answer(edit session, [:send(0, :aux3, -6)])
+  expect session.met_count() == 1 and stars(session) == []
+}
+
+test "nothing changes a session that's over" (change: Change) {
+  var session = two_requests()
+  session.move_on()
+  session.move_on()
+  rounds = session.rounds()
+  answer(edit session, [change])
+  expect session.rounds() == rounds
+}
