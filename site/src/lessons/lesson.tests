@@ -1,0 +1,132 @@
+import ../rules/band { Listener, Source }
+import ../rules/desk { Aux, Bus, Channel, Strip }
+import ../rules/request { Fault }
+import ../rules/rig { Change }
+import ../rules/round { Round }
+
+// Answers each request in turn, and returns the faults that each began with.
+fn play(lesson: Lesson, answers: [List<Change>]) -> List<List<Fault>> {
+  var session = lesson.start(0)
+  for changes in answers {
+    for change in changes { session.act(:change(change)) }
+    session.ask()
+    expect session.current?.verdict == :accepted
+    session.move_on()
+  }
+
+  expect session.current is none and session.star_count() == 3
+  expect session.finished.all(round => not round.request.is_met(round.request.before))
+  session.finished.map(opening_faults)
+}
+
+fn opening_faults(round: Round) -> List<Fault> {
+  troubles = round.request.troubles(round.request.before)
+  Fault.all.filter(fault => troubles.any(trouble => trouble.fault == fault))
+}
+
+fn into_hall(source: Source, channel: Channel) -> List<Change> {
+  [
+    :plug_source(source, channel),
+    :gain(channel, -source.level),
+    :main_switch(channel, true),
+    :fader(channel, -10),
+  ]
+}
+
+test "First sound can be done as its hints say" {
+  _ = play(:first_sound, [
+    [:plug_source(:voice, 0), :gain(0, 40)],
+    [
+      :plug_speaker(:audience, :main), :power(:audience, true), :main_switch(0, true),
+      :fader(0, -4),
+    ],
+    [:plug_speaker(:singer, :aux1), :power(:singer, true), :send(0, :aux1, -6)],
+    into_hall(:guitar, 1) + [:phantom(1, true)],
+    into_hall(:keys, 2) + into_hall(:drums, 3),
+  ])
+}
+
+test "More me can be done as its hints say" {
+  _ = play(:more_me, [
+    [:send(0, :aux3, -6)],
+    [:send(2, :aux1, -15)],
+    [:fader(1, -4)],
+    [:master_fader(:aux2, 5)],
+    [:fader(2, -3), :send(2, :aux3, -8)],
+  ])
+}
+
+test "Lost signals can be done as its hints say" {
+  _ = play(:lost_signals, [
+    [:mute(2, false)],
+    [:main_switch(3, true)],
+    [:phantom(1, true)],
+    [:plug_speaker(:drummer, :aux3), :power(:drummer, true)],
+    set_strip(4, working_rig().strips[0]) + [:plug_source(:voice, 4)],
+  ])
+}
+
+test "Fuzz and hiss has the faults that it complains of, and can be done as its hints say" {
+  faults = play(:fuzz_and_hiss, [
+    set_strip(2, working_rig().strips[2]),
+    [:fader(1, -9), :send(1, :aux1, -12), :send(1, :aux2, -14), :gain(1, 34)],
+    [:master_fader(:aux2, 0), :send(2, :aux2, -5)],
+  ])
+
+  expect faults == [[:distortion], [:hiss], [:distortion]]
+}
+
+test "Feedback howls when it says so, and can be done as its hints say" {
+  faults = play(:feedback, [
+    [:master_fader(:aux1, 0)],
+    [:send(2, :aux1, -13)],
+    [:send(0, :aux3, 5)],
+    [:plug_speaker(:singer, :aux1), :plug_speaker(:drummer, :aux3)],
+  ])
+
+  expect faults == [[:feedback], [], [], [:feedback]]
+}
+
+fn set_strip(channel: Channel, strip: Strip) -> List<Change> {
+  controls: List<Change> = [
+    :phantom(channel, strip.has_phantom),
+    :gain(channel, strip.gain),
+    :mute(channel, strip.is_muted),
+    :fader(channel, strip.fader),
+    :main_switch(channel, strip.is_in_main),
+  ]
+
+  controls + Aux.all.map(aux => Change.send(channel, aux, strip.send(aux)))
+}
+
+// Sets everything as the working rig has it, with the spare channel in place of a broken line.
+fn rebuild(broken_line: Channel?) -> List<Change> {
+  inputs = Source.all.flat_map(source => {
+    channel: Channel = if broken_line == Int(source) { 4 } else { Int(source) }
+    set_strip(channel, working_rig().strips[Int(source)]) + [:plug_source(source, channel)]
+  })
+
+  var outputs = List<Change>()
+  for index, listener in Listener.all {
+    bus = Bus.all[index]
+    outputs += [:master_fader(bus, 0), :master_mute(bus, false)]
+    outputs += [:plug_speaker(listener, bus), :power(listener, true)]
+  }
+
+  inputs + outputs
+}
+
+test "in any drill, each of five different gremlins does harm that can be mended" (seed: u32) {
+  var session = Lesson.gremlins.start(seed)
+  while copy session.current is some(round) {
+    expect not round.request.is_met(round.rig)
+    for change in rebuild(round.rig.broken_line) { session.act(:change(change)) }
+    session.ask()
+    session.move_on()
+  }
+
+  expect session.met_count() == 5
+  expect Set.of(session.finished.map(round => "{round.cue.words}")).size == 5
+}
+
+test "drills differ" { expect drill(1) != drill(2) }
