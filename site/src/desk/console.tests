@@ -1,0 +1,61 @@
+import test_tabs { css, open_tab, role }
+
+with test_tabs
+
+test "the desk shows its settings, its meters and what's plugged in" {
+  tab = open_tab("/")
+  expect tab.texts(css(".peak")) == List.filled(9, "·")
+  tab.click("More me")
+  expect tab.texts(css(".tape"))
+    == ["Voice", "Guitar", "Keys", "Drums", "empty", "Mara", "Theo", "Dev", "Audience"]
+  expect tab.texts(css(".strip.source-guitar .setting")) == ["+34", "−12", "−14", "off", "−9"]
+  expect tab.texts(css(".peak")) == ["0", "0", "0", "0", "·", "−4", "−3", "−5", "−1"]
+}
+
+test "a clip lamp stays lit until the gain comes down" {
+  tab = open_tab("/")
+  tab.click("Free play")
+  tab.type("Channel 3 gain", "29")
+  tab.type("Channel 3 fader", "-30")
+  tab.click("Channel 3 mute")
+  expect tab.is_visible(role(:img, "Channel 3 meter: +12 dB, clipping"))
+  expect tab.count(css(".clip-lamp.is-lit")) == 1
+  tab.type("Channel 3 gain", "28")
+  expect tab.is_visible(role(:img, "Channel 3 meter: +12 dB"))
+    and tab.count(css(".clip-lamp.is-lit")) == 0
+}
+
+test "each control of an output moves that output's meter alone" {
+  tab = open_tab("/")
+  tab.click("Free play")
+  tab.click("Aux 1 mute")
+  tab.type("Aux 2 master", "-10")
+  tab.click("Aux 3 post-fader")
+  expect tab.texts(css(".outputs .peak")) == ["·", "−13", "−13", "−1"]
+}
+
+test "a lesson keeps its desk while another is open" {
+  tab = open_tab("/")
+  tab.type("Channel 1 gain", "7")
+  tab.click("More me")
+  expect tab.value("Channel 1 gain") == "40"
+  tab.click("First sound")
+  expect tab.value("Channel 1 gain") == "7"
+}
+
+test "a knob turns from where it was, stops at its end, and stays once it's let go" {
+  tab = open_tab("/")
+  tab.click("Free play")
+  knob = css(".source-keys .gain .slider")
+  tab.point_at(knob, 20, 30)
+  tab.pointer_down()
+  expect tab.value("Channel 3 gain") == "16"
+  tab.point_at(knob, 20, 10)
+  expect tab.value("Channel 3 gain") == "21"
+  tab.point_at(knob, 20, 130)
+  tab.pointer_up()
+  tab.point_at(knob, 20, 10)
+  expect tab.value("Channel 3 gain") == "0"
+  tab.press("up")
+  expect tab.value("Channel 3 gain") == "1"
+}

@@ -1,0 +1,16 @@
+// The lesson that's open, and how far the volunteer has got with it.
+import ./lessons/lesson { Lesson }
+import ./rules/rig { Change }
+
+pub var lesson = Lesson.first_sound
+
+// Each lesson keeps its place while another is open.
+var sessions = Lesson.all.map(each_lesson => each_lesson.start(new_seed()))
+
+pub live session = @sessions[Int(@lesson)]
+
+fn new_seed() -> u32 { u32(Random.below(1_000_000)) }
+
+pub fn open(chosen: Lesson) { @lesson = chosen }
+
+pub fn make(change: Change) { @sessions[Int(@lesson)].act(:change(change)) }
