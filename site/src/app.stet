@@ -6,6 +6,7 @@ import ./desk/console { MixingDesk }
 import ./lessons/lesson { Lesson }
 import ./practice
 import ./rules/round { Round }
+import ./stage/stage { BandStage }
 
 const config = site.Config { base: "./" }
 
@@ -36,6 +37,7 @@ view Page() {
 
 view Hall(round: Round) {
   <div class="hall">
+    <BandStage rig={round.rig}/>
     <MixingDesk rig={round.rig}/>
   </div>
 }

@@ -11,8 +11,10 @@ pub type Session {
 }
 
 pub fn Session.new(cues: [Cue], rig: Rig) -> Session {
-  Session { cues, current: cues.first().map(cue => Round(cue, rig)) }
+  Session { cues, current: round_at(cues, 0, rig) }
 }
+
+fn round_at(cues: [Cue], index: Size, rig: Rig) -> Round? { Round(try cues.get(index), rig) }
 
 pub fn Session.act(edit self, act: Act) {
   if edit @current is some(round) { round.act(act) }
@@ -28,7 +30,7 @@ pub fn Session.move_on(edit self) {
   round = @current.take() else return
   rig = if round.verdict == :accepted { copy round.rig } else { copy round.unharmed }
   @finished.push(round)
-  @current = @cues.get(@finished.size).map(cue => Round(cue, rig))
+  @current = round_at(@cues, @finished.size, rig)
 }
 
 // Every round so far, including the one that's under way.

@@ -1,0 +1,50 @@
+// The speakers, which show whether they're playing, ringing or feeding back.
+import ../rules/band { Listener, Source }
+import ../rules/faults { feeds_back, rings }
+import ../rules/path { loudness }
+import ../rules/rig { Rig }
+import ../rules/signal { inaudible }
+import ./layout { speaker_place, width }
+
+type Activity = silent | playing | ringing | howling
+
+fn activity_of(rig: Rig, listener: Listener) -> Activity {
+  if Source.all.any(source => feeds_back(rig, source, listener)) { return :howling }
+  if Source.all.any(source => rings(rig, source, listener)) { return :ringing }
+  if Source.all.any(source => loudness(rig, source, listener) > inaudible) { return :playing }
+  :silent
+}
+
+pub view Speaker(rig: Rig, listener: Listener) {
+  live place = speaker_place(listener)
+  live activity = activity_of(rig, listener)
+
+  <g
+    id="speaker-{listener.name}"
+    class="bus-{rig.bus_of(listener)?.name else "none"}"
+    data-activity={@activity.name}
+  >
+    if listener == :audience {
+      <g transform="translate({@place.x} {@place.y})"><HallSpeaker/></g>
+      <g transform="translate({width - @place.x} {@place.y})"><HallSpeaker/></g>
+    } else {
+      <g transform="translate({@place.x} {@place.y})"><Wedge/></g>
+    }
+  </g>
+}
+
+view HallSpeaker() {
+  <path d="M 0 20 V 92 l -14 16 M 0 92 l 14 16" fill="none" stroke="#14161a" stroke-width="4"/>
+  <rect class="cabinet" x="-24" y="-44" width="48" height="70" rx="5"/>
+  <rect class="cone" x="-12" y="-36" width="24" height="10" rx="3"/>
+  <circle class="cone" r="17"/>
+  <circle class="dome" r="6"/>
+  <circle class="wave" r="20"/>
+}
+
+view Wedge() {
+  <path class="cabinet" d="M -26 -17 H 26 L 35 17 H -35 Z"/>
+  <circle class="cone" r="13"/>
+  <circle class="dome" r="5"/>
+  <circle class="wave" r="16"/>
+}
