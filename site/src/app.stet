@@ -1,9 +1,11 @@
 import icons { Icon }
 import site
+import widgets/dialog
 import widgets/tabs
 import widgets/tooltips
 import ./desk/console { MixingDesk }
 import ./lessons/lesson { Lesson }
+import ./panels/request_card { RequestCard }
 import ./practice
 import ./rules/round { Round }
 import ./stage/stage { BandStage }
@@ -28,15 +30,21 @@ view Page() {
       <tabs.Panel id="lessons">
         if practice.session.current is some(round) {
           <Hall round={round} key={practice.lesson.name}/>
+        } else {
+          <button type="button" on.click={practice.start_lesson_again()}>
+            "Play this lesson again"
+          </button>
         }
       </tabs.Panel>
     </main>
+    <dialog.ConfirmDialog/>
     <tooltips.Tooltips delay={700ms}/>
   </div>
 }
 
 view Hall(round: Round) {
   <div class="hall">
+    <RequestCard round={round}/>
     <BandStage rig={round.rig}/>
     <MixingDesk rig={round.rig}/>
   </div>

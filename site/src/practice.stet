@@ -14,3 +14,7 @@ fn new_seed() -> u32 { u32(Random.below(1_000_000)) }
 pub fn open(chosen: Lesson) { @lesson = chosen }
 
 pub fn make(change: Change) { @sessions[Int(@lesson)].act(:change(change)) }
+pub fn start_request_again() { @sessions[Int(@lesson)].act(:start_again) }
+pub fn ask() { @sessions[Int(@lesson)].ask() }
+pub fn move_on() { @sessions[Int(@lesson)].move_on() }
+pub fn start_lesson_again() { @sessions[Int(@lesson)] = @lesson.start(new_seed()) }

@@ -1,0 +1,96 @@
+import test_tabs { BrowserTab, css, open_tab }
+
+with test_tabs
+
+fn open_lesson(title: Str) -> BrowserTab {
+  tab = open_tab("/")
+  tab.click(title)
+  tab
+}
+
+fn reply(tab: BrowserTab) -> Text {
+  tab.click("How’s that?")
+  tab.texts(css(".answer p"))[0]
+}
+
+fn skip(tab: BrowserTab) {
+  tab.click("Skip")
+  tab.click("Skip it")
+}
+
+test "Mara talks a beginner through the gain" {
+  tab = open_tab("/")
+  expect tab.texts(css(".to-do")) == ["Voice meter: −6 to +6"] and tab.count(css(".hint")) == 1
+  expect reply(tab) == "Mara: “There’s no sign of the voice on your meters.”"
+  tab.press_in("Voice cable", "enter")
+  tab.press_in("Socket 1: empty", "enter")
+  expect reply(tab) == "Mara: “You need more gain on the voice.”"
+  tab.type("Channel 1 gain", "47")
+  expect reply(tab) == "Mara: “You need less gain on the voice.”"
+  tab.type("Channel 1 gain", "46")
+  expect reply(tab).starts_with("“That’s it, thank you!”")
+  tab.click("Next request")
+  expect reply(tab) == "Joan, in the audience: “I can’t hear the voice at all.”"
+}
+
+test "more voice for Dev is refused if it comes from the gain, and accepted from his send" {
+  tab = open_lesson("More me")
+  expect tab.texts(css(".to-do")) == ["Voice → Dev: −8 to −4"]
+  tab.type("Channel 1 gain", "45")
+  expect tab.texts(css(".to-do")) == ["Nothing else moves over 2 dB"]
+  expect reply(tab) == "Joan, in the audience: “I didn’t ask for more voice!”"
+  tab.click("Reset")
+  expect tab.value("Channel 1 gain") == "40" and tab.is_disabled("Reset")
+  expect reply(tab) == "Dev: “I need more voice than that.”"
+  tab.type("Channel 1 send to Aux 3", "-3")
+  expect reply(tab) == "Dev: “That’s too much voice.”"
+  tab.type("Channel 1 send to Aux 3", "-4")
+  expect tab.texts(css(".to-do")) == [] and reply(tab).starts_with("“That’s it")
+}
+
+test "a request that's spoiled after it was accepted has to be met again" {
+  tab = open_lesson("Lost signals")
+  tab.click("Channel 3 mute")
+  tab.click("How’s that?")
+  expect tab.is_visible("Next request") and tab.is_disabled("Skip")
+  tab.click("Channel 4 to Main")
+  expect reply(tab) == "Joan, in the audience: “I didn’t ask for less drums!”"
+}
+
+test "pulling down the fader doesn't answer a complaint of distortion" {
+  tab = open_lesson("Fuzz and hiss")
+  tab.type("Channel 3 fader", "-39")
+  expect tab.texts(css(".to-do")).has("Clean sound")
+  expect reply(tab) == "Joan, in the audience: “I can hear distortion on the keys.”"
+}
+
+test "Mara's voice howls before it gets on top of the keys, which have to come down instead" {
+  tab = open_lesson("Feedback")
+  skip(tab)
+  expect reply(tab) == "Mara: “My voice is still lost in the keys.”"
+  tab.type("Channel 1 send to Aux 1", "7")
+  expect reply(tab) == "Mara: “Ow! There’s feedback from the voice!”"
+  tab.click("Reset")
+  tab.type("Channel 3 send to Aux 1", "-40")
+  expect reply(tab) == "Mara: “I do still need some keys.”"
+}
+
+test "a double click asks once, and doesn't go on" {
+  tab = open_lesson("Lost signals")
+  tab.click("Channel 3 mute")
+  tab.double_click("How’s that?")
+  expect tab.texts(css(".asker")) == ["Theo · request 1 of 5"]
+  tab.double_click("Next request")
+  expect tab.texts(css(".asker")) == ["Joan, in the audience · request 2 of 5"]
+  expect tab.texts(css(".answer p")) == []
+}
+
+test "skipping asks first, and the next request hides its hint" {
+  tab = open_lesson("More me")
+  tab.click("Show a hint")
+  tab.click("Skip")
+  tab.click("Cancel")
+  expect tab.texts(css(".asker")) == ["Dev · request 1 of 5"] and tab.count(css(".hint")) == 1
+  skip(tab)
+  expect tab.texts(css(".asker")) == ["Mara · request 2 of 5"] and tab.count(css(".hint")) == 0
+}

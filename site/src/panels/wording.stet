@@ -1,0 +1,69 @@
+// Puts goals, and the musicians' replies, into words.
+import ../decibels { signed }
+import ../rules/band { Listener }
+import ../rules/goals { Goal, input_leeway, lead_needed, quietest_backing }
+import ../rules/path { input_meter, loudness }
+import ../rules/request { Trouble }
+import ../rules/rig { Rig }
+import ../rules/round { Round }
+import ../rules/signal { inaudible }
+
+pub fn name_of(listener: Listener) -> Text {
+  if listener == :audience { "Joan, in the audience" } else { listener.label }
+}
+
+pub fn describe_goal(goal: Goal) -> Text {
+  match goal {
+    :good_input(source) => "{source.label} meter: {span(-input_leeway, input_leeway)}"
+    :level(source, listener, low, high) => "{source.label} → {listener.label}: {span(low, high)}"
+    :on_top(top, under, listener) => "{top.label} → {listener.label}: {lead_needed} dB over {under.name}, with {under.name} at {signed(quietest_backing)} or more"
+    :any_mix(listener) => "{listener.label}: any mix"
+  }
+}
+
+fn span(low: Int, high: Int) -> Text {
+  if low <= inaudible { "silent" } else { "{signed(low)} to {signed(high)}" }
+}
+
+pub data Complaint { from: Listener, words: Text }
+
+// Why a request isn't met, from whoever has the worst of it.
+pub fn complaint(round: Round) -> Complaint? {
+  if round.request.troubles(round.rig).first() is some(trouble) {
+    return Complaint { from: trouble.listener, words: about_trouble(trouble, round) }
+  }
+
+  goal = try round.request.goals.first_where(it => not it.is_reached(round.rig))
+  Complaint { from: goal.listener() else round.cue.asker, words: about_goal(goal, round.rig) }
+}
+
+fn about_trouble(trouble: Trouble, round: Round) -> Text {
+  name = trouble.source.name
+  shift = round.request.shift(round.rig, trouble.source, trouble.listener)
+  match trouble.fault {
+    :feedback => "Ow! There’s feedback from the {name}!"
+    :distortion => "I can hear distortion on the {name}."
+    :hiss => "I can hear hiss on the {name}."
+    :change if shift > 0 => "I didn’t ask for more {name}!"
+    :change => "I didn’t ask for less {name}!"
+  }
+}
+
+fn about_goal(goal: Goal, rig: Rig) -> Text {
+  match goal {
+    :good_input(source) => match input_meter(rig, source) {
+      none => "There’s no sign of the {source.name} on your meters."
+      some(meter) if meter.level < 0 => "You need more gain on the {source.name}."
+      some(_) => "You need less gain on the {source.name}."
+    }
+    :level(source, listener, low, _) => match loudness(rig, source, listener) {
+      level if level == inaudible => "I can’t hear the {source.name} at all."
+      level if level < low => "I need more {source.name} than that."
+      else => "That’s too much {source.name}."
+    }
+    :on_top(_, under, listener) if loudness(rig, under, listener) < quietest_backing =>
+      "I do still need some {under.name}."
+    :on_top(top, under, _) => "My {top.name} is still lost in the {under.name}."
+    :any_mix(_) => panic("any mix reaches this goal")
+  }
+}
