@@ -8,9 +8,11 @@
   --panel: #241e21;
   --good: #6fe08f;
   --bad: #ff7a70;
+  --distortion: #ff9147;
 }
 
-body { background: #161214 }
+p { margin: 0 }
+h2 { font-family: var(--font-heading) }
 
 /* Each source, bus and fault has one color wherever it's drawn. */
 .source-voice { --color: #ff92b4; --beat: 1.2s }
@@ -22,6 +24,12 @@ body { background: #161214 }
 .bus-aux1 { --color: #66b0ff }
 .bus-aux2 { --color: #a5d860 }
 .bus-aux3 { --color: #ff9a52 }
+.mark-feedback { --mark: #ff6159 }
+.mark-distortion { --mark: var(--distortion) }
+.mark-hiss { --mark: #8fc7ff }
+.mark-change { --mark: #ee8cff }
+.mark-ringing { --mark: #ffd84d }
+.mark-lost { --mark: #c9c0bb }
 
 .app { max-width: 1560px; margin-inline: auto; padding: 0 16px 20px }
 
@@ -33,13 +41,13 @@ body { background: #161214 }
 
 .hall {
   display: grid;
-  grid-template: "request request" "stage desk" 1fr "mixes desk" "trace trace" / minmax(0, 1fr) auto;
+  grid-template: "request request" "stage desk" "mixes desk" 1fr "trace trace" / minmax(0, 1fr) auto;
   gap: 10px 12px;
 }
 
 @media (width < 1240px) {
   .top [role="tablist"] { flex-basis: 100%; order: 1 }
-  .hall { grid-template: "request" "stage" "mixes" "desk" "trace" / minmax(0, 1fr); max-width: 860px; margin-inline: auto }
+  .hall { grid-template: "request" "stage" "trace" "mixes" "desk" / minmax(0, 1fr); max-width: 860px; margin-inline: auto }
 }
 
 @media (width < 760px) {

@@ -5,7 +5,9 @@ import widgets/tabs
 import widgets/tooltips
 import ./desk/console { MixingDesk }
 import ./lessons/lesson { Lesson }
+import ./panels/mixes { Mixes }
 import ./panels/request_card { RequestCard }
+import ./panels/tracer { Tracer }
 import ./practice
 import ./rules/round { Round }
 import ./stage/stage { BandStage }
@@ -46,6 +48,8 @@ view Hall(round: Round) {
   <div class="hall">
     <RequestCard round={round}/>
     <BandStage rig={round.rig}/>
+    <Mixes round={round}/>
     <MixingDesk rig={round.rig}/>
+    <Tracer round={round}/>
   </div>
 }

@@ -57,6 +57,16 @@ pub fn Request.frees(self, source: Source, listener: Listener) -> Bool {
   @goals.any(goal => goal.frees(source, listener))
 }
 
+// The lowest and highest loudness that will do, where the request sets fixed limits.
+pub fn Request.wanted_range(self, source: Source, listener: Listener) -> (Int, Int)? {
+  was = loudness(@before, source, listener)
+  match @goals.first_where(goal => goal.frees(source, listener)) {
+    none => (was - tolerance, was + tolerance)
+    some(:level(_, _, low, high)) => (low, high)
+    some(_) => none
+  }
+}
+
 // How much louder a source has become for a listener since the request was made.
 pub fn Request.shift(self, rig: Rig, source: Source, listener: Listener) -> Int {
   loudness(rig, source, listener) - loudness(@before, source, listener)

@@ -1,0 +1,96 @@
+// What there is to say about one signal, and the stage of its path that each remark belongs to.
+import ../rules/band { Listener, Source }
+import ../rules/faults { gain_before_feedback, rings }
+import ../rules/path { Gap, Stage, first_gap, loudness, probe }
+import ../rules/request { Fault, Request, Trouble }
+import ../rules/rig { Rig }
+import ../rules/signal { inaudible }
+
+pub type Mark = fault(Fault) | ringing | lost
+
+pub data Finding { mark: Mark, stage: Stage, text: Text }
+
+pub fn Mark.word(self) -> Text {
+  match self {
+    :fault(fault) => fault.name
+    :ringing => "ringing"
+    :lost => "lost"
+  }
+}
+
+pub fn Mark.label(self) -> Text {
+  match self {
+    :fault(fault) => fault.label
+    :ringing => "Ringing"
+    :lost => "Stops"
+  }
+}
+
+pub fn Finding.title(self) -> Text { "{@mark.label()} at {@stage.label}" }
+
+// The worst comes first.
+pub fn findings(request: Request, rig: Rig, source: Source, listener: Listener) -> List<Finding> {
+  var found = List<Finding>()
+  for fault in Fault.all {
+    trouble = Trouble { fault, source, listener }
+    if not request.has_trouble(rig, trouble) { continue }
+    found.push(explain(request, rig, trouble) else panic("a trouble came from nowhere"))
+  }
+
+  if rings(rig, source, listener) and gain_before_feedback(rig, source, listener) is some(spare) {
+    found.push(Finding {
+      mark: :ringing,
+      stage: :speaker,
+      text: "Another {spare} dB, and it will howl.",
+    })
+  }
+
+  if first_gap(rig, source, listener) is some(gap) {
+    found.push(Finding { mark: :lost, stage: gap.stage, text: explain_gap(gap) })
+  }
+
+  found
+}
+
+fn explain(request: Request, rig: Rig, trouble: Trouble) -> Finding? {
+  Trouble { fault, source, listener } = trouble
+  stage = try request.origin(rig, trouble)
+  text = match fault {
+    :feedback => {
+      cut = 1 - try gain_before_feedback(rig, source, listener)
+      "Its microphone hears this speaker. Take at least {cut} dB out of the loop."
+    }
+    :distortion => {
+      signal = try probe(rig, source, listener, stage)
+      "That stage is overloaded by {signal.distortion} dB, and no later control can clean it."
+    }
+    :hiss => {
+      signal = try probe(rig, source, listener, stage)
+      "It’s only {signal.level - signal.hiss} dB above the desk’s hiss there, and later controls lift both."
+    }
+    :change => "{describe_shift(request, rig, source, listener)}, and nobody asked for that."
+  }
+
+  Finding { mark: :fault(fault), stage, text }
+}
+
+fn describe_shift(request: Request, rig: Rig, source: Source, listener: Listener) -> Text {
+  if loudness(rig, source, listener) == inaudible { return "It has left this mix" }
+  if loudness(request.before, source, listener) == inaudible { return "It has joined this mix" }
+  shift = request.shift(rig, source, listener)
+  if shift > 0 { "It’s {shift} dB louder" } else { "It’s {-shift} dB quieter" }
+}
+
+table explain_gap(gap: Gap) -> Literal {
+  :unplugged         => "Its cable isn’t plugged in."
+  :broken_line       => "The line from its socket to the desk is broken."
+  :no_phantom        => "Its condenser microphone needs 48V."
+  :muted             => "Its channel is muted."
+  :fader_down        => "Its channel’s fader is all the way down."
+  :not_in_main       => "Its channel’s Main button is off."
+  :send_down         => "Its channel’s send to this Aux is off."
+  :master_muted      => "This output is muted."
+  :master_down       => "This output’s master is all the way down."
+  :speaker_unplugged => "The speaker isn’t plugged into an output, so there’s no mix to follow."
+  :speaker_off       => "The speaker is switched off."
+}

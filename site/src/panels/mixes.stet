@@ -1,0 +1,59 @@
+// What each listener hears, against what they want.
+import ../decibels { signed }
+import ../following
+import ../rules/band { Listener, Source }
+import ../rules/path { loudness }
+import ../rules/round { Round }
+import ../rules/signal { ceiling, inaudible }
+import ./findings { findings }
+
+pub view Mixes(round: Round) {
+  <section class="mixes" aria-label="What each listener hears">
+    for listener in Listener.all {
+      bus = round.rig.bus_of(listener)
+      <div class="mix bus-{bus?.name else "none"}" id="mix-{listener.name}">
+        <h2>"{listener.label} hears" <small>{bus?.label else ""}</small></h2>
+        for source in Source.all {
+          <Part round={round} source={source} listener={listener}/>
+        }
+      </div>
+    }
+  </section>
+}
+
+fn percent(level: Int) -> Int {
+  (level.clamp(inaudible, ceiling) - inaudible) * 100 / (ceiling - inaudible)
+}
+
+view Part(round: Round, source: Source, listener: Listener) {
+  live level = loudness(round.rig, source, listener)
+  live mark =
+    findings(round.request, round.rig, source, listener).first_where(it => it.mark != :lost)?.mark
+  live spoken_level = if @level == inaudible { "silent" } else { "{@level} dB" }
+
+  <button
+    type="button"
+    class="plain part source-{source.name} mark-{@mark?.word() else "none"}"
+    aria-label="Follow {source.label} to {listener.label}"
+    aria-description="{@spoken_level} {@mark?.label() else ""}"
+    aria-pressed={following.source == source and following.listener == listener}
+    data-tip="{if @mark is some(mark) { "{mark.label()}. " } else { "" }}Click to follow this signal"
+    on.click={following.follow(source, listener)}
+  >
+    <span>{source.label}</span>
+    <span class="scale">
+      if round.request.wanted_range(source, listener) is some((low, high)) {
+        <i
+          class="range"
+          class.is-asked-for={round.request.frees(source, listener)}
+          style.left="{percent(low)}%"
+          style.right="{100 - percent(high)}%"
+        ></i>
+      }
+      <i class="bar" style.width="{percent(@level)}%"></i>
+    </span>
+    <span class="level">
+      if @level == inaudible { "·" } else { {signed(@level)} }
+    </span>
+  </button>
+}

@@ -1,0 +1,27 @@
+import test_tabs { BrowserTab, css, open_tab }
+
+with test_tabs
+
+fn heard(tab: BrowserTab) -> List<Text> {
+  Listener.all.map(listener => tab.texts(css("#mix-{listener.name} .level")).join(" "))
+}
+
+test "each listener's mix is shown, and a fader moves only the audience's" {
+  tab = open_tab("/")
+  expect heard(tab) == List.filled(4, "· · · ·")
+  tab.click("More me")
+  tab.type("Channel 3 fader", "2")
+  expect heard(tab) == ["−4 −9 +2 −10", "−6 −12 −9 ·", "−10 −14 −5 −13", "−12 · −11 −8"]
+  expect tab.name_of(css(".part.mark-change")) == "Follow Keys to Audience"
+}
+
+test "a bar is drawn against the range that's asked for, or else against the tolerance" {
+  tab = open_tab("/")
+  tab.click("More me")
+
+  // The scale is 52 dB long, and starts at -40.
+  expect tab.attribute(css("#mix-drummer .source-voice .bar"), "style") == "width: 53%;"
+  expect tab.attribute(css(".is-asked-for"), "style") == "left: 61%; right: 31%;"
+  expect tab.attribute(css("#mix-singer .source-guitar .range"), "style")
+    == "left: 50%; right: 43%;"
+}

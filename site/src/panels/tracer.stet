@@ -1,0 +1,56 @@
+// Follows one signal through every stage as the desk is worked.
+import ../decibels { signed }
+import ../following
+import ../rules/path { Stage, follows_faders, loudness, probe }
+import ../rules/round { Round }
+import ../rules/signal { inaudible }
+import ./findings { Finding, findings }
+
+pub view Tracer(round: Round) {
+  live source = following.source
+  live listener = following.listener
+  live found = findings(round.request, round.rig, @source, @listener)
+  live skips_fader = round.rig.bus_of(@listener) is some(bus) and not follows_faders(round.rig, bus)
+
+  <section class="tracer source-{@source.name}" aria-label="Signal path">
+    <h2><small>"Following"</small>"{@source.label} to {@listener.speaker}"</h2>
+    <ol class="path">
+      for stage in Stage.all {
+        signal = probe(round.rig, @source, @listener, stage)
+        mark = @found.first_where(finding => finding.stage == stage)?.mark
+        <li
+          class="mark-{mark?.word() else "none"}"
+          class.is-dark={signal is none}
+          class.is-distorted={signal?.is_distorted() == true}
+        >
+          <b>
+            if signal is some(here) {
+              {signed(here.level)}
+            } else if mark is none {
+              "·"
+            } else {
+              "×"
+            }
+          </b>
+          <span>
+            if stage == :fader and @skips_fader { "No fader" } else { {stage.label} }
+          </span>
+        </li>
+      }
+    </ol>
+    <Remarks found={@found} loudness={loudness(round.rig, @source, @listener)}/>
+  </section>
+}
+
+pub view Remarks(found: [Finding], loudness: Int) {
+  <div class="remarks">
+    for index, finding in found key index {
+      <p class="mark-{finding.mark.word()}"><strong>"{finding.title()}. "</strong>{finding.text}</p>
+    }
+    if found.is_empty() and loudness == inaudible {
+      <p>"It’s connected all the way, but too quiet to hear."</p>
+    } else if found.is_empty() {
+      <p>"It arrives at {signed(loudness)} dB, and sounds clean."</p>
+    }
+  </div>
+}

@@ -1,0 +1,63 @@
+import test_tabs { BrowserTab, css, open_tab }
+
+with test_tabs
+
+fn follow_in_free_play(signal: Str) -> BrowserTab {
+  tab = open_tab("/")
+  tab.click("Free play")
+  tab.click("Follow {signal}")
+  tab
+}
+
+fn levels(tab: BrowserTab) -> Text { tab.texts(css(".path b")).join(" ") }
+fn remarks(tab: BrowserTab) -> Text { tab.texts(css(".remarks p")).join(" / ") }
+
+test "a signal is followed to its speaker, or to where it goes missing" {
+  tab = follow_in_free_play("Guitar to Theo")
+  expect levels(tab) == "−34 −34 0 0 0 −14 −14 −14 −14" and tab.is_visible("No fader")
+  expect remarks(tab) == "It arrives at −14 dB, and sounds clean."
+  tab.type("Aux 2 master", "-30")
+  expect remarks(tab) == "It’s connected all the way, but too quiet to hear."
+  tab.click("Channel 2 mute")
+  expect levels(tab) == "−34 −34 0 × · · · · ·"
+  tab.click("Channel 2 48V")
+  expect remarks(tab) == "Stops at Cable. Its condenser microphone needs 48V."
+}
+
+test "distortion is shown from the stage that clips to the speaker" {
+  tab = follow_in_free_play("Keys to Audience")
+  tab.type("Channel 3 gain", "33")
+  tab.type("Channel 3 fader", "-25")
+  expect levels(tab) == "−16 −16 +12 +12 −13 −13 −13 −13 −13"
+  expect tab.count(css(".path .is-distorted")) == 7
+  expect remarks(tab).starts_with("Distortion at Gain. That stage is overloaded by 5 dB")
+}
+
+test "what's said about ringing and feedback comes true" {
+  tab = follow_in_free_play("Voice to Mara")
+  tab.type("Channel 1 send to Aux 1", "6")
+  expect remarks(tab).ends_with("Take at least 4 dB out of the loop.")
+  tab.type("Channel 1 send to Aux 1", "2")
+  expect remarks(tab) == "Ringing at Speaker. Another 1 dB, and it will howl."
+  tab.type("Channel 1 send to Aux 1", "3")
+  expect remarks(tab).starts_with("Feedback at Speaker.")
+}
+
+test "hiss is traced to a low gain" {
+  tab = follow_in_free_play("Drums to Audience")
+  tab.type("Channel 4 gain", "6")
+  tab.type("Channel 4 fader", "10")
+  expect remarks(tab).starts_with("Hiss at Gain. It’s only 25 dB above")
+}
+
+test "an unwanted change says how far it has gone" {
+  tab = open_tab("/")
+  tab.click("More me")
+  tab.type("Channel 1 fader", "-9")
+  expect remarks(tab) == "Unwanted change at Fader. It’s 5 dB quieter, and nobody asked for that."
+  tab.type("Channel 1 fader", "-40")
+  expect remarks(tab).starts_with("Unwanted change at Fader. It has left this mix")
+  tab.click("Follow Drums to Mara")
+  tab.type("Channel 4 send to Aux 1", "-9")
+  expect remarks(tab).starts_with("Unwanted change at Send. It has joined this mix")
+}
