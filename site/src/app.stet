@@ -3,6 +3,7 @@ import site
 import widgets/dialog
 import widgets/tabs
 import widgets/tooltips
+import ./debrief/debrief { Debrief }
 import ./desk/console { MixingDesk }
 import ./lessons/lesson { Lesson }
 import ./panels/mixes { Mixes }
@@ -27,15 +28,24 @@ view Page() {
       >
         view label(item) { {item.title} }
       </tabs.Tabs>
+      <div class="tools">
+        <button
+          type="button"
+          class="small ghost"
+          aria-pressed={practice.is_reviewing}
+          disabled={practice.session.current is none}
+          on.click={practice.show_debrief(not practice.is_reviewing)}
+        >
+          <Icon name={icons.chart_line}/>"Debrief"
+        </button>
+      </div>
     </header>
     <main>
       <tabs.Panel id="lessons">
-        if practice.session.current is some(round) {
+        if practice.session.current is some(round) and not practice.is_reviewing {
           <Hall round={round} key={practice.lesson.name}/>
         } else {
-          <button type="button" on.click={practice.start_lesson_again()}>
-            "Play this lesson again"
-          </button>
+          <Debrief session={practice.session} key={practice.lesson.name}/>
         }
       </tabs.Panel>
     </main>

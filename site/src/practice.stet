@@ -7,14 +7,26 @@ pub var lesson = Lesson.first_sound
 // Each lesson keeps its place while another is open.
 var sessions = Lesson.all.map(each_lesson => each_lesson.start(new_seed()))
 
+// A lesson that's over always shows its debrief. This shows it partway through.
+pub var is_reviewing = false
+
 pub live session = @sessions[Int(@lesson)]
 
 fn new_seed() -> u32 { u32(Random.below(1_000_000)) }
 
-pub fn open(chosen: Lesson) { @lesson = chosen }
+pub fn open(chosen: Lesson) {
+  @lesson = chosen
+  @is_reviewing = false
+}
+
+pub fn start_lesson_again() {
+  @sessions[Int(@lesson)] = @lesson.start(new_seed())
+  @is_reviewing = false
+}
+
+pub fn show_debrief(is_shown: Bool) { @is_reviewing = is_shown }
 
 pub fn make(change: Change) { @sessions[Int(@lesson)].act(:change(change)) }
 pub fn start_request_again() { @sessions[Int(@lesson)].act(:start_again) }
 pub fn ask() { @sessions[Int(@lesson)].ask() }
 pub fn move_on() { @sessions[Int(@lesson)].move_on() }
-pub fn start_lesson_again() { @sessions[Int(@lesson)] = @lesson.start(new_seed()) }

@@ -42,8 +42,8 @@ pub fn Session.met_count(self) -> Int { @rounds().count(round => round.verdict =
 
 pub table Star | label: Str {
   complete     | "Every request met"
-  first_time   | "All right at the first asking"
-  gentle       | "No feedback or distortion of your making"
+  first_time   | "…and each at the first asking"
+  gentle       | "…and no feedback or distortion of your making"
 }
 
 // Skipping a request is no way to earn any of them.

@@ -1,0 +1,85 @@
+import test_tabs { BrowserTab, css, open_tab, role }
+
+with test_tabs
+
+// Tries the gain for Dev's request, thinks better of it, and uses his send.
+fn debrief_after_a_detour() -> BrowserTab {
+  tab = open_tab("/")
+  tab.click("More me")
+  tab.type("Channel 1 gain", "43")
+  tab.type("Channel 1 gain", "45")
+  tab.click("Reset")
+  tab.type("Channel 1 send to Aux 3", "-6")
+  tab.click("Debrief")
+  tab
+}
+
+fn levels(tab: BrowserTab, source: Str) -> Text {
+  tab.texts(css("#chart-{source} .dot text")).join(" ")
+}
+
+fn remarks(tab: BrowserTab, source: Str) -> Text {
+  tab.texts(css("#chart-{source} .remarks p")).join(" / ")
+}
+
+fn points(tab: BrowserTab, line: Str) -> Text { tab.attribute(css(line), "points") else "" }
+
+test "the debrief lists the moves, and opens at the one that changed other people's mixes" {
+  tab = debrief_after_a_detour()
+  expect tab.texts(css(".act")) == [
+    "When it was asked",
+    "Voice gain +40 → +45",
+    "Reset to how it was",
+    "Voice Aux 3 send −12 → −6",
+  ]
+  expect tab.texts(css(".consequence")) == ["Unwanted change for Audience, Mara, Theo"]
+  expect tab.count(css(".lamp")) == 3
+  expect levels(tab, "voice") == "−40 −40 +5 +5 +1 +1 +1 +1 +1"
+  expect levels(tab, "drums") == "−26 −26 0 0 −10 −10 −10 −10 −10"
+  expect remarks(tab, "voice").starts_with("Unwanted change at Gain. It’s 5 dB louder")
+}
+
+// The stages are 52 apart from x = 60, and y is 52 at 0 dB, with two to a decibel.
+test "a diagram's lines are drawn from the levels now, the levels before, and the hiss" {
+  tab = debrief_after_a_detour()
+  expect points(tab, "#chart-voice .now")
+    == "60,132 112,132 164,42 216,42 268,50 320,50 372,50 424,50 476,50"
+  expect points(tab, "#chart-voice .before")
+    == "60,132 112,132 164,52 216,52 268,60 320,60 372,60 424,60 476,60"
+  expect points(tab, "#chart-voice .hiss")
+    .starts_with("60,184 112,184 164,142 216,142 268,150 320,150 372,142 424,142 476,142")
+  expect tab.attribute(css(".highlight"), "transform") == "translate(164 0)"
+  expect tab.attribute(css("#chart-voice .wanted"), "y") == "56"
+  expect tab.attribute(css("#chart-voice .wanted"), "height") == "8"
+}
+
+test "any move and any listener can be looked at, which leaves the desk alone" {
+  tab = debrief_after_a_detour()
+  tab.click(role(:tab, "Dev"))
+  tab.click("Voice Aux 3 send −12 → −6")
+  expect levels(tab, "voice") == "−40 −40 0 0 0 −6 −6 −6 −6"
+  expect levels(tab, "guitar") == "−34 −34 0 0 0"
+  tab.click("When it was asked")
+  expect remarks(tab, "voice") == "It arrives at −12 dB, and sounds clean."
+  tab.click("Back to the desk")
+  expect tab.value("Channel 1 send to Aux 3") == "-6"
+}
+
+test "a lesson that's skipped through shows where each of its faults came in, and no stars" {
+  tab = open_tab("/")
+  tab.click("Fuzz and hiss")
+  for _ in 0..3 {
+    tab.click("Skip")
+    tab.click("Skip it")
+  }
+
+  expect tab.is_visible("0 of 3 requests met") and tab.count(css(".stars li:not(.is-earned)")) == 3
+  expect remarks(tab, "keys").starts_with("Distortion at Gain. That stage is overloaded by 7 dB")
+  expect points(tab, "#chart-keys .distorted").starts_with("164,28 216,28 268,68")
+  tab.click("2. Audience skipped")
+  expect remarks(tab, "guitar").starts_with("Hiss at Gain.")
+  tab.click("3. Theo skipped")
+  expect remarks(tab, "drums").starts_with("Distortion at Master.")
+  tab.click("Start this lesson again")
+  expect tab.is_visible("Theo · request 1 of 3")
+}

@@ -1,0 +1,69 @@
+// Puts a move into words, and picks the moment of a round that's most worth a look.
+import ../decibels { setting }
+import ../rules/band { Listener }
+import ../rules/desk { Channel }
+import ../rules/request { Trouble }
+import ../rules/rig { Change, Rig }
+import ../rules/round { Act, Round }
+
+pub fn describe_act(act: Act, before: Rig) -> Text {
+  match act {
+    :change(change) => describe_change(change, before)
+    :start_again => "Reset to how it was"
+  }
+}
+
+fn describe_change(change: Change, before: Rig) -> Text {
+  match change {
+    :plug_source(source, some(channel)) => "{source.label} plugged into {channel + 1}"
+    :plug_source(source, none) => "{source.label} unplugged"
+    :phantom(channel, is_on) => "{strip_name(before, channel)} 48V {on_or_off(is_on)}"
+    :gain(channel, to) =>
+      "{strip_name(before, channel)} gain {travel(before.strips[channel].gain, to)}"
+    :mute(channel, is_on) => "{strip_name(before, channel)} mute {on_or_off(is_on)}"
+    :fader(channel, to) =>
+      "{strip_name(before, channel)} fader {travel(before.strips[channel].fader, to)}"
+    :send(channel, aux, to) => {
+      from = before.strips[channel].send(aux)
+      "{strip_name(before, channel)} {aux.bus.label} send {travel(from, to)}"
+    }
+    :main_switch(channel, is_on) => "{strip_name(before, channel)} Main button {on_or_off(is_on)}"
+    :post_fader(aux, is_on) => "{aux.bus.label} Post {on_or_off(is_on)}"
+    :master_fader(bus, to) => "{bus.label} master {travel(before.master(bus).fader, to)}"
+    :master_mute(bus, is_on) => "{bus.label} mute {on_or_off(is_on)}"
+    :plug_speaker(listener, some(bus)) => "Plugged {listener.speaker} into {bus.label}"
+    :plug_speaker(listener, none) => "Unplugged {listener.speaker}"
+    :power(listener, is_on) => "Switched {listener.speaker} {on_or_off(is_on)}"
+  }
+}
+
+fn strip_name(rig: Rig, channel: Channel) -> Text {
+  if rig.source_in(channel) is some(source) { source.label } else { "Channel {channel + 1}" }
+}
+
+fn on_or_off(is_on: Bool) -> Literal {
+  if is_on { "on" } else { "off" }
+}
+
+fn travel(from: Int, to: Int) -> Text { "{setting(from)} → {setting(to)}" }
+
+// A round as it stood after some number of moves, and whose signals to draw.
+pub data Snapshot { move_count: Size, listener: Listener }
+
+// The troubles that came in with a move. With no moves made, they're those that were there already.
+pub fn new_troubles(round: Round, move_count: Size) -> List<Trouble> {
+  if move_count == 0 { return round.request.troubles(round.request.before) }
+  round.moves[move_count - 1].brought_in
+}
+
+// The first moment at which something was wrong, or else the end.
+pub fn best_snapshot(round: Round) -> Snapshot {
+  for move_count in 0..=round.moves.size {
+    if new_troubles(round, move_count).first() is some(trouble) {
+      return Snapshot { move_count, listener: trouble.listener }
+    }
+  }
+
+  served = round.request.goals.filter_map(goal => goal.listener())
+  Snapshot { move_count: round.moves.size, listener: served.first() else round.cue.asker }
+}

@@ -1,0 +1,95 @@
+// One request gone over again: the moves that were made, and the diagrams after any one of them.
+import widgets/tabs
+import ../rules/band { Listener, Source }
+import ../rules/request { Fault, Trouble }
+import ../rules/round { Round }
+import ./chart { Chart, Key }
+import ./moves { best_snapshot, describe_act, new_troubles }
+
+pub view Review(round: Round) {
+  var shown = best_snapshot(round)
+  live rig = round.rig_after(@shown.move_count)
+  live troubles = round.request.troubles(@rig)
+
+  fn go_to(move_count: Size) {
+    @shown.move_count = move_count
+    if new_troubles(round, move_count).first() is some(worst) { @shown.listener = worst.listener }
+  }
+
+  <div class="review">
+    <Timeline round={round} move_count={@shown.move_count} on.choose={go_to(value)}/>
+    <section aria-label="Level diagrams">
+      <div class="toolbar">
+        <tabs.Tabs
+          id="listeners"
+          aria-label="Listener"
+          items={Listener.all}
+          selected={@shown.listener}
+          on.select={@shown.listener = value}
+        >
+          view label(listener) {
+            {listener.label}
+            if @troubles.first_where(trouble => trouble.listener == listener) is some(worst) {
+              <i class="lamp mark-{worst.fault.name}"></i>
+            }
+          }
+        </tabs.Tabs>
+        <Key/>
+      </div>
+      <tabs.Panel id="listeners">
+        <div class="charts">
+          for source in Source.all {
+            <Chart request={round.request} rig={@rig} source={source} listener={@shown.listener}/>
+          }
+        </div>
+      </tabs.Panel>
+    </section>
+  </div>
+}
+
+view Timeline(round: Round, move_count: Size, on.choose: Size) {
+  <section class="timeline" aria-label="Your moves">
+    <h3>"“{round.cue.words}”"</h3>
+    <p class="muted">
+      if round.moves.is_empty() {
+        "You made no moves."
+      } else {
+        "Pick a move to see the signals just after it."
+      }
+    </p>
+    <ol>
+      for count in 0..=round.moves.size {
+        <li>
+          <button
+            type="button"
+            class="plain move"
+            aria-pressed={count == move_count}
+            on.click={on.choose(count)}
+          >
+            <span class="act">
+              if count == 0 {
+                "When it was asked"
+              } else {
+                {describe_act(round.moves[count - 1].act, round.rig_after(count - 1))}
+              }
+            </span>
+            <Consequences troubles={new_troubles(round, count)}/>
+          </button>
+        </li>
+      }
+    </ol>
+    if round.verdict == :accepted { <p class="moral">{round.cue.moral}</p> }
+  </section>
+}
+
+view Consequences(troubles: [Trouble]) {
+  for fault in Fault.all {
+    sufferers = Listener.all.filter(
+      listener => troubles.any(it => it.fault == fault and it.listener == listener)
+    )
+    if sufferers.is_empty() { continue }
+    <span class="consequence mark-{fault.name}">
+      "{fault.label} for {sufferers.map(listener => listener.label).join(", ")}"
+    </span>
+  }
+}
