@@ -37,6 +37,7 @@ h2 { font-family: var(--font-heading) }
 .top h1 { display: flex; align-items: center; gap: 8px; font-size: 20px; white-space: nowrap }
 .top h1 svg { color: var(--primary) }
 .top [role="tablist"] { flex: 1; min-width: 0; border: 0; box-shadow: none }
+.best { color: var(--primary); font-size: 10px }
 .tools { display: flex; flex-wrap: wrap; gap: 4px; margin-left: auto }
 [role="tabpanel"] { padding: 0 }
 

@@ -1,8 +1,9 @@
 // The lesson that's open, and how far the volunteer has got with it.
 import ./lessons/lesson { Lesson }
+import ./progress
 import ./rules/rig { Change }
 
-pub var lesson = Lesson.first_sound
+pub var lesson = progress.first_unfinished()
 
 // Each lesson keeps its place while another is open.
 var sessions = Lesson.all.map(each_lesson => each_lesson.start(new_seed()))
@@ -29,4 +30,10 @@ pub fn show_debrief(is_shown: Bool) { @is_reviewing = is_shown }
 pub fn make(change: Change) { @sessions[Int(@lesson)].act(:change(change)) }
 pub fn start_request_again() { @sessions[Int(@lesson)].act(:start_again) }
 pub fn ask() { @sessions[Int(@lesson)].ask() }
-pub fn move_on() { @sessions[Int(@lesson)].move_on() }
+
+pub fn move_on() {
+  @sessions[Int(@lesson)].move_on()
+  if @session.current is none and @lesson.has_stars {
+    progress.record(@lesson, @session.star_count())
+  }
+}

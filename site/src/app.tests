@@ -1,0 +1,80 @@
+import test_tabs { BrowserTab, css, open_tab }
+
+with test_tabs
+
+fn plug(tab: BrowserTab, cable: Str, socket: Str) {
+  tab.press_in("{cable} cable", "enter")
+  tab.press_in("Socket {socket}: empty", "enter")
+}
+
+fn send_to_hall(tab: BrowserTab, cable: Str, channel: Str, gain: Str) {
+  plug(tab, cable, channel)
+  tab.type("Channel {channel} gain", gain)
+  tab.click("Channel {channel} to Main")
+  tab.type("Channel {channel} fader", "-10")
+}
+
+fn ask_and_go_on(tab: BrowserTab, button: Str = "Next request") {
+  tab.click("How’s that?")
+  tab.click(button)
+}
+
+// This uses other sockets than the hints suggest, since any will do.
+fn play_first_sound(tab: BrowserTab) {
+  plug(tab, "Voice", "5")
+  tab.type("Channel 5 gain", "40")
+  ask_and_go_on(tab)
+
+  plug(tab, "Hall", "Main")
+  tab.press_in("Power to the hall speakers", "enter")
+  tab.click("Channel 5 to Main")
+  tab.type("Channel 5 fader", "-4")
+  ask_and_go_on(tab)
+
+  plug(tab, "Mara", "Aux 2")
+  tab.press_in("Power to Mara’s wedge", "enter")
+  tab.type("Channel 5 send to Aux 2", "-6")
+  ask_and_go_on(tab)
+
+  tab.click("Channel 1 48V")
+  send_to_hall(tab, "Guitar", "1", "34")
+  ask_and_go_on(tab)
+
+  send_to_hall(tab, "Keys", "2", "16")
+  send_to_hall(tab, "Drums", "3", "26")
+  ask_and_go_on(tab, button: "Finish")
+}
+
+test "the first lesson is played to three stars, and a reload opens the second" {
+  tab = open_tab("/")
+  play_first_sound(tab)
+  expect tab.is_visible("5 of 5 requests met") and tab.count(css(".is-earned")) == 3
+  tab.reload()
+  expect tab.texts(css(".best")) == ["★★★"] and tab.is_visible("Dev · request 1 of 5")
+}
+
+test "a worse run shows its own stars, and the best are kept" {
+  tab = open_tab("/")
+  play_first_sound(tab)
+  tab.click("Start this lesson again")
+  tab.click("How’s that?")
+  play_first_sound(tab)
+  expect tab.texts(css(".stars li:not(.is-earned)")) == ["…and each at the first asking"]
+  tab.click("Next: More me")
+  expect tab.texts(css(".best")) == ["★★★"] and tab.is_visible("Dev · request 1 of 5")
+}
+
+test "free play has a debrief, and no stars" {
+  tab = open_tab("/")
+  tab.click("Free play")
+  tab.click("Main mute")
+  ask_and_go_on(tab, button: "Finish")
+  expect tab.is_visible("Main mute on") and tab.count(css(".best, .stars")) == 0
+}
+
+test "progress that can't be read is ignored" {
+  tab = open_tab("/")
+  tab.store(:local, "sound-check-progress", `{"stars":{"first_sound":99}}`)
+  tab.reload()
+  expect tab.count(css(".best")) == 0 and tab.is_visible("Mara · request 1 of 5")
+}
