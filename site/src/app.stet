@@ -19,7 +19,7 @@ view Page() {
     <TopBar/>
     <main>
       <tabs.Panel id="lessons">
-        if practice.session.current is some(round) and not practice.is_reviewing {
+        if practice.round_at_desk is some(round) {
           <Hall round={round} key={practice.lesson.name}/>
         } else {
           <Debrief session={practice.session} key={practice.lesson.name}/>

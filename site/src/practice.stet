@@ -13,6 +13,9 @@ pub var is_reviewing = false
 
 pub live session = @sessions[Int(@lesson)]
 
+// It's none while a debrief is showing.
+pub live round_at_desk = if @is_reviewing { none } else { @session.current }
+
 fn new_seed() -> u32 { u32(Random.below(1_000_000)) }
 
 pub fn open(chosen: Lesson) {

@@ -4,6 +4,7 @@ import widgets/tabs
 import ./lessons/lesson { Lesson }
 import ./practice
 import ./progress
+import ./sound/headphones { ListenButton }
 
 pub view TopBar() {
   <header class="top">
@@ -26,6 +27,7 @@ pub view TopBar() {
       }
     </tabs.Tabs>
     <div class="tools">
+      <ListenButton/>
       <button
         type="button"
         class="small ghost"

@@ -1,0 +1,13 @@
+import test_tabs { css, open_tab }
+
+test "the headphones go to whoever is being followed" with test_tabs {
+  tab = open_tab("/")
+
+  // Measuring something moves the test to a real browser, which has Web Audio.
+  _ = tab.bounding_box(css("h1"))
+  tab.click("Free play")
+  tab.click("Listen")
+  tab.click("Follow Keys to Dev")
+  tab.click("Listening as Dev")
+  expect tab.is_visible("Listen")
+}
