@@ -78,3 +78,11 @@ test "progress that can't be read is ignored" {
   tab.reload()
   expect tab.count(css(".best")) == 0 and tab.is_visible("Mara · request 1 of 5")
 }
+
+test "the guide opens and closes" {
+  tab = open_tab("/")
+  tab.click("Guide")
+  expect tab.is_visible("What can go wrong")
+  tab.press("escape")
+  expect not tab.is_visible("What can go wrong")
+}

@@ -1,6 +1,7 @@
 // The page's title, the lessons, and the buttons that are always at hand.
 import icons { Icon }
 import widgets/tabs
+import ./help { HelpButton }
 import ./lessons/lesson { Lesson }
 import ./practice
 import ./progress
@@ -37,6 +38,7 @@ pub view TopBar() {
       >
         <Icon name={icons.chart_line}/>"Debrief"
       </button>
+      <HelpButton/>
     </div>
   </header>
 }

@@ -1,0 +1,72 @@
+// A short guide for someone who has never met a mixing desk.
+import icons { Icon }
+import widgets/dialog
+import ./rules/request { tolerance }
+import ./rules/signal { ceiling }
+
+pub view HelpButton() {
+  var is_open = false
+
+  <button type="button" class="small ghost" on.click={@is_open = true}>
+    <Icon name={icons.book_open}/>"Guide"
+  </button>
+  if @is_open {
+    <dialog.Dialog class="guide" aria-label="How the desk works" on.close={@is_open = false}>
+      <header>
+        <h2>"How the desk works"</h2>
+        <button type="button" on.click={@is_open = false}>"Close"</button>
+      </header>
+      <p>
+        "You’re running sound for The Tea Urns. The audience hears the hall speakers, and each "
+        "performer hears a floor speaker, or wedge. Give people what they ask for, without moving "
+        "anything else in anyone’s mix by more than {tolerance} decibels (dB)."
+      </p>
+      <div class="columns"><Controls/><Faults/></div>
+      <p class="muted">
+        "Drag a knob or a fader up and down, or click it and use the arrow keys. Click a cable’s "
+        "tag and then a socket, or drag it there. Click any sound under the stage to follow it."
+      </p>
+    </dialog.Dialog>
+  }
+}
+
+view Controls() {
+  <section>
+    <h3>"A signal’s way through"</h3>
+    <dl>
+      <Term name="Cable">
+        "Takes a sound to one channel. The guitar’s microphone also needs 48V."
+      </Term>
+      <Term name="Gain">"Lifts it to a working level, for every mix. Aim for 0 on the meter."</Term>
+      <Term name="Mute">"Cuts it out of every mix."</Term>
+      <Term name="Fader">"Sets its level in the Main mix, once its Main button is on."</Term>
+      <Term name="Send">
+        "Sets its level in one Aux mix. It ignores the fader, unless that Aux is on Post."
+      </Term>
+      <Term name="Master">"Sets the level of a whole mix."</Term>
+      <Term name="Speaker">"Plays the mix that it’s plugged into, if it’s switched on."</Term>
+    </dl>
+  </section>
+}
+
+view Faults() {
+  <section>
+    <h3>"What can go wrong"</h3>
+    <dl>
+      <Term name="Distortion" class="mark-distortion">
+        "A stage is pushed past +{ceiling}, and a red lamp lights. Turning down anything after that stage only makes it quieter."
+      </Term>
+      <Term name="Hiss" class="mark-hiss">
+        "A weak signal is lifted too late, along with the desk’s own noise."
+      </Term>
+      <Term name="Feedback" class="mark-feedback">
+        "A microphone hears too much of itself from a speaker. It rings first, and then howls."
+      </Term>
+      <Term name="Change" class="mark-change">
+        "Something moves in a mix, and nobody asked for it. Keep each bar under the stage on its gray mark, or bring it to its green one."
+      </Term>
+    </dl>
+  </section>
+}
+
+view Term(name: Str, children: view(), ...div) {<div ...><dt>{name}</dt><dd>children()</dd></div>}
