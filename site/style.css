@@ -39,6 +39,7 @@ h2 { font-family: var(--font-heading) }
 .top [role="tablist"] { flex: 1; min-width: 0; border: 0; box-shadow: none }
 .best { color: var(--primary); font-size: 10px }
 .tools { display: flex; flex-wrap: wrap; gap: 4px; margin-left: auto }
+[role="tablist"] { flex-wrap: wrap; row-gap: 0 }
 [role="tabpanel"] { padding: 0 }
 
 .hall {
@@ -54,6 +55,7 @@ h2 { font-family: var(--font-heading) }
 
 @media (width < 760px) {
   .app { padding-inline: 8px }
+  .tools { margin-left: -8px }
 }
 
 @media (prefers-reduced-motion: reduce) {

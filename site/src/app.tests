@@ -86,3 +86,15 @@ test "the guide opens and closes" {
   tab.press("escape")
   expect not tab.is_visible("What can go wrong")
 }
+
+test "the desk and the debrief fit a phone, a tablet and a laptop" {
+  set_time_limit(2m)
+  tab = open_tab("/")
+  for width in [360, 800, 1280] {
+    tab.resize(width, 800)
+    expect not tab.overflows_horizontally(css("html"))
+    tab.click("Debrief")
+    expect not tab.overflows_horizontally(css("html"))
+    tab.click("Back to the desk")
+  }
+}

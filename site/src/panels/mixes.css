@@ -1,5 +1,5 @@
 .mixes { grid-area: mixes; display: grid; grid-template-columns: repeat(4, minmax(0, 1fr)); gap: 6px }
-.mix { display: grid; padding: 6px 4px 4px; border-top: 3px solid var(--color); border-radius: 4px 4px 12px 12px; background: var(--panel) }
+.mix { container-type: inline-size; display: grid; padding: 6px 4px 4px; border-top: 3px solid var(--color); border-radius: 4px 4px 12px 12px; background: var(--panel) }
 h2 { display: flex; align-items: center; justify-content: space-between; padding: 0 4px 2px; font: 700 12.5px var(--font-sans); white-space: nowrap }
 h2 small { color: var(--color); font-size: 11px }
 
@@ -13,6 +13,10 @@ h2 small { color: var(--color); font-size: 11px }
 .range { position: absolute; inset-block: -4px; border-radius: 2px; background: #ffffff26 }
 .range.is-asked-for { inset-block: -5px; background: #6fe08f45; box-shadow: 0 0 0 1px var(--good) }
 .level { font-variant-numeric: tabular-nums; text-align: right }
+
+@container (width < 140px) {
+  h2 small { display: none }
+}
 
 @media (width < 620px) {
   .mixes { grid-template-columns: 1fr 1fr }

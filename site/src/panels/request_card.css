@@ -1,7 +1,7 @@
 .request {
   grid-area: request;
   display: grid;
-  grid-template-columns: auto minmax(0, 1fr) minmax(0, 370px) auto;
+  grid-template-columns: auto minmax(0, 1fr) clamp(280px, 40vw - 210px, 380px) auto;
   align-items: center;
   gap: 8px 16px;
   min-height: 108px;
@@ -39,7 +39,9 @@ h2 { margin-block: 0 6px; font-size: 22px; font-weight: 400; line-height: 1.2; l
 @media (width < 760px) {
   .portrait { width: 48px; align-self: start }
   h2 { font-size: 18px }
-  .answer, .buttons { grid-column: 1 / -1 }
+  .wanted { display: contents }
+  .wanted > div { grid-column: span 2 }
+  .checklist, .answer, .buttons { grid-column: 1 / -1 }
   .buttons { flex-wrap: nowrap; width: auto }
   .buttons .primary { flex: 1 }
 }

@@ -25,8 +25,12 @@ h2 small { display: block; font: 700 12px var(--font-sans); letter-spacing: 0.04
 
 @media (width < 1240px) {
   .tracer { grid-template-columns: minmax(0, 1fr); padding-inline: 10px }
+
+  /* The desk is below this here, and shouldn't jump about as remarks come and go. */
+  .tracer .remarks { min-height: 2lh }
 }
 
 @media (width < 560px) {
   .path li { font-size: 10px }
+  .tracer .remarks { min-height: 4lh }
 }

@@ -15,7 +15,7 @@
 
 .socket { width: max(28px, 6cqw); height: max(28px, 6cqw); padding: 0; border: 0; background: none; box-shadow: none; touch-action: none }
 .socket:hover { background: #fff2 }
-.socket.fits { border: 2px solid var(--primary); animation: beckon 0.6s infinite alternate }
+.socket.fits { border: 2px solid var(--primary); box-shadow: 0 0 10px var(--primary); animation: beckon 0.6s infinite alternate }
 
 .prompt {
   position: absolute;
@@ -35,4 +35,4 @@
   .tag :global(svg) { display: none }
 }
 
-@keyframes beckon { to { box-shadow: 0 0 12px var(--primary) } }
+@keyframes beckon { to { opacity: 0.45 } }
