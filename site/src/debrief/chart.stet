@@ -1,6 +1,6 @@
 // A level diagram: one signal's level at each stage on its way to one listener.
 import ../decibels { signed }
-import ../panels/findings { Finding, findings }
+import ../panels/findings { Finding, findings, stage_label }
 import ../panels/tracer { Remarks }
 import ../rules/band { Listener, Source }
 import ../rules/path { Stage, loudness, probe }
@@ -50,7 +50,7 @@ pub view Chart(request: Request, rig: Rig, source: Source, listener: Listener) {
       role="img"
       aria-label="In decibels: {@spoken}"
     >
-      <Axes/>
+      <Axes rig={rig} listener={listener}/>
       <polygon class="hiss" points={hiss_area(@now)}/>
       for stage in Stage.all {
         <Highlight stage={stage} found={@found.filter(finding => finding.stage == stage)}/>
@@ -77,14 +77,14 @@ pub view Chart(request: Request, rig: Rig, source: Source, listener: Listener) {
   </figure>
 }
 
-view Axes() {
+view Axes(rig: Rig, listener: Listener) {
   <rect class="clip-zone" x={left} width={plot_width} height={y_of(ceiling)}/>
   for level in [ceiling, 0, -20, -40, -60] {
     <path class="rule" d="M {left} {y_of(level)} h {plot_width}"/>
     <text class="decibels" x={left - 6} y={y_of(level) + 4}>{signed(level)}</text>
   }
   for stage in Stage.all {
-    <text x={x_of(stage)} y={y_of(bottom_level) + 15}>{stage.label}</text>
+    <text x={x_of(stage)} y={y_of(bottom_level) + 15}>{stage_label(rig, listener, stage)}</text>
   }
 }
 

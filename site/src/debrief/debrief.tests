@@ -59,6 +59,7 @@ test "any move and any listener can be looked at, which leaves the desk alone" {
   tab.click("Voice Aux 3 send −12 → −6")
   expect levels(tab, "voice") == "−40 −40 0 0 0 −6 −6 −6 −6"
   expect levels(tab, "guitar") == "−34 −34 0 0 0"
+  expect tab.has_text(css("#chart-voice"), "No fader")
   tab.click("When it was asked")
   expect remarks(tab, "voice") == "It arrives at −12 dB, and sounds clean."
   tab.click("Back to the desk")

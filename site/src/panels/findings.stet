@@ -1,7 +1,7 @@
 // What there is to say about one signal, and the stage of its path that each remark belongs to.
 import ../rules/band { Listener, Source }
 import ../rules/faults { gain_before_feedback, rings }
-import ../rules/path { Gap, Stage, first_gap, loudness, probe }
+import ../rules/path { Gap, Stage, first_gap, follows_faders, loudness, probe }
 import ../rules/request { Fault, Request, Trouble }
 import ../rules/rig { Rig }
 import ../rules/signal { inaudible }
@@ -27,6 +27,11 @@ pub fn Mark.label(self) -> Text {
 }
 
 pub fn Finding.title(self) -> Text { "{@mark.label()} at {@stage.label}" }
+
+pub fn stage_label(rig: Rig, listener: Listener, stage: Stage) -> Text {
+  skips_fader = rig.bus_of(listener) is some(bus) and not follows_faders(rig, bus)
+  if stage == :fader and skips_fader { "No fader" } else { stage.label }
+}
 
 // The worst comes first.
 pub fn findings(request: Request, rig: Rig, source: Source, listener: Listener) -> List<Finding> {
@@ -66,7 +71,7 @@ fn explain(request: Request, rig: Rig, trouble: Trouble) -> Finding? {
     }
     :hiss => {
       signal = try probe(rig, source, listener, stage)
-      "It’s only {signal.level - signal.hiss} dB above the desk’s hiss there, and later controls lift both."
+      "It’s only {signal.level - signal.hiss} dB above its hiss there, and later controls lift both."
     }
     :change => "{describe_shift(request, rig, source, listener)}, and nobody asked for that."
   }

@@ -4,13 +4,12 @@ import ../following
 import ../rules/path { Stage, follows_faders, loudness, probe }
 import ../rules/round { Round }
 import ../rules/signal { inaudible }
-import ./findings { Finding, findings }
+import ./findings { Finding, findings, stage_label }
 
 pub view Tracer(round: Round) {
   live source = following.source
   live listener = following.listener
   live found = findings(round.request, round.rig, @source, @listener)
-  live skips_fader = round.rig.bus_of(@listener) is some(bus) and not follows_faders(round.rig, bus)
 
   <section class="tracer source-{@source.name}" aria-label="Signal path">
     <h2><small>"Following"</small>"{@source.label} to {@listener.speaker}"</h2>
@@ -32,9 +31,7 @@ pub view Tracer(round: Round) {
               "×"
             }
           </b>
-          <span>
-            if stage == :fader and @skips_fader { "No fader" } else { {stage.label} }
-          </span>
+          <span>{stage_label(round.rig, @listener, stage)}</span>
         </li>
       }
     </ol>
