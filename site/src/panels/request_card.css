@@ -8,7 +8,6 @@
   padding: 8px 14px;
   border-radius: 14px;
   background: var(--panel);
-  outline: none;
 }
 
 .portrait { width: 76px; border-radius: 50%; background: #8a4a55 }

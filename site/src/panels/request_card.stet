@@ -11,19 +11,9 @@ import ./wording { complaint, describe_goal, name_of }
 pub view RequestCard(round: Round) {
   live number = practice.session.finished.size + 1
   live total = practice.session.cues.size
-  live mood = if round.verdict == :refused {
-    Mood.doubtful
-  } else {
-    mood_of(round.rig, round.cue.asker)
-  }
 
-  <section
-    class="request verdict-{round.verdict.name}"
-    id="request"
-    aria-label="Request"
-    tabindex="-1"
-  >
-    <Portrait listener={round.cue.asker} mood={@mood}/>
+  <section class="request verdict-{round.verdict.name}" aria-label="Request">
+    <Portrait listener={round.cue.asker} mood={mood_of_asker(round)}/>
     <div class="wanted">
       <div aria-live="polite">
         <p class="asker">"{name_of(round.cue.asker)} · request {@number} of {@total}"</p>
@@ -34,6 +24,13 @@ pub view RequestCard(round: Round) {
     <Answer round={round} key={@number}/>
     <Buttons round={round} is_last={@number == @total}/>
   </section>
+}
+
+fn mood_of_asker(round: Round) -> Mood {
+  from_sound = mood_of(round.rig, round.cue.asker)
+  has_complained = round.verdict == :refused or not round.cue.mishaps.is_empty()
+  is_waiting = has_complained and round.verdict != :accepted
+  if from_sound == :happy and is_waiting { :doubtful } else { from_sound }
 }
 
 view Portrait(listener: Listener, mood: Mood) {

@@ -94,3 +94,11 @@ test "skipping asks first, and the next request hides its hint" {
   skip(tab)
   expect tab.texts(css(".asker")) == ["Mara · request 2 of 5"] and tab.count(css(".hint")) == 0
 }
+
+test "someone with a complaint doesn't smile until it's dealt with" {
+  tab = open_lesson("Lost signals")
+  expect tab.count(css(".portrait .mood-doubtful")) == 1
+  tab.click("Channel 3 mute")
+  tab.click("How’s that?")
+  expect tab.count(css(".portrait .mood-happy")) == 1
+}
