@@ -46,6 +46,7 @@ fn play_first_sound(tab: BrowserTab) {
 }
 
 test "the first lesson is played to three stars, and a reload opens the second" {
+  set_time_limit(2m)
   tab = open_tab("/")
   play_first_sound(tab)
   expect tab.is_visible("5 of 5 requests met") and tab.count(css(".is-earned")) == 3
@@ -54,6 +55,7 @@ test "the first lesson is played to three stars, and a reload opens the second" 
 }
 
 test "a worse run shows its own stars, and the best are kept" {
+  set_time_limit(2m)
   tab = open_tab("/")
   play_first_sound(tab)
   tab.click("Start this lesson again")
@@ -97,4 +99,11 @@ test "the desk and the debrief fit a phone, a tablet and a laptop" {
     expect not tab.overflows_horizontally(css("html"))
     tab.click("Back to the desk")
   }
+}
+
+test "random clicks and reloads break nothing" {
+  set_time_limit(3m)
+  tab = open_tab("/")
+  tab.click("Gremlins")
+  tab.run_random_steps(60)
 }

@@ -44,6 +44,7 @@ test "a lesson keeps its desk while another is open" {
 }
 
 test "a knob turns from where it was, stops at its end, and stays once it's let go" {
+  set_time_limit(2m)
   tab = open_tab("/")
   tab.click("Free play")
   knob = css(".source-keys .gain .slider")

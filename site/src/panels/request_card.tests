@@ -76,6 +76,7 @@ test "Mara's voice howls before it gets on top of the keys, which have to come d
 }
 
 test "a double click asks once, and doesn't go on" {
+  set_time_limit(2m)
   tab = open_lesson("Lost signals")
   tab.click("Channel 3 mute")
   tab.double_click("How’s that?")

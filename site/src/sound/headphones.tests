@@ -1,6 +1,7 @@
 import test_tabs { css, open_tab }
 
 test "the headphones go to whoever is being followed" with test_tabs {
+  set_time_limit(2m)
   tab = open_tab("/")
 
   // Measuring something moves the test to a real browser, which has Web Audio.

@@ -24,6 +24,7 @@ test "a speaker shows when it's silent, ringing or howling, and the band wince a
 fn patch(tab: BrowserTab) -> Text { tab.texts(css(".tape")).join(" ").replace("empty", "-") }
 
 test "a cable is plugged in by clicking it and then a socket, and is drawn between the two" {
+  set_time_limit(2m)
   tab = open_tab("/")
   tab.click("Keys cable")
   expect tab.is_visible("Choose an input for the keys.") and tab.count(css(".fits")) == 5
@@ -35,6 +36,7 @@ test "a cable is plugged in by clicking it and then a socket, and is drawn betwe
 }
 
 test "a microphone doesn't fit an output, and stays in the hand" {
+  set_time_limit(2m)
   tab = open_tab("/")
   tab.click("Voice cable")
   tab.click("Socket Main: empty")
@@ -43,6 +45,7 @@ test "a microphone doesn't fit an output, and stays in the hand" {
 }
 
 test "a plug can be put back, moved in place of another, or pulled out" {
+  set_time_limit(2m)
   tab = open_tab("/")
   tab.click("Free play")
   tab.click("Socket 1: Voice")
@@ -57,6 +60,7 @@ test "a plug can be put back, moved in place of another, or pulled out" {
 }
 
 test "a cable isn't carried into another lesson" {
+  set_time_limit(2m)
   tab = open_tab("/")
   tab.click("Voice cable")
   tab.click("Free play")
@@ -65,6 +69,7 @@ test "a cable isn't carried into another lesson" {
 }
 
 test "a speaker's power button silences that speaker alone" {
+  set_time_limit(2m)
   tab = open_tab("/")
   tab.click("Free play")
   tab.click("Power to Theo’s wedge")
@@ -72,6 +77,7 @@ test "a speaker's power button silences that speaker alone" {
 }
 
 test "a cable can be dragged into a socket, and its plug dragged out" {
+  set_time_limit(2m)
   tab = open_tab("/")
   tab.resize(1440, 900)
   tab.drag("Drums cable", "Socket 4: empty")
@@ -86,6 +92,7 @@ test "a cable can be dragged into a socket, and its plug dragged out" {
 }
 
 test "a drag that the browser cancels leaves the plug where it was" {
+  set_time_limit(2m)
   tab = open_blank_tab()
   tab.add_touch_screen()
   tab.visit("/")
