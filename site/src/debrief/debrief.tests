@@ -84,3 +84,28 @@ test "a lesson that's skipped through shows where each of its faults came in, an
   tab.click("Start this lesson again")
   expect tab.is_visible("Theo · request 1 of 3")
 }
+
+test "picking a move shows the listener that it troubled" {
+  tab = open_tab("/")
+  tab.click("More me")
+  tab.click("Channel 4 to Main")
+  tab.type("Channel 3 send to Aux 2", "0")
+  tab.click("Debrief")
+  tab.click(css(".act", text: "Keys Aux 2 send −5 → 0"))
+  expect tab.texts(css("#chart-keys h3")) == ["Keys to Theo’s wedge"]
+}
+
+test "requests are marked met, skipped or open, and the open one is shown first" {
+  tab = open_tab("/")
+  tab.click("Lost signals")
+  for button in [
+    "Channel 3 mute", "How’s that?", "Next request", "How’s that?", "Skip", "Skip it",
+  ] {
+    tab.click(button)
+  }
+
+  tab.click("Debrief")
+  expect tab.texts(css(".badge")) == ["met", "skipped", "open"]
+  expect tab.is_visible("1 of 5 requests met")
+  expect tab.has_text(css(".timeline h3"), "My guitar’s gone dead")
+}

@@ -60,3 +60,26 @@ test "a knob turns from where it was, stops at its end, and stays once it's let 
   tab.press("up")
   expect tab.value("Channel 3 gain") == "1"
 }
+
+test "a knob, a fader and a meter are drawn where their numbers say" {
+  tab = open_tab("/")
+  tab.click("Free play")
+  tab.type("Channel 1 send to Aux 1", "-15")
+  tab.type("Channel 1 gain", "22")
+  expect tab.attribute(css(".source-voice .bus-aux1 .pointer"), "transform") == "rotate(135)"
+  expect tab.attribute(css(".source-voice .fader-cap"), "style") == "bottom: 72%;"
+  expect tab.attribute(css(".source-voice .lights"), "style") == "height: 50%;"
+}
+
+test "a fader is let go when the browser cancels its drag" {
+  set_time_limit(2m)
+  tab = open_tab("/")
+  tab.resize(1440, 900)
+  fader = css(".strip.bus-main .slider")
+  tab.point_at(fader, 18, 40)
+  tab.pointer_down()
+  tab.point_at(fader, 18, 70)
+  tab.fire_event(fader, "pointercancel")
+  tab.point_at(fader, 18, 100)
+  expect tab.value("Main master") == "-10"
+}

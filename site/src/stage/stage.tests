@@ -103,3 +103,10 @@ test "a drag that the browser cancels leaves the plug where it was" {
   tab.cancel_touch()
   expect tab.count(css(".prompt")) == 0 and patch(tab).starts_with("Voice")
 }
+
+test "only the musicians who hear a distorted sound frown at it" {
+  tab = open_tab("/")
+  tab.click("Free play")
+  tab.type("Channel 4 gain", "39")
+  expect tab.count(css(".stage .mood-doubtful")) == 2 and tab.count(css(".stage .mood-happy")) == 1
+}
