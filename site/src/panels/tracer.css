@@ -14,7 +14,7 @@ h2 small { display: block; font: 700 12px var(--font-sans); letter-spacing: 0.04
 
 .path { display: flex; margin: 0; padding: 0; list-style: none }
 .path li { position: relative; display: grid; flex: 1; justify-items: center; gap: 2px; min-width: 0; margin: 0; font-size: 12px; white-space: nowrap }
-.path li + li::before { content: ""; position: absolute; top: 15px; right: 50%; width: 100%; border-top: 3px solid var(--color) }
+.path li:not(:last-child)::before { content: ""; position: absolute; top: 15px; left: 50%; width: 100%; border-top: 3px solid var(--color) }
 .path b { z-index: 1; width: 33px; border: 2px solid var(--color); border-radius: 50%; background: var(--panel); line-height: 29px; text-align: center }
 .path .is-dark { --color: #4a4145; color: var(--muted-foreground) }
 .path .is-distorted { --color: var(--distortion) }
