@@ -83,3 +83,44 @@ test "a fader is let go when the browser cancels its drag" {
   tab.point_at(fader, 18, 100)
   expect tab.value("Main master") == "-10"
 }
+
+// No two are given the same position, so one that's wired to another's setting shows.
+test "each knob and fader keeps a setting of its own" {
+  set_time_limit(2m)
+  tab = open_tab("/")
+  var expected = List<Text>()
+  for channel in 1..=5 {
+    tab.type("Channel {channel} gain", "{channel}")
+    expected.push("+{channel}")
+    for control in ["send to Aux 1", "send to Aux 2", "send to Aux 3", "fader"] {
+      tab.type("Channel {channel} {control}", "-{expected.size}")
+      expected.push("−{expected.size}")
+    }
+  }
+
+  for bus in ["Aux 1", "Aux 2", "Aux 3", "Main"] {
+    tab.type("{bus} master", "-{expected.size}")
+    expected.push("−{expected.size}")
+  }
+
+  expect tab.texts(css(".desk .setting")) == expected
+}
+
+test "each switch turns itself on and off, and no other" {
+  set_time_limit(2m)
+  var labels: List<Text> = ["Main mute"]
+  for channel in 1..=5 {
+    labels += ["Channel {channel} 48V", "Channel {channel} mute", "Channel {channel} to Main"]
+  }
+
+  for aux in 1..=3 { labels += ["Aux {aux} post-fader", "Aux {aux} mute"] }
+
+  tab = open_tab("/")
+  pressed = css(`.desk [aria-pressed="true"]`)
+  for label in labels {
+    tab.click(label)
+    expect tab.attribute(pressed, "aria-label") == label and tab.count(pressed) == 1
+    tab.click(label)
+    expect tab.count(pressed) == 0
+  }
+}

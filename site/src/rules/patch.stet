@@ -25,6 +25,10 @@ pub fn Patch.plug(edit self, cable: Cable, socket: Socket?) {
     }
   }
 
+  claim every other: Cable {
+    if other != cable and (old self).socket_of(other) == socket { @socket_of(other) is none }
+  }
+
   if @sockets.find(socket) is some(other) { @sockets[other] = none }
   @sockets[cable] = socket
 }
