@@ -38,6 +38,17 @@ pub proof fn reaches_exactly_what_is_connected(rig: Rig, source: Source, listene
   })
 }
 
+// The claims about clipped inputs start from this meter, so it mustn't miss one.
+pub proof fn an_input_meter_tells_the_truth(rig: Rig, source: Source, channel: Channel) {
+  require rig.channel_of(source) == channel
+
+  spec peak = source.level + rig.strips[channel].gain
+  claim (input_meter(rig, source) is not none) == feeds_channel(rig, source, channel)
+  claim if input_meter(rig, source) is some(meter) {
+    meter.level == min(peak, 12) and meter.is_clipping == (peak > 12)
+  }
+}
+
 // An input clips above +12 dB, and every later stage carries at least what was clipped there.
 pub proof fn input_distortion_is_carried_on(
   rig: Rig,

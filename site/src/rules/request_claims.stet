@@ -1,5 +1,6 @@
 // The harm that a met request never does, whatever it asked for.
 import ./band { Listener, Source }
+import ./faults { distorts, feeds_back, hisses }
 import ./path { arrival, input_meter, loudness }
 import ./request { Request, Trouble }
 import ./rig { Rig }
@@ -27,4 +28,20 @@ pub proof fn nobody_is_left_with_a_clipped_input(
   claim arrival(rig, source, listener) is none
 
   prove not request.has_trouble(rig, Trouble { fault: :distortion, source, listener })
+}
+
+pub proof fn nobody_is_left_with_a_fault(
+  request: Request,
+  rig: Rig,
+  source: Source,
+  listener: Listener,
+) {
+  require request.is_met(rig)
+  claim not feeds_back(rig, source, listener)
+  claim not distorts(rig, source, listener)
+  claim not hisses(rig, source, listener)
+
+  prove not request.has_trouble(rig, Trouble { fault: :feedback, source, listener })
+  prove not request.has_trouble(rig, Trouble { fault: :distortion, source, listener })
+  prove not request.has_trouble(rig, Trouble { fault: :hiss, source, listener })
 }
