@@ -27,6 +27,8 @@ pub fn gain_before_feedback(rig: Rig, source: Source, listener: Listener) -> Int
 }
 
 pub fn feeds_back(rig: Rig, source: Source, listener: Listener) -> Bool {
+  claim never panics
+
   gain_before_feedback(rig, source, listener) is some(spare) and spare <= 0
 }
 
@@ -36,10 +38,14 @@ pub fn rings(rig: Rig, source: Source, listener: Listener) -> Bool {
 
 // Distortion counts however quiet it has been made.
 pub fn distorts(rig: Rig, source: Source, listener: Listener) -> Bool {
+  claim never panics
+
   arrival(rig, source, listener) is some(heard) and heard.is_distorted()
 }
 
 pub fn hisses(rig: Rig, source: Source, listener: Listener) -> Bool {
+  claim never panics
+
   heard = arrival(rig, source, listener) else return false
   heard.is_noisy() and min(heard.level, heard.hiss) > inaudible
 }

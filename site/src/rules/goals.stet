@@ -17,6 +17,8 @@ pub type Goal =
   | any_mix(listener: Listener)
 
 pub fn Goal.is_reached(self, rig: Rig) -> Bool {
+  claim never panics
+
   match self {
     :good_input(source) =>
       input_meter(rig, source) is some(meter) and meter.level.abs() <= input_leeway

@@ -95,12 +95,16 @@ fn after_send(rig: Rig, source: Source, bus: Bus) -> Signal {
 
 // The level at which a source goes into a bus, if it does.
 pub fn sent_level(rig: Rig, source: Source, bus: Bus) -> Int? {
+  claim never panics
+
   sent = after_send(rig, source, bus) catch _ { return none }
   sent.level
 }
 
 // All that's sent to a bus, added up, before the bus clips it. An empty bus has only its hiss.
 pub fn mix_load(rig: Rig, bus: Bus) -> Int {
+  claim never panics
+
   added_to(mix_hiss, Source.all.map(source => sent_level(rig, source, bus)))
 }
 
@@ -142,6 +146,8 @@ fn at_speaker(rig: Rig, source: Source, listener: Listener) -> Signal {
 
 // The signal that leaves a stage on its way to a listener, if it gets that far.
 pub fn probe(rig: Rig, source: Source, listener: Listener, stage: Stage) -> Signal? {
+  claim never panics
+
   match stage {
     :source => at_source(source)
     :cable => after_cable(rig, source)
@@ -159,6 +165,8 @@ pub fn probe(rig: Rig, source: Source, listener: Listener, stage: Stage) -> Sign
 
 // What comes out of a listener's speaker.
 pub fn arrival(rig: Rig, source: Source, listener: Listener) -> Signal? {
+  claim never panics
+
   probe(rig, source, listener, :speaker)
 }
 
@@ -171,6 +179,7 @@ pub fn first_gap(rig: Rig, source: Source, listener: Listener) -> Gap? {
 
 // How loud a source is to a listener. All that's too quiet to hear counts as the same.
 pub fn loudness(rig: Rig, source: Source, listener: Listener) -> Int {
+  claim never panics
   claim match arrival(rig, source, listener) {
     some(heard) if heard.level > inaudible => result == heard.level
     else => result == inaudible
@@ -184,6 +193,8 @@ pub data Reading { level: Int, is_clipping: Bool }
 
 // A channel's meter is straight after its gain, so neither the mute nor the fader moves it.
 pub fn input_meter(rig: Rig, source: Source) -> Reading? {
+  claim never panics
+
   input = after_gain(rig, source) catch _ { return none }
   Reading { level: input.level, is_clipping: input.is_distorted() }
 }

@@ -23,6 +23,7 @@ pub table Fault | label: Str {
 pub data Trouble { fault: Fault, source: Source, listener: Listener }
 
 pub fn Request.is_met(self, rig: Rig) -> Bool {
+  claim never panics
   spec is_clean = every trouble: Trouble { not @has_trouble(rig, trouble) }
   claim result == (is_clean and every goal in @goals { goal.is_reached(rig) })
 
@@ -44,6 +45,8 @@ fn possible_troubles() -> List<Trouble> {
 }
 
 pub fn Request.has_trouble(self, rig: Rig, trouble: Trouble) -> Bool {
+  claim never panics
+
   Trouble { fault, source, listener } = trouble
   match fault {
     :feedback => feeds_back(rig, source, listener)
