@@ -16,3 +16,12 @@ pub table Listener | label: Str | speaker: Str {
   keyboardist      | "Theo"     | "Theo’s wedge"
   drummer          | "Dev"      | "Dev’s wedge"
 }
+
+// One source in one listener's mix.
+pub data Part { source: Source, listener: Listener }
+
+pub fn all_parts() -> List<Part> {
+  claim every part: Part { result.has(part) }
+
+  Listener.all.flat_map(listener => Source.all.map(source => Part { source, listener }))
+}

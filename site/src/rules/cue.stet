@@ -1,5 +1,6 @@
 // A request as it's written in a lesson, before it's known how the desk will be set by then.
-import ./band { Listener, Source }
+import ./band { Listener, Part, Source, all_parts }
+import ./cue_claims { is_granted, mentions, rise }
 import ./goals { Goal }
 import ./mishap { Mishap }
 import ./path { loudness }
@@ -29,30 +30,59 @@ pub data Cue {
 }
 
 pub fn Cue.request(self, rig: Rig) -> Request {
+  // The tolerance is lifted from the parts that the wishes mention, and from no others.
+  claim every part: Part {
+    result.frees(part.source, part.listener)
+      == any wish in @wishes { mentions(wish, rig, result.before, part) }
+  }
+
+  claim every now: Rig {
+    (every goal in result.goals { goal.is_reached(now) })
+      == (every wish in @wishes { is_granted(wish, rig, result.before, now) })
+  }
+
   var before = rig
   for mishap in @mishaps { before = mishap.strike(before) }
   Request { before, goals: @wishes.flat_map(wish => wish.goals(rig, before)) }
 }
 
 fn Wish.goals(self, unharmed: Rig, rig: Rig) -> List<Goal> {
+  claim every part: Part {
+    (any goal in result { goal.frees(part.source, part.listener) })
+      == mentions(self, unharmed, rig, part)
+  }
+
+  claim every now: Rig {
+    (every goal in result { goal.is_reached(now) }) == is_granted(self, unharmed, rig, now)
+  }
+
   match self {
     :goal(goal) => [goal]
     :more(source, listener) => [moved(rig, source, listener, least_step, greatest_step)]
     :less(source, listener) => [moved(rig, source, listener, -greatest_step, -least_step)]
-    :as_it_was => repairs(unharmed, rig)
+    :as_it_was => repairs(unharmed, spoiled_parts(unharmed, rig))
   }
 }
 
-fn repairs(unharmed: Rig, harmed: Rig) -> List<Goal> {
-  var goals = List<Goal>()
-  for listener in Listener.all {
-    for source in Source.all {
-      if loudness(harmed, source, listener) == loudness(unharmed, source, listener) { continue }
-      goals.push(moved(unharmed, source, listener, -tolerance, tolerance))
-    }
+fn spoiled_parts(unharmed: Rig, harmed: Rig) -> List<Part> {
+  claim every part: Part { result.has(part) == (rise(unharmed, harmed, part) != 0) }
+
+  all_parts().filter(part => {
+    loudness(harmed, part.source, part.listener) != loudness(unharmed, part.source, part.listener)
+  })
+}
+
+fn repairs(unharmed: Rig, parts: [Part]) -> List<Goal> {
+  claim every part: Part {
+    (any goal in result { goal.frees(part.source, part.listener) }) == parts.has(part)
   }
 
-  goals
+  claim every now: Rig {
+    (every goal in result { goal.is_reached(now) })
+      == (every part in parts { -2 <= rise(unharmed, now, part) <= 2 })
+  }
+
+  parts.map(part => moved(unharmed, part.source, part.listener, -tolerance, tolerance))
 }
 
 // A goal for a level that's from `low` to `high` decibels above where it is in `rig`.

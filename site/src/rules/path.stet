@@ -180,6 +180,7 @@ pub fn first_gap(rig: Rig, source: Source, listener: Listener) -> Gap? {
 // How loud a source is to a listener. All that's too quiet to hear counts as the same.
 pub fn loudness(rig: Rig, source: Source, listener: Listener) -> Int {
   claim never panics
+  claim inaudible <= result <= ceiling
   claim match arrival(rig, source, listener) {
     some(heard) if heard.level > inaudible => result == heard.level
     else => result == inaudible

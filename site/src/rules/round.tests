@@ -29,6 +29,23 @@ test "a repair asks for just the levels that the mishap changed" {
   ]
 }
 
+test "a repair that names all four listeners still holds each of them to 2 dB" {
+  step = each(-3..=3)
+  var round = round_for(:as_it_was, mishaps: [:muted(:voice)])
+  round.act(:change(:mute(0, false)))
+  nudges: List<Change> = [
+    :fader(0, -4 + step),
+    :send(0, :aux1, -6 + step),
+    :send(0, :aux2, -10 + step),
+    :send(0, :aux3, -12 + step),
+    :send(2, :aux3, -11 + step),
+  ]
+
+  round.act(:change(each(nudges)))
+  round.ask()
+  expect (round.verdict == :accepted) == (-2 <= step <= 2)
+}
+
 test "touching the desk withdraws a verdict, unless nothing moves" {
   var round = played([:send(0, :aux3, -6)])
   round.ask()

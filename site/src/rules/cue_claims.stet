@@ -1,0 +1,106 @@
+// What it takes to meet a request, stated from the musician's wishes and not from the goals that
+// they're turned into. `unharmed` is the rig before a cue's mishaps, and `asked` is the rig after.
+import ./band { Part }
+import ./cue { Cue, Wish }
+import ./faults { distorts, feeds_back, hisses }
+import ./path { input_meter, loudness }
+import ./request { Trouble }
+import ./rig { Rig }
+
+// How much louder a part is on the second rig than on the first.
+pub spec fn rise(from: Rig, to: Rig, part: Part) -> Int {
+  loudness(to, part.source, part.listener) - loudness(from, part.source, part.listener)
+}
+
+pub spec fn mentions(wish: Wish, unharmed: Rig, asked: Rig, part: Part) -> Bool {
+  match wish {
+    :more(source, listener) | :less(source, listener) | :goal(:level(source, listener, _, _)) =>
+      part.source == source and part.listener == listener
+    :goal(:on_top(top, under, listener)) =>
+      (part.source == top or part.source == under) and part.listener == listener
+    :goal(:any_mix(listener)) => part.listener == listener
+    :goal(:good_input(_)) => false
+    :as_it_was => rise(unharmed, asked, part) != 0
+  }
+}
+
+pub spec fn is_granted(wish: Wish, unharmed: Rig, asked: Rig, now: Rig) -> Bool {
+  match wish {
+    :more(source, listener) => 4 <= rise(asked, now, Part { source, listener }) <= 8
+    :less(source, listener) => {
+      drop = -rise(asked, now, Part { source, listener })
+      drop <= 8 and (drop >= 4 or loudness(now, source, listener) == -40)
+    }
+    :goal(:level(source, listener, low, high)) => low <= loudness(now, source, listener) <= high
+    :goal(:on_top(top, under, listener)) =>
+      -24 <= loudness(now, under, listener) <= loudness(now, top, listener) - 6
+    :goal(:any_mix(_)) => true
+    :goal(:good_input(source)) => input_meter(now, source) is some(meter) and -6 <= meter.level <= 6
+    :as_it_was => every part: Part {
+      rise(unharmed, asked, part) == 0 or -2 <= rise(unharmed, now, part) <= 2
+    }
+  }
+}
+
+spec fn is_mentioned(cue: Cue, unharmed: Rig, part: Part) -> Bool {
+  any wish in cue.wishes { mentions(wish, unharmed, cue.request(unharmed).before, part) }
+}
+
+pub proof fn a_met_request_grants_every_wish(cue: Cue, unharmed: Rig, now: Rig) {
+  spec request = cue.request(unharmed)
+
+  require request.is_met(now)
+
+  claim every wish in cue.wishes { is_granted(wish, unharmed, request.before, now) }
+}
+
+// This covers the other listeners, and the rest of the asker's own mix.
+pub proof fn the_unmentioned_stays_put(cue: Cue, unharmed: Rig, now: Rig, part: Part) {
+  spec request = cue.request(unharmed)
+
+  require request.is_met(now) and not is_mentioned(cue, unharmed, part)
+
+  claim -2 <= rise(request.before, now, part) <= 2
+
+  spec change = Trouble { fault: :change, source: part.source, listener: part.listener }
+  prove not request.has_trouble(now, change)
+}
+
+// However many mixes the mishaps spoiled, nobody can tell afterward that they happened.
+pub proof fn a_repair_restores_every_mix(cue: Cue, unharmed: Rig, now: Rig, part: Part) {
+  require cue.wishes.has(:as_it_was)
+  require every wish in cue.wishes { wish is :as_it_was | :goal(:good_input(_)) }
+  require cue.request(unharmed).is_met(now)
+  claim -2 <= rise(unharmed, now, part) <= 2
+
+  spec request = cue.request(unharmed)
+  spec asked = request.before
+  spec change = Trouble { fault: :change, source: part.source, listener: part.listener }
+  prove not request.has_trouble(now, change)
+  prove is_granted(:as_it_was, unharmed, asked, now)
+  prove request.frees(part.source, part.listener) == (rise(unharmed, asked, part) != 0)
+  prove rise(unharmed, asked, part) == 0 or -2 <= rise(unharmed, now, part) <= 2
+  prove rise(unharmed, asked, part) != 0 or -2 <= rise(asked, now, part) <= 2
+}
+
+// The claims above would also hold if every answer were refused.
+pub proof fn a_harmless_answer_is_accepted(cue: Cue, unharmed: Rig, now: Rig) {
+  spec request = cue.request(unharmed)
+
+  require every wish in cue.wishes { is_granted(wish, unharmed, request.before, now) }
+  require every part: Part {
+    (is_mentioned(cue, unharmed, part) or -2 <= rise(request.before, now, part) <= 2)
+      and not feeds_back(now, part.source, part.listener)
+      and not distorts(now, part.source, part.listener)
+      and not hisses(now, part.source, part.listener)
+  }
+
+  claim request.is_met(now)
+
+  prove every goal in request.goals { goal.is_reached(now) }
+  prove every trouble: Trouble { not request.has_trouble(now, trouble) } by {
+    spec part = Part { source: trouble.source, listener: trouble.listener }
+    prove request.frees(part.source, part.listener) == is_mentioned(cue, unharmed, part)
+    cases trouble.fault
+  }
+}
