@@ -21,11 +21,14 @@ pub type Round {
   pub readonly verdict: Verdict = :not_asked,
   pub readonly was_ever_refused: Bool = false,
 }
+  claim identical(@request, @cue.request(@unharmed))
   claim if @verdict == :accepted { @request.is_met(@rig) }
   claim if @verdict == :refused { not @request.is_met(@rig) }
 
 pub fn Round.new(cue: Cue, rig: Rig) -> Round {
   claim identical(result.request.before, result.rig)
+  claim identical(result.cue, cue) and identical(result.unharmed, rig)
+  claim result.verdict == :not_asked
 
   request = cue.request(rig)
   Round { cue, unharmed: rig, rig: request.before, request }
@@ -34,6 +37,11 @@ pub fn Round.new(cue: Cue, rig: Rig) -> Round {
 pub fn Round.act(edit self, act: Act) {
   // No move shifts the levels that the tolerance is measured from.
   claim identical(@request, old @request)
+  claim identical(@cue, old @cue) and identical(@unharmed, old @unharmed)
+  claim match act {
+    :change(change) => @rig == (old @rig).changed(change)
+    :start_again => @rig == @request.before
+  }
 
   after = match act {
     :change(change) => @rig.changed(change)
@@ -79,6 +87,7 @@ pub fn Round.rig_after(self, count: Size) -> Rig {
 pub fn Round.ask(edit self) {
   claim @verdict == if @request.is_met(@rig) { :accepted } else { :refused }
   claim identical(@rig, old @rig) and identical(@request, old @request)
+  claim identical(@cue, old @cue) and identical(@unharmed, old @unharmed)
 
   if @request.is_met(@rig) {
     @verdict = :accepted

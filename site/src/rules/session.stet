@@ -9,24 +9,66 @@ pub type Session {
   // It's none once the last request is over.
   pub readonly current: Round?,
 }
+  // The requests come in order, and none is left out.
+  claim match @current {
+    some(round) => @finished.size < @cues.size and identical(round.cue, @cues[@finished.size])
+    none => @finished.size == @cues.size
+  }
+  // Each request starts from the rig that the one before it left.
+  claim if @current is some(round) and @finished.last() is some(previous) {
+    identical(round.unharmed, left_by(previous))
+  }
+
+// A request that's met leaves the rig that met it, and any other leaves the rig that it found.
+spec fn left_by(round: Round) -> Rig {
+  match round.verdict {
+    :accepted => round.rig
+    :refused | :not_asked => round.unharmed
+  }
+}
 
 pub fn Session.new(cues: [Cue], rig: Rig) -> Session {
+  claim result.cues == cues and result.finished.is_empty()
+  claim if result.current is some(round) { identical(round.unharmed, rig) }
+
   Session { cues, current: round_at(cues, 0, rig) }
 }
 
 fn round_at(cues: [Cue], index: Size, rig: Rig) -> Round? { Round(try cues.get(index), rig) }
 
 pub fn Session.act(edit self, act: Act) {
+  claim identical(self, Session { ..old self, current: @current })
+  claim if old @current is some(was) {
+    @current?.rig == match act {
+      :change(change) => was.rig.changed(change)
+      :start_again => was.request.before
+    }
+  }
+
   if edit @current is some(round) { round.act(act) }
 }
 
 pub fn Session.ask(edit self) {
+  claim identical(self, Session { ..old self, current: @current })
+  claim if old @current is some(was) {
+    @current?.rig == was.rig and (@current?.verdict == :accepted) == was.request.is_met(was.rig)
+  }
+
   if edit @current is some(round) { round.ask() }
 }
 
 // Goes on to the next request. One that wasn't accepted is skipped, and both its mishaps and its
 // moves are undone, so that the next doesn't inherit its faults.
 pub fn Session.move_on(edit self) {
+  claim match old @current {
+    some(round) => identical(@finished, old @finished + [round]) and identical(@cues, old @cues)
+    none => identical(self, old self)
+  }
+
+  claim if @current is some(next) {
+    identical(next.rig, next.request.before) and next.verdict == :not_asked
+  }
+
   round = @current.take() else return
   rig = if round.verdict == :accepted { copy round.rig } else { copy round.unharmed }
   @finished.push(round)
@@ -48,6 +90,10 @@ pub table Star | label: Str {
 
 // Skipping a request is no way to earn any of them.
 pub fn Session.has_earned(self, star: Star) -> Bool {
+  claim if result {
+    every round in @finished { round.verdict == :accepted }
+  }
+
   if @met_count() < @cues.size { return false }
   match star {
     :complete => true
