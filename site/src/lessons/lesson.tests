@@ -1,5 +1,6 @@
 import ../rules/band { Listener, Source }
-import ../rules/desk { Aux, Bus, Channel, Strip }
+import ../rules/desk { Aux, Bus, Channel, Strip, Volume }
+import ../rules/path { loudness }
 import ../rules/request { Fault }
 import ../rules/rig { Change }
 import ../rules/round { Round }
@@ -85,6 +86,41 @@ test "Feedback howls when it says so, and can be done as its hints say" {
   ])
 
   expect faults == [[:feedback], [], [], [:feedback]]
+}
+
+// The request that follows these answers.
+fn round_after(lesson: Lesson, answers: [List<Change>]) -> Round {
+  var session = lesson.start(0)
+  for changes in answers {
+    for change in changes { session.act(:change(change)) }
+    session.ask()
+    expect session.current?.verdict == :accepted
+    session.move_on()
+  }
+
+  session.current else panic("the lesson is over")
+}
+
+// The keys peak at this level on their meter, and everyone hears them as on the working rig.
+fn keys_peaking_at(peak: Int) -> List<Change> {
+  sends: [Volume; 3] = [-9 - peak, -5 - peak, -11 - peak]
+  set_strip(2, Strip { gain: 16 + peak, fader: -8 - peak, sends, is_in_main: true })
+}
+
+test "Theo's wedge crackles wherever the keys' gain was accepted" {
+  peak = each(-6..=6)
+  round =
+    round_after(:fuzz_and_hiss, [keys_peaking_at(peak), set_strip(1, working_rig().strips[1])])
+  expect opening_faults(round) == [:distortion] and round.unharmed.strips[2].gain == 16 + peak
+}
+
+test "the keys drown Mara even if their gain and her master were left low" {
+  low_master: List<Change> = [
+    :master_fader(:aux1, -8), :send(0, :aux1, 4), :send(1, :aux1, -4), :send(2, :aux1, 5),
+  ]
+  round = round_after(:feedback, [keys_peaking_at(-6) + low_master])
+  expect loudness(round.rig, :keys, :singer) > loudness(round.rig, :voice, :singer)
+  expect not round.request.is_met(round.rig)
 }
 
 fn set_strip(channel: Channel, strip: Strip) -> List<Change> {

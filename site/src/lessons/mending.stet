@@ -69,7 +69,7 @@ pub fn fuzz_and_hiss() -> List<Cue> {
       asker: :keyboardist,
       words: "I turned myself up a tiny bit while you were out. Now everything in my wedge crackles.",
       wishes: [:as_it_was],
-      mishaps: [:send_moved(:keys, :keyboardist, 10), :master_moved(:keyboardist, 6)],
+      mishaps: [:master_moved(:keyboardist, 6), :turned_up(:keys, :keyboardist, 16)],
       hint: "No input is clipping, but one output is. He has touched a master and a send.",
       moral: "When a mix is overloaded, everything in it distorts, even the quiet parts.",
     },
@@ -90,7 +90,7 @@ pub fn feedback() -> List<Cue> {
       asker: :singer,
       words: "Now the keys are drowning me. I need my voice well on top of them.",
       wishes: [:goal(:on_top(:voice, :keys, :singer))],
-      mishaps: [:send_moved(:keys, :singer, 1)],
+      mishaps: [:turned_up(:keys, :singer, 1)],
       hint: "Her voice will howl before it gets on top. What else could you change?",
       moral: "When someone wants more of one thing, try less of another.",
     },
@@ -135,7 +135,7 @@ pub fn gremlins() -> List<Cue> {
       asker: :keyboardist,
       words: "I can see that Mara’s singing, and Dev keeps wincing.",
       wishes: [:as_it_was],
-      mishaps: [:send_moved(:voice, :keyboardist, off), :send_moved(:voice, :drummer, 3)],
+      mishaps: [:send_moved(:voice, :keyboardist, off), :turned_up(:voice, :drummer, 3)],
       hint: "Look down the voice’s sends.",
       moral: "If one sound is wrong in only some wedges, look at its sends.",
     },

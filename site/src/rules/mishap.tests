@@ -46,6 +46,15 @@ test "a mix that's made post-fader sounds the same until a fader moves" {
   expect loudness(rig.changed(:fader(2, -3)), :keys, :drummer) == -6
 }
 
+test "a part that's turned up changes alone, even past its send's travel, and never goes down" {
+  level = each(-20..=2)
+  rig = working_rig().changed(:master_fader(:aux2, -10))
+  var expected = mixes(rig)
+  expected[Int(Listener.keyboardist)][Int(Source.keys)] = max(level, -15)
+  struck = Mishap.turned_up(:keys, :keyboardist, i8(level)).strike(rig)
+  expect mixes(struck) == expected and struck.strips[2].gain == 16 + max(level, 0)
+}
+
 test "swapped speakers each get the other's output" {
   rig = Mishap.speakers_swapped(:singer, :drummer).strike(working_rig())
   expect rig.bus_of(:singer) == :aux3 and rig.bus_of(:drummer) == :aux1
