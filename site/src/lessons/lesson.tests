@@ -165,4 +165,20 @@ test "in any drill, each of five different gremlins does harm that can be mended
   expect Set.of(session.finished.map(round => "{round.cue.words}")).size == 5
 }
 
+fn every_cue() -> List<Cue> {
+  Lesson.all.filter(lesson => lesson.has_stars).flat_map(lesson => lesson.start(0).cues)
+    + mending.gremlins()
+}
+
+test "every request is fair on the rig that it was written for" {
+  cue = each(every_cue())
+  expect cue.is_fair(cue.fresh_rig)
+}
+
+test "every request with a mishap says what's wrong, and that wasn't wrong before" {
+  cue = each(every_cue())
+  expect cue.symptoms.is_empty() == cue.mishaps.is_empty()
+  expect not cue.symptoms.any(symptom => symptom.shows(cue.fresh_rig, cue.fresh_rig))
+}
+
 test "drills differ" { expect drill(1) != drill(2) }

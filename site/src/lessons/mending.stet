@@ -1,6 +1,9 @@
 // The requests of the lessons about faults. Each of these first breaks a rig that was working.
+import ../rules/band { Source }
 import ../rules/cue { Cue }
 import ../rules/desk { off }
+import ../rules/setups { working_rig }
+import ../rules/symptom { Symptom }
 
 pub fn lost_signals() -> List<Cue> {
   [
@@ -9,6 +12,7 @@ pub fn lost_signals() -> List<Cue> {
       words: "I’m playing, honestly! Can anyone hear the keys?",
       wishes: [:as_it_was],
       mishaps: [:muted(:keys)],
+      symptoms: [:lost(:keys, :keyboardist, :muted)],
       hint: "The keys’ meter is moving, so they reach the desk. Look for a switch that cuts them out of every mix.",
       moral: "If one sound is lost everywhere and its meter still moves, look at its channel.",
     },
@@ -17,6 +21,7 @@ pub fn lost_signals() -> List<Cue> {
       words: "The drums have dropped out of the big speakers, though the band seem happy.",
       wishes: [:as_it_was],
       mishaps: [:out_of_main(:drums)],
+      symptoms: [:lost(:drums, :audience, :not_in_main)],
       hint: "Click Drums under Audience to follow that signal, and see how far it gets.",
       moral: "If one sound is lost in one mix, look at where its channel joins that mix.",
     },
@@ -25,6 +30,7 @@ pub fn lost_signals() -> List<Cue> {
       words: "My guitar’s gone dead, and the cable looks fine to me.",
       wishes: [:as_it_was],
       mishaps: [:phantom_off(:guitar)],
+      symptoms: [:lost(:guitar, :singer, :no_phantom)],
       hint: "Its meter is dark, so the fault is before the gain. What does a condenser microphone need?",
       moral: "If the meter is dark, no fader will help. Look at the microphone, its power and its cable.",
     },
@@ -33,6 +39,7 @@ pub fn lost_signals() -> List<Cue> {
       words: "I moved my stool, and now my wedge has nothing in it at all.",
       wishes: [:as_it_was],
       mishaps: [:speaker_pulled(:drummer), :speaker_off(:drummer)],
+      symptoms: [:lost(:drums, :drummer, :speaker_unplugged)],
       hint: "One output’s meter is moving with nothing plugged into it. And there may be more than one gap.",
       moral: "If a whole mix is lost and its meter still moves, look at the speaker and its cable.",
     },
@@ -41,6 +48,7 @@ pub fn lost_signals() -> List<Cue> {
       words: "Someone ran the tea trolley over that fat cable, and now I’ve no voice!",
       wishes: [:as_it_was],
       mishaps: [:line_broken(:voice)],
+      symptoms: [:lost(:voice, :singer, :broken_line)],
       hint: "That socket’s line to the desk is broken. Move the voice to the spare socket, and copy its old channel’s settings.",
       moral: "Keep a spare channel. Moving a cable is quicker than mending one.",
     },
@@ -54,6 +62,7 @@ pub fn fuzz_and_hiss() -> List<Cue> {
       words: "My piano sounds like a wasp in a tin. It’s the right volume, just horrible.",
       wishes: [:goal(:good_input(:keys)), :as_it_was],
       mishaps: [:gain_hidden(:keys, 19)],
+      symptoms: [:distorted(:keys, :keyboardist)],
       hint: "The input is clipping, and no fader can undo that. Lower the gain, and then raise the fader and the sends to where everyone had them.",
       moral: "Distortion can only be cured where it comes in. Later controls just make it quieter.",
     },
@@ -62,6 +71,7 @@ pub fn fuzz_and_hiss() -> List<Cue> {
       words: "Is it raining? There’s a hiss all over the guitar.",
       wishes: [:goal(:good_input(:guitar)), :as_it_was],
       mishaps: [:gain_hidden(:guitar, -18)],
+      symptoms: [:hissing(:guitar, :audience)],
       hint: "The gain is far too low. Pull down the guitar’s fader and sends first, or it will howl when you raise the gain.",
       moral: "Only the gain lifts a sound clear of the desk’s hiss. A fader lifts both together.",
     },
@@ -70,6 +80,7 @@ pub fn fuzz_and_hiss() -> List<Cue> {
       words: "I turned myself up a tiny bit while you were out. Now everything in my wedge crackles.",
       wishes: [:as_it_was],
       mishaps: [:master_moved(:keyboardist, 6), :turned_up(:keys, :keyboardist, 16)],
+      symptoms: Source.all.map(source => Symptom.distorted(source, :keyboardist)),
       hint: "No input is clipping, but one output is. He has touched a master and a send.",
       moral: "When a mix is overloaded, everything in it distorts, even the quiet parts.",
     },
@@ -83,6 +94,7 @@ pub fn feedback() -> List<Cue> {
       words: "Ow! Make it stop!",
       wishes: [:as_it_was],
       mishaps: [:master_moved(:singer, 10)],
+      symptoms: [:howling(:voice, :singer)],
       hint: "Her microphone is hearing her wedge. Pull down the master of that wedge’s Aux.",
       moral: "Feedback is a loop from a speaker back to a microphone. Turn down anything in the loop, and it stops.",
     },
@@ -91,6 +103,7 @@ pub fn feedback() -> List<Cue> {
       words: "Now the keys are drowning me. I need my voice well on top of them.",
       wishes: [:goal(:on_top(:voice, :keys, :singer))],
       mishaps: [:turned_up(:keys, :singer, 1)],
+      symptoms: [:drowning(:keys, :voice, :singer)],
       hint: "Her voice will howl before it gets on top. What else could you change?",
       moral: "When someone wants more of one thing, try less of another.",
     },
@@ -106,6 +119,9 @@ pub fn feedback() -> List<Cue> {
       words: "I only tidied the cables! I put them all back, I’m nearly sure.",
       wishes: [:as_it_was],
       mishaps: [:speakers_swapped(:singer, :drummer)],
+      symptoms: [:howling(:voice, :singer)],
+      // The howl comes from the voice that Dev has just asked for.
+      fresh_rig: working_rig().changed(:send(0, :aux3, 6)),
       hint: "Mara has Dev’s mix, and Dev has Mara’s. Swap their cables back at the stage box.",
       moral: "A mix goes wherever its cable does. One that’s safe in one wedge may howl in another.",
     },
@@ -120,6 +136,7 @@ pub fn gremlins() -> List<Cue> {
       words: "Has anyone still got my drums?",
       wishes: [:as_it_was],
       mishaps: [:cable_pulled(:drums)],
+      symptoms: [:lost(:drums, :drummer, :unplugged)],
       hint: "Their meter is dark. Look at the stage, and then for the channel that’s set up for them.",
       moral: "Start at the source, and work toward the speaker.",
     },
@@ -128,6 +145,7 @@ pub fn gremlins() -> List<Cue> {
       words: "It’s all gone quiet out here. Is it the interval?",
       wishes: [:as_it_was],
       mishaps: [:master_muted(:audience), :fader_moved(:guitar, off)],
+      symptoms: [:lost(:voice, :audience, :master_muted), :lost(:guitar, :audience, :fader_down)],
       hint: "A whole mix is lost, so start at its master. Then check that all four sounds are back.",
       moral: "One fault can hide another. Check again after each repair.",
     },
@@ -136,6 +154,7 @@ pub fn gremlins() -> List<Cue> {
       words: "I can see that Mara’s singing, and Dev keeps wincing.",
       wishes: [:as_it_was],
       mishaps: [:send_moved(:voice, :keyboardist, off), :turned_up(:voice, :drummer, 3)],
+      symptoms: [:lost(:voice, :keyboardist, :send_down), :louder(:voice, :drummer)],
       hint: "Look down the voice’s sends.",
       moral: "If one sound is wrong in only some wedges, look at its sends.",
     },

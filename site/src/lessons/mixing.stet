@@ -1,9 +1,10 @@
 // The requests of the lessons about patching and mixing.
 import ../rules/band { Listener, Source }
 import ../rules/cue { Cue, Wish }
+import ../rules/rig { Rig }
 
 pub fn first_sound() -> List<Cue> {
-  [
+  cues = [
     Cue {
       asker: :singer,
       words: "Check, one, two… is this thing even plugged in?",
@@ -45,6 +46,8 @@ pub fn first_sound() -> List<Cue> {
       moral: "The gains all differ so that the meters all match. The faders then set the balance.",
     },
   ]
+
+  cues.map(cue => Cue { ..cue, fresh_rig: Rig {} })
 }
 
 pub fn more_me() -> List<Cue> {
@@ -82,6 +85,7 @@ pub fn more_me() -> List<Cue> {
       words: "More keys for the solo, please. By the way, my grandson was pressing buttons just now.",
       wishes: [:more(:keys, :audience)],
       mishaps: [:made_post_fader(:drummer)],
+      symptoms: [:post_fader(:drummer)],
       hint: "Dev’s Aux is now on Post, so it follows the faders. Raise the keys’ fader, and lower their send to Dev by as much.",
       moral: "A post-fader mix moves whenever a fader does. That’s why wedges are normally pre-fader.",
     },

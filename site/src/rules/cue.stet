@@ -3,10 +3,13 @@ import ./band { Listener, Part, Source, all_parts }
 import ./cue_claims { is_granted, mentions, rise }
 import ./goals { Goal }
 import ./mishap { Mishap }
+import ./model_answer { model_answer }
 import ./path { loudness }
 import ./request { Request, tolerance }
 import ./rig { Rig }
+import ./setups { working_rig }
 import ./signal { inaudible }
+import ./symptom { Symptom }
 
 // "More" and "less" mean enough to notice, and not so much as to start another complaint.
 const least_step = 4
@@ -24,6 +27,9 @@ pub data Cue {
   words: Literal,
   wishes: List<Wish>,
   mishaps: List<Mishap> = [],
+  symptoms: List<Symptom> = [],
+  // The rig that the cue was written for.
+  fresh_rig: Rig = working_rig(),
   hint: Literal,
   // What there is to learn from it, which is shown once it's met.
   moral: Literal,
@@ -44,6 +50,14 @@ pub fn Cue.request(self, rig: Rig) -> Request {
   var before = rig
   for mishap in @mishaps { before = mishap.strike(before) }
   Request { before, goals: @wishes.flat_map(wish => wish.goals(rig, before)) }
+}
+
+// A fair request has the faults that it complains of, isn't met already, and can be met.
+pub fn Cue.is_fair(self, rig: Rig) -> Bool {
+  request = @request(rig)
+  @symptoms.all(symptom => symptom.shows(rig, request.before))
+    and not request.is_met(request.before)
+    and request.is_met(request.before.after(model_answer(request)))
 }
 
 fn Wish.goals(self, unharmed: Rig, rig: Rig) -> List<Goal> {

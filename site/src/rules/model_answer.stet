@@ -1,0 +1,55 @@
+// A plain way to answer any request, which shows that it can be met. It only proposes moves, and
+// Request.is_met judges them as it would a volunteer's.
+import ./band { Listener, Source }
+import ./desk { Bus, Channel, Volume, aux_of, channel_count, max_volume, off }
+import ./path { loudness }
+import ./request { Request }
+import ./rig { Change }
+
+const spare_channel = channel_count - 1
+
+// Where one sound has to be on top of another, they're put at these levels.
+const top_level = -6
+const backing_level = -15
+
+// Each input peaks at 0 dB and each master is at 0, so a fader or a send is set to the very level
+// that's wanted.
+pub fn model_answer(request: Request) -> List<Change> {
+  var changes = List<Change>()
+  for listener in Listener.all {
+    bus = usual_bus(listener)
+    changes += [:plug_speaker(listener, bus), :power(listener, true)]
+    changes += [:master_fader(bus, 0), :master_mute(bus, false)]
+    if aux_of(bus) is some(aux) { changes.push(:post_fader(aux, false)) }
+  }
+
+  for source in Source.all {
+    channel: Channel = if request.before.broken_line == Int(source) {
+      spare_channel
+    } else {
+      Int(source)
+    }
+
+    changes += [:plug_source(source, channel), :phantom(channel, source.needs_phantom)]
+    changes += [:gain(channel, -source.level), :mute(channel, false), :main_switch(channel, true)]
+    for listener in Listener.all {
+      volume: Volume = aim(request, source, listener).clamp(off, max_volume)
+      changes.push(match aux_of(usual_bus(listener)) {
+        some(aux) => :send(channel, aux, volume)
+        none => :fader(channel, volume)
+      })
+    }
+  }
+
+  changes
+}
+
+fn usual_bus(listener: Listener) -> Bus { Bus.all[Int(listener)] }
+
+fn aim(request: Request, source: Source, listener: Listener) -> Int {
+  match request.goals.first_where(goal => goal.frees(source, listener)) {
+    some(:level(_, _, low, high)) => (low + high) / 2
+    some(:on_top(top, _, _)) => if source == top { top_level } else { backing_level }
+    else => loudness(request.before, source, listener)
+  }
+}
