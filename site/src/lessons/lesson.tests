@@ -1,5 +1,6 @@
 import ../rules/band { Listener, Source }
 import ../rules/desk { Aux, Bus, Channel, Strip, Volume }
+import ../rules/faults { hisses }
 import ../rules/path { loudness }
 import ../rules/request { Fault }
 import ../rules/rig { Change }
@@ -121,6 +122,26 @@ test "the keys drown Mara even if their gain and her master were left low" {
   round = round_after(:feedback, [keys_peaking_at(-6) + low_master])
   expect loudness(round.rig, :keys, :singer) > loudness(round.rig, :voice, :singer)
   expect not round.request.is_met(round.rig)
+}
+
+test "the drums drop out of the hall even if it was left on an Aux" {
+  // Mara has no drums, so with her on Main, taking them out of it would trouble nobody.
+  var exchange: List<Change> = [
+    :mute(2, false), :plug_speaker(:singer, :main), :plug_speaker(:audience, :aux1),
+  ]
+  for channel, strip in working_rig().strips {
+    exchange += [:fader(channel, strip.send(:aux1)), :send(channel, :aux1, strip.fader)]
+  }
+
+  round = round_after(:lost_signals, [exchange])
+  expect loudness(round.rig, :drums, :audience) == -40 and not round.request.is_met(round.rig)
+}
+
+test "the guitar hisses in the hall even if the Main master was left low" {
+  var low_master: List<Change> = [:master_fader(:main, -10)]
+  for channel, strip in working_rig().strips { low_master.push(:fader(channel, strip.fader + 10)) }
+  round = round_after(:fuzz_and_hiss, [keys_peaking_at(0) + low_master])
+  expect hisses(round.rig, :guitar, :audience)
 }
 
 fn set_strip(channel: Channel, strip: Strip) -> List<Change> {

@@ -13,6 +13,7 @@
 .portrait { width: 76px; border-radius: 50%; background: #8a4a55 }
 .asker { color: var(--primary); font-size: 12px; font-weight: 700; letter-spacing: 0.04em }
 h2 { margin-block: 0 6px; font-size: 22px; font-weight: 400; line-height: 1.2; letter-spacing: 0; text-wrap: wrap }
+.afresh { margin-block: 0 6px; color: #d6cdc6; font-size: 12.5px }
 
 .checklist { display: flex; flex-wrap: wrap; gap: 4px; margin: 0; padding: 0; list-style: none; font-size: 12.5px }
 .checklist li { display: flex; align-items: center; gap: 4px; margin: 0; padding: 1px 9px 1px 6px; border-radius: 12px }

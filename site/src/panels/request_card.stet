@@ -18,6 +18,9 @@ pub view RequestCard(round: Round) {
       <div aria-live="polite">
         <p class="asker">"{name_of(round.cue.asker)} · request {@number} of {@total}"</p>
         <h2>"“{round.cue.words}”"</h2>
+        if practice.session.was_set_afresh() {
+          <p class="afresh">"The desk has been set up afresh for this request."</p>
+        }
       </div>
       <Checklist round={round}/>
     </div>

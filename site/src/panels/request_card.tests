@@ -96,6 +96,17 @@ test "skipping asks first, and the next request hides its hint" {
   expect tab.texts(css(".asker")) == ["Mara · request 2 of 5"] and tab.count(css(".hint")) == 0
 }
 
+test "the card says so when the desk has been set up afresh, and only then" {
+  tab = open_lesson("Feedback")
+  for _ in 0..3 {
+    expect tab.count(css(".afresh")) == 0
+    skip(tab)
+  }
+
+  expect tab.is_visible("The desk has been set up afresh for this request.")
+  expect reply(tab) == "Mara: “Ow! There’s feedback from the voice!”"
+}
+
 test "someone with a complaint doesn't smile until it's dealt with" {
   tab = open_lesson("Lost signals")
   expect tab.count(css(".portrait .mood-doubtful")) == 1

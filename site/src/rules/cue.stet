@@ -28,7 +28,7 @@ pub data Cue {
   wishes: List<Wish>,
   mishaps: List<Mishap> = [],
   symptoms: List<Symptom> = [],
-  // The rig that the cue was written for.
+  // The rig that the cue was written for, which stands in for one on which it isn't fair.
   fresh_rig: Rig = working_rig(),
   hint: Literal,
   // What there is to learn from it, which is shown once it's met.

@@ -14,9 +14,12 @@ pub type Session {
     some(round) => @finished.size < @cues.size and identical(round.cue, @cues[@finished.size])
     none => @finished.size == @cues.size
   }
-  // Each request starts from the rig that the one before it left.
   claim if @current is some(round) and @finished.last() is some(previous) {
-    identical(round.unharmed, left_by(previous))
+    inherits(round, left_by(previous))
+  }
+  // Whatever was done before it, a request is fair if it's fair on the rig that it was written for.
+  claim if @current is some(round) and round.cue.is_fair(round.cue.fresh_rig) {
+    round.cue.is_fair(round.unharmed)
   }
 
 // A request that's met leaves the rig that met it, and any other leaves the rig that it found.
@@ -27,14 +30,26 @@ spec fn left_by(round: Round) -> Rig {
   }
 }
 
+// A request starts from the rig that it's left, unless it wouldn't be fair there.
+spec fn inherits(round: Round, rig: Rig) -> Bool {
+  identical(round.unharmed, if round.cue.is_fair(rig) { rig } else { round.cue.fresh_rig })
+}
+
 pub fn Session.new(cues: [Cue], rig: Rig) -> Session {
   claim result.cues == cues and result.finished.is_empty()
-  claim if result.current is some(round) { identical(round.unharmed, rig) }
+  claim if result.current is some(round) { inherits(round, rig) }
 
   Session { cues, current: round_at(cues, 0, rig) }
 }
 
-fn round_at(cues: [Cue], index: Size, rig: Rig) -> Round? { Round(try cues.get(index), rig) }
+fn round_at(cues: [Cue], index: Size, rig: Rig) -> Round? {
+  cue = try cues.get(index)
+  Round(cue, if cue.is_fair(rig) { rig } else { cue.fresh_rig })
+}
+
+fn rig_to_pass_on(round: Round) -> Rig {
+  if round.verdict == :accepted { round.rig } else { round.unharmed }
+}
 
 pub fn Session.act(edit self, act: Act) {
   claim identical(self, Session { ..old self, current: @current })
@@ -70,9 +85,16 @@ pub fn Session.move_on(edit self) {
   }
 
   round = @current.take() else return
-  rig = if round.verdict == :accepted { copy round.rig } else { copy round.unharmed }
+  rig = rig_to_pass_on(round)
   @finished.push(round)
   @current = round_at(@cues, @finished.size, rig)
+}
+
+// Whether the request that's under way had to start from its own rig.
+pub fn Session.was_set_afresh(self) -> Bool {
+  round = @current else return false
+  previous = @finished.last() else return false
+  round.unharmed != rig_to_pass_on(previous)
 }
 
 // Every round so far, including the one that's under way.
