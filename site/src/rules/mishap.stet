@@ -29,6 +29,8 @@ pub type Mishap =
 
 // A mishap does nothing if what it names isn't plugged in.
 pub fn Mishap.strike(self, rig: Rig) -> Rig {
+  claim never panics
+
   if self is :line_broken(source) { return Rig { ..rig, broken_line: rig.channel_of(source) } }
   rig.after(@changes(rig) else [])
 }

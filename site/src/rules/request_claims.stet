@@ -45,3 +45,18 @@ pub proof fn nobody_is_left_with_a_fault(
   prove not request.has_trouble(rig, Trouble { fault: :distortion, source, listener })
   prove not request.has_trouble(rig, Trouble { fault: :hiss, source, listener })
 }
+
+// The page draws this range beside each level, so it mustn't rule out a level that's accepted.
+pub proof fn a_met_request_is_within_every_wanted_range(
+  request: Request,
+  rig: Rig,
+  source: Source,
+  listener: Listener,
+) {
+  require request.is_met(rig)
+  claim if request.wanted_range(source, listener) is some((low, high)) {
+    low <= loudness(rig, source, listener) <= high
+  }
+
+  prove not request.has_trouble(rig, Trouble { fault: :change, source, listener })
+}

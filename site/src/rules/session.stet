@@ -53,6 +53,7 @@ fn rig_to_pass_on(round: Round) -> Rig {
 
 pub fn Session.act(edit self, act: Act) {
   claim identical(self, Session { ..old self, current: @current })
+  claim @current?.unharmed == (old @current)?.unharmed
   claim if old @current is some(was) {
     @current?.rig == match act {
       :change(change) => was.rig.changed(change)
@@ -65,6 +66,7 @@ pub fn Session.act(edit self, act: Act) {
 
 pub fn Session.ask(edit self) {
   claim identical(self, Session { ..old self, current: @current })
+  claim @current?.unharmed == (old @current)?.unharmed
   claim if old @current is some(was) {
     @current?.rig == was.rig and (@current?.verdict == :accepted) == was.request.is_met(was.rig)
   }
