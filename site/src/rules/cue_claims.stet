@@ -79,6 +79,8 @@ pub proof fn a_repair_restores_every_mix(cue: Cue, unharmed: Rig, now: Rig, part
   prove not request.has_trouble(now, change)
   prove is_granted(:as_it_was, unharmed, asked, now)
   prove request.frees(part.source, part.listener) == (rise(unharmed, asked, part) != 0)
+
+  // A spoiled part is held by its goal, and any other by the tolerance.
   prove rise(unharmed, asked, part) == 0 or -2 <= rise(unharmed, now, part) <= 2
   prove rise(unharmed, asked, part) != 0 or -2 <= rise(asked, now, part) <= 2
 }
@@ -97,10 +99,5 @@ pub proof fn a_harmless_answer_is_accepted(cue: Cue, unharmed: Rig, now: Rig) {
 
   claim request.is_met(now)
 
-  prove every goal in request.goals { goal.is_reached(now) }
-  prove every trouble: Trouble { not request.has_trouble(now, trouble) } by {
-    spec part = Part { source: trouble.source, listener: trouble.listener }
-    prove request.frees(part.source, part.listener) == is_mentioned(cue, unharmed, part)
-    cases trouble.fault
-  }
+  prove every trouble: Trouble { not request.has_trouble(now, trouble) }
 }
