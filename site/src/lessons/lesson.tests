@@ -144,6 +144,18 @@ test "the guitar hisses in the hall even if the Main master was left low" {
   expect hisses(round.rig, :guitar, :audience)
 }
 
+test "the grandson's Post button leaves Dev's mix alone even if his master was left low" {
+  round = round_after(:more_me, [
+    [:master_fader(:aux3, -14), :send(0, :aux3, 10), :send(2, :aux3, 3), :send(3, :aux3, 6)],
+    [:send(2, :aux1, -15)],
+    [:fader(1, -4)],
+    [:master_fader(:aux2, 5)],
+  ])
+
+  expect Source.all.map(source => loudness(round.rig, source, :drummer))
+    == Source.all.map(source => loudness(round.unharmed, source, :drummer))
+}
+
 fn set_strip(channel: Channel, strip: Strip) -> List<Change> {
   controls: List<Change> = [
     :phantom(channel, strip.has_phantom),
