@@ -52,10 +52,12 @@ pub fn Cue.request(self, rig: Rig) -> Request {
   Request { before, goals: @wishes.flat_map(wish => wish.goals(rig, before)) }
 }
 
-// A fair request has the faults that it complains of, isn't met already, and can be met.
+// A fair request has the faults that it complains of, spoils no part that it doesn't mention, isn't
+// met already, and can be met.
 pub fn Cue.is_fair(self, rig: Rig) -> Bool {
   request = @request(rig)
   @symptoms.all(symptom => symptom.shows(rig, request.before))
+    and spoiled_parts(rig, request.before).all(part => request.frees(part.source, part.listener))
     and not request.is_met(request.before)
     and request.is_met(request.before.after(model_answer(request)))
 }
