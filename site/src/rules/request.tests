@@ -54,6 +54,24 @@ test "a change is blamed on the stage after which it's never made up for" {
     .has((:change, :drums, :audience, :master))
 }
 
+test "a gain that went up isn't blamed for a sound that's quieter, or gone" {
+  expect origins([:gain(0, 45), :fader(0, -19)]).has((:change, :voice, :audience, :fader))
+  expect origins([:gain(0, 45), :fader(0, -9), :mute(0, true)])
+    .has((:change, :voice, :audience, :mute))
+}
+
+test "a sound that strays into a mix is blamed on its send, and not on a cable that was needed" {
+  loose: List<Change> = [:plug_source(:guitar, none), :plug_speaker(:drummer, none)]
+  request = Request { before: working_rig().changed(each(loose)), goals: [] }
+  stray = Trouble { fault: :change, source: :guitar, listener: :drummer }
+  expect request.origin(working_rig().changed(:send(1, :aux3, -10)), stray) == :send
+}
+
+test "a speaker that's moved isn't blamed for what its channel does" {
+  expect origins([:plug_speaker(:drummer, :aux1), :gain(2, 22)])
+    .has((:change, :keys, :drummer, :gain))
+}
+
 test "a speaker that's moved to another output is blamed for what changes" {
   expect origins([:plug_speaker(:audience, :aux3)]).has((:change, :voice, :audience, :speaker))
 }
