@@ -1,3 +1,5 @@
+import ./desk { aux_of, off }
+import ./path { mix_load }
 import ./rig { Change }
 import ./setups { working_rig }
 
@@ -90,4 +92,70 @@ test "an input is good from -6 to +6 dB" {
 
 test "every trouble has a stage at which it came in" (changes: List<Change>) {
   expect origins(changes).all(found => found.3 is not none)
+}
+
+const cut_off = -1000
+
+fn switched(is_on: Bool) -> Int {
+  if is_on { 0 } else { cut_off }
+}
+
+fn faded(volume: Int) -> Int {
+  if volume == off { cut_off } else { volume }
+}
+
+// What one stage does to a level, read from its own controls on `rig`. The stage is the one on the
+// channel and the bus that `routes` first gives, since a cable on `rig` may be unplugged.
+fn lift(rig: Rig, routes: [Rig], trouble: Trouble, stage: Stage) -> Int {
+  Trouble { source, listener, .. } = trouble
+  channel = routes.filter_map(it => it.channel_of(source))[0]
+  bus = routes.filter_map(it => it.bus_of(listener))[0]
+  (strip, master, load) = (rig.strips[channel], rig.master(bus), mix_load(rig, bus))
+  match stage {
+    :source => 0
+    :cable => switched(
+      rig.channel_of(source) == channel
+        and rig.broken_line != channel
+        and (strip.has_phantom or not source.needs_phantom)
+    )
+    :gain => min(strip.gain, 12 - source.level)
+    :mute => switched(not strip.is_muted)
+    :fader if aux_of(bus) is some(aux) and not rig.is_post_fader(aux) => 0
+    :fader => faded(strip.fader)
+    :send => if aux_of(bus) is some(aux) {
+      faded(strip.send(aux))
+    } else {
+      switched(strip.is_in_main)
+    }
+    :mix => min(0, 12 - load)
+    :master => switched(not master.is_muted) + min(faded(master.fader), max(0, 12 - load))
+    :speaker => switched(rig.bus_of(listener) == bus and rig.is_powered(listener))
+  }
+}
+
+test "the stage that's blamed for a change has itself moved the sound that way" (
+  earlier: List<Change>,
+  moves: List<Change>,
+) {
+  before = working_rig().after(earlier)
+  request = Request { before, goals: [] }
+
+  // Starting from the working rig mends what the earlier changes broke.
+  now = each(before, working_rig()).after(moves)
+  for trouble in request.troubles(now).filter(it => it.fault == :change) {
+    blamed = request.origin(now, trouble) else panic("no stage was blamed")
+
+    // A speaker on another output answers for all that comes after the channel's mute.
+    is_moved =
+      blamed == :speaker and now.bus_of(trouble.listener) != before.bus_of(trouble.listener)
+    stages = Stage.all.filter(it => it == blamed or (is_moved and Int(it) > Int(Stage.mute)))
+    lift_now = stages.sum(stage => lift(now, [now, before], trouble, stage))
+    on_old_route = stages.sum(stage => lift(before, [before, now], trouble, stage))
+    on_new_route = stages.sum(stage => lift(before, [now, before], trouble, stage))
+    if request.shift(now, trouble.source, trouble.listener) > 0 {
+      expect lift_now > on_old_route or on_new_route == cut_off
+    } else {
+      expect lift_now < on_old_route
+    }
+  }
 }
