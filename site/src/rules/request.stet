@@ -1,8 +1,9 @@
 // When a request is met, and what stands in its way.
 import ./band { Listener, Source }
+import ./desk { aux_of, off }
 import ./faults { distortion_stage, distorts, feeds_back, hiss_stage, hisses }
 import ./goals { Goal }
-import ./path { Stage, loudness, probe }
+import ./path { Stage, first_gap, follows_faders, loudness, probe }
 import ./rig { Rig }
 
 // Nobody notices a part of their mix moving by this many decibels.
@@ -86,24 +87,51 @@ pub fn Request.origin(self, rig: Rig, trouble: Trouble) -> Stage? {
   }
 }
 
-// A change that a later control makes up for does no harm, so this is the first stage from which
-// the level stays out of tolerance all the way to the speaker.
-fn Request.change_stage(self, rig: Rig, source: Source, listener: Listener) -> Stage? {
-  // A speaker on another output hears another mix, whose stages can't be compared with the old's.
-  if rig.bus_of(listener) != @before.bus_of(listener) { return :speaker }
+fn Request.change_stage(self, rig: Rig, source: Source, listener: Listener) -> Stage {
+  stage = if first_gap(rig, source, listener) is some(gap) {
+    gap.stage
+  } else if first_gap(@before, source, listener) is some(old_gap) {
+    // Other sounds or listeners may need the cable or the speaker, so this part's own way in is
+    // blamed before them.
+    if @opened_way_in(rig, source, listener) is some(opened) { return opened }
+    old_gap.stage
+  } else {
+    @drift_stage(rig, source, listener)
+  }
 
-  var found: Stage? = none
+  if @can_compare(rig, listener, stage) { stage } else { :speaker }
+}
+
+// A speaker on another output hears another mix, whose stages can't be compared with the old's.
+fn Request.can_compare(self, rig: Rig, listener: Listener, stage: Stage) -> Bool {
+  rig.bus_of(listener) == @before.bus_of(listener) or Int(stage) <= Int(Stage.mute)
+}
+
+// The send, Main button or fader that now lets a source into a listener's mix, if it didn't before.
+fn Request.opened_way_in(self, rig: Rig, source: Source, listener: Listener) -> Stage? {
+  was = @before.strips[try rig.channel_of(source)]
+  bus = try rig.bus_of(listener)
+  was_sent = if aux_of(bus) is some(aux) { was.send(aux) != off } else { was.is_in_main }
+  if not was_sent { return :send }
+  if was.fader == off and follows_faders(@before, bus) { :fader } else { none }
+}
+
+// A change that a later control makes up for does no harm, so this is the first stage from which
+// the level stays out of tolerance, on the same side, all the way to the speaker.
+fn Request.drift_stage(self, rig: Rig, source: Source, listener: Listener) -> Stage {
+  is_louder = @shift(rig, source, listener) > 0
+  var found = Stage.speaker
   for stage in reverse Stage.all {
-    was = probe(@before, source, listener, stage)
-    now = probe(rig, source, listener, stage)
-    if is_alike(was?.level, now?.level) { break }
+    if not @can_compare(rig, listener, stage) { continue }
+    rise = level_at(rig, source, listener, stage) - level_at(@before, source, listener, stage)
+    drift = if is_louder { rise } else { -rise }
+    if drift <= tolerance { break }
     found = stage
   }
 
   found
 }
 
-fn is_alike(before: Int?, after: Int?) -> Bool {
-  (some(was), some(now)) = (before, after) else return before == after
-  (now - was).abs() <= tolerance
+fn level_at(rig: Rig, source: Source, listener: Listener, stage: Stage) -> Int {
+  probe(rig, source, listener, stage)?.level else panic("a signal that arrives passes every stage")
 }
