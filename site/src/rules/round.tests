@@ -84,6 +84,21 @@ test "a howl that a mishap began isn't blamed on the volunteer" {
   expect not round.has_caused(:feedback)
 }
 
+test "nor is a mishap's fault when it comes back with Reset, or from behind a mute" {
+  var howl = round_for(:as_it_was, mishaps: [:master_moved(:singer, 10)])
+  howl.act(:change(:master_fader(:aux1, 0)))
+  howl.act(:start_again)
+  var fuzz = round_for(:as_it_was, mishaps: [:gain_hidden(:keys, 19)])
+  for change in [Change.mute(2, true), :gain(2, 30), :mute(2, false)] { fuzz.act(:change(change)) }
+  expect (howl.has_caused(:feedback), fuzz.has_caused(:distortion)) == (false, false)
+}
+
+test "a howl that's cured and then started again is the volunteer's" {
+  var round = round_for(:as_it_was, mishaps: [:master_moved(:singer, 10)])
+  for volume in [0, 9, 0] { round.act(:change(:master_fader(:aux1, volume))) }
+  expect round.has_caused(:feedback)
+}
+
 test "the record ends at the rig, and has every trouble that was ever heard" (acts: List<Act>) {
   var round = played([]), heard = Set<Trouble>()
   for act in acts {
