@@ -1,5 +1,6 @@
 import ./cue { Wish }
 import ./mishap { Mishap }
+import ./path { arrival }
 import ./setups { working_rig }
 
 fn round_for(wish: Wish, mishaps: List<Mishap> = []) -> Round {
@@ -97,6 +98,44 @@ test "a howl that's cured and then started again is the volunteer's" {
   var round = round_for(:as_it_was, mishaps: [:master_moved(:singer, 10)])
   for volume in [0, 9, 0] { round.act(:change(:master_fader(:aux1, volume))) }
   expect round.has_caused(:feedback)
+}
+
+fn round_with_any_fault() -> Round {
+  mishaps: List<List<Mishap>> = [
+    [],
+    [:master_moved(:singer, 10)],
+    [:gain_hidden(:keys, 19)],
+    [:gain_hidden(:guitar, -18)],
+    [:master_moved(:keyboardist, 6), :turned_up(:keys, :keyboardist, 16)],
+  ]
+
+  round_for(:as_it_was, mishaps: each(mishaps))
+}
+
+// Looks back from a trouble on the last of these rigs, to see who began it. A sound that was cut
+// off says nothing either way.
+fn is_volunteers(trouble: Trouble, request: Request, rigs: [Rig]) -> Bool {
+  for rig in reverse rigs {
+    is_clean = not request.has_trouble(rig, trouble)
+    if rig == request.before { return is_clean }
+    if is_clean and arrival(rig, trouble.source, trouble.listener) is not none { return true }
+  }
+
+  panic("the rigs start from the request's")
+}
+
+test "the volunteer is blamed for just the faults that they began" (acts: List<Act>) {
+  var round = round_with_any_fault(), theirs = Set<Fault>()
+  var rigs: List<Rig> = [round.rig]
+  for act in acts {
+    round.act(act)
+    rigs.push(round.rig)
+    for trouble in round.request.troubles(round.rig) {
+      if is_volunteers(trouble, round.request, rigs) { theirs.add(trouble.fault) }
+    }
+
+    for fault in Fault.all { expect round.has_caused(fault) == theirs.has(fault) }
+  }
 }
 
 test "the record ends at the rig, and has every trouble that was ever heard" (acts: List<Act>) {
