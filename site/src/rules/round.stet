@@ -1,5 +1,6 @@
 // The work on one request, with a record of each move for the debrief.
 import ./cue { Cue }
+import ./path { arrival }
 import ./request { Fault, Request, Trouble }
 import ./rig { Change, Rig }
 
@@ -20,6 +21,9 @@ pub type Round {
   pub readonly moves: List<Move> = [],
   pub readonly verdict: Verdict = :not_asked,
   pub readonly was_ever_refused: Bool = false,
+  // The troubles that the request began with, and that haven't been cured since.
+  inherited: List<Trouble>,
+  caused: Set<Fault> = Set(),
 }
   claim identical(@request, @cue.request(@unharmed))
   claim if @verdict == :accepted { @request.is_met(@rig) }
@@ -31,7 +35,13 @@ pub fn Round.new(cue: Cue, rig: Rig) -> Round {
   claim result.verdict == :not_asked
 
   request = cue.request(rig)
-  Round { cue, unharmed: rig, rig: request.before, request }
+  Round {
+    cue,
+    unharmed: rig,
+    rig: request.before,
+    inherited: request.troubles(request.before),
+    request,
+  }
 }
 
 pub fn Round.act(edit self, act: Act) {
@@ -51,13 +61,28 @@ pub fn Round.act(edit self, act: Act) {
   if after == @rig { return }
   @verdict = :not_asked
   @rig = after
-  @record(act)
+  troubles = @request.troubles(@rig)
+  @lay_blame(troubles)
+  @record(act, troubles)
+}
+
+// Cutting a sound off hides its trouble and doesn't cure it. And a desk that's put back as it was
+// found has only the mishaps' troubles.
+fn Round.lay_blame(edit self, troubles: [Trouble]) {
+  @inherited = if @rig == @request.before {
+    troubles
+  } else {
+    @inherited.filter(it => troubles.has(it) or arrival(@rig, it.source, it.listener) is none)
+  }
+
+  for trouble in troubles {
+    if not @inherited.has(trouble) { @caused.add(trouble.fault) }
+  }
 }
 
 // One sweep of a control is one move. But a sweep into trouble and out again is two, so that the
 // debrief still shows the trouble.
-fn Round.record(edit self, act: Act) {
-  troubles = @request.troubles(@rig)
+fn Round.record(edit self, act: Act, troubles: [Trouble]) {
   continues_sweep = @moves.last() is some(last)
     and is_same_control(last.act, act)
     and last.brought_in.all(trouble => troubles.has(trouble))
@@ -97,7 +122,5 @@ pub fn Round.ask(edit self) {
   }
 }
 
-// Whether one of the volunteer's own moves brought this fault in.
-pub fn Round.has_caused(self, fault: Fault) -> Bool {
-  @moves.any(move => move.brought_in.any(trouble => trouble.fault == fault))
-}
+// Whether this fault has ever been of the volunteer's making, and not a mishap's.
+pub fn Round.has_caused(self, fault: Fault) -> Bool { @caused.has(fault) }
