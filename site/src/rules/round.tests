@@ -78,6 +78,12 @@ test "a howl stays on the record after it's turned down, or the request is start
   expect round.rig == working_rig() and round.has_caused(:feedback)
 }
 
+test "a howl that's cured and started again in one sweep stays on the record" {
+  var round = round_for(:as_it_was, mishaps: [:master_moved(:singer, 10)])
+  for volume in [0, 9, 0] { round.act(:change(:master_fader(:aux1, volume))) }
+  expect round.moves.map(move => move.brought_in.map(it => it.fault)) == [[], [:feedback], []]
+}
+
 test "a howl that a mishap began isn't blamed on the volunteer" {
   var round = round_for(:as_it_was, mishaps: [:master_moved(:singer, 10)])
   round.act(:change(:master_fader(:aux1, 9)))
