@@ -1,4 +1,5 @@
 import ./cue { Wish }
+import ./desk { Volume }
 import ./mishap { Mishap }
 import ./path { arrival }
 import ./setups { working_rig }
@@ -153,4 +154,25 @@ test "the record ends at the rig, and has every trouble that was ever heard" (ac
 
   expect round.rig_after(round.moves.size) == round.rig
   expect Set.of(round.moves.flat_map(move => move.brought_in)) == heard
+}
+
+// There are few controls here, so that steps often join up into sweeps.
+type Turn = singers_master(Volume) | keys_fader(Volume)
+
+test "the record has a trouble as many times as it began" (turns: List<Turn>) {
+  var round = round_with_any_fault(), begun = List<Trouble>()
+  for turn in turns {
+    earlier = round.request.troubles(round.rig)
+    round.act(:change(match turn {
+      :singers_master(volume) => :master_fader(:aux1, volume)
+      :keys_fader(volume) => :fader(2, volume)
+    }))
+
+    begun += round.request.troubles(round.rig).filter(trouble => not earlier.has(trouble))
+  }
+
+  recorded = round.moves.flat_map(move => move.brought_in)
+  for trouble in begun + recorded {
+    expect recorded.count(it => it == trouble) == begun.count(it => it == trouble)
+  }
 }
