@@ -80,12 +80,16 @@ fn Round.lay_blame(edit self, troubles: [Trouble]) {
   }
 }
 
-// One sweep of a control is one move. But a sweep into trouble and out again is two, so that the
-// debrief still shows the trouble.
+// One sweep of a control is one move. But a sweep into trouble and out again is two, as is one out
+// of trouble and in again, so that the debrief still shows the trouble.
 fn Round.record(edit self, act: Act, troubles: [Trouble]) {
   continues_sweep = @moves.last() is some(last)
     and is_same_control(last.act, act)
     and last.brought_in.all(trouble => troubles.has(trouble))
+    and not troubles.any(trouble => {
+      @request.has_trouble(@rig_after(@moves.size - 1), trouble)
+        and not @request.has_trouble(last.after, trouble)
+    })
 
   if continues_sweep { @moves.pop() }
   previous = @rig_after(@moves.size)
