@@ -14,13 +14,13 @@ fn send_to_hall(tab: BrowserTab, cable: Str, channel: Str, gain: Str) {
   tab.type("Channel {channel} fader", "-10")
 }
 
-fn ask_and_go_on(tab: BrowserTab, button: Str = "Next request") {
+fn ask_and_go_on(tab: BrowserTab) {
   tab.click("How’s that?")
-  tab.click(button)
+  tab.click("Next request")
 }
 
 // This uses other sockets than the hints suggest, since any will do.
-fn play_first_sound(tab: BrowserTab) {
+fn meet_first_sounds_requests(tab: BrowserTab) {
   plug(tab, "Voice", "5")
   tab.type("Channel 5 gain", "40")
   ask_and_go_on(tab)
@@ -42,7 +42,12 @@ fn play_first_sound(tab: BrowserTab) {
 
   send_to_hall(tab, "Keys", "2", "16")
   send_to_hall(tab, "Drums", "3", "26")
-  ask_and_go_on(tab, button: "Finish")
+  tab.click("How’s that?")
+}
+
+fn play_first_sound(tab: BrowserTab) {
+  meet_first_sounds_requests(tab)
+  tab.click("Finish")
 }
 
 test "the first lesson is played to three stars, and a reload opens the second" {
@@ -66,11 +71,41 @@ test "a worse run shows its own stars, and the best are kept" {
   expect tab.texts(css(".best")) == ["★★★"] and tab.is_visible("Dev · request 1 of 5")
 }
 
+test "the stars are kept once the last request is met, even if Finish is never pressed" {
+  set_time_limit(2m)
+  tab = open_tab("/")
+  meet_first_sounds_requests(tab)
+  tab.click("More me")
+  tab.reload()
+  expect tab.texts(css(".best")) == ["★★★"]
+}
+
+test "a reload asks before it loses a lesson that's under way" {
+  tab = open_tab("/")
+  tab.type("Channel 1 gain", "40")
+  tab.reload()
+  expect tab.browser_messages() == ["Leave site?"]
+}
+
+test "starting a lesson again asks before it loses the one that's under way" {
+  tab = open_tab("/")
+  tab.type("Channel 1 gain", "40")
+  tab.click("Debrief")
+  tab.click("Start this lesson again")
+  expect tab.is_visible("Start this lesson again?")
+  tab.click("Cancel")
+  expect tab.is_visible("Channel 1 gain 0 → +40")
+  tab.click("Start this lesson again")
+  tab.click("Start again")
+  expect tab.value("Channel 1 gain") == "0"
+}
+
 test "free play has a debrief, and no stars" {
   tab = open_tab("/")
   tab.click("Free play")
   tab.click("Main mute")
-  ask_and_go_on(tab, button: "Finish")
+  tab.click("How’s that?")
+  tab.click("Finish")
   expect tab.is_visible("Main mute on") and tab.count(css(".best, .stars")) == 0
 }
 
