@@ -100,6 +100,36 @@ test "starting a lesson again asks before it loses the one that's under way" {
   expect tab.value("Channel 1 gain") == "0"
 }
 
+test "wherever a lesson has got to, it's dropped unasked only if it's untouched or over" {
+  set_time_limit(2m)
+  skip: List<Str> = ["Skip", "Skip it"]
+  cases: List<(Str, List<Str>, Bool)> = [
+    ("Lost signals", [], false),
+    ("Lost signals", ["Channel 3 mute"], true),
+    ("Lost signals", ["Channel 3 mute", "Reset"], true),
+    ("Lost signals", ["Channel 3 mute", "How’s that?", "Next request"], true),
+    ("Fuzz and hiss", skip, true),
+    ("Fuzz and hiss", skip + skip + skip, false),
+    ("Free play", ["Main mute", "How’s that?"], true),
+    ("Free play", ["Main mute", "How’s that?", "Finish"], false),
+  ]
+
+  (lesson, buttons, is_under_way) = each(cases)
+  tab = open_tab("/")
+  tab.click(lesson)
+  for button in buttons { tab.click(button) }
+  leaves_the_page = each(true, false)
+  if leaves_the_page {
+    tab.click("More me")
+    tab.reload()
+    expect tab.browser_messages().has("Leave site?") == is_under_way
+  } else {
+    if tab.count(css(".debrief")) == 0 { tab.click("Debrief") }
+    tab.click("Start this lesson again")
+    expect tab.is_visible("Start this lesson again?") == is_under_way
+  }
+}
+
 test "free play has a debrief, and no stars" {
   tab = open_tab("/")
   tab.click("Free play")
