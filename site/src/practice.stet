@@ -1,4 +1,6 @@
 // The lesson that's open, and how far the volunteer has got with it.
+import router
+import widgets/dialog
 import ./lessons/lesson { Lesson }
 import ./progress
 import ./rules/rig { Change }
@@ -16,6 +18,13 @@ pub live session = @sessions[Int(@lesson)]
 // It's none while a debrief is showing.
 pub live round_at_desk = if @is_reviewing { none } else { @session.current }
 
+// The browser keeps only the stars.
+task guard_lessons_under_way {
+  run while @sessions.any(it => it.is_under_way())
+
+  await router.ask_before_leaving("Leave, and lose your place in the lesson?")
+}
+
 fn new_seed() -> u32 { u32(Random.below(1_000_000)) }
 
 pub fn open(chosen: Lesson) {
@@ -23,7 +32,16 @@ pub fn open(chosen: Lesson) {
   @is_reviewing = false
 }
 
-pub fn start_lesson_again() {
+pub action start_lesson_again() {
+  skip if running
+
+  if @session.is_under_way() {
+    detail = "Your place in it will be lost, and so will its debrief."
+    if not await dialog.confirm("Start this lesson again?", detail: detail, accept: "Start again") {
+      return
+    }
+  }
+
   @sessions[Int(@lesson)] = @lesson.start(new_seed())
   @is_reviewing = false
 }
@@ -32,11 +50,11 @@ pub fn show_debrief(is_shown: Bool) { @is_reviewing = is_shown }
 
 pub fn make(change: Change) { @sessions[Int(@lesson)].act(:change(change)) }
 pub fn start_request_again() { @sessions[Int(@lesson)].act(:start_again) }
-pub fn ask() { @sessions[Int(@lesson)].ask() }
+pub fn move_on() { @sessions[Int(@lesson)].move_on() }
 
-pub fn move_on() {
-  @sessions[Int(@lesson)].move_on()
-  if @session.current is none and @lesson.has_stars {
-    progress.record(@lesson, @session.star_count())
-  }
+// The stars are earned when the last request is accepted.
+pub fn ask() {
+  @sessions[Int(@lesson)].ask()
+  stars = @session.star_count()
+  if stars > 0 and @lesson.has_stars { progress.record(@lesson, stars) }
 }

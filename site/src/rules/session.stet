@@ -99,6 +99,11 @@ pub fn Session.was_set_afresh(self) -> Bool {
   round.unharmed != rig_to_pass_on(previous)
 }
 
+// Whether it has been begun, and isn't over.
+pub fn Session.is_under_way(self) -> Bool {
+  @current is some(round) and not (@finished.is_empty() and round.moves.is_empty())
+}
+
 // Every round so far, including the one that's under way.
 pub fn Session.rounds(self) -> List<Round> {
   if @current is some(round) { @finished + [round] } else { @finished }
