@@ -1,4 +1,4 @@
-import test_tabs { css, open_tab, role }
+import test_tabs { css, open_tab, role, wait }
 
 with test_tabs
 
@@ -123,4 +123,19 @@ test "each switch turns itself on and off, and no other" {
     tab.click(label)
     expect tab.count(pressed) == 0
   }
+}
+
+test "a control shows its tip to the keyboard as it does to the mouse" {
+  set_time_limit(2m)
+  tab = open_tab("/")
+  tab.focus("Channel 1 48V")
+  for tip in ["Gain: this sound, in every mix", "Cuts this sound out of every mix"] {
+    tab.press("tab")
+    wait(1s)
+    expect tab.texts(role(:tooltip)) == [tip]
+  }
+
+  tab.hover(css(`[aria-label="Channel 2"] .bus-aux1 .slider`))
+  wait(1s)
+  expect tab.texts(role(:tooltip)) == ["Send: this sound, in Aux 1 only"]
 }
