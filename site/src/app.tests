@@ -146,6 +146,15 @@ test "progress that can't be read is ignored" {
   expect tab.count(css(".best")) == 0 and tab.is_visible("Mara · request 1 of 5")
 }
 
+test "every tip on the page is on something that the keyboard can reach" {
+  tab = open_tab("/")
+  if each(false, true) { tab.click("Debrief") }
+
+  // A slider has its tip twice, since the mouse and the keyboard work different parts of it.
+  reachable = css("button[data-tip], input[data-tip], .slider[data-tip]:has(input[data-tip])")
+  expect tab.count(reachable) > 0 and tab.count(css("[data-tip]")) == tab.count(reachable)
+}
+
 test "the guide opens and closes" {
   tab = open_tab("/")
   tab.click("Guide")
