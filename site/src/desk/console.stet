@@ -38,58 +38,53 @@ view ChannelStrip(rig: Rig, channel: Channel) {
 
   <div class="strip source-{@source?.name else "none"}" role="group" aria-label={@name}>
     <span class="strip-name">"{channel + 1}" <small>{@source?.label else ""}</small></span>
-    <div data-tip="Powers a condenser microphone">
-      <Switch
-        label="{@name} 48V"
-        is_on={@strip.has_phantom}
-        color="#ffc247"
-        on.flip={make(:phantom(channel, value))}
-      >
-        "48V"
-      </Switch>
-    </div>
-    <div class="gain" data-caption="Gain" data-tip="Gain: this sound, in every mix">
+    <Switch
+      label="{@name} 48V"
+      tip="Powers a condenser microphone"
+      is_on={@strip.has_phantom}
+      color="#ffc247"
+      on.flip={make(:phantom(channel, value))}
+    >
+      "48V"
+    </Switch>
+    <div class="gain" data-caption="Gain">
       <Knob
         label="{@name} gain"
+        tip="Gain: this sound, in every mix"
         position={@strip.gain}
         low={0}
         high={max_gain}
         on.move={make(:gain(channel, value))}
       />
     </div>
-    <div data-tip="Cuts this sound out of every mix">
-      <Switch
-        label="{@name} mute"
-        is_on={@strip.is_muted}
-        color="#ff6b61"
-        on.flip={make(:mute(channel, value))}
-      >
-        "Mute"
-      </Switch>
-    </div>
+    <Switch
+      label="{@name} mute"
+      tip="Cuts this sound out of every mix"
+      is_on={@strip.is_muted}
+      color="#ff6b61"
+      on.flip={make(:mute(channel, value))}
+    >
+      "Mute"
+    </Switch>
     for aux in Aux.all {
-      <div
-        class="bus-{aux.name}"
-        data-caption={aux.bus.label}
-        data-tip="Send: this sound, in {aux.bus.label} only"
-      >
+      <div class="bus-{aux.name}" data-caption={aux.bus.label}>
         <Knob
           label="{@name} send to {aux.bus.label}"
+          tip="Send: this sound, in {aux.bus.label} only"
           position={@strip.send(aux)}
           on.move={make(:send(channel, aux, value))}
         />
       </div>
     }
-    <div data-tip="Connects this fader to the Main mix">
-      <Switch
-        label="{@name} to Main"
-        is_on={@strip.is_in_main}
-        color="#e9eef4"
-        on.flip={make(:main_switch(channel, value))}
-      >
-        "Main"
-      </Switch>
-    </div>
+    <Switch
+      label="{@name} to Main"
+      tip="Connects this fader to the Main mix"
+      is_on={@strip.is_in_main}
+      color="#e9eef4"
+      on.flip={make(:main_switch(channel, value))}
+    >
+      "Main"
+    </Switch>
     <div class="throw">
       <Fader label="{@name} fader" position={@strip.fader} on.move={make(:fader(channel, value))}/>
       <Meter label="{@name} meter" reading={@reading}/>
@@ -106,9 +101,10 @@ view OutputStrip(rig: Rig, bus: Bus) {
     <span class="strip-name">{bus.label}</span>
     <i class="feed feed-{bus.name}"></i>
     if aux_of(bus) is some(aux) {
-      <div class="post" data-tip="Makes this mix follow the channels’ faders">
+      <div class="post">
         <Switch
           label="{bus.label} post-fader"
+          tip="Makes this mix follow the channels’ faders"
           is_on={rig.is_post_fader(aux)}
           color="#ffc247"
           on.flip={make(:post_fader(aux, value))}
@@ -117,9 +113,10 @@ view OutputStrip(rig: Rig, bus: Bus) {
         </Switch>
       </div>
     }
-    <div class="master-mute" data-tip="Silences this whole mix">
+    <div class="master-mute">
       <Switch
         label="{bus.label} mute"
+        tip="Silences this whole mix"
         is_on={@master.is_muted}
         color="#ff6b61"
         on.flip={make(:master_mute(bus, value))}

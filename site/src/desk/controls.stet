@@ -15,6 +15,7 @@ data Grip { pointer: Int, y: F64, position: Int }
 // The hidden input is for the keyboard and for screen readers.
 view Slider(
   label: Str,
+  tip: Str? = none,
   position: Int,
   low: Int,
   high: Int,
@@ -41,6 +42,7 @@ view Slider(
 
   <div
     class="slider"
+    data-tip={tip}
     on.pointerdown={take_hold(event)}
     on.pointermove={drag(event)}
     on.pointerup={@grip = none}
@@ -51,6 +53,7 @@ view Slider(
       type="range"
       aria-label={label}
       aria-valuetext={if position == off { "off" } else { "{position} dB" }}
+      data-tip={tip}
       min={low}
       max={high}
       value={position}
@@ -60,11 +63,12 @@ view Slider(
   </div>
 }
 
-pub view Knob(label: Str, position: Int, low: Int = off, high: Int = max_volume, on.move: Int) {
+pub view Knob(label: Str, tip: Str, position: Int, low: Int = off, high: Int = max_volume, on.move: Int) {
   live turn = F64(position - low) / F64(high - low) * knob_sweep_degrees
 
   <Slider
     label={label}
+    tip={tip}
     position={position}
     low={low}
     high={high}
@@ -113,13 +117,14 @@ pub view Fader(label: Str, position: Int, on.move: Int) {
 
 fn fader_percent(position: Int) -> Int { (position - off) * 100 / (max_volume - off) }
 
-pub view Switch(label: Str, is_on: Bool, color: Literal, on.flip: Bool, children: view()) {
+pub view Switch(label: Str, tip: Str, is_on: Bool, color: Literal, on.flip: Bool, children: view()) {
   <button
     type="button"
     class="switch"
     style.--lit={color}
     aria-label={label}
     aria-pressed={is_on}
+    data-tip={tip}
     on.click={on.flip(not is_on)}
   >
     children()
