@@ -1,4 +1,5 @@
 import test_tabs { BrowserTab, css, open_tab, role }
+import ../rules/path { Stage }
 
 with test_tabs
 
@@ -108,4 +109,22 @@ test "requests are marked met, skipped or open, and the open one is shown first"
   expect tab.texts(css(".badge")) == ["met", "skipped", "open"]
   expect tab.is_visible("1 of 5 requests met")
   expect tab.has_text(css(".timeline h3"), "My guitar’s gone dead")
+}
+
+fn shows_level_at(tab: BrowserTab, stage: Stage) -> Bool {
+  frame = tab.bounding_box(css("#chart-keys svg"))
+  from_end = Stage.all.size - Int(stage)
+  figure = tab.bounding_box(css("#chart-keys .dot:nth-last-child({from_end}) text"))
+  frame.y <= figure.y and figure.y + figure.height <= frame.y + frame.height
+}
+
+test "the level that overloads a mix can be read on its diagram" {
+  set_time_limit(2m)
+  tab = open_tab("/")
+  tab.click("Free play")
+  tab.type("Channel 3 fader", "10")
+  tab.type("Channel 3 gain", "28")
+  tab.click("Debrief")
+  expect levels(tab, "keys") == "−16 −16 +12 +12 +22 +22 +12 +12 +12"
+  expect shows_level_at(tab, :fader)
 }
