@@ -128,3 +128,22 @@ test "the level that overloads a mix can be read on its diagram" {
   expect levels(tab, "keys") == "−16 −16 +12 +12 +22 +22 +12 +12 +12"
   expect shows_level_at(tab, :fader)
 }
+
+// On a post-fader Aux, these give levels from -94 dB up to +32, which is the most that there can
+// be.
+test "every figure is inside its diagram, however high or low the level" {
+  set_time_limit(3m)
+  tab = open_tab("/")
+  tab.click("Free play")
+  tab.click("Aux 1 post-fader")
+  for (gain, volume) in [(0, -39), (28, 2), (28, 3), (28, 5), (28, 10)] {
+    tab.type("Channel 3 gain", "{gain}")
+    tab.type("Channel 3 fader", "{volume}")
+    tab.type("Channel 3 send to Aux 1", "{volume}")
+    tab.click("Debrief")
+    tab.click(css("li:last-child > .move"))
+    tab.click(role(:tab, "Mara"))
+    expect Stage.all.filter(stage => not shows_level_at(tab, stage)) == []
+    tab.click("Back to the desk")
+  }
+}
