@@ -15,6 +15,9 @@ const top_level = 26
 const bottom_level = -66
 const pixels_a_decibel = 2
 
+// A figure goes below its dot if there aren't this many pixels above it.
+const room_for_figure = 24
+
 data Sample { key stage: Stage, signal: Signal }
 
 fn samples(rig: Rig, source: Source, listener: Listener) -> List<Sample> {
@@ -103,7 +106,7 @@ view Highlight(stage: Stage, found: [Finding]) {
 view Dot(point: Sample) {
   <g class="dot" transform="translate({x_of(point.stage)} {y_of(point.signal.level)})">
     <circle r="3.5"/>
-    <text y="-10">{signed(point.signal.level)}</text>
+    <text y={if y_of(point.signal.level) < room_for_figure { 18 } else { -10 }}>{signed(point.signal.level)}</text>
   </g>
 }
 
