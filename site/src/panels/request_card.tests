@@ -114,3 +114,26 @@ test "someone with a complaint doesn't smile until it's dealt with" {
   tab.click("How’s that?")
   expect tab.count(css(".portrait .mood-happy")) == 1
 }
+
+// Meets First sound's first two requests with the hall on this output.
+fn open_with_hall_on(output: Str, also_press: [Str] = []) -> BrowserTab {
+  tab = open_tab("/")
+  for button in ["Voice cable", "Socket 1: empty"] { tab.press_in(button, "enter") }
+  tab.type("Channel 1 gain", "40")
+  for button in ["How’s that?", "Next request", "Hall cable"] { tab.press_in(button, "enter") }
+  tab.press_in("Socket {output}: empty", "enter")
+  for button in ["Power to the hall speakers", "Channel 1 to Main"] {
+    tab.press_in(button, "enter")
+  }
+
+  tab.type("Channel 1 fader", "-4")
+  if output != "Main" { tab.type("Channel 1 send to {output}", "-4") }
+  for button in also_press { tab.click(button) }
+  for button in ["How’s that?", "Next request"] { tab.click(button) }
+  expect tab.is_visible("Mara · request 3 of 5")
+  tab
+}
+
+test "a hint to plug Mara into Aux 1 says so if the hall is there" {
+  expect open_with_hall_on("Aux 1").has_text(css(".hint"), "the hall speakers on Aux 1")
+}
