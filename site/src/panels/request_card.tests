@@ -137,3 +137,14 @@ fn open_with_hall_on(output: Str, also_press: [Str] = []) -> BrowserTab {
 test "a hint to plug Mara into Aux 1 says so if the hall is there" {
   expect open_with_hall_on("Aux 1").has_text(css(".hint"), "the hall speakers on Aux 1")
 }
+
+test "a hint names just the outputs and Post buttons that aren't as it expects" {
+  set_time_limit(2m)
+  output = each("Main", "Aux 1", "Aux 2", "Aux 3")
+  is_post = each(false, true)
+  pressed: List<Str> = if is_post { ["Aux 2 post-fader"] } else { [] }
+  hint = open_with_hall_on(output, also_press: pressed).texts(css(".hint")).join(" ")
+  expect hint.contains("the hall speakers on {output}") == (output != "Main")
+  expect hint.contains("Aux 2 on Post") == is_post
+  expect hint.contains("usual") == (output != "Main" or is_post)
+}
