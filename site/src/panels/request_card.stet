@@ -6,7 +6,7 @@ import ../rules/band { Listener }
 import ../rules/request { tolerance }
 import ../rules/round { Round }
 import ../stage/faces { Head, Mood, mood_of }
-import ./wording { complaint, describe_goal, name_of }
+import ./wording { complaint, describe_goal, hint_for, name_of }
 
 pub view RequestCard(round: Round) {
   live number = practice.session.finished.size + 1
@@ -81,7 +81,7 @@ view Answer(round: Round) {
     }
     if round.verdict != :accepted {
       if @shows_hint {
-        <p class="hint">{round.cue.hint}</p>
+        <p class="hint">{hint_for(round)}</p>
       } else {
         <button type="button" class="small ghost" on.click={@shows_hint = true}>
           <Icon name={icons.lightbulb}/>"Show a hint"

@@ -1,11 +1,13 @@
-// Puts goals, and the musicians' replies, into words.
+// Puts goals, hints and the musicians' replies into words.
 import ../decibels { signed }
 import ../rules/band { Listener }
+import ../rules/desk { Aux }
 import ../rules/goals { Goal, input_leeway, lead_needed, quietest_backing }
 import ../rules/path { input_meter, loudness }
 import ../rules/request { Trouble }
 import ../rules/rig { Rig }
 import ../rules/round { Round }
+import ../rules/setups { usual_bus }
 import ../rules/signal { inaudible }
 
 pub fn name_of(listener: Listener) -> Text {
@@ -23,6 +25,23 @@ pub fn describe_goal(goal: Goal) -> Text {
 
 fn span(low: Int, high: Int) -> Text {
   if low <= inaudible { "silent" } else { "{signed(low)} to {signed(high)}" }
+}
+
+// The hints expect the usual outputs and pre-fader wedges, but an earlier answer may have left any.
+pub fn hint_for(round: Round) -> Text {
+  var oddities = List<Text>()
+  for listener in Listener.all {
+    if round.unharmed.bus_of(listener) is some(bus) and bus != usual_bus(listener) {
+      oddities.push("{listener.speaker} on {bus.label}")
+    }
+  }
+
+  for aux in Aux.all {
+    if round.unharmed.is_post_fader(aux) { oddities.push("{aux.bus.label} on Post") }
+  }
+
+  if oddities.is_empty() { return round.cue.hint }
+  "You left {oddities.join(" and ")}, so allow for that. With the usual setup: {round.cue.hint}"
 }
 
 pub data Complaint { from: Listener, words: Text }

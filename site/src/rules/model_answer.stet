@@ -1,10 +1,11 @@
 // A plain way to answer any request, which shows that it can be met. It only proposes moves, and
 // Request.is_met judges them as it would a volunteer's.
 import ./band { Listener, Source }
-import ./desk { Bus, Channel, Volume, aux_of, channel_count, max_volume, off }
+import ./desk { Channel, Volume, aux_of, channel_count, max_volume, off }
 import ./path { loudness }
 import ./request { Request }
 import ./rig { Change }
+import ./setups { usual_bus }
 
 const spare_channel = channel_count - 1
 
@@ -43,8 +44,6 @@ pub fn model_answer(request: Request) -> List<Change> {
 
   changes
 }
-
-fn usual_bus(listener: Listener) -> Bus { Bus.all[Int(listener)] }
 
 fn aim(request: Request, source: Source, listener: Listener) -> Int {
   match request.goals.first_where(goal => goal.frees(source, listener)) {

@@ -1,6 +1,9 @@
 // The states that the hall is found in.
-import ./desk { Strip, off }
+import ./band { Listener }
+import ./desk { Bus, Strip, off }
 import ./rig { Rig }
+
+pub fn usual_bus(listener: Listener) -> Bus { Bus.all[Int(listener)] }
 
 // The band is plugged in, each input peaks at 0 dB, and everyone has a mix. Channel 5 is spare.
 pub fn working_rig() -> Rig {
