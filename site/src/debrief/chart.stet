@@ -106,7 +106,9 @@ view Highlight(stage: Stage, found: [Finding]) {
 view Dot(point: Sample) {
   <g class="dot" transform="translate({x_of(point.stage)} {y_of(point.signal.level)})">
     <circle r="3.5"/>
-    <text y={if y_of(point.signal.level) < room_for_figure { 18 } else { -10 }}>{signed(point.signal.level)}</text>
+    <text y={if y_of(point.signal.level) < room_for_figure { 18 } else { -10 }}>
+      {signed(point.signal.level)}
+    </text>
   </g>
 }
 

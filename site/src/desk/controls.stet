@@ -63,7 +63,14 @@ view Slider(
   </div>
 }
 
-pub view Knob(label: Str, tip: Str, position: Int, low: Int = off, high: Int = max_volume, on.move: Int) {
+pub view Knob(
+  label: Str,
+  tip: Str,
+  position: Int,
+  low: Int = off,
+  high: Int = max_volume,
+  on.move: Int,
+) {
   live turn = F64(position - low) / F64(high - low) * knob_sweep_degrees
 
   <Slider
@@ -117,7 +124,14 @@ pub view Fader(label: Str, position: Int, on.move: Int) {
 
 fn fader_percent(position: Int) -> Int { (position - off) * 100 / (max_volume - off) }
 
-pub view Switch(label: Str, tip: Str, is_on: Bool, color: Literal, on.flip: Bool, children: view()) {
+pub view Switch(
+  label: Str,
+  tip: Str,
+  is_on: Bool,
+  color: Literal,
+  on.flip: Bool,
+  children: view(),
+) {
   <button
     type="button"
     class="switch"
