@@ -2,7 +2,7 @@
 // the cables and the controls alone, and share no helper with path.stet.
 import ./band { Listener, Source }
 import ./desk { Aux, Bus, Channel, Volume, off }
-import ./path { Stage, arrival, input_meter, mix_load, probe, sent_level }
+import ./path { Stage, arrival, input_meter, mix_load, output_meter, probe, sent_level }
 import ./rig { Change, Rig }
 
 spec fn feeds_channel(rig: Rig, source: Source, channel: Channel) -> Bool {
@@ -36,6 +36,53 @@ pub proof fn reaches_exactly_what_is_connected(rig: Rig, source: Source, listene
         and feeds_speaker(rig, bus, listener)
     }
   })
+}
+
+// What the controls between a channel's socket and a bus's output add up to.
+spec fn total_gain(rig: Rig, channel: Channel, bus: Bus) -> Int {
+  strip = rig.strips[channel]
+  way_in = match bus {
+    :main => strip.fader
+    :aux1 => way_into_aux(rig, channel, :aux1)
+    :aux2 => way_into_aux(rig, channel, :aux2)
+    :aux3 => way_into_aux(rig, channel, :aux3)
+  }
+
+  strip.gain + way_in + rig.master(bus).fader
+}
+
+spec fn way_into_aux(rig: Rig, channel: Channel, aux: Aux) -> Int {
+  strip = rig.strips[channel]
+  if rig.is_post_fader(aux) { strip.fader + strip.send(aux) } else { strip.send(aux) }
+}
+
+// The tolerance is measured in these levels, so a control mustn't be left out of one.
+pub proof fn a_level_is_the_sum_of_its_controls(
+  rig: Rig,
+  source: Source,
+  channel: Channel,
+  bus: Bus,
+  listener: Listener,
+) {
+  require rig.channel_of(source) == channel and rig.bus_of(listener) == bus
+  claim if arrival(rig, source, listener) is some(heard) {
+    heard.distortion >= 0
+      and heard.level == source.level + total_gain(rig, channel, bus) - heard.distortion
+  }
+}
+
+pub proof fn a_sound_is_distorted_just_when_a_lamp_is_lit(
+  rig: Rig,
+  source: Source,
+  bus: Bus,
+  listener: Listener,
+) {
+  require rig.bus_of(listener) == bus
+  claim if arrival(rig, source, listener) is some(heard) {
+    heard.is_distorted()
+      == (input_meter(rig, source)?.is_clipping == true
+        or output_meter(rig, bus)?.is_clipping == true)
+  }
 }
 
 // The claims about clipped inputs start from this meter, so it mustn't miss one.
