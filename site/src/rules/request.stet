@@ -3,7 +3,7 @@ import ./band { Listener, Source }
 import ./desk { aux_of, off }
 import ./faults { distortion_stage, distorts, feeds_back, hiss_stage, hisses }
 import ./goals { Goal }
-import ./path { Stage, first_gap, follows_faders, loudness, probe }
+import ./path { Stage, arrival, first_gap, follows_faders, loudness, probe }
 import ./rig { Rig }
 
 // Nobody notices a part of their mix moving by this many decibels.
@@ -78,6 +78,9 @@ pub fn Request.shift(self, rig: Rig, source: Source, listener: Listener) -> Int 
 
 // The stage at which a trouble comes in.
 pub fn Request.origin(self, rig: Rig, trouble: Trouble) -> Stage? {
+  claim never panics
+  claim if @has_trouble(rig, trouble) { result is not none }
+
   Trouble { fault, source, listener } = trouble
   match fault {
     :feedback => :speaker
@@ -119,6 +122,9 @@ fn Request.opened_way_in(self, rig: Rig, source: Source, listener: Listener) -> 
 // A change that a later control makes up for does no harm, so this is the first stage from which
 // the level stays out of tolerance, on the same side, all the way to the speaker.
 fn Request.drift_stage(self, rig: Rig, source: Source, listener: Listener) -> Stage {
+  proved require arrival(rig, source, listener) is not none
+  proved require arrival(@before, source, listener) is not none
+
   is_louder = @shift(rig, source, listener) > 0
   var found = Stage.speaker
   for stage in reverse Stage.all {
@@ -133,5 +139,9 @@ fn Request.drift_stage(self, rig: Rig, source: Source, listener: Listener) -> St
 }
 
 fn level_at(rig: Rig, source: Source, listener: Listener, stage: Stage) -> Int {
+  proved require arrival(rig, source, listener) is not none
+  claim never panics
+  claim -1000 <= result <= 1000  // This is only so that two levels can be subtracted.
+
   probe(rig, source, listener, stage)?.level else panic("a signal that arrives passes every stage")
 }
