@@ -123,6 +123,16 @@ pub fn Session.has_earned(self, star: Star) -> Bool {
     every round in @finished { round.verdict == :accepted }
   }
 
+  claim if @current is none {
+    result == every round in @finished {
+      round.verdict == :accepted and match star {
+        :complete => true
+        :first_time => not round.was_ever_refused
+        :gentle => not round.has_caused(:feedback) and not round.has_caused(:distortion)
+      }
+    }
+  }
+
   if @met_count() < @cues.size { return false }
   match star {
     :complete => true
