@@ -1,4 +1,4 @@
-import ../rules/band { Listener, Source }
+import ../rules/band { Listener, Source, all_parts }
 import ../rules/desk { Aux, Bus, Channel, Strip, Volume }
 import ../rules/faults { hisses }
 import ../rules/path { loudness }
@@ -212,6 +212,14 @@ test "every request with a mishap says what's wrong, and that wasn't wrong befor
   cue = each(every_cue())
   expect cue.symptoms.is_empty() == cue.mishaps.is_empty()
   expect not cue.symptoms.any(symptom => symptom.shows(cue.fresh_rig, cue.fresh_rig))
+}
+
+// The claims lift the tolerance from whatever a wish mentions, whoever's mix that's in.
+test "only a repair lifts the tolerance from anyone's mix but the asker's" {
+  cue = each(every_cue().filter(it => not it.wishes.has(:as_it_was)))
+  request = cue.request(cue.fresh_rig)
+  expect all_parts()
+    .all(it => it.listener == cue.asker or not request.frees(it.source, it.listener))
 }
 
 test "drills differ" { expect drill(1) != drill(2) }
