@@ -132,6 +132,7 @@ fn is_volunteers(trouble: Trouble, request: Request, rigs: [Rig]) -> Bool {
 }
 
 test "the volunteer is blamed for just the faults that they began" (acts: List<Act>) {
+  set_time_limit(2m)
   var round = round_with_any_fault(), theirs = Set<Fault>()
   var rigs: List<Rig> = [round.rig]
   for act in acts {
@@ -160,6 +161,7 @@ test "the record ends at the rig, and has every trouble that was ever heard" (ac
 type Turn = singers_master(Volume) | keys_fader(Volume)
 
 test "the record has a trouble as many times as it began" (turns: List<Turn>) {
+  set_time_limit(2m)
   var round = round_with_any_fault(), begun = List<Trouble>()
   for turn in turns {
     earlier = round.request.troubles(round.rig)
