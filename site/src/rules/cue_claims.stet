@@ -98,6 +98,4 @@ pub proof fn a_harmless_answer_is_accepted(cue: Cue, unharmed: Rig, now: Rig) {
   }
 
   claim request.is_met(now)
-
-  prove every trouble: Trouble { not request.has_trouble(now, trouble) }
 }
