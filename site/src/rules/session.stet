@@ -117,20 +117,24 @@ pub table Star | label: Str {
   gentle       | "…and no feedback or distortion of your making"
 }
 
+spec fn deserves(round: Round, star: Star) -> Bool {
+  round.verdict == :accepted and match star {
+    :complete => true
+    :first_time => not round.was_ever_refused
+    :gentle => not round.has_caused(:feedback) and not round.has_caused(:distortion)
+  }
+}
+
 // Skipping a request is no way to earn any of them.
 pub fn Session.has_earned(self, star: Star) -> Bool {
   claim if result {
     every round in @finished { round.verdict == :accepted }
   }
 
-  claim if @current is none {
-    result == every round in @finished {
-      round.verdict == :accepted and match star {
-        :complete => true
-        :first_time => not round.was_ever_refused
-        :gentle => not round.has_caused(:feedback) and not round.has_caused(:distortion)
-      }
-    }
+  spec is_earned_so_far = every round in @finished { deserves(round, star) }
+  claim result == match @current {
+    some(round) => is_earned_so_far and @finished.size + 1 == @cues.size and deserves(round, star)
+    none => is_earned_so_far
   }
 
   if @met_count() < @cues.size { return false }
