@@ -111,6 +111,26 @@ test "requests are marked met, skipped or open, and the open one is shown first"
   expect tab.has_text(css(".timeline h3"), "My guitar’s gone dead")
 }
 
+test "a botched repair is told how far it's out, which way, and from which stage" {
+  tab = open_tab("/")
+  tab.click("Lost signals")
+  tab.click("Channel 3 mute")
+  tab.type("Channel 3 fader", "4")
+  tab.click("How’s that?")
+  expect tab.texts(css(".answer p")) == ["Joan, in the audience: “That’s too much keys.”"]
+  tab.click("Debrief")
+  expect tab.texts(css("#chart-keys h3")) == ["Keys to the hall speakers"]
+  expect remarks(tab, "keys")
+    == "Unwanted change at Fader. It’s 12 dB louder than before the mishap, from the Fader on."
+
+  tab.click("Back to the desk")
+  tab.type("Channel 3 fader", "-6")
+  tab.click("How’s that?")
+  expect tab.is_visible("Next request")
+  tab.click("Debrief")
+  expect remarks(tab, "keys") == "It arrives at −6 dB, and sounds clean."
+}
+
 fn shows_level_at(tab: BrowserTab, stage: Stage) -> Bool {
   frame = tab.bounding_box(css("#chart-keys svg"))
   from_end = Stage.all.size - Int(stage)
