@@ -1,0 +1,42 @@
+import ../lessons/mending
+import ../rules/band { all_parts }
+import ../rules/path { arrival }
+import ../rules/rig { Change }
+import ../rules/round { Round }
+
+test "in any repair, just the sounds that arrive out of range are told how far, and which way" (
+  changes: List<Change>,
+) {
+  set_time_limit(2m)
+  for cue in (mending.gremlins() + mending.feedback()).filter(it => it.wishes.has(:as_it_was)) {
+    round = Round(cue, cue.fresh_rig)
+    for rig in [round.rig.after(changes), round.unharmed.after(changes)] {
+      for part in all_parts() {
+        expect_remark_on_level(round, rig, part.source, part.listener)
+      }
+    }
+  }
+}
+
+fn expect_remark_on_level(round: Round, rig: Rig, source: Source, listener: Listener) {
+  heard = arrival(rig, source, listener) else return
+  was = loudness(round.unharmed, source, listener)
+  said = findings(round.request, rig, source, listener).filter(it => it.mark == :fault(:change))
+  is_out = (max(heard.level, -40) - was).abs() > 2
+  expect said.size == if is_out { 1 } else { 0 }
+  if not is_out or not round.request.frees(source, listener) { return }
+
+  expect said[0].text.contains(
+    if was == -40 {
+      "silent before the mishap"
+    } else if heard.level > was {
+      " {heard.level - was} dB louder than before the mishap"
+    } else {
+      " {was - heard.level} dB quieter than before the mishap"
+    }
+  )
+
+  // The stage is the one that would be blamed if there had been no mishap, and no request.
+  unasked = Request { before: round.unharmed, goals: [] }
+  expect said[0].stage == unasked.origin(rig, Trouble { fault: :change, source, listener })
+}
