@@ -4,8 +4,8 @@ import ../panels/findings { Finding, findings, stage_label }
 import ../panels/tracer { Remarks }
 import ../rules/band { Listener, Source }
 import ../rules/path { Stage, loudness, probe }
-import ../rules/request { Request }
 import ../rules/rig { Rig }
+import ../rules/round { Round }
 import ../rules/signal { Signal, ceiling, inaudible }
 
 const left = 34
@@ -41,9 +41,9 @@ fn hiss_area(points: [Sample]) -> Text {
   (upper_edge + lower_edge).join(" ")
 }
 
-pub view Chart(request: Request, rig: Rig, source: Source, listener: Listener) {
+pub view Chart(round: Round, rig: Rig, source: Source, listener: Listener) {
   live now = samples(rig, source, listener)
-  live found = findings(request, rig, source, listener)
+  live found = findings(round, rig, source, listener)
   live spoken = @now.map(point => "{point.stage.label} {signed(point.signal.level)}").join(", ")
 
   <figure class="chart source-{source.name}" id="chart-{source.name}">
@@ -58,7 +58,7 @@ pub view Chart(request: Request, rig: Rig, source: Source, listener: Listener) {
       for stage in Stage.all {
         <Highlight stage={stage} found={@found.filter(finding => finding.stage == stage)}/>
       }
-      if request.wanted_range(source, listener) is some((low, high)) and low > inaudible {
+      if round.request.wanted_range(source, listener) is some((low, high)) and low > inaudible {
         <rect
           class="wanted"
           x={x_of(:speaker) - 16}
@@ -68,7 +68,10 @@ pub view Chart(request: Request, rig: Rig, source: Source, listener: Listener) {
           rx="2"
         />
       }
-      <polyline class="before" points={level_line(samples(request.before, source, listener))}/>
+      <polyline
+        class="before"
+        points={level_line(samples(round.request.before, source, listener))}
+      />
       <polyline class="now" points={level_line(@now)}/>
       <polyline
         class="distorted"

@@ -131,6 +131,17 @@ test "a botched repair is told how far it's out, which way, and from which stage
   expect remarks(tab, "keys") == "It arrives at −6 dB, and sounds clean."
 }
 
+test "the debrief opens at the listener whose repair was botched, and lights their lamp" {
+  tab = open_tab("/")
+  tab.click("Lost signals")
+  tab.click("Channel 3 mute")
+  tab.type("Channel 3 send to Aux 3", "-16")
+  tab.click("Debrief")
+  expect tab.texts(css("[role=tab]:has(.lamp)")) == ["Dev"]
+  expect remarks(tab, "keys")
+    == "Unwanted change at Send. It’s 5 dB quieter than before the mishap, from the Send on."
+}
+
 fn shows_level_at(tab: BrowserTab, stage: Stage) -> Bool {
   frame = tab.bounding_box(css("#chart-keys svg"))
   from_end = Stage.all.size - Int(stage)

@@ -56,7 +56,7 @@ pub fn new_troubles(round: Round, move_count: Size) -> List<Trouble> {
   round.moves[move_count - 1].brought_in
 }
 
-// The first moment at which something was wrong, or else the end.
+// The first moment at which something was wrong, or else the end, with whoever is still waiting.
 pub fn best_snapshot(round: Round) -> Snapshot {
   for move_count in 0..=round.moves.size {
     if new_troubles(round, move_count).first() is some(trouble) {
@@ -64,6 +64,9 @@ pub fn best_snapshot(round: Round) -> Snapshot {
     }
   }
 
-  served = round.request.goals.filter_map(goal => goal.listener())
+  goals = round.request.goals
+  served = (goals.filter(goal => not goal.is_reached(round.rig)) + goals).filter_map(
+    goal => goal.listener()
+  )
   Snapshot { move_count: round.moves.size, listener: served.first() else round.cue.asker }
 }

@@ -1,5 +1,6 @@
 // One request gone over again: the moves that were made, and the diagrams after any one of them.
 import widgets/tabs
+import ../panels/findings { explain_repair }
 import ../rules/band { Listener, Source }
 import ../rules/request { Fault, Trouble }
 import ../rules/round { Round }
@@ -31,6 +32,10 @@ pub view Review(round: Round) {
             {listener.label}
             if @troubles.first_where(trouble => trouble.listener == listener) is some(worst) {
               <i class="lamp mark-{worst.fault.name}"></i>
+            } else if Source.all.any(
+              source => explain_repair(round, @rig, source, listener) is not none
+            ) {
+              <i class="lamp mark-change"></i>
             }
           }
         </tabs.Tabs>
@@ -39,7 +44,7 @@ pub view Review(round: Round) {
       <tabs.Panel id="listeners">
         <div class="charts">
           for source in Source.all {
-            <Chart request={round.request} rig={@rig} source={source} listener={@shown.listener}/>
+            <Chart round={round} rig={@rig} source={source} listener={@shown.listener}/>
           }
         </div>
       </tabs.Panel>

@@ -1,9 +1,11 @@
 // What there is to say about one signal, and the stage of its path that each remark belongs to.
+import ../decibels { signed }
 import ../rules/band { Listener, Source }
 import ../rules/faults { gain_before_feedback, rings }
-import ../rules/path { Gap, Stage, first_gap, follows_faders, loudness, probe }
-import ../rules/request { Fault, Request, Trouble }
+import ../rules/path { Gap, Stage, arrival, first_gap, follows_faders, loudness, probe }
+import ../rules/request { Fault, Request, Trouble, change_stage }
 import ../rules/rig { Rig }
+import ../rules/round { Round }
 import ../rules/signal { inaudible }
 
 pub type Mark = fault(Fault) | ringing | lost
@@ -34,13 +36,15 @@ pub fn stage_label(rig: Rig, listener: Listener, stage: Stage) -> Text {
 }
 
 // The worst comes first.
-pub fn findings(request: Request, rig: Rig, source: Source, listener: Listener) -> List<Finding> {
+pub fn findings(round: Round, rig: Rig, source: Source, listener: Listener) -> List<Finding> {
   var found = List<Finding>()
   for fault in Fault.all {
     trouble = Trouble { fault, source, listener }
-    if not request.has_trouble(rig, trouble) { continue }
-    found.push(explain(request, rig, trouble) else panic("a trouble came from nowhere"))
+    if not round.request.has_trouble(rig, trouble) { continue }
+    found.push(explain(round.request, rig, trouble) else panic("a trouble came from nowhere"))
   }
+
+  if explain_repair(round, rig, source, listener) is some(finding) { found.push(finding) }
 
   if rings(rig, source, listener) and gain_before_feedback(rig, source, listener) is some(spare) {
     found.push(Finding {
@@ -82,8 +86,26 @@ fn explain(request: Request, rig: Rig, trouble: Trouble) -> Finding? {
 fn describe_shift(request: Request, rig: Rig, source: Source, listener: Listener) -> Text {
   if loudness(rig, source, listener) == inaudible { return "It has left this mix" }
   if loudness(request.before, source, listener) == inaudible { return "It has joined this mix" }
-  shift = request.shift(rig, source, listener)
-  if shift > 0 { "It’s {shift} dB louder" } else { "It’s {-shift} dB quieter" }
+  "It’s {louder_or_quieter(request.shift(rig, source, listener))}"
+}
+
+// A sound that doesn't arrive at all is explained by its gap.
+pub fn explain_repair(round: Round, rig: Rig, source: Source, listener: Listener) -> Finding? {
+  if not round.request.is_unmended(rig, source, listener) { return none }
+  heard = try arrival(rig, source, listener)
+  was = loudness(round.unharmed, source, listener)
+  stage = change_stage(round.unharmed, rig, source, listener)
+  text = if was == inaudible {
+    "It was silent before the mishap, and now arrives at {signed(heard.level)} dB."
+  } else {
+    "It’s {louder_or_quieter(heard.level - was)} than before the mishap, from the {stage.label} on."
+  }
+
+  Finding { mark: :fault(:change), stage, text }
+}
+
+fn louder_or_quieter(rise: Int) -> Text {
+  if rise > 0 { "{rise} dB louder" } else { "{-rise} dB quieter" }
 }
 
 table explain_gap(gap: Gap) -> Literal {

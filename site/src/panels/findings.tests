@@ -1,8 +1,6 @@
 import ../lessons/mending
 import ../rules/band { all_parts }
-import ../rules/path { arrival }
 import ../rules/rig { Change }
-import ../rules/round { Round }
 
 test "in any repair, just the sounds that arrive out of range are told how far, and which way" (
   changes: List<Change>,
@@ -21,7 +19,7 @@ test "in any repair, just the sounds that arrive out of range are told how far, 
 fn expect_remark_on_level(round: Round, rig: Rig, source: Source, listener: Listener) {
   heard = arrival(rig, source, listener) else return
   was = loudness(round.unharmed, source, listener)
-  said = findings(round.request, rig, source, listener).filter(it => it.mark == :fault(:change))
+  said = findings(round, rig, source, listener).filter(it => it.mark == :fault(:change))
   is_out = (max(heard.level, -40) - was).abs() > 2
   expect said.size == if is_out { 1 } else { 0 }
   if not is_out or not round.request.frees(source, listener) { return }

@@ -27,8 +27,7 @@ fn percent(level: Int) -> Int {
 
 view Part(round: Round, source: Source, listener: Listener) {
   live level = loudness(round.rig, source, listener)
-  live mark =
-    findings(round.request, round.rig, source, listener).first_where(it => it.mark != :lost)?.mark
+  live mark = findings(round, round.rig, source, listener).first_where(it => it.mark != :lost)?.mark
   live spoken_level = if @level == inaudible { "silent" } else { "{@level} dB" }
 
   <button

@@ -9,7 +9,7 @@ import ./findings { Finding, findings, stage_label }
 pub view Tracer(round: Round) {
   live source = following.source
   live listener = following.listener
-  live found = findings(round.request, round.rig, @source, @listener)
+  live found = findings(round, round.rig, @source, @listener)
 
   <section class="tracer source-{@source.name}" aria-label="Signal path">
     <h2><small>"Following"</small>"{@source.label} to {@listener.speaker}"</h2>

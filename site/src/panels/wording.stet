@@ -17,7 +17,8 @@ pub fn name_of(listener: Listener) -> Text {
 pub fn describe_goal(goal: Goal) -> Text {
   match goal {
     :good_input(source) => "{source.label} meter: {span(-input_leeway, input_leeway)}"
-    :level(source, listener, low, high) => "{source.label} → {listener.label}: {span(low, high)}"
+    :level(source, listener, low, high) | :repair(source, listener, low, high) =>
+      "{source.label} → {listener.label}: {span(low, high)}"
     :on_top(top, under, listener) => "{top.label} → {listener.label}: {lead_needed} dB over {under.name}, with {under.name} at {signed(quietest_backing)} or more"
     :any_mix(listener) => "{listener.label}: any mix"
   }
@@ -75,7 +76,9 @@ fn about_goal(goal: Goal, rig: Rig) -> Text {
       some(meter) if meter.level < 0 => "You need more gain on the {source.name}."
       some(_) => "You need less gain on the {source.name}."
     }
-    :level(source, listener, low, _) => match loudness(rig, source, listener) {
+    :level(source, listener, low, _) | :repair(source, listener, low, _) => match loudness(
+      rig, source, listener,
+    ) {
       level if level == inaudible => "I can’t hear the {source.name} at all."
       level if level < low => "I need more {source.name} than that."
       else => "That’s too much {source.name}."

@@ -98,7 +98,12 @@ fn repairs(unharmed: Rig, parts: [Part]) -> List<Goal> {
       == (every part in parts { -2 <= rise(unharmed, now, part) <= 2 })
   }
 
-  parts.map(part => moved(unharmed, part.source, part.listener, -tolerance, tolerance))
+  parts.map(part => repair(unharmed, part.source, part.listener))
+}
+
+fn repair(unharmed: Rig, source: Source, listener: Listener) -> Goal {
+  was = loudness(unharmed, source, listener)
+  :repair(source, listener, max(was - tolerance, inaudible), was + tolerance)
 }
 
 // A goal for a level that's from `low` to `high` decibels above where it is in `rig`.

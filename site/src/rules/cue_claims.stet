@@ -16,6 +16,7 @@ pub spec fn mentions(wish: Wish, unharmed: Rig, asked: Rig, part: Part) -> Bool 
   match wish {
     :more(source, listener) | :less(source, listener) | :goal(:level(source, listener, _, _)) =>
       part.source == source and part.listener == listener
+    :goal(:repair(source, listener, _, _)) => part.source == source and part.listener == listener
     :goal(:on_top(top, under, listener)) =>
       (part.source == top or part.source == under) and part.listener == listener
     :goal(:any_mix(listener)) => part.listener == listener
@@ -31,7 +32,8 @@ pub spec fn is_granted(wish: Wish, unharmed: Rig, asked: Rig, now: Rig) -> Bool 
       drop = -rise(asked, now, Part { source, listener })
       drop <= 8 and (drop >= 4 or loudness(now, source, listener) == -40)
     }
-    :goal(:level(source, listener, low, high)) => low <= loudness(now, source, listener) <= high
+    :goal(:level(source, listener, low, high)) | :goal(:repair(source, listener, low, high)) =>
+      low <= loudness(now, source, listener) <= high
     :goal(:on_top(top, under, listener)) =>
       -24 <= loudness(now, under, listener) <= loudness(now, top, listener) - 6
     :goal(:any_mix(_)) => true

@@ -13,6 +13,8 @@ pub const quietest_backing = -24
 pub type Goal =
   | good_input(source: Source)
   | level(source: Source, listener: Listener, low: Int, high: Int)
+  // A level that a mishap changed, and that has to come back.
+  | repair(source: Source, listener: Listener, low: Int, high: Int)
   | on_top(source: Source, under: Source, listener: Listener)
   | any_mix(listener: Listener)
 
@@ -22,7 +24,8 @@ pub fn Goal.is_reached(self, rig: Rig) -> Bool {
   match self {
     :good_input(source) =>
       input_meter(rig, source) is some(meter) and meter.level.abs() <= input_leeway
-    :level(source, listener, low, high) => low <= loudness(rig, source, listener) <= high
+    :level(source, listener, low, high) | :repair(source, listener, low, high) =>
+      low <= loudness(rig, source, listener) <= high
     :on_top(source, under, listener) => {
       backing = loudness(rig, under, listener)
       quietest_backing <= backing <= loudness(rig, source, listener) - lead_needed
@@ -35,14 +38,15 @@ pub fn Goal.is_reached(self, rig: Rig) -> Bool {
 pub fn Goal.listener(self) -> Listener? {
   match self {
     :good_input(_) => none
-    :level(_, listener, _, _) | :on_top(_, _, listener) | :any_mix(listener) => listener
+    :level(_, listener, _, _) | :repair(_, listener, _, _) => listener
+    :on_top(_, _, listener) | :any_mix(listener) => listener
   }
 }
 
 // Whether the goal lets this part of this listener's mix change.
 pub fn Goal.frees(self, source: Source, listener: Listener) -> Bool {
   is_named = match self {
-    :good_input(named) | :level(named, _, _, _) => source == named
+    :good_input(named) | :level(named, _, _, _) | :repair(named, _, _, _) => source == named
     :on_top(top, under, _) => source == top or source == under
     :any_mix(_) => true
   }

@@ -47,7 +47,7 @@ pub fn model_answer(request: Request) -> List<Change> {
 
 fn aim(request: Request, source: Source, listener: Listener) -> Int {
   match request.goals.first_where(goal => goal.frees(source, listener)) {
-    some(:level(_, _, low, high)) => (low + high) / 2
+    some(:level(_, _, low, high) | :repair(_, _, low, high)) => (low + high) / 2
     some(:on_top(top, _, _)) => if source == top { top_level } else { backing_level }
     else => loudness(request.before, source, listener)
   }

@@ -61,12 +61,21 @@ pub fn Request.frees(self, source: Source, listener: Listener) -> Bool {
   @goals.any(goal => goal.frees(source, listener))
 }
 
+// Whether this part is under repair, and isn't yet back where it's wanted.
+pub fn Request.is_unmended(self, rig: Rig, source: Source, listener: Listener) -> Bool {
+  @goals.any(
+    goal => goal is :repair(_, _, _, _)
+      and goal.frees(source, listener)
+      and not goal.is_reached(rig)
+  )
+}
+
 // The lowest and highest loudness that will do, where the request sets fixed limits.
 pub fn Request.wanted_range(self, source: Source, listener: Listener) -> (Int, Int)? {
   was = loudness(@before, source, listener)
   match @goals.first_where(goal => goal.frees(source, listener)) {
     none => (was - tolerance, was + tolerance)
-    some(:level(_, _, low, high)) => (low, high)
+    some(:level(_, _, low, high) | :repair(_, _, low, high)) => (low, high)
     some(_) => none
   }
 }
@@ -86,50 +95,51 @@ pub fn Request.origin(self, rig: Rig, trouble: Trouble) -> Stage? {
     :feedback => :speaker
     :distortion => distortion_stage(rig, source, listener)
     :hiss => hiss_stage(rig, source, listener)
-    :change => @change_stage(rig, source, listener)
+    :change => change_stage(@before, rig, source, listener)
   }
 }
 
-fn Request.change_stage(self, rig: Rig, source: Source, listener: Listener) -> Stage {
+// The stage that answers for a part's level having changed since `before`.
+pub fn change_stage(before: Rig, rig: Rig, source: Source, listener: Listener) -> Stage {
   stage = if first_gap(rig, source, listener) is some(gap) {
     gap.stage
-  } else if first_gap(@before, source, listener) is some(old_gap) {
+  } else if first_gap(before, source, listener) is some(old_gap) {
     // Other sounds or listeners may need the cable or the speaker, so this part's own way in is
     // blamed before them.
-    if @opened_way_in(rig, source, listener) is some(opened) { return opened }
+    if opened_way_in(before, rig, source, listener) is some(opened) { return opened }
     old_gap.stage
   } else {
-    @drift_stage(rig, source, listener)
+    drift_stage(before, rig, source, listener)
   }
 
-  if @can_compare(rig, listener, stage) { stage } else { :speaker }
+  if can_compare(before, rig, listener, stage) { stage } else { :speaker }
 }
 
 // A speaker on another output hears another mix, whose stages can't be compared with the old's.
-fn Request.can_compare(self, rig: Rig, listener: Listener, stage: Stage) -> Bool {
-  rig.bus_of(listener) == @before.bus_of(listener) or Int(stage) <= Int(Stage.mute)
+fn can_compare(before: Rig, rig: Rig, listener: Listener, stage: Stage) -> Bool {
+  rig.bus_of(listener) == before.bus_of(listener) or Int(stage) <= Int(Stage.mute)
 }
 
 // The send, Main button or fader that now lets a source into a listener's mix, if it didn't before.
-fn Request.opened_way_in(self, rig: Rig, source: Source, listener: Listener) -> Stage? {
-  was = @before.strips[try rig.channel_of(source)]
+fn opened_way_in(before: Rig, rig: Rig, source: Source, listener: Listener) -> Stage? {
+  was = before.strips[try rig.channel_of(source)]
   bus = try rig.bus_of(listener)
   was_sent = if aux_of(bus) is some(aux) { was.send(aux) != off } else { was.is_in_main }
   if not was_sent { return :send }
-  if was.fader == off and follows_faders(@before, bus) { :fader } else { none }
+  if was.fader == off and follows_faders(before, bus) { :fader } else { none }
 }
 
 // A change that a later control makes up for does no harm, so this is the first stage from which
 // the level stays out of tolerance, on the same side, all the way to the speaker.
-fn Request.drift_stage(self, rig: Rig, source: Source, listener: Listener) -> Stage {
+fn drift_stage(before: Rig, rig: Rig, source: Source, listener: Listener) -> Stage {
   proved require arrival(rig, source, listener) is not none
-  proved require arrival(@before, source, listener) is not none
+  proved require arrival(before, source, listener) is not none
 
-  is_louder = @shift(rig, source, listener) > 0
+  is_louder = loudness(rig, source, listener) > loudness(before, source, listener)
   var found = Stage.speaker
   for stage in reverse Stage.all {
-    if not @can_compare(rig, listener, stage) { continue }
-    rise = level_at(rig, source, listener, stage) - level_at(@before, source, listener, stage)
+    if not can_compare(before, rig, listener, stage) { continue }
+    rise = level_at(rig, source, listener, stage) - level_at(before, source, listener, stage)
     drift = if is_louder { rise } else { -rise }
     if drift <= tolerance { break }
     found = stage

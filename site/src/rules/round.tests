@@ -25,9 +25,9 @@ test "more and less are measured from where the level is" {
 
 test "a repair asks for just the levels that the mishap changed" {
   expect round_for(:as_it_was, mishaps: [:muted(:guitar)]).request.goals == [
-    :level(:guitar, :audience, -11, -7),
-    :level(:guitar, :singer, -14, -10),
-    :level(:guitar, :keyboardist, -16, -12),
+    :repair(:guitar, :audience, -11, -7),
+    :repair(:guitar, :singer, -14, -10),
+    :repair(:guitar, :keyboardist, -16, -12),
   ]
 }
 
