@@ -71,6 +71,16 @@ test "a worse run shows its own stars, and the best are kept" {
   expect tab.texts(css(".best")) == ["★★★"] and tab.is_visible("Dev · request 1 of 5")
 }
 
+test "a refusal after a request has been accepted costs no star" {
+  set_time_limit(2m)
+  tab = open_tab("/")
+  meet_first_sounds_requests(tab)
+  for button in ["Channel 2 mute", "How’s that?"] { tab.click(button) }
+  expect tab.has_text(css(".answer"), "I can’t hear the keys at all.")
+  for button in ["Channel 2 mute", "How’s that?", "Finish"] { tab.click(button) }
+  expect tab.count(css(".is-earned")) == 3
+}
+
 test "the stars are kept once the last request is met, even if Finish is never pressed" {
   set_time_limit(2m)
   tab = open_tab("/")
