@@ -32,6 +32,18 @@ test "asking too soon costs a star" {
   expect stars(session) == [:complete, :gentle]
 }
 
+test "the second star goes by a request's first asking alone" (is_muted_at_each: List<Bool>) {
+  var session = two_requests()
+  for is_muted in is_muted_at_each {
+    session.act(if is_muted { :start_again } else { :change(:mute(2, false)) })
+    session.ask()
+  }
+
+  answer(edit session, [:mute(2, false)])
+  answer(edit session, [:send(0, :aux3, -6)])
+  expect session.has_earned(:first_time) == (is_muted_at_each.first() != true)
+}
+
 test "feedback or distortion on the way costs a star" {
   howl: List<Change> = [:send(0, :aux1, 3), :send(0, :aux1, -6)]
   fuzz: List<Change> = [:gain(2, 29), :gain(2, 16)]
