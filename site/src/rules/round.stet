@@ -20,7 +20,8 @@ pub type Round {
   pub readonly rig: Rig,
   pub readonly moves: List<Move> = [],
   pub readonly verdict: Verdict = :not_asked,
-  pub readonly was_ever_refused: Bool = false,
+  // What they said the very first time that they were asked.
+  pub readonly first_verdict: Verdict = :not_asked,
   // The troubles that the request began with, and that haven't been cured since.
   inherited: List<Trouble>,
   caused: Set<Fault> = Set(),
@@ -32,7 +33,7 @@ pub type Round {
 pub fn Round.new(cue: Cue, rig: Rig) -> Round {
   claim identical(result.request.before, result.rig)
   claim identical(result.cue, cue) and identical(result.unharmed, rig)
-  claim result.verdict == :not_asked
+  claim result.verdict == :not_asked and result.first_verdict == :not_asked
 
   request = cue.request(rig)
   Round {
@@ -48,6 +49,7 @@ pub fn Round.act(edit self, act: Act) {
   // No move shifts the levels that the tolerance is measured from.
   claim identical(@request, old @request)
   claim identical(@cue, old @cue) and identical(@unharmed, old @unharmed)
+  claim @first_verdict == old @first_verdict
   claim match act {
     :change(change) => @rig == (old @rig).changed(change)
     :start_again => @rig == @request.before
@@ -117,13 +119,11 @@ pub fn Round.ask(edit self) {
   claim @verdict == if @request.is_met(@rig) { :accepted } else { :refused }
   claim identical(@rig, old @rig) and identical(@request, old @request)
   claim identical(@cue, old @cue) and identical(@unharmed, old @unharmed)
+  claim @first_verdict
+    == if old @first_verdict == :not_asked { @verdict } else { old @first_verdict }
 
-  if @request.is_met(@rig) {
-    @verdict = :accepted
-  } else {
-    @verdict = :refused
-    @was_ever_refused = true
-  }
+  @verdict = if @request.is_met(@rig) { :accepted } else { :refused }
+  if @first_verdict == :not_asked { @first_verdict = @verdict }
 }
 
 // Whether this fault has ever been of the volunteer's making, and not a mishap's.

@@ -62,7 +62,7 @@ test "small steps add up against the tolerance" {
   round.ask()
   round.act(:change(:fader(2, -4)))
   round.ask()
-  expect round.verdict == :refused and round.was_ever_refused
+  expect round.verdict == :refused and round.first_verdict == :accepted
 }
 
 test "a sweep of one control is one move, and none if it ends where it began" {

@@ -120,7 +120,7 @@ pub table Star | label: Str {
 spec fn deserves(round: Round, star: Star) -> Bool {
   round.verdict == :accepted and match star {
     :complete => true
-    :first_time => not round.was_ever_refused
+    :first_time => round.first_verdict == :accepted
     :gentle => not round.has_caused(:feedback) and not round.has_caused(:distortion)
   }
 }
@@ -140,7 +140,7 @@ pub fn Session.has_earned(self, star: Star) -> Bool {
   if @met_count() < @cues.size { return false }
   match star {
     :complete => true
-    :first_time => not @rounds().any(round => round.was_ever_refused)
+    :first_time => @rounds().all(round => round.first_verdict == :accepted)
     :gentle =>
       not @rounds().any(round => round.has_caused(:feedback) or round.has_caused(:distortion))
   }
