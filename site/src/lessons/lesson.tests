@@ -1,6 +1,6 @@
 import ../rules/band { Listener, Source, all_parts }
 import ../rules/desk { Aux, Bus, Channel, Strip, Volume }
-import ../rules/faults { hisses }
+import ../rules/faults { distorts, hisses }
 import ../rules/path { loudness }
 import ../rules/request { Fault }
 import ../rules/rig { Change }
@@ -113,6 +113,19 @@ test "Theo's wedge crackles wherever the keys' gain was accepted" {
   round =
     round_after(:fuzz_and_hiss, [keys_peaking_at(peak), set_strip(1, working_rig().strips[1])])
   expect opening_faults(round) == [:distortion] and round.unharmed.strips[2].gain == 16 + peak
+}
+
+test "Theo touches only a master and a send, even if the keys' gain was left low" {
+  var session = Lesson.fuzz_and_hiss.start(0)
+  for change in keys_peaking_at(-4) { session.act(:change(change)) }
+  session.ask()
+  session.move_on()
+  session.move_on()
+  round = session.current else panic("the lesson is over")
+  left = working_rig().after(keys_peaking_at(-4))
+  expect round.unharmed == left
+  expect Source.all.all(source => distorts(round.rig, source, :keyboardist))
+  expect round.rig.after([:master_fader(:aux2, 0), :send(2, :aux2, -1)]) == left
 }
 
 test "the keys drown Mara even if their gain and her master were left low" {
