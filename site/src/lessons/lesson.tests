@@ -227,6 +227,42 @@ test "every request with a mishap says what's wrong, and that wasn't wrong befor
   expect not cue.symptoms.any(symptom => symptom.shows(cue.fresh_rig, cue.fresh_rig))
 }
 
+// Whether a cue's words or hint own up to this control having moved, on the usual patch.
+fn accounts_for(cue: Cue, control: Change) -> Bool {
+  meanings: List<(Str, Bool)> = [
+    ("touched a master and a send", control is :send(2, :aux2, _)),
+    ("the keys are drowning me", control is :send(2, :aux1, _)),
+    ("the voice’s sends", control is :send(0, _, _)),
+    ("raise the fader and the sends", control is :gain(2, _) | :fader(2, _) | :send(2, _, _)),
+    ("the guitar’s fader and sends", control is :gain(1, _) | :fader(1, _) | :send(1, _, _)),
+    ("its sends were moved", control is :send(_, :aux3, _)),
+  ]
+
+  meanings.any(it => it.1 and "{cue.words} {cue.hint}".contains(it.0))
+}
+
+type Peak = Int where -12 <= it <= 12
+
+test "a mishap that turns a send up moves only the channel controls that it owns up to" (
+  peak: Peak,
+  master: Volume,
+) {
+  set_time_limit(2m)
+  gains = Source.all.map(source => Change.gain(Int(source), peak - source.level))
+  masters = Bus.all.map(bus => Change.master_fader(bus, master))
+  left = working_rig().after(gains + masters)
+  for cue in every_cue() {
+    var moved = List<Change>()
+    for channel, strip in cue.request(left).before.strips {
+      moved += set_strip(channel, strip).filter(control => left.changed(control) != left)
+    }
+
+    if moved.any(it => it is :send(channel, aux, to) and to > left.strips[channel].send(aux)) {
+      expect moved.filter(control => not accounts_for(cue, control)) == []
+    }
+  }
+}
+
 // The claims lift the tolerance from whatever a wish mentions, whoever's mix that's in.
 test "only a repair lifts the tolerance from anyone's mix but the asker's" {
   cue = each(every_cue().filter(it => not it.wishes.has(:as_it_was)))
