@@ -125,13 +125,7 @@ test "Fuzz and hiss carries any hinted answer on" {
   var walk = Walk(mending.fuzz_and_hiss(), working_rig())
   walk.answer(_ => every_leveling(:keys, 2))
   walk.answer(_ => every_leveling(:guitar, 1))
-
-  // Theo's mishap may have raised the gain, and the hint doesn't ask for that to be undone.
-  walk.answer(desk => {
-    keys = desk.strips[2]
-    [[:master_fader(:aux2, 0), :send(2, :aux2, keys.send(:aux2) - max(0, 16 - keys.gain))]]
-  })
-
+  walk.answer(desk => [[:master_fader(:aux2, 0), :send(2, :aux2, desk.strips[2].send(:aux2))]])
   expect walk.cues.is_empty()
 }
 

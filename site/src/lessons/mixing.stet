@@ -86,7 +86,7 @@ pub fn more_me() -> List<Cue> {
       wishes: [:more(:keys, :audience)],
       mishaps: [:made_post_fader(:drummer)],
       symptoms: [:post_fader(:drummer)],
-      hint: "Dev’s Aux is now on Post, so it follows the faders. Raise the keys’ fader, and lower their send to Dev by as much.",
+      hint: "Dev’s Aux is now on Post, so it follows the faders, and its sends were moved to keep his mix the same. Raise the keys’ fader, and lower their send to Dev by as much.",
       moral: "A post-fader mix moves whenever a fader does. That’s why wedges are normally pre-fader.",
     },
   ]

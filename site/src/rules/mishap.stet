@@ -4,7 +4,6 @@ import ./band { Listener, Source }
 import ./desk { Aux, Volume, aux_of, max_gain, max_volume, off }
 import ./path { arrival, input_meter }
 import ./rig { Change, Rig }
-import ./signal { ceiling }
 
 pub type Mishap =
   | cable_pulled(Source)
@@ -19,9 +18,10 @@ pub type Mishap =
   | speaker_pulled(Listener)
   | speaker_off(Listener)
   | speakers_swapped(Listener, Listener)
-  // The send goes up until the listener gets this level. If its travel is too short, the gain makes
-  // up the rest, and the later controls hide that from everyone else.
+  // The send goes up until the listener gets this level, or as far as it can.
   | turned_up(Source, Listener, level: i8)
+  // The listener's master does the same.
+  | master_turned_up(Source, Listener, level: i8)
   // The gain is set so that the input peaks at this level, and the later controls hide it.
   | gain_hidden(Source, peak: i8)
   // The listener's mix is switched to follow the faders, and the sends hide it.
@@ -54,7 +54,16 @@ fn Mishap.changes(self, rig: Rig) -> List<Change>? {
       :plug_speaker(one, rig.bus_of(other)),
       :plug_speaker(other, rig.bus_of(one)),
     ]
-    :turned_up(source, listener, level) => turn_up(rig, source, listener, level)
+    :turned_up(source, listener, level) => {
+      (channel, aux) = (try rig.channel_of(source), try aux_for(rig, listener))
+      step = try shortfall(rig, source, listener, level)
+      [:send(channel, aux, nudged(rig.strips[channel].send(aux), step))]
+    }
+    :master_turned_up(source, listener, level) => {
+      bus = try rig.bus_of(listener)
+      step = try shortfall(rig, source, listener, level)
+      [:master_fader(bus, nudged(rig.master(bus).fader, step))]
+    }
     :gain_hidden(source, peak) => hide_gain(rig, source, peak)
     :made_post_fader(listener) => hide_post_fader(rig, try aux_for(rig, listener))
   }
@@ -62,18 +71,10 @@ fn Mishap.changes(self, rig: Rig) -> List<Change>? {
 
 fn aux_for(rig: Rig, listener: Listener) -> Aux? { aux_of(try rig.bus_of(listener)) }
 
-fn turn_up(rig: Rig, source: Source, listener: Listener, level: Int) -> List<Change>? {
-  channel = try rig.channel_of(source)
-  aux = try aux_for(rig, listener)
+// How far a sound has to go up to drive a listener's speaker at this level.
+fn shortfall(rig: Rig, source: Source, listener: Listener, level: Int) -> Int? {
   heard = try arrival(rig, source, listener)
-  step = max(0, level - (heard.level + heard.distortion))
-  send = rig.strips[channel].send(aux)
-  shortfall = send + step - max_volume
-  if shortfall <= 0 { return [:send(channel, aux, send + step)] }
-
-  meter = try input_meter(rig, source)
-  (try hide_gain(rig, source, min(meter.level + shortfall, ceiling)))
-    + [:send(channel, aux, max_volume)]
+  max(0, level - (heard.level + heard.distortion))
 }
 
 fn hide_gain(rig: Rig, source: Source, peak: Int) -> List<Change>? {

@@ -46,13 +46,17 @@ test "a mix that's made post-fader sounds the same until a fader moves" {
   expect loudness(rig.changed(:fader(2, -3)), :keys, :drummer) == -6
 }
 
-test "a part that's turned up changes alone, even past its send's travel, and never goes down" {
+test "a send that's turned up moves alone, stops at the end of its travel, and never goes down" {
   level = each(-20..=2)
   rig = working_rig().changed(:master_fader(:aux2, -10))
-  var expected = mixes(rig)
-  expected[Int(Listener.keyboardist)][Int(Source.keys)] = max(level, -15)
-  struck = Mishap.turned_up(:keys, :keyboardist, i8(level)).strike(rig)
-  expect mixes(struck) == expected and struck.strips[2].gain == 16 + max(level, 0)
+  expect Mishap.turned_up(:keys, :keyboardist, i8(level)).strike(rig)
+    == rig.changed(:send(2, :aux2, (level + 10).clamp(-5, 10)))
+}
+
+test "so does a master" {
+  level = each(-8..=8)
+  expect Mishap.master_turned_up(:keys, :keyboardist, i8(level)).strike(working_rig())
+    == working_rig().changed(:master_fader(:aux2, (level + 5).clamp(0, 10)))
 }
 
 test "swapped speakers each get the other's output" {
