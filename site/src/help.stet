@@ -60,7 +60,7 @@ view Faults() {
         "A weak signal is lifted too late, along with the desk’s own noise."
       </Term>
       <Term name="Feedback" class="mark-feedback">
-        "A microphone hears too much of itself from a speaker. It rings first, and then howls."
+        "A microphone hears too much of itself from a speaker. It rings first, and then howls. Nobody accepts either."
       </Term>
       <Term name="Change" class="mark-change">
         "Something moves in a mix, and nobody asked for it. Keep each bar under the stage on its gray mark, or bring it to its green one."

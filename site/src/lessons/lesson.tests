@@ -86,7 +86,16 @@ test "Feedback howls when it says so, and can be done as its hints say" {
     [:plug_speaker(:singer, :aux1), :plug_speaker(:drummer, :aux3)],
   ])
 
-  expect faults == [[:feedback], [], [], [:feedback]]
+  expect faults == [[:feedback, :ringing], [], [], [:feedback]]
+}
+
+test "ringing on the way costs no star" {
+  _ = play(:feedback, [
+    [:master_fader(:aux1, 0)],
+    [:send(2, :aux1, -24), :send(0, :aux1, 2), :send(0, :aux1, -1)],
+    [:send(0, :aux3, 5)],
+    [:plug_speaker(:singer, :aux1), :plug_speaker(:drummer, :aux3)],
+  ])
 }
 
 // The request that follows these answers.

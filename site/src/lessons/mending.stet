@@ -79,7 +79,11 @@ pub fn fuzz_and_hiss() -> List<Cue> {
       asker: :keyboardist,
       words: "I turned myself up a tiny bit while you were out. Now everything in my wedge crackles.",
       wishes: [:as_it_was],
-      mishaps: [:master_moved(:keyboardist, 6), :turned_up(:keys, :keyboardist, 16), :master_turned_up(:keys, :keyboardist, 16)],
+      mishaps: [
+        :master_moved(:keyboardist, 6),
+        :turned_up(:keys, :keyboardist, 16),
+        :master_turned_up(:keys, :keyboardist, 16),
+      ],
       symptoms: Source.all.map(source => Symptom.distorted(source, :keyboardist)),
       hint: "No input is clipping, but one output is. He has touched a master and a send.",
       moral: "When a mix is overloaded, everything in it distorts, even the quiet parts.",

@@ -1,21 +1,20 @@
 // What there is to say about one signal, and the stage of its path that each remark belongs to.
 import ../decibels { signed }
 import ../rules/band { Listener, Source }
-import ../rules/faults { gain_before_feedback, rings }
+import ../rules/faults { gain_before_feedback }
 import ../rules/path { Gap, Stage, arrival, first_gap, follows_faders, loudness, probe }
 import ../rules/request { Fault, Request, Trouble, change_stage }
 import ../rules/rig { Rig }
 import ../rules/round { Round }
 import ../rules/signal { inaudible }
 
-pub type Mark = fault(Fault) | ringing | lost
+pub type Mark = fault(Fault) | lost
 
 pub data Finding { mark: Mark, stage: Stage, text: Text }
 
 pub fn Mark.word(self) -> Text {
   match self {
     :fault(fault) => fault.name
-    :ringing => "ringing"
     :lost => "lost"
   }
 }
@@ -23,7 +22,6 @@ pub fn Mark.word(self) -> Text {
 pub fn Mark.label(self) -> Text {
   match self {
     :fault(fault) => fault.label
-    :ringing => "Ringing"
     :lost => "Stops"
   }
 }
@@ -45,14 +43,6 @@ pub fn findings(round: Round, rig: Rig, source: Source, listener: Listener) -> L
   }
 
   if explain_repair(round, rig, source, listener) is some(finding) { found.push(finding) }
-
-  if rings(rig, source, listener) and gain_before_feedback(rig, source, listener) is some(spare) {
-    found.push(Finding {
-      mark: :ringing,
-      stage: :speaker,
-      text: "Another {spare} dB, and it will howl.",
-    })
-  }
 
   if first_gap(rig, source, listener) is some(gap) {
     found.push(Finding { mark: :lost, stage: gap.stage, text: explain_gap(gap) })
@@ -77,6 +67,7 @@ fn explain(request: Request, rig: Rig, trouble: Trouble) -> Finding? {
       signal = try probe(rig, source, listener, stage)
       "It’s only {signal.level - signal.hiss} dB above its hiss there, and later controls lift both."
     }
+    :ringing => "Another {try gain_before_feedback(rig, source, listener)} dB, and it will howl."
     :change => "{describe_shift(request, rig, source, listener)}, and nobody asked for that."
   }
 

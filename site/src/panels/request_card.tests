@@ -18,6 +18,18 @@ fn skip(tab: BrowserTab) {
   tab.click("Skip it")
 }
 
+fn accept_and_go_on(tab: BrowserTab) {
+  tab.click("How’s that?")
+  tab.click("Next request")
+}
+
+// Sets a control and asks. It gives the complaint and what's unticked, so nothing if all is well.
+fn objections(tab: BrowserTab, control: Str, volume: Int) -> List<Text> {
+  tab.type(control, "{volume}")
+  said = reply(tab)
+  [said].filter(it => not it.starts_with("“That’s it")) + tab.texts(css(".to-do"))
+}
+
 test "Mara talks a beginner through the gain" {
   tab = open_tab("/")
   expect tab.texts(css(".to-do")) == ["Voice meter: −6 to +6"] and tab.count(css(".hint")) == 1
@@ -73,6 +85,24 @@ test "Mara's voice howls before it gets on top of the keys, which have to come d
   tab.click("Reset")
   tab.type("Channel 3 send to Aux 1", "-40")
   expect reply(tab) == "Mara: “I do still need some keys.”"
+}
+
+fn open_with_keys_down_for_mara() -> BrowserTab {
+  tab = open_lesson("Feedback")
+  tab.type("Aux 1 master", "0")
+  accept_and_go_on(tab)
+  tab.type("Channel 3 send to Aux 1", "-24")
+  tab
+}
+
+test "Mara refuses a wedge that rings" {
+  tab = open_with_keys_down_for_mara()
+  for volume in [0, 2] {
+    expect objections(tab, "Channel 1 send to Aux 1", volume)
+      == ["Mara: “It’s ringing! Any more voice, and it’ll howl.”", "Clean sound"]
+  }
+
+  expect objections(tab, "Channel 1 send to Aux 1", -1) == []
 }
 
 test "a double click asks once, and doesn't go on" {

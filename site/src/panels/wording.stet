@@ -64,6 +64,7 @@ fn about_trouble(trouble: Trouble, round: Round) -> Text {
     :feedback => "Ow! There’s feedback from the {name}!"
     :distortion => "I can hear distortion on the {name}."
     :hiss => "I can hear hiss on the {name}."
+    :ringing => "It’s ringing! Any more {name}, and it’ll howl."
     :change if shift > 0 => "I didn’t ask for more {name}!"
     :change => "I didn’t ask for less {name}!"
   }

@@ -2,10 +2,10 @@ fn cue_for(wish: Wish) -> Cue {
   Cue { asker: :singer, words: "", wishes: [wish], hint: "", moral: "" }
 }
 
-test "a request isn't fair if it's met already, or if it would howl before it was met" {
+test "a request isn't fair if it's met already, or if it would ring before it was met" {
   low = each(-6..=4)
   cue = cue_for(:goal(:level(:voice, :singer, low, low)))
-  expect cue.is_fair(working_rig()) == (-6 < low < 3)
+  expect cue.is_fair(working_rig()) == (-6 < low < 0)
 }
 
 test "a request isn't fair unless all that it complains of is there" {

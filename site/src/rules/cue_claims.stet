@@ -2,7 +2,7 @@
 // they're turned into. `unharmed` is the rig before a cue's mishaps, and `asked` is the rig after.
 import ./band { Part }
 import ./cue { Cue, Wish }
-import ./faults { distorts, feeds_back, hisses }
+import ./faults { distorts, feeds_back, hisses, rings }
 import ./path { input_meter, loudness }
 import ./request { Trouble }
 import ./rig { Rig }
@@ -95,6 +95,7 @@ pub proof fn a_harmless_answer_is_accepted(cue: Cue, unharmed: Rig, now: Rig) {
   require every part: Part {
     (is_mentioned(cue, unharmed, part) or -2 <= rise(request.before, now, part) <= 2)
       and not feeds_back(now, part.source, part.listener)
+      and not rings(now, part.source, part.listener)
       and not distorts(now, part.source, part.listener)
       and not hisses(now, part.source, part.listener)
   }

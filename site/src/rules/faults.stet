@@ -33,6 +33,8 @@ pub fn feeds_back(rig: Rig, source: Source, listener: Listener) -> Bool {
 }
 
 pub fn rings(rig: Rig, source: Source, listener: Listener) -> Bool {
+  claim never panics
+
   gain_before_feedback(rig, source, listener) is some(spare) and 0 < spare <= ringing_margin
 }
 

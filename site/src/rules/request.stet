@@ -1,7 +1,7 @@
 // When a request is met, and what stands in its way.
 import ./band { Listener, Source }
 import ./desk { aux_of, off }
-import ./faults { distortion_stage, distorts, feeds_back, hiss_stage, hisses }
+import ./faults { distortion_stage, distorts, feeds_back, hiss_stage, hisses, rings }
 import ./goals { Goal }
 import ./path { Stage, arrival, first_gap, follows_faders, loudness, probe }
 import ./rig { Rig }
@@ -17,6 +17,7 @@ pub table Fault | label: Str {
   feedback      | "Feedback"
   distortion    | "Distortion"
   hiss          | "Hiss"
+  ringing       | "Ringing"
   change        | "Unwanted change"
 }
 
@@ -37,7 +38,7 @@ pub fn Request.troubles(self, rig: Rig) -> List<Trouble> {
   possible_troubles().filter(trouble => @has_trouble(rig, trouble))
 }
 
-fn possible_troubles() -> List<Trouble> {
+pub fn possible_troubles() -> List<Trouble> {
   claim every trouble: Trouble { result.has(trouble) }
 
   Fault.all.flat_map(fault => {
@@ -53,6 +54,7 @@ pub fn Request.has_trouble(self, rig: Rig, trouble: Trouble) -> Bool {
     :feedback => feeds_back(rig, source, listener)
     :distortion => distorts(rig, source, listener)
     :hiss => hisses(rig, source, listener)
+    :ringing => rings(rig, source, listener)
     :change => not @frees(source, listener) and @shift(rig, source, listener).abs() > tolerance
   }
 }
@@ -92,7 +94,7 @@ pub fn Request.origin(self, rig: Rig, trouble: Trouble) -> Stage? {
 
   Trouble { fault, source, listener } = trouble
   match fault {
-    :feedback => :speaker
+    :feedback | :ringing => :speaker
     :distortion => distortion_stage(rig, source, listener)
     :hiss => hiss_stage(rig, source, listener)
     :change => change_stage(@before, rig, source, listener)

@@ -1,6 +1,6 @@
 // The harm that a met request never does, whatever it asked for.
 import ./band { Listener, Source }
-import ./faults { distorts, feeds_back, hisses }
+import ./faults { distorts, feeds_back, gain_before_feedback, hisses }
 import ./path { arrival, input_meter, loudness }
 import ./request { Request, Trouble }
 import ./rig { Rig }
@@ -44,6 +44,19 @@ pub proof fn nobody_is_left_with_a_fault(
   prove not request.has_trouble(rig, Trouble { fault: :feedback, source, listener })
   prove not request.has_trouble(rig, Trouble { fault: :distortion, source, listener })
   prove not request.has_trouble(rig, Trouble { fault: :hiss, source, listener })
+}
+
+pub proof fn no_speaker_is_left_near_a_howl(
+  request: Request,
+  rig: Rig,
+  source: Source,
+  listener: Listener,
+) {
+  require request.is_met(rig)
+  claim if gain_before_feedback(rig, source, listener) is some(spare) { spare > 3 }
+
+  prove not request.has_trouble(rig, Trouble { fault: :feedback, source, listener })
+  prove not request.has_trouble(rig, Trouble { fault: :ringing, source, listener })
 }
 
 // The page draws this range beside each level, so it mustn't rule out a level that's accepted.

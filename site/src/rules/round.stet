@@ -1,7 +1,7 @@
 // The work on one request, with a record of each move for the debrief.
 import ./cue { Cue }
 import ./path { arrival }
-import ./request { Fault, Request, Trouble }
+import ./request { Fault, Request, Trouble, possible_troubles }
 import ./rig { Change, Rig }
 
 pub type Act = change(Change) | start_again
@@ -87,17 +87,26 @@ fn Round.lay_blame(edit self, troubles: [Trouble]) {
 fn Round.record(edit self, act: Act, troubles: [Trouble]) {
   continues_sweep = @moves.last() is some(last)
     and is_same_control(last.act, act)
-    and last.brought_in.all(trouble => troubles.has(trouble))
-    and not troubles.any(trouble => {
-      @request.has_trouble(@rig_after(@moves.size - 1), trouble)
-        and not @request.has_trouble(last.after, trouble)
+    and last.brought_in.all(trouble => @suffers(@rig, trouble))
+    and not possible_troubles().any(trouble => {
+      @suffers(@rig, trouble)
+        and @suffers(@rig_after(@moves.size - 1), trouble)
+        and not @suffers(last.after, trouble)
     })
 
   if continues_sweep { @moves.pop() }
   previous = @rig_after(@moves.size)
   if previous == @rig { return }
-  brought_in = troubles.filter(trouble => not @request.has_trouble(previous, trouble))
+  brought_in = troubles.filter(trouble => not @suffers(previous, trouble))
   @moves.push(Move { act, after: @rig, brought_in })
+}
+
+// A howl builds up and dies away through ringing, so the record counts it as ringing too. Otherwise
+// the sweep that cures a howl would be blamed for a ring.
+fn Round.suffers(self, rig: Rig, trouble: Trouble) -> Bool {
+  @request.has_trouble(rig, trouble)
+    or (trouble.fault == :ringing
+      and @request.has_trouble(rig, Trouble { ..trouble, fault: :feedback }))
 }
 
 fn is_same_control(earlier: Act, later: Act) -> Bool {

@@ -82,7 +82,19 @@ test "a howl stays on the record after it's turned down, or the request is start
 test "a howl that's cured and started again in one sweep stays on the record" {
   var round = round_for(:as_it_was, mishaps: [:master_moved(:singer, 10)])
   for volume in [0, 9, 0] { round.act(:change(:master_fader(:aux1, volume))) }
-  expect round.moves.map(move => move.brought_in.map(it => it.fault)) == [[], [:feedback], []]
+
+  // At +9 the voice howls, and the guitar rings.
+  expect round.moves.map(move => move.brought_in.map(it => it.fault))
+    == [[], [:feedback, :ringing], []]
+}
+
+test "a sweep through ringing is one move, and the one that cures a howl brings nothing in" {
+  var cure = round_for(:as_it_was, mishaps: [:master_moved(:singer, 10)])
+  for volume in reverse 0..10 { cure.act(:change(:master_fader(:aux1, volume))) }
+  expect cure.moves.map(move => move.brought_in) == [[]]
+
+  howl = played(List.filled_by(9, step => Change.send(0, :aux1, step - 5)))
+  expect howl.moves.map(move => move.brought_in.map(it => it.fault)) == [[:feedback, :change]]
 }
 
 test "a howl that a mishap began isn't blamed on the volunteer" {
@@ -146,15 +158,21 @@ test "the volunteer is blamed for just the faults that they began" (acts: List<A
   }
 }
 
+// In the record, a howl stands for the ring that leads up to it as well.
+fn with_rings(troubles: [Trouble]) -> List<Trouble> {
+  troubles
+    + troubles.filter(it => it.fault == :feedback).map(it => Trouble { ..it, fault: :ringing })
+}
+
 test "the record ends at the rig, and has every trouble that was ever heard" (acts: List<Act>) {
   var round = played([]), heard = Set<Trouble>()
   for act in acts {
     round.act(act)
-    for trouble in round.request.troubles(round.rig) { heard.add(trouble) }
+    for trouble in with_rings(round.request.troubles(round.rig)) { heard.add(trouble) }
   }
 
   expect round.rig_after(round.moves.size) == round.rig
-  expect Set.of(round.moves.flat_map(move => move.brought_in)) == heard
+  expect Set.of(with_rings(round.moves.flat_map(move => move.brought_in))) == heard
 }
 
 // There are few controls here, so that steps often join up into sweeps.
@@ -164,16 +182,22 @@ test "the record has a trouble as many times as it began" (turns: List<Turn>) {
   set_time_limit(2m)
   var round = round_with_any_fault(), begun = List<Trouble>()
   for turn in turns {
-    earlier = round.request.troubles(round.rig)
+    earlier = with_rings(round.request.troubles(round.rig))
     round.act(:change(match turn {
       :singers_master(volume) => :master_fader(:aux1, volume)
       :keys_fader(volume) => :fader(2, volume)
     }))
 
-    begun += round.request.troubles(round.rig).filter(trouble => not earlier.has(trouble))
+    begun += with_rings(round.request.troubles(round.rig))
+      .filter(trouble => not earlier.has(trouble))
   }
 
-  recorded = round.moves.flat_map(move => move.brought_in)
+  var recorded = List<Trouble>()
+  for index, move in round.moves {
+    rang_already = round.request.troubles(round.rig_after(index)).filter(it => it.fault == :ringing)
+    recorded += with_rings(move.brought_in).filter(it => not rang_already.has(it))
+  }
+
   for trouble in begun + recorded {
     expect recorded.count(it => it == trouble) == begun.count(it => it == trouble)
   }
