@@ -1,6 +1,7 @@
 // Follows each lesson's hints across the range that's accepted, in every combination with skips.
 // Each request has to be fair on the very desk that it's left, so none of these sets it up afresh.
-import ../rules/band { Source }
+import ../rules/agreement { Agreement }
+import ../rules/band { Source, all_parts }
 import ../rules/cue { Cue }
 import ../rules/desk { Aux, Channel, off }
 import ../rules/rig { Change, Rig }
@@ -8,23 +9,35 @@ import ../rules/setups { working_rig }
 import ./mending
 import ./mixing
 
-// The desks that the next of these cues may be left.
-type Walk { cues: List<Cue>, desks: Set<Rig> }
+// Two desks count as one if they're set alike, and the same levels are agreed.
+type Desks { agreements: Map<(Rig, List<Int>), Agreement> = Map() }
 
-fn Walk.new(cues: [Cue], rig: Rig) -> Walk { Walk { cues, desks: Set.of([rig]) } }
+fn Desks.add(edit self, rig: Rig, agreed: Agreement) {
+  @agreements[(rig, all_parts().map(it => agreed.level(it.source, it.listener)))] = agreed
+}
+
+// The desks that the next of these cues may be left.
+type Walk { cues: List<Cue>, desks: Desks }
+
+fn Walk.new(cues: [Cue], rig: Rig) -> Walk {
+  var desks = Desks {}
+  desks.add(rig, Agreement(rig))
+  Walk { cues, desks }
+}
 
 // Gives each answer on each desk, and expects them all to be accepted.
 fn Walk.answer(edit self, answers: fn(Rig) -> List<List<Change>>, may_skip: Bool = true) {
   cue = @cues.remove(0)
-  var left = Set<Rig>()
-  for desk in @desks {
-    expect cue.is_fair(desk)
-    if may_skip { left.add(desk) }
-    request = cue.request(desk)
+  var left = Desks {}
+  for key, agreed in @desks.agreements {
+    desk = key.0
+    expect cue.is_fair(desk, agreed)
+    if may_skip { left.add(desk, agreed) }
+    request = cue.request(desk, agreed)
     for changes in answers(desk) {
       answered = request.before.after(changes)
       expect request.is_met(answered)
-      left.add(answered)
+      left.add(answered, agreed.renewed(request.goals, answered))
     }
   }
 
@@ -153,5 +166,5 @@ test "any gremlin is fair after the others have been mended at the ends of their
     desk = desk.after(leveled(source, channel, peak, drift))
   }
 
-  for cue in mending.gremlins() { expect cue.is_fair(desk) }
+  for cue in mending.gremlins() { expect cue.is_fair(desk, Agreement(working_rig())) }
 }

@@ -1,3 +1,4 @@
+import ../rules/agreement { Agreement }
 import ../rules/band { Listener, Source, all_parts }
 import ../rules/desk { Aux, Bus, Channel, Strip, Volume }
 import ../rules/faults { distorts, hisses }
@@ -109,6 +110,49 @@ fn round_after(lesson: Lesson, answers: [List<Change>]) -> Round {
   }
 
   session.current else panic("the lesson is over")
+}
+
+test "Dev can't lose the voice that he was given, 2 dB at a time" {
+  volume = each(-13..=-5)
+  round =
+    round_after(:more_me, [[:send(0, :aux3, -8)], [:send(2, :aux1, -14), :send(0, :aux3, -10)]])
+  expect round.request.wanted_range(:voice, :drummer) == (-10, -8)
+  expect round.request.is_met(round.rig.after([:fader(1, -4), :send(0, :aux3, volume)]))
+    == (-10 <= volume <= -8)
+}
+
+test "a repair has to come back near the agreed level too" {
+  volume = each(-12..=-5)
+  round = round_after(:lost_signals, [[:mute(2, false), :fader(3, -8)]])
+  expect round.request.wanted_range(:drums, :audience) == (-10, -8)
+  expect round.request.is_met(round.rig.after([:main_switch(3, true), :fader(3, volume)]))
+    == (-10 <= volume <= -8)
+}
+
+test "a repair agrees nothing new, and nor does a wish about a gain" {
+  round =
+    round_after(each(Lesson.lost_signals, :fuzz_and_hiss), [keys_peaking_at(0) + [:fader(2, -6)]])
+  expect round.request.agreed.level(:keys, :audience) == -8
+}
+
+test "a skip agrees nothing new, even if the request had been accepted" {
+  var session = Lesson.more_me.start(0)
+  session.act(:change(:send(0, :aux3, -8)))
+  session.ask()
+  session.act(:change(:send(0, :aux3, -7)))
+  session.move_on()
+  expect session.current?.request.agreed.level(:voice, :drummer) == -12
+}
+
+test "a desk that's set up afresh is agreed afresh" {
+  var session = Lesson.feedback.start(0)
+  session.move_on()
+  session.act(:change(:send(2, :aux1, -20)))
+  session.ask()
+  session.move_on()
+  expect session.current?.request.agreed.level(:keys, :singer) == -20
+  session.move_on()
+  expect session.was_set_afresh() and session.current?.request.agreed.level(:keys, :singer) == -9
 }
 
 // The keys peak at this level on their meter, and everyone hears them as on the working rig.
@@ -227,7 +271,7 @@ fn every_cue() -> List<Cue> {
 
 test "every request is fair on the rig that it was written for" {
   cue = each(every_cue())
-  expect cue.is_fair(cue.fresh_rig)
+  expect cue.is_fair_afresh()
 }
 
 test "every request with a mishap says what's wrong, and that wasn't wrong before" {
@@ -262,7 +306,7 @@ test "a mishap that turns a send up moves only the channel controls that it owns
   left = working_rig().after(gains + masters)
   for cue in every_cue() {
     var moved = List<Change>()
-    for channel, strip in cue.request(left).before.strips {
+    for channel, strip in cue.request(left, Agreement(left)).before.strips {
       moved += set_strip(channel, strip).filter(control => left.changed(control) != left)
     }
 
@@ -275,7 +319,7 @@ test "a mishap that turns a send up moves only the channel controls that it owns
 // The claims lift the tolerance from whatever a wish mentions, whoever's mix that's in.
 test "only a repair lifts the tolerance from anyone's mix but the asker's" {
   cue = each(every_cue().filter(it => not it.wishes.has(:as_it_was)))
-  request = cue.request(cue.fresh_rig)
+  request = cue.request(cue.fresh_rig, Agreement(cue.fresh_rig))
   expect all_parts()
     .all(it => it.listener == cue.asker or not request.frees(it.source, it.listener))
 }

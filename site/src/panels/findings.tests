@@ -1,4 +1,5 @@
 import ../lessons/mending
+import ../rules/agreement { Agreement }
 import ../rules/band { all_parts }
 import ../rules/rig { Change }
 
@@ -7,7 +8,7 @@ test "in any repair, just the sounds that arrive out of range are told how far, 
 ) {
   set_time_limit(2m)
   for cue in (mending.gremlins() + mending.feedback()).filter(it => it.wishes.has(:as_it_was)) {
-    round = Round(cue, cue.fresh_rig)
+    round = Round(cue, cue.fresh_rig, Agreement(cue.fresh_rig))
     for rig in [round.rig.after(changes), round.unharmed.after(changes)] {
       for part in all_parts() {
         expect_remark_on_level(round, rig, part.source, part.listener)
@@ -35,6 +36,6 @@ fn expect_remark_on_level(round: Round, rig: Rig, source: Source, listener: List
   )
 
   // The stage is the one that would be blamed if there had been no mishap, and no request.
-  unasked = Request { before: round.unharmed, goals: [] }
+  unasked = Request { before: round.unharmed, agreed: round.request.agreed, goals: [] }
   expect said[0].stage == unasked.origin(rig, Trouble { fault: :change, source, listener })
 }

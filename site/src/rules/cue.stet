@@ -1,11 +1,12 @@
 // A request as it's written in a lesson, before it's known how the desk will be set by then.
+import ./agreement { Agreement }
 import ./band { Listener, Part, Source, all_parts }
-import ./cue_claims { is_granted, mentions, rise }
+import ./cue_claims { drift, is_granted, mentions, rise }
 import ./goals { Goal }
 import ./mishap { Mishap }
 import ./model_answer { model_answer }
 import ./path { loudness }
-import ./request { Request, tolerance }
+import ./request { Request, near_both }
 import ./rig { Rig }
 import ./setups { working_rig }
 import ./signal { inaudible }
@@ -35,7 +36,9 @@ pub data Cue {
   moral: Literal,
 }
 
-pub fn Cue.request(self, rig: Rig) -> Request {
+pub fn Cue.request(self, rig: Rig, agreed: Agreement) -> Request {
+  claim identical(result.agreed, agreed)
+
   // The tolerance is lifted from the parts that the wishes mention, and from no others.
   claim every part: Part {
     result.frees(part.source, part.listener)
@@ -44,39 +47,41 @@ pub fn Cue.request(self, rig: Rig) -> Request {
 
   claim every now: Rig {
     (every goal in result.goals { goal.is_reached(now) })
-      == (every wish in @wishes { is_granted(wish, rig, result.before, now) })
+      == (every wish in @wishes { is_granted(wish, agreed, rig, result.before, now) })
   }
 
   var before = rig
   for mishap in @mishaps { before = mishap.strike(before) }
-  Request { before, goals: @wishes.flat_map(wish => wish.goals(rig, before)) }
+  Request { before, agreed, goals: @wishes.flat_map(wish => wish.goals(agreed, rig, before)) }
 }
 
 // A fair request has the faults that it complains of, spoils no part that it doesn't mention, isn't
 // met already, and can be met.
-pub fn Cue.is_fair(self, rig: Rig) -> Bool {
-  request = @request(rig)
+pub fn Cue.is_fair(self, rig: Rig, agreed: Agreement) -> Bool {
+  request = @request(rig, agreed)
   @symptoms.all(symptom => symptom.shows(rig, request.before))
     and spoiled_parts(rig, request.before).all(part => request.frees(part.source, part.listener))
     and not request.is_met(request.before)
     and request.is_met(request.before.after(model_answer(request)))
 }
 
-fn Wish.goals(self, unharmed: Rig, rig: Rig) -> List<Goal> {
+pub fn Cue.is_fair_afresh(self) -> Bool { @is_fair(@fresh_rig, Agreement(@fresh_rig)) }
+
+fn Wish.goals(self, agreed: Agreement, unharmed: Rig, rig: Rig) -> List<Goal> {
   claim every part: Part {
     (any goal in result { goal.frees(part.source, part.listener) })
       == mentions(self, unharmed, rig, part)
   }
 
   claim every now: Rig {
-    (every goal in result { goal.is_reached(now) }) == is_granted(self, unharmed, rig, now)
+    (every goal in result { goal.is_reached(now) }) == is_granted(self, agreed, unharmed, rig, now)
   }
 
   match self {
     :goal(goal) => [goal]
     :more(source, listener) => [moved(rig, source, listener, least_step, greatest_step)]
     :less(source, listener) => [moved(rig, source, listener, -greatest_step, -least_step)]
-    :as_it_was => repairs(unharmed, spoiled_parts(unharmed, rig))
+    :as_it_was => repairs(agreed, unharmed, spoiled_parts(unharmed, rig))
   }
 }
 
@@ -88,22 +93,23 @@ fn spoiled_parts(unharmed: Rig, harmed: Rig) -> List<Part> {
   })
 }
 
-fn repairs(unharmed: Rig, parts: [Part]) -> List<Goal> {
+fn repairs(agreed: Agreement, unharmed: Rig, parts: [Part]) -> List<Goal> {
   claim every part: Part {
     (any goal in result { goal.frees(part.source, part.listener) }) == parts.has(part)
   }
 
   claim every now: Rig {
-    (every goal in result { goal.is_reached(now) })
-      == (every part in parts { -2 <= rise(unharmed, now, part) <= 2 })
+    (every goal in result { goal.is_reached(now) }) == (every part in parts {
+      -2 <= rise(unharmed, now, part) <= 2 and -2 <= drift(agreed, now, part) <= 2
+    })
   }
 
-  parts.map(part => repair(unharmed, part.source, part.listener))
+  parts.map(part => repair(agreed, unharmed, part.source, part.listener))
 }
 
-fn repair(unharmed: Rig, source: Source, listener: Listener) -> Goal {
-  was = loudness(unharmed, source, listener)
-  :repair(source, listener, max(was - tolerance, inaudible), was + tolerance)
+fn repair(agreed: Agreement, unharmed: Rig, source: Source, listener: Listener) -> Goal {
+  (low, high) = near_both(loudness(unharmed, source, listener), agreed.level(source, listener))
+  :repair(source, listener, max(low, inaudible), high)
 }
 
 // A goal for a level that's from `low` to `high` decibels above where it is in `rig`.

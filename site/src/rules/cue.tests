@@ -5,12 +5,12 @@ fn cue_for(wish: Wish) -> Cue {
 test "a request isn't fair if it's met already, or if it would ring before it was met" {
   low = each(-6..=4)
   cue = cue_for(:goal(:level(:voice, :singer, low, low)))
-  expect cue.is_fair(working_rig()) == (-6 < low < 0)
+  expect cue.is_fair_afresh() == (-6 < low < 0)
 }
 
 test "a request isn't fair unless all that it complains of is there" {
   repair = Cue { ..cue_for(:as_it_was), mishaps: [:muted(:keys)] }
   lost = Symptom.lost(:keys, :singer, :muted)
-  expect Cue { ..repair, symptoms: [lost] }.is_fair(working_rig())
-  expect not Cue { ..repair, symptoms: [lost, :howling(:voice, :singer)] }.is_fair(working_rig())
+  expect Cue { ..repair, symptoms: [lost] }.is_fair_afresh()
+  expect not Cue { ..repair, symptoms: [lost, :howling(:voice, :singer)] }.is_fair_afresh()
 }

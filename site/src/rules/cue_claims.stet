@@ -1,5 +1,6 @@
 // What it takes to meet a request, stated from the musician's wishes and not from the goals that
 // they're turned into. `unharmed` is the rig before a cue's mishaps, and `asked` is the rig after.
+import ./agreement { Agreement }
 import ./band { Part }
 import ./cue { Cue, Wish }
 import ./faults { distorts, feeds_back, hisses, rings }
@@ -10,6 +11,11 @@ import ./rig { Rig }
 // How much louder a part is on the second rig than on the first.
 pub spec fn rise(from: Rig, to: Rig, part: Part) -> Int {
   loudness(to, part.source, part.listener) - loudness(from, part.source, part.listener)
+}
+
+// How much louder a part is than its agreed level.
+pub spec fn drift(agreed: Agreement, now: Rig, part: Part) -> Int {
+  loudness(now, part.source, part.listener) - agreed.level(part.source, part.listener)
 }
 
 pub spec fn mentions(wish: Wish, unharmed: Rig, asked: Rig, part: Part) -> Bool {
@@ -25,7 +31,7 @@ pub spec fn mentions(wish: Wish, unharmed: Rig, asked: Rig, part: Part) -> Bool 
   }
 }
 
-pub spec fn is_granted(wish: Wish, unharmed: Rig, asked: Rig, now: Rig) -> Bool {
+pub spec fn is_granted(wish: Wish, agreed: Agreement, unharmed: Rig, asked: Rig, now: Rig) -> Bool {
   match wish {
     :more(source, listener) => 4 <= rise(asked, now, Part { source, listener }) <= 8
     :less(source, listener) => {
@@ -39,47 +45,64 @@ pub spec fn is_granted(wish: Wish, unharmed: Rig, asked: Rig, now: Rig) -> Bool 
     :goal(:any_mix(_)) => true
     :goal(:good_input(source)) => input_meter(now, source) is some(meter) and -6 <= meter.level <= 6
     :as_it_was => every part: Part {
-      rise(unharmed, asked, part) == 0 or -2 <= rise(unharmed, now, part) <= 2
+      rise(unharmed, asked, part) == 0
+        or (-2 <= rise(unharmed, now, part) <= 2 and -2 <= drift(agreed, now, part) <= 2)
     }
   }
 }
 
-spec fn is_mentioned(cue: Cue, unharmed: Rig, part: Part) -> Bool {
-  any wish in cue.wishes { mentions(wish, unharmed, cue.request(unharmed).before, part) }
+spec fn is_mentioned(cue: Cue, agreed: Agreement, unharmed: Rig, part: Part) -> Bool {
+  any wish in cue.wishes {
+    mentions(wish, unharmed, cue.request(unharmed, agreed).before, part)
+  }
 }
 
-pub proof fn a_met_request_grants_every_wish(cue: Cue, unharmed: Rig, now: Rig) {
-  spec request = cue.request(unharmed)
+pub proof fn a_met_request_grants_every_wish(cue: Cue, agreed: Agreement, unharmed: Rig, now: Rig) {
+  spec request = cue.request(unharmed, agreed)
 
   require request.is_met(now)
 
-  claim every wish in cue.wishes { is_granted(wish, unharmed, request.before, now) }
+  claim every wish in cue.wishes { is_granted(wish, agreed, unharmed, request.before, now) }
 }
 
 // This covers the other listeners, and the rest of the asker's own mix.
-pub proof fn the_unmentioned_stays_put(cue: Cue, unharmed: Rig, now: Rig, part: Part) {
-  spec request = cue.request(unharmed)
+pub proof fn the_unmentioned_stays_put(
+  cue: Cue,
+  agreed: Agreement,
+  unharmed: Rig,
+  now: Rig,
+  part: Part,
+) {
+  spec request = cue.request(unharmed, agreed)
 
-  require request.is_met(now) and not is_mentioned(cue, unharmed, part)
+  require request.is_met(now) and not is_mentioned(cue, agreed, unharmed, part)
 
   claim -2 <= rise(request.before, now, part) <= 2
+  claim -2 <= drift(agreed, now, part) <= 2
 
   spec change = Trouble { fault: :change, source: part.source, listener: part.listener }
   prove not request.has_trouble(now, change)
 }
 
 // However many mixes the mishaps spoiled, nobody can tell afterward that they happened.
-pub proof fn a_repair_restores_every_mix(cue: Cue, unharmed: Rig, now: Rig, part: Part) {
+pub proof fn a_repair_restores_every_mix(
+  cue: Cue,
+  agreed: Agreement,
+  unharmed: Rig,
+  now: Rig,
+  part: Part,
+) {
   require cue.wishes.has(:as_it_was)
   require every wish in cue.wishes { wish is :as_it_was | :goal(:good_input(_)) }
-  require cue.request(unharmed).is_met(now)
+  require cue.request(unharmed, agreed).is_met(now)
   claim -2 <= rise(unharmed, now, part) <= 2
+  claim -2 <= drift(agreed, now, part) <= 2
 
-  spec request = cue.request(unharmed)
+  spec request = cue.request(unharmed, agreed)
   spec asked = request.before
   spec change = Trouble { fault: :change, source: part.source, listener: part.listener }
   prove not request.has_trouble(now, change)
-  prove is_granted(:as_it_was, unharmed, asked, now)
+  prove is_granted(:as_it_was, agreed, unharmed, asked, now)
   prove request.frees(part.source, part.listener) == (rise(unharmed, asked, part) != 0)
 
   // A spoiled part is held by its goal, and any other by the tolerance.
@@ -88,12 +111,13 @@ pub proof fn a_repair_restores_every_mix(cue: Cue, unharmed: Rig, now: Rig, part
 }
 
 // The claims above would also hold if every answer were refused.
-pub proof fn a_harmless_answer_is_accepted(cue: Cue, unharmed: Rig, now: Rig) {
-  spec request = cue.request(unharmed)
+pub proof fn a_harmless_answer_is_accepted(cue: Cue, agreed: Agreement, unharmed: Rig, now: Rig) {
+  spec request = cue.request(unharmed, agreed)
 
-  require every wish in cue.wishes { is_granted(wish, unharmed, request.before, now) }
+  require every wish in cue.wishes { is_granted(wish, agreed, unharmed, request.before, now) }
   require every part: Part {
-    (is_mentioned(cue, unharmed, part) or -2 <= rise(request.before, now, part) <= 2)
+    (is_mentioned(cue, agreed, unharmed, part)
+        or (-2 <= rise(request.before, now, part) <= 2 and -2 <= drift(agreed, now, part) <= 2))
       and not feeds_back(now, part.source, part.listener)
       and not rings(now, part.source, part.listener)
       and not distorts(now, part.source, part.listener)

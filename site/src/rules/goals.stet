@@ -53,3 +53,8 @@ pub fn Goal.frees(self, source: Source, listener: Listener) -> Bool {
 
   is_named and @listener() == listener
 }
+
+// Whether it asks for a new level there. A repair only asks for the old one back.
+pub fn Goal.asks_to_change(self, source: Source, listener: Listener) -> Bool {
+  self is not :repair(_, _, _, _) and @frees(source, listener)
+}

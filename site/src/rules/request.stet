@@ -1,4 +1,5 @@
 // When a request is met, and what stands in its way.
+import ./agreement { Agreement }
 import ./band { Listener, Source }
 import ./desk { aux_of, off }
 import ./faults { distortion_stage, distorts, feeds_back, hiss_stage, hisses, rings }
@@ -10,7 +11,7 @@ import ./rig { Rig }
 pub const tolerance = 2
 
 // `before` is the rig as it was when the request was made.
-pub data Request { before: Rig, goals: List<Goal> }
+pub data Request { before: Rig, agreed: Agreement, goals: List<Goal> }
 
 // The worst comes first.
 pub table Fault | label: Str {
@@ -55,7 +56,8 @@ pub fn Request.has_trouble(self, rig: Rig, trouble: Trouble) -> Bool {
     :distortion => distorts(rig, source, listener)
     :hiss => hisses(rig, source, listener)
     :ringing => rings(rig, source, listener)
-    :change => not @frees(source, listener) and @shift(rig, source, listener).abs() > tolerance
+    :change => not @frees(source, listener)
+      and max(@shift(rig, source, listener).abs(), @drift(rig, source, listener).abs()) > tolerance
   }
 }
 
@@ -74,17 +76,26 @@ pub fn Request.is_unmended(self, rig: Rig, source: Source, listener: Listener) -
 
 // The lowest and highest loudness that will do, where the request sets fixed limits.
 pub fn Request.wanted_range(self, source: Source, listener: Listener) -> (Int, Int)? {
-  was = loudness(@before, source, listener)
   match @goals.first_where(goal => goal.frees(source, listener)) {
-    none => (was - tolerance, was + tolerance)
+    none => near_both(loudness(@before, source, listener), @agreed.level(source, listener))
     some(:level(_, _, low, high) | :repair(_, _, low, high)) => (low, high)
     some(_) => none
   }
 }
 
+// The lowest and highest levels that are within the tolerance of both of these.
+pub fn near_both(was: Int, agreed: Int) -> (Int, Int) {
+  (max(was, agreed) - tolerance, min(was, agreed) + tolerance)
+}
+
 // How much louder a source has become for a listener since the request was made.
 pub fn Request.shift(self, rig: Rig, source: Source, listener: Listener) -> Int {
   loudness(rig, source, listener) - loudness(@before, source, listener)
+}
+
+// How much louder it is than its agreed level.
+pub fn Request.drift(self, rig: Rig, source: Source, listener: Listener) -> Int {
+  loudness(rig, source, listener) - @agreed.level(source, listener)
 }
 
 // The stage at which a trouble comes in.

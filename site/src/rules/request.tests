@@ -3,9 +3,13 @@ import ./path { mix_load }
 import ./rig { Change }
 import ./setups { working_rig }
 
+fn first_request(before: Rig, goals: [Goal]) -> Request {
+  Request { before, agreed: Agreement(before), goals }
+}
+
 // Dev has the voice at -12 dB.
 fn more_voice_for_dev() -> Request {
-  Request { before: working_rig(), goals: [:level(:voice, :drummer, -8, -4)] }
+  first_request(working_rig(), [:level(:voice, :drummer, -8, -4)])
 }
 
 fn is_met_by(changes: [Change]) -> Bool {
@@ -64,7 +68,7 @@ test "a gain that went up isn't blamed for a sound that's quieter, or gone" {
 
 test "a sound that strays into a mix is blamed on its send, and not on a cable that was needed" {
   loose: List<Change> = [:plug_source(:guitar, none), :plug_speaker(:drummer, none)]
-  request = Request { before: working_rig().changed(each(loose)), goals: [] }
+  request = first_request(working_rig().changed(each(loose)), [])
   stray = Trouble { fault: :change, source: :guitar, listener: :drummer }
   expect request.origin(working_rig().changed(:send(1, :aux3, -10)), stray) == :send
 }
@@ -138,7 +142,7 @@ test "the stage that's blamed for a change has itself moved the sound that way" 
   moves: List<Change>,
 ) {
   before = working_rig().after(earlier)
-  request = Request { before, goals: [] }
+  request = first_request(before, [])
 
   // Starting from the working rig mends what the earlier changes broke.
   now = each(before, working_rig()).after(moves)

@@ -14,6 +14,7 @@ pub proof fn other_listeners_stay_within_tolerance(
   require request.is_met(rig)
   require every goal in request.goals { goal.listener() != listener }
   claim -2 <= loudness(rig, source, listener) - loudness(request.before, source, listener) <= 2
+  claim -2 <= loudness(rig, source, listener) - request.agreed.level(source, listener) <= 2
 
   prove not request.has_trouble(rig, Trouble { fault: :change, source, listener })
 }

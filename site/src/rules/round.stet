@@ -1,4 +1,5 @@
 // The work on one request, with a record of each move for the debrief.
+import ./agreement { Agreement }
 import ./cue { Cue }
 import ./path { arrival }
 import ./request { Fault, Request, Trouble, possible_troubles }
@@ -26,16 +27,16 @@ pub type Round {
   inherited: List<Trouble>,
   caused: Set<Fault> = Set(),
 }
-  claim identical(@request, @cue.request(@unharmed))
+  claim identical(@request, @cue.request(@unharmed, @request.agreed))
   claim if @verdict == :accepted { @request.is_met(@rig) }
   claim if @verdict == :refused { not @request.is_met(@rig) }
 
-pub fn Round.new(cue: Cue, rig: Rig) -> Round {
-  claim identical(result.request.before, result.rig)
+pub fn Round.new(cue: Cue, rig: Rig, agreed: Agreement) -> Round {
+  claim identical(result.request.before, result.rig) and identical(result.request.agreed, agreed)
   claim identical(result.cue, cue) and identical(result.unharmed, rig)
   claim result.verdict == :not_asked and result.first_verdict == :not_asked
 
-  request = cue.request(rig)
+  request = cue.request(rig, agreed)
   Round {
     cue,
     unharmed: rig,

@@ -8,6 +8,7 @@ fn round_for(wish: Wish, mishaps: List<Mishap> = []) -> Round {
   Round(
     Cue { asker: :drummer, words: "", wishes: [wish], mishaps, hint: "", moral: "" },
     working_rig(),
+    Agreement(working_rig()),
   )
 }
 

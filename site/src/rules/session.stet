@@ -1,4 +1,5 @@
 // One run through a list of requests, and the stars that it earns.
+import ./agreement { Agreement }
 import ./cue { Cue }
 import ./rig { Rig }
 import ./round { Act, Round }
@@ -15,11 +16,11 @@ pub type Session {
     none => @finished.size == @cues.size
   }
   claim if @current is some(round) and @finished.last() is some(previous) {
-    inherits(round, left_by(previous))
+    inherits(round, left_by(previous), agreement_to_pass_on(previous))
   }
   // Whatever was done before it, a request is fair if it's fair on the rig that it was written for.
-  claim if @current is some(round) and round.cue.is_fair(round.cue.fresh_rig) {
-    round.cue.is_fair(round.unharmed)
+  claim if @current is some(round) and round.cue.is_fair_afresh() {
+    round.cue.is_fair(round.unharmed, round.request.agreed)
   }
 
 // A request that's met leaves the rig that met it, and any other leaves the rig that it found.
@@ -30,25 +31,36 @@ spec fn left_by(round: Round) -> Rig {
   }
 }
 
-// A request starts from the rig that it's left, unless it wouldn't be fair there.
-spec fn inherits(round: Round, rig: Rig) -> Bool {
-  identical(round.unharmed, if round.cue.is_fair(rig) { rig } else { round.cue.fresh_rig })
+// A request starts from the rig and the agreement that it's left, unless it wouldn't be fair there.
+spec fn inherits(round: Round, rig: Rig, agreed: Agreement) -> Bool {
+  if round.cue.is_fair(rig, agreed) {
+    identical(round.unharmed, rig) and identical(round.request.agreed, agreed)
+  } else {
+    identical(round.unharmed, round.cue.fresh_rig)
+      and identical(round.request.agreed, Agreement(round.cue.fresh_rig))
+  }
 }
 
 pub fn Session.new(cues: [Cue], rig: Rig) -> Session {
   claim result.cues == cues and result.finished.is_empty()
-  claim if result.current is some(round) { inherits(round, rig) }
+  claim if result.current is some(round) { inherits(round, rig, Agreement(rig)) }
 
-  Session { cues, current: round_at(cues, 0, rig) }
+  Session { cues, current: round_at(cues, 0, rig, Agreement(rig)) }
 }
 
-fn round_at(cues: [Cue], index: Size, rig: Rig) -> Round? {
+fn round_at(cues: [Cue], index: Size, rig: Rig, agreed: Agreement) -> Round? {
   cue = try cues.get(index)
-  Round(cue, if cue.is_fair(rig) { rig } else { cue.fresh_rig })
+  if cue.is_fair(rig, agreed) { return Round(cue, rig, agreed) }
+  Round(cue, cue.fresh_rig, Agreement(cue.fresh_rig))
 }
 
 fn rig_to_pass_on(round: Round) -> Rig {
   if round.verdict == :accepted { round.rig } else { round.unharmed }
+}
+
+fn agreement_to_pass_on(round: Round) -> Agreement {
+  if round.verdict != :accepted { return round.request.agreed }
+  round.request.agreed.renewed(round.request.goals, round.rig)
 }
 
 pub fn Session.act(edit self, act: Act) {
@@ -87,9 +99,9 @@ pub fn Session.move_on(edit self) {
   }
 
   round = @current.take() else return
-  rig = rig_to_pass_on(round)
+  (rig, agreed) = (rig_to_pass_on(round), agreement_to_pass_on(round))
   @finished.push(round)
-  @current = round_at(@cues, @finished.size, rig)
+  @current = round_at(@cues, @finished.size, rig, agreed)
 }
 
 // Whether the request that's under way had to start from its own rig.
@@ -97,6 +109,7 @@ pub fn Session.was_set_afresh(self) -> Bool {
   round = @current else return false
   previous = @finished.last() else return false
   round.unharmed != rig_to_pass_on(previous)
+    or round.request.agreed != agreement_to_pass_on(previous)
 }
 
 // Whether it has been begun, and isn't over.

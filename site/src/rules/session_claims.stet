@@ -7,7 +7,7 @@ import ./round { Round }
 import ./session { Session }
 
 pub proof fn no_request_is_spoiled_by_an_earlier_one(session: Session, round: Round) {
-  require every cue in session.cues { cue.is_fair(cue.fresh_rig) }
+  require every cue in session.cues { cue.is_fair_afresh() }
   require identical(session.current, some(round))
 
   spec request = round.request
@@ -18,7 +18,7 @@ pub proof fn no_request_is_spoiled_by_an_earlier_one(session: Session, round: Ro
 
 // The tolerance starts after the mishaps, but a listener remembers their mix from before them.
 pub proof fn no_mishap_gets_past_the_tolerance(session: Session, round: Round, part: Part) {
-  require every cue in session.cues { cue.is_fair(cue.fresh_rig) }
+  require every cue in session.cues { cue.is_fair_afresh() }
   require identical(session.current, some(round)) and round.verdict == :accepted
   require every wish in round.cue.wishes {
     not mentions(wish, round.unharmed, round.request.before, part)
