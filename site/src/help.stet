@@ -19,7 +19,8 @@ pub view HelpButton() {
       <p>
         "You’re running sound for The Tea Urns. The audience hears the hall speakers, and each "
         "performer hears a floor speaker, or wedge. Give people what they ask for, without moving "
-        "anything else in anyone’s mix by more than {tolerance} decibels (dB)."
+        "anything else in anyone’s mix by more than {tolerance} decibels (dB). Small moves add "
+        "up, since everyone remembers the levels that they last agreed to."
       </p>
       <div class="columns"><Controls/><Faults/></div>
       <p class="muted">

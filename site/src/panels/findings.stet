@@ -39,7 +39,7 @@ pub fn findings(round: Round, rig: Rig, source: Source, listener: Listener) -> L
   for fault in Fault.all {
     trouble = Trouble { fault, source, listener }
     if not round.request.has_trouble(rig, trouble) { continue }
-    found.push(explain(round.request, rig, trouble) else panic("a trouble came from nowhere"))
+    found.push(explain(round, rig, trouble) else panic("a trouble came from nowhere"))
   }
 
   if explain_repair(round, rig, source, listener) is some(finding) { found.push(finding) }
@@ -51,9 +51,9 @@ pub fn findings(round: Round, rig: Rig, source: Source, listener: Listener) -> L
   found
 }
 
-fn explain(request: Request, rig: Rig, trouble: Trouble) -> Finding? {
+fn explain(round: Round, rig: Rig, trouble: Trouble) -> Finding? {
   Trouble { fault, source, listener } = trouble
-  stage = try request.origin(rig, trouble)
+  stage = try round.request.origin(rig, trouble)
   text = match fault {
     :feedback => {
       cut = 1 - try gain_before_feedback(rig, source, listener)
@@ -68,7 +68,9 @@ fn explain(request: Request, rig: Rig, trouble: Trouble) -> Finding? {
       "It’s only {signal.level - signal.hiss} dB above its hiss there, and later controls lift both."
     }
     :ringing => "Another {try gain_before_feedback(rig, source, listener)} dB, and it will howl."
-    :change => "{describe_shift(request, rig, source, listener)}, and nobody asked for that."
+    :change if round.broken_agreement(rig, source, listener) is some(agreed) =>
+      describe_drift(loudness(rig, source, listener), agreed)
+    :change => "{describe_shift(round.request, rig, source, listener)}, and nobody asked for that."
   }
 
   Finding { mark: :fault(fault), stage, text }
@@ -84,6 +86,14 @@ fn describe_shift(request: Request, rig: Rig, source: Source, listener: Listener
 pub fn explain_repair(round: Round, rig: Rig, source: Source, listener: Listener) -> Finding? {
   if not round.request.is_unmended(rig, source, listener) { return none }
   heard = try arrival(rig, source, listener)
+  if round.broken_agreement(rig, source, listener) is some(agreed) {
+    return Finding {
+      mark: :fault(:change),
+      stage: change_stage(round.request.agreed.rig_for(source, listener), rig, source, listener),
+      text: describe_drift(heard.level, agreed),
+    }
+  }
+
   was = loudness(round.unharmed, source, listener)
   stage = change_stage(round.unharmed, rig, source, listener)
   text = if was == inaudible {
@@ -93,6 +103,14 @@ pub fn explain_repair(round: Round, rig: Rig, source: Source, listener: Listener
   }
 
   Finding { mark: :fault(:change), stage, text }
+}
+
+fn describe_drift(level: Int, agreed: Int) -> Text {
+  if agreed == inaudible {
+    return "It arrives at {signed(level)} dB, where silence was agreed."
+  }
+
+  "It’s {louder_or_quieter(level - agreed)} than the {signed(agreed)} dB that was agreed."
 }
 
 fn louder_or_quieter(rise: Int) -> Text {

@@ -6,6 +6,7 @@ import ../rules/path { loudness }
 import ../rules/round { Round }
 import ../rules/signal { ceiling, inaudible }
 import ./findings { findings }
+import ./wording { recall }
 
 pub view Mixes(round: Round) {
   <section class="mixes" aria-label="What each listener hears">
@@ -28,15 +29,17 @@ fn percent(level: Int) -> Int {
 view Part(round: Round, source: Source, listener: Listener) {
   live level = loudness(round.rig, source, listener)
   live mark = findings(round, round.rig, source, listener).first_where(it => it.mark != :lost)?.mark
+  live reminder =
+    round.broken_agreement(round.rig, source, listener).map(agreed => " ({recall(agreed)})") else ""
   live spoken_level = if @level == inaudible { "silent" } else { "{@level} dB" }
 
   <button
     type="button"
     class="plain part source-{source.name} mark-{@mark?.word() else "none"}"
     aria-label="Follow {source.label} to {listener.label}"
-    aria-description="{@spoken_level} {@mark?.label() else ""}"
+    aria-description="{@spoken_level} {@mark?.label() else ""}{@reminder}"
     aria-pressed={following.source == source and following.listener == listener}
-    data-tip="{if @mark is some(mark) { "{mark.label()}. " } else { "" }}Click to follow this signal"
+    data-tip="{if @mark is some(mark) { "{mark.label()}{@reminder}. " } else { "" }}Click to follow this signal"
     on.click={following.follow(source, listener)}
   >
     <span>{source.label}</span>

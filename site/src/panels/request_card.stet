@@ -3,10 +3,9 @@ import icons { Icon }
 import widgets/dialog
 import ../practice
 import ../rules/band { Listener }
-import ../rules/request { tolerance }
 import ../rules/round { Round }
 import ../stage/faces { Head, Mood, mood_of }
-import ./wording { complaint, describe_goal, hint_for, name_of }
+import ./wording { complaint, describe_goal, describe_tolerance, hint_for, name_of }
 
 pub view RequestCard(round: Round) {
   live number = practice.session.finished.size + 1
@@ -48,13 +47,10 @@ view Checklist(round: Round) {
 
   <ul class="checklist">
     for index, goal in @goals key index {
-      <Check is_done={goal.is_reached(round.rig)} text={describe_goal(goal)}/>
+      <Check is_done={goal.is_reached(round.rig)} text={describe_goal(goal, round)}/>
     }
     if not @goals.is_empty() {
-      <Check
-        is_done={@troubles.all(it => it.fault != :change)}
-        text="Nothing else moves over {tolerance} dB"
-      />
+      <Check is_done={@troubles.all(it => it.fault != :change)} text={describe_tolerance(round)}/>
     }
     <Check is_done={@troubles.all(it => it.fault == :change)} text="Clean sound"/>
   </ul>

@@ -69,6 +69,55 @@ test "a request that's spoiled after it was accepted has to be met again" {
   expect reply(tab) == "Joan, in the audience: “I didn’t ask for less drums!”"
 }
 
+test "where only the agreed level is broken, the page says what it was" {
+  set_time_limit(2m)
+  tab = open_lesson("More me")
+  voice = "Channel 1 send to Aux 3"
+  tab.type(voice, "-8")
+  accept_and_go_on(tab)
+  tab.type("Channel 3 send to Aux 1", "-14")
+  tab.type(voice, "-10")
+  accept_and_go_on(tab)
+  tab.type("Channel 2 fader", "-4")
+  expect objections(tab, voice, -11) == [
+    "Dev: “You’ve let the voice creep down, and −8 was agreed.”",
+    "Nothing else moves over 2 dB (Voice → Dev: −8 was agreed)",
+  ]
+
+  expect tab.attribute("Follow Voice to Dev", "aria-description")
+    == "-11 dB Unwanted change (−8 was agreed)"
+  tab.click("Debrief")
+  expect tab.texts(css("#chart-voice .remarks p"))
+    == ["Unwanted change at Send. It’s 3 dB quieter than the −8 dB that was agreed."]
+
+  tab.click("Back to the desk")
+  for volume in [-10, -9, -8] { expect objections(tab, voice, volume) == [] }
+  expect objections(tab, voice, -7)
+    == ["Dev: “I didn’t ask for more voice!”", "Nothing else moves over 2 dB"]
+}
+
+test "it says so of a sound under repair too" {
+  set_time_limit(2m)
+  tab = open_lesson("Lost signals")
+  tab.click("Channel 3 mute")
+  tab.type("Channel 4 fader", "-8")
+  accept_and_go_on(tab)
+  expect tab.texts(css(".to-do")) == ["Drums → Audience: −10 to −8"]
+  tab.click("Channel 4 to Main")
+  expect objections(tab, "Channel 4 fader", -8) == []
+  expect objections(tab, "Channel 4 fader", -11)
+    == ["Joan, in the audience: “I need more drums than that.”", "Drums → Audience: −10 to −8"]
+
+  expect objections(tab, "Channel 4 fader", -7) == [
+    "Joan, in the audience: “You’ve let the drums creep up, and −10 was agreed.”",
+    "Drums → Audience: −10 to −8 (−10 was agreed)",
+  ]
+
+  tab.click("Debrief")
+  expect tab.texts(css("#chart-drums .remarks p"))
+    == ["Unwanted change at Fader. It’s 3 dB louder than the −10 dB that was agreed."]
+}
+
 test "pulling down the fader doesn't answer a complaint of distortion" {
   tab = open_lesson("Fuzz and hiss")
   tab.type("Channel 3 fader", "-39")

@@ -1,11 +1,10 @@
 // Puts goals, hints and the musicians' replies into words.
 import ../decibels { signed }
-import ../rules/band { Listener }
+import ../rules/band { Listener, Source }
 import ../rules/desk { Aux }
 import ../rules/goals { Goal, input_leeway, lead_needed, quietest_backing }
 import ../rules/path { input_meter, loudness }
-import ../rules/request { Trouble }
-import ../rules/rig { Rig }
+import ../rules/request { Trouble, tolerance }
 import ../rules/round { Round }
 import ../rules/setups { usual_bus }
 import ../rules/signal { inaudible }
@@ -14,14 +13,31 @@ pub fn name_of(listener: Listener) -> Text {
   if listener == :audience { "Joan, in the audience" } else { listener.label }
 }
 
-pub fn describe_goal(goal: Goal) -> Text {
+pub fn describe_goal(goal: Goal, round: Round) -> Text {
   match goal {
     :good_input(source) => "{source.label} meter: {span(-input_leeway, input_leeway)}"
+    :repair(source, listener, low, high)
+      if round.broken_agreement(round.rig, source, listener) is some(agreed) =>
+        "{source.label} → {listener.label}: {span(low, high)} ({recall(agreed)})"
     :level(source, listener, low, high) | :repair(source, listener, low, high) =>
       "{source.label} → {listener.label}: {span(low, high)}"
     :on_top(top, under, listener) => "{top.label} → {listener.label}: {lead_needed} dB over {under.name}, with {under.name} at {signed(quietest_backing)} or more"
     :any_mix(listener) => "{listener.label}: any mix"
   }
+}
+
+pub fn describe_tolerance(round: Round) -> Text {
+  drifted = round.request.troubles(round.rig).filter(it => it.fault == :change).filter_map(it => {
+    agreed = try round.broken_agreement(round.rig, it.source, it.listener)
+    "{it.source.label} → {it.listener.label}: {recall(agreed)}"
+  })
+
+  rule = "Nothing else moves over {tolerance} dB"
+  if drifted.is_empty() { rule } else { "{rule} ({drifted.join("; ")})" }
+}
+
+pub fn recall(agreed: Int) -> Text {
+  "{if agreed == inaudible { "silence" } else { signed(agreed) }} was agreed"
 }
 
 fn span(low: Int, high: Int) -> Text {
@@ -54,7 +70,7 @@ pub fn complaint(round: Round) -> Complaint? {
   }
 
   goal = try round.request.goals.first_where(it => not it.is_reached(round.rig))
-  Complaint { from: goal.listener() else round.cue.asker, words: about_goal(goal, round.rig) }
+  Complaint { from: goal.listener() else round.cue.asker, words: about_goal(goal, round) }
 }
 
 fn about_trouble(trouble: Trouble, round: Round) -> Text {
@@ -65,18 +81,27 @@ fn about_trouble(trouble: Trouble, round: Round) -> Text {
     :distortion => "I can hear distortion on the {name}."
     :hiss => "I can hear hiss on the {name}."
     :ringing => "It’s ringing! Any more {name}, and it’ll howl."
+    :change if about_drift(round, trouble.source, trouble.listener) is some(words) => words
     :change if shift > 0 => "I didn’t ask for more {name}!"
     :change => "I didn’t ask for less {name}!"
   }
 }
 
-fn about_goal(goal: Goal, rig: Rig) -> Text {
+fn about_drift(round: Round, source: Source, listener: Listener) -> Text? {
+  agreed = try round.broken_agreement(round.rig, source, listener)
+  way = if loudness(round.rig, source, listener) > agreed { "up" } else { "down" }
+  "You’ve let the {source.name} creep {way}, and {recall(agreed)}."
+}
+
+fn about_goal(goal: Goal, round: Round) -> Text {
+  rig = round.rig
   match goal {
     :good_input(source) => match input_meter(rig, source) {
       none => "There’s no sign of the {source.name} on your meters."
       some(meter) if meter.level < 0 => "You need more gain on the {source.name}."
       some(_) => "You need less gain on the {source.name}."
     }
+    :repair(source, listener, _, _) if about_drift(round, source, listener) is some(words) => words
     :level(source, listener, low, _) | :repair(source, listener, low, _) => match loudness(
       rig, source, listener,
     ) {

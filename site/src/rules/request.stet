@@ -108,7 +108,9 @@ pub fn Request.origin(self, rig: Rig, trouble: Trouble) -> Stage? {
     :feedback | :ringing => :speaker
     :distortion => distortion_stage(rig, source, listener)
     :hiss => hiss_stage(rig, source, listener)
-    :change => change_stage(@before, rig, source, listener)
+    :change if @shift(rig, source, listener).abs() > tolerance =>
+      change_stage(@before, rig, source, listener)
+    :change => change_stage(@agreed.rig_for(source, listener), rig, source, listener)
   }
 }
 

@@ -1,8 +1,9 @@
 // The work on one request, with a record of each move for the debrief.
 import ./agreement { Agreement }
+import ./band { Listener, Source }
 import ./cue { Cue }
-import ./path { arrival }
-import ./request { Fault, Request, Trouble, possible_troubles }
+import ./path { arrival, loudness }
+import ./request { Fault, Request, Trouble, possible_troubles, tolerance }
 import ./rig { Change, Rig }
 
 pub type Act = change(Change) | start_again
@@ -134,6 +135,18 @@ pub fn Round.ask(edit self) {
 
   @verdict = if @request.is_met(@rig) { :accepted } else { :refused }
   if @first_verdict == :not_asked { @first_verdict = @verdict }
+}
+
+// A part's agreed level, if that's the only limit that it breaks on `rig`.
+pub fn Round.broken_agreement(self, rig: Rig, source: Source, listener: Listener) -> Int? {
+  if @request.goals.any(goal => goal.asks_to_change(source, listener)) { return none }
+  was = if @request.frees(source, listener) { @unharmed } else { @request.before }
+  shift = loudness(rig, source, listener) - loudness(was, source, listener)
+  if shift.abs() <= tolerance < @request.drift(rig, source, listener).abs() {
+    @request.agreed.level(source, listener)
+  } else {
+    none
+  }
 }
 
 // Whether this fault has ever been of the volunteer's making, and not a mishap's.
