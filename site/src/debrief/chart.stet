@@ -58,7 +58,8 @@ pub view Chart(round: Round, rig: Rig, source: Source, listener: Listener) {
       for stage in Stage.all {
         <Highlight stage={stage} found={@found.filter(finding => finding.stage == stage)}/>
       }
-      if round.request.wanted_range(source, listener) is some((low, high)) and low > inaudible {
+      if round.request.wanted_range(rig, source, listener) is some((low, high))
+          and low > inaudible {
         <rect
           class="wanted"
           x={x_of(:speaker) - 16}

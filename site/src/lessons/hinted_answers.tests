@@ -4,8 +4,9 @@ import ../rules/agreement { Agreement }
 import ../rules/band { Source, all_parts }
 import ../rules/cue { Cue }
 import ../rules/desk { Aux, Channel, off }
+import ../rules/path { loudness }
 import ../rules/rig { Change, Rig }
-import ../rules/setups { working_rig }
+import ../rules/setups { voice_only_rig, working_rig }
 import ./mending
 import ./mixing
 
@@ -66,7 +67,7 @@ fn voice_peak(desk: Rig) -> Int {
   if desk.channel_of(:voice) is none { 0 } else { desk.strips[0].gain - 40 }
 }
 
-test "First sound carries any hinted answer on" {
+test "First sound carries any hinted answer on, so long as the hall gets its voice" {
   set_time_limit(3m)
   var walk = Walk(mixing.first_sound(), Rig {})
   walk.answer(_ => sweep(34, 46, gain => [:plug_source(:voice, 0), :gain(0, gain)]))
@@ -79,10 +80,16 @@ test "First sound carries any hinted answer on" {
     :send(0, :aux1, level - voice_peak(desk)),
   ]))
 
+  // A hall with no voice has nothing for the guitar to be under, so that desk is set up afresh.
+  walk.desks.agreements.retain((key, _) => loudness(key.0, :voice, :audience) > -40)
+  walk.desks.add(voice_only_rig(), Agreement(voice_only_rig()))
+
   // There are over a thousand desks by now, so this has just the ends of the gain's range.
-  walk.answer(
-    _ => [-6, 6].flat_map(peak => sweep(-14, -9, level => into_hall(:guitar, peak, level)))
-  )
+  walk.answer(desk => {
+    voice = loudness(desk, :voice, :audience)
+    [-6, 6].flat_map(peak => sweep(voice - 8, voice - 2, level => into_hall(:guitar, peak, level)))
+  })
+
   walk.answer(_ => [into_hall(:keys, -6, -6) + into_hall(:drums, 6, -14)])
   expect walk.cues.is_empty()
 }

@@ -2,13 +2,15 @@
 import ../rules/band { Listener, Source }
 import ../rules/cue { Cue, Wish }
 import ../rules/rig { Rig }
+import ../rules/setups { voice_only_rig }
 
 pub fn first_sound() -> List<Cue> {
-  cues = [
+  [
     Cue {
       asker: :singer,
       words: "Check, one, two… is this thing even plugged in?",
       wishes: [:goal(:good_input(:voice))],
+      fresh_rig: Rig {},
       hint: "On the stage, click Voice and then socket 1. Then drag channel 1’s red Gain knob up until its meter peaks near 0.",
       moral: "Set the gain first, by the meter. Everything after it depends on it.",
     },
@@ -16,6 +18,7 @@ pub fn first_sound() -> List<Cue> {
       asker: :audience,
       words: "Her lips are moving, but we can’t hear a thing out here.",
       wishes: [:goal(:level(:voice, :audience, -8, 0))],
+      fresh_rig: Rig {},
       hint: "Plug the hall speakers into Main and switch them on. Then press Main on the voice’s channel, and raise its fader.",
       moral: "A sound needs every cable and every switch on its way. One gap is enough to lose it.",
     },
@@ -23,13 +26,16 @@ pub fn first_sound() -> List<Cue> {
       asker: :singer,
       words: "Lovely for them. Could I have some of me in my floor speaker?",
       wishes: [:goal(:level(:voice, :singer, -10, -2))],
+      fresh_rig: Rig {},
       hint: "Plug Mara’s wedge into Aux 1 and switch it on. Then turn up the Aux 1 knob on the voice’s channel, gently.",
       moral: "Each row of Aux knobs is a separate mix, for one performer’s wedge.",
     },
     Cue {
       asker: :audience,
       words: "Now the guitar, please. Just under the voice.",
-      wishes: [:goal(:good_input(:guitar)), :goal(:level(:guitar, :audience, -14, -9))],
+      wishes: [:goal(:good_input(:guitar)), :goal(:just_under(:guitar, :voice, :audience))],
+      // The hall needs a voice for the guitar to be under.
+      fresh_rig: voice_only_rig(),
       hint: "The guitar’s microphone is a condenser. Plug it in, and press 48V on its channel before you set the gain.",
       moral: "A condenser microphone is silent until the desk sends it 48 volts.",
     },
@@ -42,12 +48,11 @@ pub fn first_sound() -> List<Cue> {
         :goal(:level(:keys, :audience, -14, -6)),
         :goal(:level(:drums, :audience, -14, -6)),
       ],
+      fresh_rig: Rig {},
       hint: "It’s the same for each: cable, gain, Main, fader. The keys need far less gain than a microphone.",
       moral: "The gains all differ so that the meters all match. The faders then set the balance.",
     },
   ]
-
-  cues.map(cue => Cue { ..cue, fresh_rig: Rig {} })
 }
 
 pub fn more_me() -> List<Cue> {

@@ -13,7 +13,7 @@ import ../rules/session { Session }
 import ./lesson { Lesson }
 
 fn odd_level(request: Request, source: Source, listener: Listener, edit dice: Rng) -> Int {
-  (low, high) = request.wanted_range(source, listener) else (-24, 2)
+  (low, high) = request.wanted_range(request.before, source, listener) else (-24, 2)
   [low, high, low + dice.below(high - low + 1)][dice.below(3)]
 }
 

@@ -44,7 +44,7 @@ view Part(round: Round, source: Source, listener: Listener) {
   >
     <span>{source.label}</span>
     <span class="scale">
-      if round.request.wanted_range(source, listener) is some((low, high)) {
+      if round.request.wanted_range(round.rig, source, listener) is some((low, high)) {
         <i
           class="range"
           class.is-asked-for={round.request.frees(source, listener)}

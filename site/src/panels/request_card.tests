@@ -186,6 +186,28 @@ test "the card says so when the desk has been set up afresh, and only then" {
   expect reply(tab) == "Mara: “Ow! There’s feedback from the voice!”"
 }
 
+test "a hall that was skipped is given a voice, and Joan wants the guitar just under it" {
+  set_time_limit(2m)
+  tab = open_tab("/")
+  for _ in 0..3 { skip(tab) }
+  expect tab.count(css(".afresh")) == 1
+  for button in ["Guitar cable", "Socket 2: empty", "Channel 2 48V", "Channel 2 to Main"] {
+    tab.press_in(button, "enter")
+  }
+
+  tab.type("Channel 2 gain", "34")
+  for (volume, words) in [
+    (-40, "I can’t hear the guitar at all."),
+    (-13, "I need more guitar than that. I’d like it 2 to 8 dB under the voice."),
+    (-5, "That’s too much guitar. I’d like it 2 to 8 dB under the voice."),
+  ] {
+    expect objections(tab, "Channel 2 fader", volume)
+      == ["Joan, in the audience: “{words}”", "Guitar → Audience: 2 to 8 dB under the voice"]
+  }
+
+  expect objections(tab, "Channel 2 fader", -6) == []
+}
+
 test "someone with a complaint doesn't smile until it's dealt with" {
   tab = open_lesson("Lost signals")
   expect tab.count(css(".portrait .mood-doubtful")) == 1

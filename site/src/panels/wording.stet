@@ -2,7 +2,7 @@
 import ../decibels { signed }
 import ../rules/band { Listener, Source }
 import ../rules/desk { Aux }
-import ../rules/goals { Goal, input_leeway, lead_needed, quietest_backing }
+import ../rules/goals { Goal, greatest_lag, input_leeway, lead_needed, least_lag, quietest_backing }
 import ../rules/path { input_meter, loudness }
 import ../rules/request { Trouble, tolerance }
 import ../rules/round { Round }
@@ -22,6 +22,7 @@ pub fn describe_goal(goal: Goal, round: Round) -> Text {
     :level(source, listener, low, high) | :repair(source, listener, low, high) =>
       "{source.label} → {listener.label}: {span(low, high)}"
     :on_top(top, under, listener) => "{top.label} → {listener.label}: {lead_needed} dB over {under.name}, with {under.name} at {signed(quietest_backing)} or more"
+    :just_under(source, top, listener) => "{source.label} → {listener.label}: {just_under(top)}"
     :any_mix(listener) => "{listener.label}: any mix"
   }
 }
@@ -39,6 +40,8 @@ pub fn describe_tolerance(round: Round) -> Text {
 pub fn recall(agreed: Int) -> Text {
   "{if agreed == inaudible { "silence" } else { signed(agreed) }} was agreed"
 }
+
+fn just_under(top: Source) -> Text { "{least_lag} to {greatest_lag} dB under the {top.name}" }
 
 fn span(low: Int, high: Int) -> Text {
   if low <= inaudible { "silent" } else { "{signed(low)} to {signed(high)}" }
@@ -112,6 +115,12 @@ fn about_goal(goal: Goal, round: Round) -> Text {
     :on_top(_, under, listener) if loudness(rig, under, listener) < quietest_backing =>
       "I do still need some {under.name}."
     :on_top(top, under, _) => "My {top.name} is still lost in the {under.name}."
+    :just_under(source, top, listener) => match loudness(rig, source, listener) {
+      level if level == inaudible => "I can’t hear the {source.name} at all."
+      level if level < loudness(rig, top, listener) - greatest_lag =>
+        "I need more {source.name} than that. I’d like it {just_under(top)}."
+      else => "That’s too much {source.name}. I’d like it {just_under(top)}."
+    }
     :any_mix(_) => panic("any mix reaches this goal")
   }
 }

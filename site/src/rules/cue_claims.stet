@@ -25,6 +25,7 @@ pub spec fn mentions(wish: Wish, unharmed: Rig, asked: Rig, part: Part) -> Bool 
     :goal(:repair(source, listener, _, _)) => part.source == source and part.listener == listener
     :goal(:on_top(top, under, listener)) =>
       (part.source == top or part.source == under) and part.listener == listener
+    :goal(:just_under(source, _, listener)) => part.source == source and part.listener == listener
     :goal(:any_mix(listener)) => part.listener == listener
     :goal(:good_input(_)) => false
     :as_it_was => rise(unharmed, asked, part) != 0
@@ -42,6 +43,10 @@ pub spec fn is_granted(wish: Wish, agreed: Agreement, unharmed: Rig, asked: Rig,
       low <= loudness(now, source, listener) <= high
     :goal(:on_top(top, under, listener)) =>
       -24 <= loudness(now, under, listener) <= loudness(now, top, listener) - 6
+    :goal(:just_under(source, top, listener)) => 2
+        <= loudness(now, top, listener) - loudness(now, source, listener)
+        <= 8
+      and loudness(now, source, listener) > -40
     :goal(:any_mix(_)) => true
     :goal(:good_input(source)) => input_meter(now, source) is some(meter) and -6 <= meter.level <= 6
     :as_it_was => every part: Part {

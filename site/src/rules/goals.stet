@@ -2,6 +2,7 @@
 import ./band { Listener, Source }
 import ./path { input_meter, loudness }
 import ./rig { Rig }
+import ./signal { inaudible }
 
 // A well set input peaks within this many decibels of 0.
 pub const input_leeway = 6
@@ -10,12 +11,17 @@ pub const input_leeway = 6
 pub const lead_needed = 6
 pub const quietest_backing = -24
 
+// One sound is just under another when it trails by an amount between these.
+pub const least_lag = 2
+pub const greatest_lag = 8
+
 pub type Goal =
   | good_input(source: Source)
   | level(source: Source, listener: Listener, low: Int, high: Int)
   // A level that a mishap changed, and that has to come back.
   | repair(source: Source, listener: Listener, low: Int, high: Int)
   | on_top(source: Source, under: Source, listener: Listener)
+  | just_under(source: Source, top: Source, listener: Listener)
   | any_mix(listener: Listener)
 
 pub fn Goal.is_reached(self, rig: Rig) -> Bool {
@@ -30,8 +36,18 @@ pub fn Goal.is_reached(self, rig: Rig) -> Bool {
       backing = loudness(rig, under, listener)
       quietest_backing <= backing <= loudness(rig, source, listener) - lead_needed
     }
+    :just_under(source, top, listener) => {
+      (low, high) = range_just_under(rig, top, listener)
+      low <= loudness(rig, source, listener) <= high
+    }
     :any_mix(_) => true
   }
+}
+
+// Silence isn't just under anything, so this is empty if `top` can hardly be heard.
+pub fn range_just_under(rig: Rig, top: Source, listener: Listener) -> (Int, Int) {
+  level = loudness(rig, top, listener)
+  (max(level - greatest_lag, inaudible + 1), level - least_lag)
 }
 
 // Whose mix the goal is about. Setting an input's gain is no reason to change anyone's.
@@ -39,7 +55,7 @@ pub fn Goal.listener(self) -> Listener? {
   match self {
     :good_input(_) => none
     :level(_, listener, _, _) | :repair(_, listener, _, _) => listener
-    :on_top(_, _, listener) | :any_mix(listener) => listener
+    :on_top(_, _, listener) | :just_under(_, _, listener) | :any_mix(listener) => listener
   }
 }
 
@@ -48,6 +64,7 @@ pub fn Goal.frees(self, source: Source, listener: Listener) -> Bool {
   is_named = match self {
     :good_input(named) | :level(named, _, _, _) | :repair(named, _, _, _) => source == named
     :on_top(top, under, _) => source == top or source == under
+    :just_under(named, _, _) => source == named
     :any_mix(_) => true
   }
 

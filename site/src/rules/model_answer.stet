@@ -2,6 +2,7 @@
 // Request.is_met judges them as it would a volunteer's.
 import ./band { Listener, Source }
 import ./desk { Channel, Volume, aux_of, channel_count, max_volume, off }
+import ./goals { greatest_lag, least_lag }
 import ./path { loudness }
 import ./request { Request }
 import ./rig { Change }
@@ -49,6 +50,8 @@ fn aim(request: Request, source: Source, listener: Listener) -> Int {
   match request.goals.first_where(goal => goal.frees(source, listener)) {
     some(:level(_, _, low, high) | :repair(_, _, low, high)) => (low + high) / 2
     some(:on_top(top, _, _)) => if source == top { top_level } else { backing_level }
+    some(:just_under(_, top, _)) =>
+      loudness(request.before, top, listener) - (least_lag + greatest_lag) / 2
     else => loudness(request.before, source, listener)
   }
 }

@@ -3,7 +3,7 @@ import ./agreement { Agreement }
 import ./band { Listener, Source }
 import ./desk { aux_of, off }
 import ./faults { distortion_stage, distorts, feeds_back, hiss_stage, hisses, rings }
-import ./goals { Goal }
+import ./goals { Goal, range_just_under }
 import ./path { Stage, arrival, first_gap, follows_faders, loudness, probe }
 import ./rig { Rig }
 
@@ -74,11 +74,15 @@ pub fn Request.is_unmended(self, rig: Rig, source: Source, listener: Listener) -
   )
 }
 
-// The lowest and highest loudness that will do, where the request sets fixed limits.
-pub fn Request.wanted_range(self, source: Source, listener: Listener) -> (Int, Int)? {
+// The lowest and highest loudness that will do on `rig`, where the request sets both.
+pub fn Request.wanted_range(self, rig: Rig, source: Source, listener: Listener) -> (Int, Int)? {
   match @goals.first_where(goal => goal.frees(source, listener)) {
     none => near_both(loudness(@before, source, listener), @agreed.level(source, listener))
     some(:level(_, _, low, high) | :repair(_, _, low, high)) => (low, high)
+    some(:just_under(_, top, _)) => {
+      (low, high) = range_just_under(rig, top, listener)
+      if low <= high { (low, high) } else { none }
+    }
     some(_) => none
   }
 }

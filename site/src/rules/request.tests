@@ -88,6 +88,12 @@ test "a voice is on top only while what's under it can still be heard" {
   expect goal.is_reached(working_rig().changed(:send(2, :aux1, volume))) == [-24, -12].has(volume)
 }
 
+test "silence isn't just under a voice that can hardly be heard" {
+  volume = each(-39, -40)
+  rig = working_rig().after([:fader(0, -36), :fader(1, volume)])
+  expect Goal.just_under(:guitar, :voice, :audience).is_reached(rig) == (volume == -39)
+}
+
 test "an input is good from -6 to +6 dB" {
   gain = each(33, 34, 46, 47)
   rig = working_rig().changed(:gain(0, gain))

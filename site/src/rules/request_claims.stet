@@ -68,7 +68,7 @@ pub proof fn a_met_request_is_within_every_wanted_range(
   listener: Listener,
 ) {
   require request.is_met(rig)
-  claim if request.wanted_range(source, listener) is some((low, high)) {
+  claim if request.wanted_range(rig, source, listener) is some((low, high)) {
     low <= loudness(rig, source, listener) <= high
   }
 

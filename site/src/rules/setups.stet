@@ -26,3 +26,18 @@ pub fn working_rig() -> Rig {
     :plug_speaker(:drummer, :aux3),
   ])
 }
+
+// Only the voice is plugged in, and the audience and Mara can hear it.
+pub fn voice_only_rig() -> Rig {
+  Rig {}.after([
+    :plug_source(:voice, 0),
+    :gain(0, 40),
+    :main_switch(0, true),
+    :fader(0, -4),
+    :send(0, :aux1, -6),
+    :plug_speaker(:audience, :main),
+    :power(:audience, true),
+    :plug_speaker(:singer, :aux1),
+    :power(:singer, true),
+  ])
+}
