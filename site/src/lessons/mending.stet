@@ -105,7 +105,7 @@ pub fn feedback() -> List<Cue> {
     Cue {
       asker: :singer,
       words: "Now the keys are drowning me. I need my voice well on top of them.",
-      wishes: [:goal(:on_top(:voice, :keys, :singer))],
+      wishes: [:goal(:on_top(:voice, :keys, :singer)), :kept_up(:voice, :singer)],
       mishaps: [:turned_up(:keys, :singer, 1)],
       symptoms: [:drowning(:keys, :voice, :singer)],
       hint: "Her voice will howl before it gets on top. What else could you change?",

@@ -136,10 +136,11 @@ test "Mara's voice howls before it gets on top of the keys, which have to come d
   expect reply(tab) == "Mara: “I do still need some keys.”"
 }
 
-fn open_with_keys_down_for_mara() -> BrowserTab {
+fn open_with_keys_down_for_mara(master: Int = 0) -> BrowserTab {
   tab = open_lesson("Feedback")
-  tab.type("Aux 1 master", "0")
+  tab.type("Aux 1 master", "{master}")
   accept_and_go_on(tab)
+  tab.type("Aux 1 master", "0")
   tab.type("Channel 3 send to Aux 1", "-24")
   tab
 }
@@ -152,6 +153,16 @@ test "Mara refuses a wedge that rings" {
   }
 
   expect objections(tab, "Channel 1 send to Aux 1", -1) == []
+}
+
+test "Mara wants her voice within 2 dB of what was agreed, wherever the repair left it" {
+  set_time_limit(2m)
+  tab = open_with_keys_down_for_mara(master: each(-2, 0, 2))
+  expect objections(tab, "Channel 1 send to Aux 1", -8) == []
+  expect objections(tab, "Channel 1 send to Aux 1", -9) == [
+    "Mara: “I want my voice back, since −6 was agreed.”",
+    "Voice → Mara: −8 or more (−6 was agreed)",
+  ]
 }
 
 test "a double click asks once, and doesn't go on" {

@@ -23,6 +23,10 @@ pub fn describe_goal(goal: Goal, round: Round) -> Text {
       "{source.label} → {listener.label}: {span(low, high)}"
     :on_top(top, under, listener) => "{top.label} → {listener.label}: {lead_needed} dB over {under.name}, with {under.name} at {signed(quietest_backing)} or more"
     :just_under(source, top, listener) => "{source.label} → {listener.label}: {just_under(top)}"
+    :at_least(source, listener, low) => {
+      agreed = round.request.agreed.level(source, listener)
+      "{source.label} → {listener.label}: {signed(low)} or more ({recall(agreed)})"
+    }
     :any_mix(listener) => "{listener.label}: any mix"
   }
 }
@@ -121,6 +125,8 @@ fn about_goal(goal: Goal, round: Round) -> Text {
         "I need more {source.name} than that. I’d like it {just_under(top)}."
       else => "That’s too much {source.name}. I’d like it {just_under(top)}."
     }
+    :at_least(source, listener, _) =>
+      "I want my {source.name} back, since {recall(round.request.agreed.level(source, listener))}."
     :any_mix(_) => panic("any mix reaches this goal")
   }
 }

@@ -6,7 +6,7 @@ import ./goals { Goal }
 import ./mishap { Mishap }
 import ./model_answer { model_answer }
 import ./path { loudness }
-import ./request { Request, near_both }
+import ./request { Request, near_both, tolerance }
 import ./rig { Rig }
 import ./setups { working_rig }
 import ./signal { inaudible }
@@ -20,6 +20,8 @@ pub type Wish =
   | goal(Goal)
   | more(Source, Listener)
   | less(Source, Listener)
+  // It ends no further under its agreed level than the tolerance.
+  | kept_up(Source, Listener)
   // Whatever the mishaps changed in anyone's mix goes back to how it was.
   | as_it_was
 
@@ -81,6 +83,9 @@ fn Wish.goals(self, agreed: Agreement, unharmed: Rig, rig: Rig) -> List<Goal> {
     :goal(goal) => [goal]
     :more(source, listener) => [moved(rig, source, listener, least_step, greatest_step)]
     :less(source, listener) => [moved(rig, source, listener, -greatest_step, -least_step)]
+    :kept_up(source, listener) => [
+      :at_least(source, listener, agreed.level(source, listener) - tolerance),
+    ]
     :as_it_was => repairs(agreed, unharmed, spoiled_parts(unharmed, rig))
   }
 }

@@ -27,7 +27,7 @@ pub spec fn mentions(wish: Wish, unharmed: Rig, asked: Rig, part: Part) -> Bool 
       (part.source == top or part.source == under) and part.listener == listener
     :goal(:just_under(source, _, listener)) => part.source == source and part.listener == listener
     :goal(:any_mix(listener)) => part.listener == listener
-    :goal(:good_input(_)) => false
+    :goal(:good_input(_)) | :goal(:at_least(_, _, _)) | :kept_up(_, _) => false
     :as_it_was => rise(unharmed, asked, part) != 0
   }
 }
@@ -47,6 +47,8 @@ pub spec fn is_granted(wish: Wish, agreed: Agreement, unharmed: Rig, asked: Rig,
         <= loudness(now, top, listener) - loudness(now, source, listener)
         <= 8
       and loudness(now, source, listener) > -40
+    :kept_up(source, listener) => drift(agreed, now, Part { source, listener }) >= -2
+    :goal(:at_least(source, listener, low)) => loudness(now, source, listener) >= low
     :goal(:any_mix(_)) => true
     :goal(:good_input(source)) => input_meter(now, source) is some(meter) and -6 <= meter.level <= 6
     :as_it_was => every part: Part {

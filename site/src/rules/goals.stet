@@ -22,6 +22,8 @@ pub type Goal =
   | repair(source: Source, listener: Listener, low: Int, high: Int)
   | on_top(source: Source, under: Source, listener: Listener)
   | just_under(source: Source, top: Source, listener: Listener)
+  // A floor under a part that another goal frees.
+  | at_least(source: Source, listener: Listener, low: Int)
   | any_mix(listener: Listener)
 
 pub fn Goal.is_reached(self, rig: Rig) -> Bool {
@@ -40,6 +42,7 @@ pub fn Goal.is_reached(self, rig: Rig) -> Bool {
       (low, high) = range_just_under(rig, top, listener)
       low <= loudness(rig, source, listener) <= high
     }
+    :at_least(source, listener, low) => loudness(rig, source, listener) >= low
     :any_mix(_) => true
   }
 }
@@ -54,7 +57,7 @@ pub fn range_just_under(rig: Rig, top: Source, listener: Listener) -> (Int, Int)
 pub fn Goal.listener(self) -> Listener? {
   match self {
     :good_input(_) => none
-    :level(_, listener, _, _) | :repair(_, listener, _, _) => listener
+    :level(_, listener, _, _) | :repair(_, listener, _, _) | :at_least(_, listener, _) => listener
     :on_top(_, _, listener) | :just_under(_, _, listener) | :any_mix(listener) => listener
   }
 }
@@ -65,6 +68,7 @@ pub fn Goal.frees(self, source: Source, listener: Listener) -> Bool {
     :good_input(named) | :level(named, _, _, _) | :repair(named, _, _, _) => source == named
     :on_top(top, under, _) => source == top or source == under
     :just_under(named, _, _) => source == named
+    :at_least(_, _, _) => false
     :any_mix(_) => true
   }
 
