@@ -26,6 +26,16 @@ fn percent(level: Int) -> Int {
   (level.clamp(inaudible, ceiling) - inaudible) * 100 / (ceiling - inaudible)
 }
 
+action show_path(source: Source, listener: Listener) {
+  restart if running
+
+  following.follow(source, listener)
+
+  // The new remarks may make the panel taller.
+  await next_draw()
+  Window.scroll_into_view("tracer")
+}
+
 view Part(round: Round, source: Source, listener: Listener) {
   live level = loudness(round.rig, source, listener)
   live mark = findings(round, round.rig, source, listener).first_where(it => it.mark != :lost)?.mark
@@ -40,7 +50,7 @@ view Part(round: Round, source: Source, listener: Listener) {
     aria-description="{@spoken_level} {@mark?.label() else ""}{@reminder}"
     aria-pressed={following.source == source and following.listener == listener}
     data-tip="{if @mark is some(mark) { "{mark.label()}{@reminder}. " } else { "" }}Click to follow this signal"
-    on.click={following.follow(source, listener)}
+    on.click={show_path(source, listener)}
   >
     <span>{source.label}</span>
     <span class="scale">

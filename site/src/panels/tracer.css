@@ -7,6 +7,7 @@
   padding: 10px 16px 8px;
   border-radius: 14px;
   background: var(--panel);
+  scroll-margin: 8px;
 }
 
 h2 { color: var(--color); font-size: 16px }

@@ -11,7 +11,7 @@ pub view Tracer(round: Round) {
   live listener = following.listener
   live found = findings(round, round.rig, @source, @listener)
 
-  <section class="tracer source-{@source.name}" aria-label="Signal path">
+  <section class="tracer source-{@source.name}" id="tracer" aria-label="Signal path">
     <h2><small>"Following"</small>"{@source.label} to {@listener.speaker}"</h2>
     <ol class="path">
       for stage in Stage.all {

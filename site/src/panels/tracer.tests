@@ -61,3 +61,20 @@ test "an unwanted change says how far it has gone" {
   tab.type("Channel 4 send to Aux 1", "-9")
   expect remarks(tab).starts_with("Unwanted change at Send. It has joined this mix")
 }
+
+test "a sound's path and its remark are in view once it's clicked, on a laptop and a phone" {
+  set_time_limit(2m)
+  (width, height) = each((390, 800), (1366, 650))
+  tab = open_tab("/")
+  tab.resize(width, height)
+  tab.click("Fuzz and hiss")
+
+  // The page is scrolled to its top for one click, and down to the desk for the other.
+  for control in ["Guide", "Channel 3 fader"] {
+    tab.focus(control)
+    tab.click("Follow Keys to Audience")
+    panel = tab.bounding_box(css(".tracer"))
+    expect panel.y >= 0.0 and panel.y + panel.height <= F64(height)
+    expect remarks(tab).starts_with("Distortion at Gain.")
+  }
+}
