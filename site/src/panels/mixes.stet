@@ -3,6 +3,7 @@ import ../decibels { signed }
 import ../following
 import ../rules/band { Listener, Source }
 import ../rules/path { loudness }
+import ../rules/request { Fault }
 import ../rules/round { Round }
 import ../rules/signal { ceiling, inaudible }
 import ./findings { findings }
@@ -24,6 +25,15 @@ pub view Mixes(round: Round) {
 
 fn percent(level: Int) -> Int {
   (level.clamp(inaudible, ceiling) - inaudible) * 100 / (ceiling - inaudible)
+}
+
+// A word that fits above a bar, so that a fault isn't marked by its color alone.
+table word_for(fault: Fault) -> Literal {
+  :feedback   => "howling"
+  :distortion => "distorted"
+  :hiss       => "hissing"
+  :ringing    => "ringing"
+  :change     => "moved"
 }
 
 action show_path(source: Source, listener: Listener) {
@@ -54,6 +64,7 @@ view Part(round: Round, source: Source, listener: Listener) {
   >
     <span>{source.label}</span>
     <span class="scale">
+      if @mark is some(:fault(fault)) { <span class="fault">{word_for(fault)}</span> }
       if round.request.wanted_range(round.rig, source, listener) is some((low, high)) {
         <i
           class="range"

@@ -25,3 +25,20 @@ test "a bar is drawn against the range that's asked for, or else against the tol
   expect tab.attribute(css("#mix-singer .source-guitar .range"), "style")
     == "left: 50%; right: 43%;"
 }
+
+test "each kind of fault has a word of its own, and a clean sound has none" {
+  cases: List<(Str, List<(Str, Str)>, Str, List<Text>)> = [
+    ("Fuzz and hiss", [], "audience .source-voice", []),
+    ("Fuzz and hiss", [], "audience .source-keys", ["distorted"]),
+    ("Fuzz and hiss", [("1 fader", "-9")], "audience .source-voice", ["moved"]),
+    ("Fuzz and hiss", [("1 send to Aux 1", "0")], "singer .source-voice", ["ringing"]),
+    ("Feedback", [], "singer .source-voice", ["howling"]),
+    ("Free play", [("4 gain", "6"), ("4 fader", "10")], "audience .source-drums", ["hissing"]),
+  ]
+
+  (lesson, settings, part, words) = each(cases)
+  tab = open_tab("/")
+  tab.click(lesson)
+  for (control, setting) in settings { tab.type("Channel {control}", setting) }
+  expect tab.texts(css("#mix-{part} .fault")) == words
+}
