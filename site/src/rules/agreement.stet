@@ -3,6 +3,7 @@ import ./band { Listener, Part, Source, all_parts }
 import ./goals { Goal }
 import ./path { loudness }
 import ./rig { Rig }
+import ./signal { ceiling, inaudible }
 
 // It keeps whole rigs, so that a part that drifts can be traced to a stage.
 pub type Agreement { first: Rig, later: Map<Part, Rig> = Map() }
@@ -21,6 +22,9 @@ pub fn Agreement.rig_for(self, source: Source, listener: Listener) -> read Rig {
 }
 
 pub fn Agreement.level(self, source: Source, listener: Listener) -> Int {
+  claim never panics
+  claim inaudible <= result <= ceiling
+
   loudness(@rig_for(source, listener), source, listener)
 }
 
@@ -36,7 +40,14 @@ pub fn Agreement.renewed(self, goals: [Goal], rig: Rig) -> Agreement {
   }
 
   var later = @later
-  for part in all_parts() {
+  parts = all_parts()
+  for index, part in parts {
+    invariant every other: Part {
+      is_renewed = parts[..index].has(other)
+        and goals.any(goal => goal.asks_to_change(other.source, other.listener))
+      identical(later.get(other), if is_renewed { some(rig) } else { @later.get(other) })
+    }
+
     if goals.any(goal => goal.asks_to_change(part.source, part.listener)) { later[part] = rig }
   }
 

@@ -1,7 +1,7 @@
 // A request as it's written in a lesson, before it's known how the desk will be set by then.
 import ./agreement { Agreement }
 import ./band { Listener, Part, Source, all_parts }
-import ./cue_claims { drift, is_granted, mentions, rise }
+import ./cue_claims { asks_for, every_level_can_be_read, is_granted, is_in_place, mentions, rise }
 import ./goals { Goal }
 import ./mishap { Mishap }
 import ./model_answer { model_answer }
@@ -16,8 +16,11 @@ import ./symptom { Symptom }
 const least_step = 4
 const greatest_step = 8
 
+// A repair's range comes from the desk, so a lesson can't write one out.
+pub type WrittenGoal = Goal where it is not :repair(_, _, _, _)
+
 pub type Wish =
-  | goal(Goal)
+  | goal(WrittenGoal)
   | more(Source, Listener)
   | less(Source, Listener)
   // It ends no further under its agreed level than the tolerance.
@@ -47,11 +50,17 @@ pub fn Cue.request(self, rig: Rig, agreed: Agreement) -> Request {
       == any wish in @wishes { mentions(wish, rig, result.before, part) }
   }
 
+  claim every part: Part {
+    result.goals.any(goal => goal.asks_to_change(part.source, part.listener))
+      == any wish in @wishes { asks_for(wish, rig, result.before, part) }
+  }
+
   claim every now: Rig {
     (every goal in result.goals { goal.is_reached(now) })
       == (every wish in @wishes { is_granted(wish, agreed, rig, result.before, now) })
   }
 
+  proof every_level_can_be_read(agreed)
   var before = rig
   for mishap in @mishaps { before = mishap.strike(before) }
   Request { before, agreed, goals: @wishes.flat_map(wish => wish.goals(agreed, rig, before)) }
@@ -75,10 +84,15 @@ fn Wish.goals(self, agreed: Agreement, unharmed: Rig, rig: Rig) -> List<Goal> {
       == mentions(self, unharmed, rig, part)
   }
 
+  claim every goal in result { (goal is :repair(_, _, _, _)) == (self == :as_it_was) }
+
   claim every now: Rig {
     (every goal in result { goal.is_reached(now) }) == is_granted(self, agreed, unharmed, rig, now)
+  } by {
+    unfold is_granted(self, agreed, unharmed, rig, now)
   }
 
+  proof every_level_can_be_read(agreed)
   match self {
     :goal(goal) => [goal]
     :more(source, listener) => [moved(rig, source, listener, least_step, greatest_step)]
@@ -104,15 +118,19 @@ fn repairs(agreed: Agreement, unharmed: Rig, parts: [Part]) -> List<Goal> {
   }
 
   claim every now: Rig {
-    (every goal in result { goal.is_reached(now) }) == (every part in parts {
-      -2 <= rise(unharmed, now, part) <= 2 and -2 <= drift(agreed, now, part) <= 2
-    })
+    (every goal in result { goal.is_reached(now) })
+      == (every part in parts { is_in_place(agreed, unharmed, now, part) })
   }
 
   parts.map(part => repair(agreed, unharmed, part.source, part.listener))
 }
 
 fn repair(agreed: Agreement, unharmed: Rig, source: Source, listener: Listener) -> Goal {
+  claim result is :repair(named, whose, _, _) and named == source and whose == listener
+  claim every now: Rig {
+    result.is_reached(now) == is_in_place(agreed, unharmed, now, Part { source, listener })
+  }
+
   (low, high) = near_both(loudness(unharmed, source, listener), agreed.level(source, listener))
   :repair(source, listener, max(low, inaudible), high)
 }

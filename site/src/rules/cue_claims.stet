@@ -1,7 +1,7 @@
 // What it takes to meet a request, stated from the musician's wishes and not from the goals that
 // they're turned into. `unharmed` is the rig before a cue's mishaps, and `asked` is the rig after.
 import ./agreement { Agreement }
-import ./band { Part }
+import ./band { Listener, Part, Source }
 import ./cue { Cue, Wish }
 import ./faults { distorts, feeds_back, hisses, rings }
 import ./path { input_meter, loudness }
@@ -18,6 +18,32 @@ pub spec fn drift(agreed: Agreement, now: Rig, part: Part) -> Int {
   loudness(now, part.source, part.listener) - agreed.level(part.source, part.listener)
 }
 
+// A claim says nothing of a call that doesn't return, so this is needed to chain two of them.
+pub proof fn every_level_can_be_read(agreed: Agreement) {
+  claim every source: Source {
+    every listener: Listener { agreed.level(source, listener) returns _ }
+  } by {
+    a_level_can_be_read(agreed.rig_for(source, listener), source, listener)
+  }
+
+  claim every rig: Rig {
+    every source: Source {
+      every listener: Listener { loudness(rig, source, listener) returns _ }
+    }
+  } by {
+    a_level_can_be_read(rig, source, listener)
+  }
+}
+
+proof fn a_level_can_be_read(rig: Rig, source: Source, listener: Listener) {
+  claim loudness(rig, source, listener) returns _
+}
+
+// Whether a part is within 2 dB both of where it was and of its agreed level.
+pub spec fn is_in_place(agreed: Agreement, was: Rig, now: Rig, part: Part) -> Bool {
+  -2 <= rise(was, now, part) <= 2 and -2 <= drift(agreed, now, part) <= 2
+}
+
 pub spec fn mentions(wish: Wish, unharmed: Rig, asked: Rig, part: Part) -> Bool {
   match wish {
     :more(source, listener) | :less(source, listener) | :goal(:level(source, listener, _, _)) =>
@@ -32,7 +58,13 @@ pub spec fn mentions(wish: Wish, unharmed: Rig, asked: Rig, part: Part) -> Bool 
   }
 }
 
+// Whether a wish asks for a new level for a part.
+pub spec fn asks_for(wish: Wish, unharmed: Rig, asked: Rig, part: Part) -> Bool {
+  wish != :as_it_was and mentions(wish, unharmed, asked, part)
+}
+
 pub spec fn is_granted(wish: Wish, agreed: Agreement, unharmed: Rig, asked: Rig, now: Rig) -> Bool {
+  opaque
   match wish {
     :more(source, listener) => 4 <= rise(asked, now, Part { source, listener }) <= 8
     :less(source, listener) => {
@@ -52,8 +84,7 @@ pub spec fn is_granted(wish: Wish, agreed: Agreement, unharmed: Rig, asked: Rig,
     :goal(:any_mix(_)) => true
     :goal(:good_input(source)) => input_meter(now, source) is some(meter) and -6 <= meter.level <= 6
     :as_it_was => every part: Part {
-      rise(unharmed, asked, part) == 0
-        or (-2 <= rise(unharmed, now, part) <= 2 and -2 <= drift(agreed, now, part) <= 2)
+      rise(unharmed, asked, part) == 0 or is_in_place(agreed, unharmed, now, part)
     }
   }
 }
@@ -91,6 +122,26 @@ pub proof fn the_unmentioned_stays_put(
   prove not request.has_trouble(now, change)
 }
 
+pub proof fn a_spoiled_part_is_put_back(
+  cue: Cue,
+  agreed: Agreement,
+  unharmed: Rig,
+  now: Rig,
+  part: Part,
+) {
+  spec request = cue.request(unharmed, agreed)
+
+  require cue.wishes.has(:as_it_was) and request.is_met(now)
+  require rise(unharmed, request.before, part) != 0
+
+  claim is_in_place(agreed, unharmed, now, part)
+
+  every_level_can_be_read(agreed)
+  a_met_request_grants_every_wish(cue, agreed, unharmed, now)
+  prove is_granted(:as_it_was, agreed, unharmed, request.before, now)
+  unfold is_granted(:as_it_was, agreed, unharmed, request.before, now)
+}
+
 // However many mixes the mishaps spoiled, nobody can tell afterward that they happened.
 pub proof fn a_repair_restores_every_mix(
   cue: Cue,
@@ -105,16 +156,13 @@ pub proof fn a_repair_restores_every_mix(
   claim -2 <= rise(unharmed, now, part) <= 2
   claim -2 <= drift(agreed, now, part) <= 2
 
-  spec request = cue.request(unharmed, agreed)
-  spec asked = request.before
-  spec change = Trouble { fault: :change, source: part.source, listener: part.listener }
-  prove not request.has_trouble(now, change)
-  prove is_granted(:as_it_was, agreed, unharmed, asked, now)
-  prove request.frees(part.source, part.listener) == (rise(unharmed, asked, part) != 0)
-
   // A spoiled part is held by its goal, and any other by the tolerance.
-  prove rise(unharmed, asked, part) == 0 or -2 <= rise(unharmed, now, part) <= 2
-  prove rise(unharmed, asked, part) != 0 or -2 <= rise(asked, now, part) <= 2
+  every_level_can_be_read(agreed)
+  if rise(unharmed, cue.request(unharmed, agreed).before, part) != 0 {
+    a_spoiled_part_is_put_back(cue, agreed, unharmed, now, part)
+  } else {
+    the_unmentioned_stays_put(cue, agreed, unharmed, now, part)
+  }
 }
 
 // The claims above would also hold if every answer were refused.
@@ -123,8 +171,7 @@ pub proof fn a_harmless_answer_is_accepted(cue: Cue, agreed: Agreement, unharmed
 
   require every wish in cue.wishes { is_granted(wish, agreed, unharmed, request.before, now) }
   require every part: Part {
-    (is_mentioned(cue, agreed, unharmed, part)
-        or (-2 <= rise(request.before, now, part) <= 2 and -2 <= drift(agreed, now, part) <= 2))
+    (is_mentioned(cue, agreed, unharmed, part) or is_in_place(agreed, request.before, now, part))
       and not feeds_back(now, part.source, part.listener)
       and not rings(now, part.source, part.listener)
       and not distorts(now, part.source, part.listener)

@@ -36,7 +36,11 @@ pub fn Request.is_met(self, rig: Rig) -> Bool {
 pub fn Request.troubles(self, rig: Rig) -> List<Trouble> {
   claim every trouble: Trouble { result.has(trouble) == @has_trouble(rig, trouble) }
 
-  possible_troubles().filter(trouble => @has_trouble(rig, trouble))
+  possible = possible_troubles()
+  found = possible.filter(trouble => @has_trouble(rig, trouble))
+  prove every trouble in possible { found.has(trouble) == @has_trouble(rig, trouble) }
+
+  found
 }
 
 pub fn possible_troubles() -> List<Trouble> {

@@ -28,6 +28,7 @@ pub type Round {
   inherited: List<Trouble>,
   caused: Set<Fault> = Set(),
 }
+  claim @cue.request(@unharmed, @request.agreed) returns _
   claim identical(@request, @cue.request(@unharmed, @request.agreed))
   claim if @verdict == :accepted { @request.is_met(@rig) }
   claim if @verdict == :refused { not @request.is_met(@rig) }

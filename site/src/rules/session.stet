@@ -15,9 +15,8 @@ pub type Session {
     some(round) => @finished.size < @cues.size and identical(round.cue, @cues[@finished.size])
     none => @finished.size == @cues.size
   }
-  claim if @current is some(round) and @finished.last() is some(previous) {
-    inherits(round, left_by(previous), agreement_to_pass_on(previous))
-  }
+  claim if @current is some(round) { follows(round, @finished, @finished.size) }
+  claim every index in 0..@finished.size { follows(@finished[index], @finished, index) }
   // Whatever was done before it, a request is fair if it's fair on the rig that it was written for.
   claim if @current is some(round) and round.cue.is_fair_afresh() {
     round.cue.is_fair(round.unharmed, round.request.agreed)
@@ -39,6 +38,17 @@ spec fn inherits(round: Round, rig: Rig, agreed: Agreement) -> Bool {
     identical(round.unharmed, round.cue.fresh_rig)
       and identical(round.request.agreed, Agreement(round.cue.fresh_rig))
   }
+}
+
+// Whether a round starts as it should after this many of the finished ones.
+spec fn follows(round: Round, finished: [Round], count: Int) -> Bool {
+  previous =
+    finished.get(count - 1) else return identical(round.request.agreed, Agreement(round.unharmed))
+  inherits(round, left_by(previous), agreement_to_pass_on(previous))
+}
+
+pub spec fn is_set_afresh(round: Round, previous: Round) -> Bool {
+  not round.cue.is_fair(left_by(previous), agreement_to_pass_on(previous))
 }
 
 pub fn Session.new(cues: [Cue], rig: Rig) -> Session {
