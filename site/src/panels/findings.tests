@@ -39,3 +39,16 @@ fn expect_remark_on_level(round: Round, rig: Rig, source: Source, listener: List
   unasked = Request { before: round.unharmed, agreed: round.request.agreed, goals: [] }
   expect said[0].stage == unasked.origin(rig, Trouble { fault: :change, source, listener })
 }
+
+test "a remark recalls the agreed level just when that's the only limit that's broken" {
+  // The drums in the hall are agreed at -10. One cue leaves them alone, and the other loses them.
+  cue = each(mending.lost_signals()[..2])
+  (left, now) = (each(-12..=-8), each(-16..=-4))
+  round = Round(cue, cue.fresh_rig.changed(:fader(3, left)), Agreement(cue.fresh_rig))
+  said = findings(round, cue.fresh_rig.changed(:fader(3, now)), :drums, :audience)
+  (has_moved, has_drifted) = ((now - left).abs() > 2, (now + 10).abs() > 2)
+  expect said.size == if has_moved or has_drifted { 1 } else { 0 }
+  expect said.all(
+    it => it.stage == :fader and it.text.contains("−10 dB that was agreed") != has_moved
+  )
+}
