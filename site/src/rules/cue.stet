@@ -60,7 +60,6 @@ pub fn Cue.request(self, rig: Rig, agreed: Agreement) -> Request {
       == (every wish in @wishes { is_granted(wish, agreed, rig, result.before, now) })
   }
 
-  proof every_level_can_be_read(agreed)
   var before = rig
   for mishap in @mishaps { before = mishap.strike(before) }
   Request { before, agreed, goals: @wishes.flat_map(wish => wish.goals(agreed, rig, before)) }

@@ -136,10 +136,7 @@ pub proof fn a_spoiled_part_is_put_back(
 
   claim is_in_place(agreed, unharmed, now, part)
 
-  every_level_can_be_read(agreed)
-  a_met_request_grants_every_wish(cue, agreed, unharmed, now)
   prove is_granted(:as_it_was, agreed, unharmed, request.before, now)
-  unfold is_granted(:as_it_was, agreed, unharmed, request.before, now)
 }
 
 // However many mixes the mishaps spoiled, nobody can tell afterward that they happened.
