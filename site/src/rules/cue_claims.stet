@@ -75,10 +75,10 @@ pub spec fn is_granted(wish: Wish, agreed: Agreement, unharmed: Rig, asked: Rig,
       low <= loudness(now, source, listener) <= high
     :goal(:on_top(top, under, listener)) =>
       -24 <= loudness(now, under, listener) <= loudness(now, top, listener) - 6
-    :goal(:just_under(source, top, listener)) => 2
-        <= loudness(now, top, listener) - loudness(now, source, listener)
-        <= 8
-      and loudness(now, source, listener) > -40
+    :goal(:just_under(source, top, listener)) => {
+      level = loudness(now, source, listener)
+      2 <= loudness(now, top, listener) - level <= 8 and level > -40
+    }
     :kept_up(source, listener) => drift(agreed, now, Part { source, listener }) >= -2
     :goal(:at_least(source, listener, low)) => loudness(now, source, listener) >= low
     :goal(:any_mix(_)) => true
