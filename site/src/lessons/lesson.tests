@@ -36,6 +36,19 @@ fn into_hall(source: Source, channel: Channel) -> List<Change> {
   ]
 }
 
+fn while_muted(channel: Channel, changes: List<Change>) -> List<Change> {
+  [Change.mute(channel, true)] + changes + [:mute(channel, false)]
+}
+
+const wedges_swapped_back: List<Change> = [
+  :power(:singer, false),
+  :power(:drummer, false),
+  :plug_speaker(:singer, :aux1),
+  :plug_speaker(:drummer, :aux3),
+  :power(:singer, true),
+  :power(:drummer, true),
+]
+
 test "First sound can be done as its hints say" {
   _ = play(:first_sound, [
     [:plug_source(:voice, 0), :gain(0, 40)],
@@ -44,8 +57,8 @@ test "First sound can be done as its hints say" {
       :fader(0, -4),
     ],
     [:plug_speaker(:singer, :aux1), :power(:singer, true), :send(0, :aux1, -6)],
-    into_hall(:guitar, 1) + [:phantom(1, true)],
-    into_hall(:keys, 2) + into_hall(:drums, 3),
+    while_muted(1, [:plug_source(:guitar, 1), :phantom(1, true)] + into_hall(:guitar, 1)),
+    while_muted(2, into_hall(:keys, 2)) + while_muted(3, into_hall(:drums, 3)),
   ])
 }
 
@@ -63,9 +76,9 @@ test "Lost signals can be done as its hints say" {
   _ = play(:lost_signals, [
     [:mute(2, false)],
     [:main_switch(3, true)],
-    [:phantom(1, true)],
+    while_muted(1, [:phantom(1, true)]),
     [:plug_speaker(:drummer, :aux3), :power(:drummer, true)],
-    set_strip(4, working_rig().strips[0]) + [:plug_source(:voice, 4)],
+    while_muted(4, [:plug_source(:voice, 4)] + set_strip(4, working_rig().strips[0])),
   ])
 }
 
@@ -84,7 +97,7 @@ test "Feedback howls when it says so, and can be done as its hints say" {
     [:master_fader(:aux1, 0)],
     [:send(2, :aux1, -13)],
     [:send(0, :aux3, 5)],
-    [:plug_speaker(:singer, :aux1), :plug_speaker(:drummer, :aux3)],
+    wedges_swapped_back,
   ])
 
   expect faults == [[:feedback, :ringing], [], [], [:feedback]]
@@ -95,7 +108,7 @@ test "ringing on the way costs no star" {
     [:master_fader(:aux1, 0)],
     [:send(2, :aux1, -24), :send(0, :aux1, 2), :send(0, :aux1, -1)],
     [:send(0, :aux3, 5)],
-    [:plug_speaker(:singer, :aux1), :plug_speaker(:drummer, :aux3)],
+    wedges_swapped_back,
   ])
 }
 
@@ -110,6 +123,31 @@ fn round_after(lesson: Lesson, answers: [List<Change>]) -> Round {
   }
 
   session.current else panic("the lesson is over")
+}
+
+// Who got each bang, when these changes are made as a lesson's request begins.
+fn bangs_at(lesson: Lesson, number: Int, changes: List<Change>) -> List<List<Listener>> {
+  var session = lesson.start(0)
+  for _ in 1..number { session.move_on() }
+  for change in changes { session.act(:change(change)) }
+  session.rounds().flat_map(it => it.moves).map(it => it.banged).filter(it => not it.is_empty())
+}
+
+test "the voice moves off its broken line quietly only while the spare channel is closed" {
+  move: List<Change> = [:plug_source(:voice, 4)]
+  settings = set_strip(4, working_rig().strips[0])
+  everyone: List<Listener> = Listener.all
+  expect bangs_at(:lost_signals, 5, move + settings) == []
+  expect bangs_at(:lost_signals, 5, settings + move) == [everyone]
+  expect bangs_at(:lost_signals, 5, [:phantom(0, true)]) == [everyone]
+}
+
+test "swapping the wedges back bangs in each that's on, even with their outputs muted" {
+  move = Change.plug_speaker(:singer, :aux1)
+  expect bangs_at(:feedback, 4, [:power(:singer, false), move]) == [[:drummer]]
+  expect bangs_at(:feedback, 4, [:master_mute(:aux1, true), :master_mute(:aux3, true), move])
+    == [[:singer, :drummer]]
+  expect bangs_at(:feedback, 4, wedges_swapped_back) == []
 }
 
 test "Dev can't lose the voice that he was given, 2 dB at a time" {

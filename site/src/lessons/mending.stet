@@ -31,7 +31,7 @@ pub fn lost_signals() -> List<Cue> {
       wishes: [:as_it_was],
       mishaps: [:phantom_off(:guitar)],
       symptoms: [:lost(:guitar, :singer, :no_phantom)],
-      hint: "Its meter is dark, so the fault is before the gain. What does a condenser microphone need?",
+      hint: "Its meter is dark, so the fault is before the gain. A condenser microphone needs 48V. Mute its channel before you press that, and unmute it afterward.",
       moral: "If the meter is dark, no fader will help. Look at the microphone, its power and its cable.",
     },
     Cue {
@@ -40,7 +40,7 @@ pub fn lost_signals() -> List<Cue> {
       wishes: [:as_it_was],
       mishaps: [:speaker_pulled(:drummer), :speaker_off(:drummer)],
       symptoms: [:lost(:drums, :drummer, :speaker_unplugged)],
-      hint: "One output’s meter is moving with nothing plugged into it. And there may be more than one gap.",
+      hint: "One output’s meter is moving with nothing plugged into it. Plug the wedge in while it’s off, and only then switch it on.",
       moral: "If a whole mix is lost and its meter still moves, look at the speaker and its cable.",
     },
     Cue {
@@ -49,7 +49,7 @@ pub fn lost_signals() -> List<Cue> {
       wishes: [:as_it_was],
       mishaps: [:line_broken(:voice)],
       symptoms: [:lost(:voice, :singer, :broken_line)],
-      hint: "That socket’s line to the desk is broken. Move the voice to the spare socket, and copy its old channel’s settings.",
+      hint: "That socket’s line to the desk is broken. Mute the spare channel, and move the voice to its socket. Then copy the old channel’s settings, and unmute it.",
       moral: "Keep a spare channel. Moving a cable is quicker than mending one.",
     },
   ]
@@ -126,7 +126,7 @@ pub fn feedback() -> List<Cue> {
       symptoms: [:howling(:voice, :singer)],
       // The howl comes from the voice that Dev has just asked for.
       fresh_rig: working_rig().changed(:send(0, :aux3, 6)),
-      hint: "Mara has Dev’s mix, and Dev has Mara’s. Swap their cables back at the stage box.",
+      hint: "Mara has Dev’s mix, and Dev has Mara’s. Switch both wedges off, swap their cables back at the stage box, and then switch them on.",
       moral: "A mix goes wherever its cable does. One that’s safe in one wedge may howl in another.",
     },
   ]
@@ -141,7 +141,7 @@ pub fn gremlins() -> List<Cue> {
       wishes: [:as_it_was],
       mishaps: [:cable_pulled(:drums)],
       symptoms: [:lost(:drums, :drummer, :unplugged)],
-      hint: "Their meter is dark. Look at the stage, and then for the channel that’s set up for them.",
+      hint: "Their meter is dark. Look at the stage, and then for the channel that’s set up for them. Mute it before you plug them in, and unmute it afterward.",
       moral: "Start at the source, and work toward the speaker.",
     },
     Cue {

@@ -11,7 +11,7 @@ pub fn first_sound() -> List<Cue> {
       words: "Check, one, two… is this thing even plugged in?",
       wishes: [:goal(:good_input(:voice))],
       fresh_rig: Rig {},
-      hint: "On the stage, click Voice and then socket 1. Then drag channel 1’s red Gain knob up until its meter peaks near 0.",
+      hint: "While the speakers are still off, click Voice on the stage and then socket 1. Then drag channel 1’s red Gain knob up until its meter peaks near 0.",
       moral: "Set the gain first, by the meter. Everything after it depends on it.",
     },
     Cue {
@@ -19,7 +19,7 @@ pub fn first_sound() -> List<Cue> {
       words: "Her lips are moving, but we can’t hear a thing out here.",
       wishes: [:goal(:level(:voice, :audience, -8, 0))],
       fresh_rig: Rig {},
-      hint: "Plug the hall speakers into Main and switch them on. Then press Main on the voice’s channel, and raise its fader.",
+      hint: "Plug the hall speakers into Main while they’re off, and only then switch them on. Press Main on the voice’s channel, and raise its fader.",
       moral: "A sound needs every cable and every switch on its way. One gap is enough to lose it.",
     },
     Cue {
@@ -27,7 +27,7 @@ pub fn first_sound() -> List<Cue> {
       words: "Lovely for them. Could I have some of me in my floor speaker?",
       wishes: [:goal(:level(:voice, :singer, -10, -2))],
       fresh_rig: Rig {},
-      hint: "Plug Mara’s wedge into Aux 1 and switch it on. Then turn up the Aux 1 knob on the voice’s channel, gently.",
+      hint: "Plug Mara’s wedge into Aux 1 while it’s off, and only then switch it on. Turn up the Aux 1 knob on the voice’s channel, gently.",
       moral: "Each row of Aux knobs is a separate mix, for one performer’s wedge.",
     },
     Cue {
@@ -36,7 +36,7 @@ pub fn first_sound() -> List<Cue> {
       wishes: [:goal(:good_input(:guitar)), :goal(:just_under(:guitar, :voice, :audience))],
       // The hall needs a voice for the guitar to be under.
       fresh_rig: voice_only_rig(),
-      hint: "The guitar’s microphone is a condenser. Plug it in, and press 48V on its channel before you set the gain.",
+      hint: "The guitar’s microphone is a condenser. Mute a spare channel, plug it in there and press 48V. Then set the gain, Main and fader, and unmute it.",
       moral: "A condenser microphone is silent until the desk sends it 48 volts.",
     },
     Cue {
@@ -49,7 +49,7 @@ pub fn first_sound() -> List<Cue> {
         :goal(:level(:drums, :audience, -14, -6)),
       ],
       fresh_rig: Rig {},
-      hint: "It’s the same for each: cable, gain, Main, fader. The keys need far less gain than a microphone.",
+      hint: "It’s the same for each: mute, cable, gain, Main, fader, unmute. The keys need far less gain than a microphone.",
       moral: "The gains all differ so that the meters all match. The faders then set the balance.",
     },
   ]

@@ -1,6 +1,7 @@
 // The work on one request, with a record of each move for the debrief.
 import ./agreement { Agreement }
 import ./band { Listener, Source }
+import ./bangs { bangs }
 import ./cue { Cue }
 import ./path { arrival, loudness }
 import ./request { Fault, Request, Trouble, possible_troubles, tolerance }
@@ -8,8 +9,9 @@ import ./rig { Change, Rig }
 
 pub type Act = change(Change) | start_again
 
-// `brought_in` has the troubles that were there after the move, and not before it.
-pub data Move { act: Act, after: Rig, brought_in: List<Trouble> }
+// `brought_in` has the troubles that were there after the move, and not before it. `banged` has
+// everyone whose speaker it banged in.
+pub data Move { act: Act, after: Rig, brought_in: List<Trouble>, banged: List<Listener> }
 
 // What the musician said about the rig as it stands.
 pub type Verdict = not_asked | refused | accepted
@@ -58,9 +60,9 @@ pub fn Round.act(edit self, act: Act) {
     :start_again => @rig == @request.before
   }
 
-  after = match act {
-    :change(change) => @rig.changed(change)
-    :start_again => @request.before
+  (after, banged) = match act {
+    :change(change) => (@rig.changed(change), bangs(@rig, change))
+    :start_again => (@request.before, List<Listener>())
   }
 
   if after == @rig { return }
@@ -68,7 +70,7 @@ pub fn Round.act(edit self, act: Act) {
   @rig = after
   troubles = @request.troubles(@rig)
   @lay_blame(troubles)
-  @record(act, troubles)
+  @record(act, troubles, banged)
 }
 
 // Cutting a sound off hides its trouble and doesn't cure it. And a desk that's put back as it was
@@ -87,7 +89,7 @@ fn Round.lay_blame(edit self, troubles: [Trouble]) {
 
 // One sweep of a control is one move. But a sweep into trouble and out again is two, as is one out
 // of trouble and in again, so that the debrief still shows the trouble.
-fn Round.record(edit self, act: Act, troubles: [Trouble]) {
+fn Round.record(edit self, act: Act, troubles: [Trouble], banged: [Listener]) {
   continues_sweep = @moves.last() is some(last)
     and is_same_control(last.act, act)
     and last.brought_in.all(trouble => @suffers(@rig, trouble))
@@ -101,7 +103,7 @@ fn Round.record(edit self, act: Act, troubles: [Trouble]) {
   previous = @rig_after(@moves.size)
   if previous == @rig { return }
   brought_in = troubles.filter(trouble => not @suffers(previous, trouble))
-  @moves.push(Move { act, after: @rig, brought_in })
+  @moves.push(Move { act, after: @rig, brought_in, banged })
 }
 
 // A howl builds up and dies away through ringing, so the record counts it as ringing too. Otherwise
@@ -152,3 +154,5 @@ pub fn Round.broken_agreement(self, rig: Rig, source: Source, listener: Listener
 
 // Whether this fault has ever been of the volunteer's making, and not a mishap's.
 pub fn Round.has_caused(self, fault: Fault) -> Bool { @caused.has(fault) }
+
+pub fn Round.has_banged(self) -> Bool { @moves.any(move => not move.banged.is_empty()) }

@@ -120,6 +120,18 @@ test "a howl that's cured and then started again is the volunteer's" {
   expect round.has_caused(:feedback)
 }
 
+test "neither a mishap nor Reset bangs, though they move plugs and 48V" {
+  var round = round_for(:as_it_was, mishaps: [:phantom_off(:guitar), :speaker_pulled(:drummer)])
+  mending: List<Change> = [
+    :mute(1, true), :phantom(1, true), :mute(1, false),
+    :power(:drummer, false), :plug_speaker(:drummer, :aux3), :power(:drummer, true),
+  ]
+
+  for change in mending { round.act(:change(change)) }
+  round.act(:start_again)
+  expect round.moves.size == 7 and not round.has_banged()
+}
+
 fn round_with_any_fault() -> Round {
   mishaps: List<List<Mishap>> = [
     [],

@@ -137,14 +137,16 @@ pub fn Session.met_count(self) -> Int { @rounds().count(round => round.verdict =
 pub table Star | label: Str {
   complete     | "Every request met"
   first_time   | "…and each at the first asking"
-  gentle       | "…and no feedback or distortion of your making"
+  gentle       | "…and no bang, feedback or distortion of your making"
 }
 
 spec fn deserves(round: Round, star: Star) -> Bool {
   round.verdict == :accepted and match star {
     :complete => true
     :first_time => round.first_verdict == :accepted
-    :gentle => not round.has_caused(:feedback) and not round.has_caused(:distortion)
+    :gentle => not round.has_banged()
+      and not round.has_caused(:feedback)
+      and not round.has_caused(:distortion)
   }
 }
 
@@ -164,8 +166,9 @@ pub fn Session.has_earned(self, star: Star) -> Bool {
   match star {
     :complete => true
     :first_time => @rounds().all(round => round.first_verdict == :accepted)
-    :gentle =>
-      not @rounds().any(round => round.has_caused(:feedback) or round.has_caused(:distortion))
+    :gentle => not @rounds().any(round => {
+      round.has_banged() or round.has_caused(:feedback) or round.has_caused(:distortion)
+    })
   }
 }
 

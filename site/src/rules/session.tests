@@ -53,6 +53,19 @@ test "feedback or distortion on the way costs a star" {
   expect stars(session) == [:complete, :first_time]
 }
 
+test "a bang doesn't stop a request, and costs the third star whatever comes after" (
+  acts: List<Act>,
+) {
+  var session = two_requests()
+  session.act(:change(:phantom(0, true)))
+  for act in acts { session.act(act) }
+  session.act(:start_again)
+  answer(edit session, [:mute(2, false)])
+  answer(edit session, [:send(0, :aux3, -6)])
+  expect stars(session) == [:complete, :first_time]
+  expect session.finished[0].moves[0].banged == [:audience, :singer, :keyboardist, :drummer]
+}
+
 test "the next request starts from the rig that was accepted" {
   var session = two_requests()
   answer(edit session, [:mute(2, false), :fader(0, -3)])
