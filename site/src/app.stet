@@ -1,9 +1,11 @@
 import site
 import widgets/dialog
 import widgets/tabs
+import widgets/toasts
 import widgets/tooltips
 import ./debrief/debrief { Debrief }
 import ./desk/console { MixingDesk }
+import ./panels/bang_notice { BangNotice }
 import ./panels/mixes { Mixes }
 import ./panels/request_card { RequestCard }
 import ./panels/tracer { Tracer }
@@ -27,6 +29,7 @@ view Page() {
       </tabs.Panel>
     </main>
     <dialog.ConfirmDialog/>
+    <toasts.ToastList/>
     <tooltips.Tooltips delay={700ms}/>
   </div>
 }
@@ -34,9 +37,10 @@ view Page() {
 view Hall(round: Round) {
   <div class="hall">
     <RequestCard round={round}/>
-    <BandStage rig={round.rig}/>
+    <BandStage rig={round.rig} banged={round.just_banged}/>
     <Mixes round={round}/>
     <MixingDesk rig={round.rig}/>
     <Tracer round={round}/>
+    <BangNotice round={round}/>
   </div>
 }

@@ -23,6 +23,8 @@ pub type Round {
   pub readonly request: Request,
   pub readonly rig: Rig,
   pub readonly moves: List<Move> = [],
+  // Everyone whose speaker the latest act banged in.
+  pub readonly just_banged: List<Listener> = [],
   pub readonly verdict: Verdict = :not_asked,
   // What they said the very first time that they were asked.
   pub readonly first_verdict: Verdict = :not_asked,
@@ -68,6 +70,7 @@ pub fn Round.act(edit self, act: Act) {
   if after == @rig { return }
   @verdict = :not_asked
   @rig = after
+  @just_banged = banged
   troubles = @request.troubles(@rig)
   @lay_blame(troubles)
   @record(act, troubles, banged)

@@ -9,4 +9,9 @@
 [data-activity="howling"] .cabinet { fill: #8f1d17; stroke: #ff4d42; filter: drop-shadow(0 0 12px #ff4d42) }
 [data-activity="howling"] .wave { --reach: 8; stroke: #ff4d42; animation-duration: 0.8s }
 
+.bang { animation: burst 0.25s ease-out }
+.bang path { fill: #fff3c4; stroke: #ff4d42; stroke-width: 3; stroke-linejoin: round }
+.bang text { fill: #8f1d17; font-size: 17px; font-weight: 900; text-anchor: middle }
+
+@keyframes burst { from { scale: 1.7 } }
 @keyframes spread { to { scale: var(--reach, 2.1); opacity: 0 } }

@@ -1,4 +1,4 @@
-// The speakers, which show whether they're playing, ringing or feeding back.
+// The speakers, which show whether they're playing, ringing or feeding back, or have just banged.
 import ../rules/band { Listener, Source }
 import ../rules/faults { feeds_back, rings }
 import ../rules/path { loudness }
@@ -15,7 +15,7 @@ fn activity_of(rig: Rig, listener: Listener) -> Activity {
   :silent
 }
 
-pub view Speaker(rig: Rig, listener: Listener) {
+pub view Speaker(rig: Rig, listener: Listener, has_banged: Bool) {
   live place = speaker_place(listener)
   live activity = activity_of(rig, listener)
 
@@ -25,10 +25,22 @@ pub view Speaker(rig: Rig, listener: Listener) {
     data-activity={@activity.name}
   >
     if listener == :audience {
-      <g transform="translate({@place.x} {@place.y})"><HallSpeaker/></g>
-      <g transform="translate({width - @place.x} {@place.y})"><HallSpeaker/></g>
+      <Cabinet x={@place.x} y={@place.y} has_banged={has_banged}><HallSpeaker/></Cabinet>
+      <Cabinet x={width - @place.x} y={@place.y} has_banged={has_banged}><HallSpeaker/></Cabinet>
     } else {
-      <g transform="translate({@place.x} {@place.y})"><Wedge/></g>
+      <Cabinet x={@place.x} y={@place.y} has_banged={has_banged}><Wedge/></Cabinet>
+    }
+  </g>
+}
+
+view Cabinet(x: F64, y: F64, has_banged: Bool, children: view()) {
+  <g transform="translate({x} {y})">
+    children()
+    if has_banged {
+      <g class="bang">
+        <path d="M -39 -10 l 10 -7 l -5 -14 l 16 4 l 5 -15 l 12 12 l 13 -13 l 5 16 l 17 -5 l -5 15 l 10 7 l -10 7 l 5 14 l -16 -4 l -5 14 l -12 -11 l -13 12 l -5 -15 l -17 5 l 5 -15 z"/>
+        <text y="-4">"BANG"</text>
+      </g>
     }
   </g>
 }

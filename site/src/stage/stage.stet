@@ -10,7 +10,7 @@ import ./leads { Lead, Socket, all_leads, all_sockets }
 import ./scenery { Scenery }
 import ./speakers { Speaker }
 
-pub view BandStage(rig: Rig) {
+pub view BandStage(rig: Rig, banged: [Listener]) {
   task start_empty_handed { hand.put_down() }
 
   <section
@@ -31,7 +31,7 @@ pub view BandStage(rig: Rig) {
       <Scenery rig={rig}/>
       <StageBox/>
       <Cables rig={rig}/>
-      for listener in Listener.all { <Speaker rig={rig} listener={listener}/> }
+      for listener in Listener.all { <Speaker rig={rig} listener={listener} has_banged={banged.has(listener)}/> }
     </svg>
     for index, lead in all_leads() key index { <Tag rig={rig} lead={lead}/> }
     for index, socket in all_sockets() key index { <SocketButton rig={rig} socket={socket}/> }
