@@ -29,6 +29,7 @@ h2 { font-family: var(--font-heading) }
 .mark-hiss { --mark: #8fc7ff }
 .mark-change { --mark: #ee8cff }
 .mark-ringing { --mark: #ffd84d }
+.mark-bang { --mark: var(--bad) }
 .mark-lost { --mark: #c9c0bb }
 
 .app { max-width: 1560px; margin-inline: auto; padding: 0 16px 20px }

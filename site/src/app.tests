@@ -168,7 +168,7 @@ test "every tip on the page is on something that the keyboard can reach" {
 test "the guide opens and closes" {
   tab = open_tab("/")
   tab.click("Guide")
-  expect tab.is_visible("What can go wrong")
+  expect tab.is_visible("What can go wrong") and tab.is_visible("Bang")
   tab.press("escape")
   expect not tab.is_visible("What can go wrong")
 }

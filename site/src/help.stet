@@ -63,6 +63,11 @@ view Faults() {
       <Term name="Feedback" class="mark-feedback">
         "A microphone hears too much of itself from a speaker. It rings first, and then howls. Nobody accepts either."
       </Term>
+      <Term name="Bang" class="mark-bang">
+        "A plug or 48V bangs in every speaker that its channel is open to, however quietly, so mute the channel first. "
+        "A speaker that’s on bangs when its own plug goes in or out, so switch it off first. "
+        "A bang can wreck a speaker, and costs the third star."
+      </Term>
       <Term name="Change" class="mark-change">
         "Something moves in a mix, and nobody asked for it. Keep each bar under the stage on its gray mark, or bring it to its green one."
       </Term>

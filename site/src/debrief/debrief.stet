@@ -33,11 +33,12 @@ pub view Debrief(session: Session) {
   </div>
 }
 
-// That's the request that's under way, or else the first in which a move caused trouble.
+// That's the request that's under way, or else the first in which a move banged or caused trouble.
 fn first_worth_a_look(session: Session) -> Size {
   if session.current is not none { return session.finished.size }
-  session.finished.find_where(round => round.moves.any(move => not move.brought_in.is_empty()))
-    else 0
+  session.finished.find_where(round => {
+    round.has_banged() or round.moves.any(move => not move.brought_in.is_empty())
+  }) else 0
 }
 
 view Summary(session: Session) {

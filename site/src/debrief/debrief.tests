@@ -142,6 +142,43 @@ test "the debrief opens at the listener whose repair was botched, and lights the
     == "Unwanted change at Send. It’s 5 dB quieter than before the mishap, from the Send on."
 }
 
+fn press_all(tab: BrowserTab, buttons: [Str]) {
+  for button in buttons { tab.press_in(button, "enter") }
+}
+
+test "a bang stays in the debrief after Reset, and takes a star from an otherwise perfect run" {
+  set_time_limit(2m)
+  is_hasty = each(true, false)
+  go_on: List<Str> = ["How’s that?", "Next request"]
+  tab = open_tab("/")
+  tab.click("Lost signals")
+  for button in ["Channel 3 mute", "Channel 4 to Main"] { press_all(tab, [button] + go_on) }
+  if is_hasty {
+    press_all(tab, ["Channel 2 48V", "How’s that?"])
+    expect tab.is_visible("Next request")
+    tab.click("Reset")
+  }
+
+  press_all(tab, ["Channel 2 mute", "Channel 2 48V", "Channel 2 mute"] + go_on)
+  press_all(tab, ["Dev cable", "Socket Aux 3: empty", "Power to Dev’s wedge"] + go_on)
+  press_all(tab, ["Voice cable", "Socket 5: empty", "Channel 5 to Main"])
+  for control in ["gain", "fader", "send to Aux 1", "send to Aux 2", "send to Aux 3"] {
+    tab.type("Channel 5 {control}", tab.value("Channel 1 {control}"))
+  }
+
+  press_all(tab, ["How’s that?", "Finish"])
+  if is_hasty {
+    expect tab.texts(css(".stars li:not(.is-earned)"))
+      == ["…and no bang, feedback or distortion of your making"]
+    expect tab.texts(css(".move[aria-pressed=true] .act")) == ["Guitar 48V on"]
+    expect tab.texts(css(".consequence")) == [
+      "Bang in the hall speakers, Mara’s wedge and Theo’s wedge. Muting channel 2 first would have prevented it.",
+    ]
+  } else {
+    expect tab.count(css(".is-earned")) == 3
+  }
+}
+
 fn shows_level_at(tab: BrowserTab, stage: Stage) -> Bool {
   frame = tab.bounding_box(css("#chart-keys svg"))
   from_end = Stage.all.size - Int(stage)

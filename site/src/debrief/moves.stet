@@ -56,12 +56,19 @@ pub fn new_troubles(round: Round, move_count: Size) -> List<Trouble> {
   round.moves[move_count - 1].brought_in
 }
 
+// Who got the worst of a move, if anyone suffered by it.
+pub fn worst_off(round: Round, move_count: Size) -> Listener? {
+  if move_count > 0 and round.moves[move_count - 1].banged.first() is some(listener) {
+    return listener
+  }
+
+  new_troubles(round, move_count).first()?.listener
+}
+
 // The first moment at which something was wrong, or else the end, with whoever is still waiting.
 pub fn best_snapshot(round: Round) -> Snapshot {
   for move_count in 0..=round.moves.size {
-    if new_troubles(round, move_count).first() is some(trouble) {
-      return Snapshot { move_count, listener: trouble.listener }
-    }
+    if worst_off(round, move_count) is some(listener) { return Snapshot { move_count, listener } }
   }
 
   goals = round.request.goals

@@ -1,11 +1,13 @@
 // One request gone over again: the moves that were made, and the diagrams after any one of them.
 import widgets/tabs
+import ../panels/bang_words { review_bang }
 import ../panels/findings { explain_repair }
 import ../rules/band { Listener, Source }
 import ../rules/request { Fault, Trouble }
-import ../rules/round { Round }
+import ../rules/rig { Rig }
+import ../rules/round { Move, Round }
 import ./chart { Chart, Key }
-import ./moves { best_snapshot, describe_act, new_troubles }
+import ./moves { best_snapshot, describe_act, new_troubles, worst_off }
 
 pub view Review(round: Round) {
   var shown = best_snapshot(round)
@@ -14,7 +16,7 @@ pub view Review(round: Round) {
 
   fn go_to(move_count: Size) {
     @shown.move_count = move_count
-    if new_troubles(round, move_count).first() is some(worst) { @shown.listener = worst.listener }
+    if worst_off(round, move_count) is some(listener) { @shown.listener = listener }
   }
 
   <div class="review">
@@ -78,6 +80,7 @@ view Timeline(round: Round, move_count: Size, on.choose: Size) {
                 {describe_act(round.moves[count - 1].act, round.rig_after(count - 1))}
               }
             </span>
+            if count > 0 { <Bang move={round.moves[count - 1]} before={round.rig_after(count - 1)}/> }
             <Consequences troubles={new_troubles(round, count)}/>
           </button>
         </li>
@@ -85,6 +88,12 @@ view Timeline(round: Round, move_count: Size, on.choose: Size) {
     </ol>
     if round.verdict == :accepted { <p class="moral">{round.cue.moral}</p> }
   </section>
+}
+
+view Bang(move: Move, before: Rig) {
+  if not move.banged.is_empty() and move.act is :change(change) {
+    <span class="consequence mark-bang">{review_bang(before, change)}</span>
+  }
 }
 
 view Consequences(troubles: [Trouble]) {

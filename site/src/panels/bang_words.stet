@@ -9,6 +9,18 @@ pub fn describe_bang(before: Rig, change: Change) -> Text {
   "Bang for {in_a_row(names)}! {cause(before, change)}"
 }
 
+// Its speakers, and what would have prevented it.
+pub fn review_bang(before: Rig, change: Change) -> Text {
+  speakers = bangs(before, change).map(listener => "{listener.speaker}")
+  precaution = if change is :plug_speaker(_, _) {
+    "Switching off {if speakers.size == 1 { speakers[0] } else { "both" }}"
+  } else {
+    "Muting {channels(before, change)}"
+  }
+
+  "Bang in {in_a_row(speakers)}. {precaution} first would have prevented it."
+}
+
 fn cause(before: Rig, change: Change) -> Text {
   match change {
     :phantom(_, is_on) =>

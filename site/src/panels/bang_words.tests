@@ -42,3 +42,24 @@ test "each kind of bang says who got it, and why" {
   (earlier, change, words) = each(cases)
   expect describe_bang(working_rig().after(earlier), change) == "Bang for {words}"
 }
+
+test "a bang is put down to just the channels that were open, or the speakers that were on" {
+  cases: List<(List<Change>, Change, Text)> = [
+    ([:fader(3, -40)], :plug_source(:drums, 4), "Theo’s wedge and Dev’s wedge. Muting channel 4"),
+    (
+      [:master_mute(:main, true)],
+      :plug_source(:drums, 1),
+      "Mara’s wedge, Theo’s wedge and Dev’s wedge. Muting channels 2 and 4",
+    ),
+    ([], :plug_speaker(:singer, :aux3), "Mara’s wedge and Dev’s wedge. Switching off both"),
+    (
+      [:power(:singer, false)],
+      :plug_speaker(:singer, :aux3),
+      "Dev’s wedge. Switching off Dev’s wedge",
+    ),
+  ]
+
+  (earlier, change, words) = each(cases)
+  expect review_bang(working_rig().after(earlier), change)
+    == "Bang in {words} first would have prevented it."
+}
