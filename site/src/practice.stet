@@ -3,7 +3,9 @@ import router
 import widgets/dialog
 import ./lessons/lesson { Lesson }
 import ./progress
+import ./rules/bangs { bangs }
 import ./rules/rig { Change }
+import ./sound/headphones
 
 pub var lesson = progress.first_unfinished()
 
@@ -48,7 +50,11 @@ pub action start_lesson_again() {
 
 pub fn show_debrief(is_shown: Bool) { @is_reviewing = is_shown }
 
-pub fn make(change: Change) { @sessions[Int(@lesson)].act(:change(change)) }
+pub fn make(change: Change) {
+  if @session.current is some(round) { headphones.play_bang(bangs(round.rig, change)) }
+  @sessions[Int(@lesson)].act(:change(change))
+}
+
 pub fn start_request_again() { @sessions[Int(@lesson)].act(:start_again) }
 pub fn move_on() { @sessions[Int(@lesson)].move_on() }
 

@@ -16,6 +16,9 @@ const hiss_emphasis = 3.0
 const howl_volume = 0.5
 const ringing_volume = 0.05
 
+// Nor does anyone want a real bang there.
+const thump_volume = 0.8
+
 // These are all factors to multiply samples by. `drive` comes before a clipper, and `volume` after.
 pub data Part { drive: F64 = 1.0, volume: F64 = 0.0 }
 pub data Balance { parts: List<Part>, hiss: F64, howl: F64 }
@@ -28,6 +31,11 @@ pub fn balance_for(rig: Rig, listener: Listener) -> Balance {
     hiss: hiss_emphasis * volume_of(hiss),
     howl: howl_in(rig),
   }
+}
+
+// A bang is heard only by those whose speakers it's in.
+pub fn thump_for(banged: [Listener], listener: Listener) -> F64? {
+  if banged.has(listener) { thump_volume } else { none }
 }
 
 fn factor(decibels: Int) -> F64 { 10.0.pow(F64(decibels) / 20.0) }

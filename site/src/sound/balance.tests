@@ -25,3 +25,7 @@ test "everyone hears Mara's wedge ring, and then howl" {
   expect balance_for(working_rig().changed(:send(0, :aux1, 2)), :drummer).howl == 0.05
   expect balance_for(working_rig().changed(:send(0, :aux1, 3)), :drummer).howl == 0.5
 }
+
+test "a bang thumps only for those who got it" {
+  expect Listener.all.map(it => thump_for([:singer, :drummer], it)) == [none, 0.8, none, 0.8]
+}

@@ -3,8 +3,9 @@ import browser
 import icons { Icon }
 import ../following
 import ../practice
+import ../rules/band { Listener }
 import ../rules/rig { Rig }
-import ./balance { balance_for }
+import ./balance { balance_for, thump_for }
 import ./player { Player }
 
 var is_on = false
@@ -20,6 +21,11 @@ task keep_balance {
   restart on @balance
 
   if @player is some(player) { player.play(@balance) }
+}
+
+pub fn play_bang(banged: [Listener]) {
+  volume = thump_for(banged, following.listener) else return
+  if @is_on and @player is some(player) { player.thump(volume) }
 }
 
 fn toggle() {

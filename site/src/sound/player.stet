@@ -8,10 +8,12 @@ import ./song
 const overall_volume = 0.2
 const howl_hertz = 1480.0
 const glide_seconds = 0.04
+const thump_hertz = 180.0
+const thump_seconds = 0.4
 
 type Track { drive: GainNode, volume: GainNode }
 
-pub type Player { context: AudioContext, tracks: List<Track>, hiss: GainNode, howl: GainNode }
+pub type Player { context: AudioContext, output: GainNode, tracks: List<Track>, hiss: GainNode, howl: GainNode }
 
 // It's silent until it's given a balance.
 pub fn Player.new() -> Player {
@@ -36,6 +38,7 @@ pub fn Player.new() -> Player {
 
   Player {
     context,
+    output,
     tracks,
     hiss: gain_between(context, noise, output),
     howl: gain_between(context, whistle, output),
@@ -72,6 +75,19 @@ pub fn Player.play(self, balance: Balance) {
 
   @glide(@hiss, balance.hiss)
   @glide(@howl, balance.howl)
+}
+
+// A low note that falls by two octaves as it dies away.
+pub fn Player.thump(self, volume: F64) {
+  now = @context.current_time
+  note = OscillatorNode(@context)
+  note.frequency.set_value_at_time(thump_hertz, now)
+  note.frequency.exponential_ramp_to_value_at_time(thump_hertz / 4.0, now + thump_seconds)
+  fade = gain_between(@context, note, @output)
+  fade.gain.set_value_at_time(volume, now)
+  fade.gain.exponential_ramp_to_value_at_time(0.001, now + thump_seconds)
+  note.start(now)
+  note.stop(now + thump_seconds)
 }
 
 fn Player.glide(self, node: GainNode, to: F64) {
