@@ -122,7 +122,9 @@ fn play_oddly(lesson: Lesson, seed: u32) -> Int {
 
     var plainly = copy session
     give(edit plainly, model_answer(round.request))
-    expect plainly.current?.verdict == :accepted
+    answered = plainly.current else panic("an answer doesn't end its round")
+    expect answered.verdict == :accepted and not answered.has_banged()
+    expect not answered.has_caused(:feedback) and not answered.has_caused(:distortion)
 
     if dice.chance(0.8) and odd_answer(round.request, edit dice) is some(changes) {
       give(edit session, changes)
@@ -138,7 +140,7 @@ fn play_oddly(lesson: Lesson, seed: u32) -> Int {
   odd_count
 }
 
-test "after odd answers and skips, each request is true, unmet and can be met" (seed: u32) {
+test "after odd answers and skips, each request is true, unmet and can be met safely" (seed: u32) {
   set_time_limit(3m)
   for lesson in Lesson.all.filter(it => it.has_stars) { _ = play_oddly(lesson, seed) }
 }

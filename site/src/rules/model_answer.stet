@@ -14,14 +14,22 @@ const spare_channel = channel_count - 1
 const top_level = -6
 const backing_level = -15
 
+// All the work is done with the speakers off, so that nobody hears a bang or a fault on the way.
+pub fn model_answer(request: Request) -> List<Change> {
+  switch_speakers(false) + set_up(request) + switch_speakers(true)
+}
+
+fn switch_speakers(is_on: Bool) -> List<Change> {
+  Listener.all.map(listener => Change.power(listener, is_on))
+}
+
 // Each input peaks at 0 dB and each master is at 0, so a fader or a send is set to the very level
 // that's wanted.
-pub fn model_answer(request: Request) -> List<Change> {
+fn set_up(request: Request) -> List<Change> {
   var changes = List<Change>()
   for listener in Listener.all {
     bus = usual_bus(listener)
-    changes += [:plug_speaker(listener, bus), :power(listener, true)]
-    changes += [:master_fader(bus, 0), :master_mute(bus, false)]
+    changes += [:plug_speaker(listener, bus), :master_fader(bus, 0), :master_mute(bus, false)]
     if aux_of(bus) is some(aux) { changes.push(:post_fader(aux, false)) }
   }
 
