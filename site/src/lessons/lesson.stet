@@ -3,7 +3,8 @@ import random
 import ../rules/cue { Cue }
 import ../rules/rig { Rig }
 import ../rules/session { Session }
-import ../rules/setups { working_rig }
+import ../rules/setups { disco_rig, working_rig }
+import ./gig
 import ./mending
 import ./mixing
 
@@ -15,6 +16,7 @@ pub table Lesson | title: Str      | has_stars: Bool {
   lost_signals   | "Lost signals"  | true
   fuzz_and_hiss  | "Fuzz and hiss" | true
   feedback       | "Feedback"      | true
+  gig_night      | "Gig night"     | true
   gremlins       | "Gremlins"      | true
   free_play      | "Free play"     | false
 }
@@ -27,6 +29,7 @@ pub fn Lesson.start(self, seed: u32) -> Session {
     :lost_signals => Session(mending.lost_signals(), working_rig())
     :fuzz_and_hiss => Session(mending.fuzz_and_hiss(), working_rig())
     :feedback => Session(mending.feedback(), working_rig())
+    :gig_night => Session(gig.gig_night(), disco_rig())
     :gremlins => Session(drill(seed), working_rig())
     :free_play => Session(mixing.free_play(), working_rig())
   }

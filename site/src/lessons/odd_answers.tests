@@ -80,6 +80,7 @@ fn is_as_they_say(round: Round) -> Bool {
     ("guitar’s gone dead", heard.all(it => it.source != :guitar)),
     ("nothing in it at all", heard.all(it => it.listener != :drummer)),
     ("I’ve no voice", heard.all(it => it.source != :voice)),
+    ("guitar has just vanished", heard.all(it => it.source != :guitar) and rise(round, :guitar, :singer) < 0),
     ("wasp in a tin", distortion_stage(rig, :keys, :keyboardist) == :gain),
     ("the right volume", rise(round, :keys, :keyboardist).abs() <= 2),
     (

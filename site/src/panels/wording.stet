@@ -2,7 +2,7 @@
 import ../decibels { signed }
 import ../rules/band { Listener, Source }
 import ../rules/desk { Aux }
-import ../rules/goals { Goal, greatest_lag, input_leeway, lead_needed, least_lag, quietest_backing }
+import ../rules/goals { Goal, first_heard, greatest_lag, input_leeway, lead_needed, least_lag, quietest_backing }
 import ../rules/path { input_meter, loudness }
 import ../rules/request { Trouble, tolerance }
 import ../rules/round { Round }
@@ -28,6 +28,7 @@ pub fn describe_goal(goal: Goal, round: Round) -> Text {
       "{source.label} → {listener.label}: {signed(low)} or more ({recall(agreed)})"
     }
     :any_mix(listener) => "{listener.label}: any mix"
+    :nothing_heard => "Nobody hears anything yet"
   }
 }
 
@@ -127,6 +128,10 @@ fn about_goal(goal: Goal, round: Round) -> Text {
     }
     :at_least(source, listener, _) =>
       "I want my {source.name} back, since {recall(round.request.agreed.level(source, listener))}."
+    :nothing_heard => {
+      part = first_heard(rig) else panic("silence reaches this goal")
+      "Not yet! I can hear the {part.source.name} in {part.listener.speaker}."
+    }
     :any_mix(_) => panic("any mix reaches this goal")
   }
 }

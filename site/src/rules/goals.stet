@@ -1,5 +1,5 @@
 // The things that a musician can ask for.
-import ./band { Listener, Source }
+import ./band { Listener, Part, Source, all_parts }
 import ./path { input_meter, loudness }
 import ./rig { Rig }
 import ./signal { inaudible }
@@ -25,6 +25,8 @@ pub type Goal =
   // A floor under a part that another goal frees.
   | at_least(source: Source, listener: Listener, low: Int)
   | any_mix(listener: Listener)
+  // This is stricter than the tolerance, which lets a silent part come up a little.
+  | nothing_heard
 
 pub fn Goal.is_reached(self, rig: Rig) -> Bool {
   claim never panics
@@ -44,7 +46,15 @@ pub fn Goal.is_reached(self, rig: Rig) -> Bool {
     }
     :at_least(source, listener, low) => loudness(rig, source, listener) >= low
     :any_mix(_) => true
+    :nothing_heard => first_heard(rig) is none
   }
+}
+
+pub fn first_heard(rig: Rig) -> Part? {
+  claim never panics
+  claim (result is none) == every part: Part { loudness(rig, part.source, part.listener) == inaudible }
+
+  all_parts().first_where(part => loudness(rig, part.source, part.listener) > inaudible)
 }
 
 // Silence isn't just under anything, so this is empty if `top` can hardly be heard.
@@ -56,7 +66,7 @@ pub fn range_just_under(rig: Rig, top: Source, listener: Listener) -> (Int, Int)
 // Whose mix the goal is about. Setting an input's gain is no reason to change anyone's.
 pub fn Goal.listener(self) -> Listener? {
   match self {
-    :good_input(_) => none
+    :good_input(_) | :nothing_heard => none
     :level(_, listener, _, _) | :repair(_, listener, _, _) | :at_least(_, listener, _) => listener
     :on_top(_, _, listener) | :just_under(_, _, listener) | :any_mix(listener) => listener
   }
@@ -68,7 +78,7 @@ pub fn Goal.frees(self, source: Source, listener: Listener) -> Bool {
     :good_input(named) | :level(named, _, _, _) | :repair(named, _, _, _) => source == named
     :on_top(top, under, _) => source == top or source == under
     :just_under(named, _, _) => source == named
-    :at_least(_, _, _) => false
+    :at_least(_, _, _) | :nothing_heard => false
     :any_mix(_) => true
   }
 

@@ -6,6 +6,7 @@ import ./faults { distortion_stage, distorts, feeds_back, hiss_stage, hisses, ri
 import ./goals { Goal, range_just_under }
 import ./path { Stage, arrival, first_gap, follows_faders, loudness, probe }
 import ./rig { Rig }
+import ./signal { inaudible }
 
 // Nobody notices a part of their mix moving by this many decibels.
 pub const tolerance = 2
@@ -81,6 +82,7 @@ pub fn Request.is_unmended(self, rig: Rig, source: Source, listener: Listener) -
 // The lowest and highest loudness that will do on `rig`, where the request sets both.
 pub fn Request.wanted_range(self, rig: Rig, source: Source, listener: Listener) -> (Int, Int)? {
   match @goals.first_where(goal => goal.frees(source, listener)) {
+    none if @goals.has(:nothing_heard) => (inaudible, inaudible)
     none => near_both(loudness(@before, source, listener), @agreed.level(source, listener))
     some(:level(_, _, low, high) | :repair(_, _, low, high)) => (low, high)
     some(:just_under(_, top, _)) => {

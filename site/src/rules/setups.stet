@@ -1,6 +1,6 @@
 // The states that the hall is found in.
 import ./band { Listener }
-import ./desk { Bus, Strip, off }
+import ./desk { Bus, Strip, channel_count, off }
 import ./rig { Rig }
 
 pub fn usual_bus(listener: Listener) -> Bus { Bus.all[Int(listener)] }
@@ -40,4 +40,17 @@ pub fn voice_only_rig() -> Rig {
     :plug_speaker(:singer, :aux1),
     :power(:singer, true),
   ])
+}
+
+// Last night's disco left every channel open to the hall speakers.
+pub fn disco_rig() -> Rig {
+  strips = [Strip { gain: 30, fader: -10, is_in_main: true }; channel_count]
+  Rig { strips }.after([:plug_speaker(:audience, :main), :power(:audience, true)])
+}
+
+// The band has been set up after the disco, whose settings are still on the spare channel.
+pub fn mid_show_rig() -> Rig {
+  var rig = working_rig()
+  rig.strips[channel_count - 1] = disco_rig().strips[channel_count - 1]
+  rig
 }
