@@ -1,6 +1,7 @@
 // The requests of Gig night, which follows one evening from start to finish.
 import ../rules/band { Listener, Source }
 import ../rules/cue { Cue, Wish }
+import ../rules/packing { Job }
 import ../rules/setups { disco_rig, mid_show_rig }
 
 // Each level of a new mix may be this many decibels out, either way.
@@ -57,6 +58,16 @@ pub fn gig_night() -> List<Cue> {
       fresh_rig: mid_show_rig(),
       hint: "Its line is broken, and the disco left the spare channel open. Mute that channel first, then move the guitar to it and press its 48V. Copy the old gain, fader and sends, and unmute it.",
       moral: "An empty channel can still be open. Its mute lets you repatch while the show goes on.",
+    },
+    Cue {
+      asker: :drummer,
+      words: "What a night! Let’s get it all packed away, before the caretaker locks up.",
+      // The jobs come first, so that a refusal is about one of them.
+      wishes: Job.all.map(job => Wish.goal(:packed(job)))
+        + Listener.all.map(listener => Wish.goal(:falls_silent(listener))),
+      fresh_rig: mid_show_rig(),
+      hint: "Switch off all four speakers first. Then unplug all eight cables, and switch off every 48V, even on a channel that’s no longer in use.",
+      moral: "Speakers go on last and off first. Once they’re off, nothing can bang.",
     },
   ]
 }

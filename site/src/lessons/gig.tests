@@ -1,4 +1,6 @@
 import random
+import test_tabs { BrowserTab, css, open_tab }
+import ../panels/wording { complaint }
 import ../rules/desk { Aux }
 import ../rules/rig { Change }
 import ../rules/round { Round }
@@ -25,7 +27,7 @@ fn hinted_answer(round: Round, number: Int, peaks: [Int], slip: fn() -> Int) -> 
     4 => wedge(:drummer, :aux3, [(0, -12), (2, -11), (3, -8)], it => slip() - peaks[it])
     5 => List.filled_by(4, it => Change.fader(it, [-4, -9, -8, -10][it] + slip() - peaks[it]))
       + [:master_mute(:main, false)]
-    else => {
+    6 => {
       was = round.rig.strips[1]
       [
         :mute(4, true), :plug_source(:guitar, 4), :phantom(4, true), :gain(4, was.gain),
@@ -33,6 +35,10 @@ fn hinted_answer(round: Round, number: Int, peaks: [Int], slip: fn() -> Int) -> 
         :mute(4, false),
       ]
     }
+    else => Listener.all.map(listener => Change.power(listener, false))
+      + Source.all.map(source => Change.plug_source(source, none))
+      + Listener.all.map(listener => Change.plug_speaker(listener, none))
+      + [:phantom(4, false), :phantom(1, false)]
   }
 }
 
@@ -113,4 +119,107 @@ test "Mara's voice may be 3 dB out, and she wants no drums" {
   expect (tried(2, hinted => hinted + [:send(0, :aux1, volume)]).verdict == :accepted)
     == (-9 <= volume <= -3)
   expect tried(2, hinted => hinted + [:send(3, :aux1, -20)]).verdict == :refused
+}
+
+test "packing away is refused for any one thing that's left, which the reply names" {
+  cases: List<(Change, Text)> = [
+    (:power(:keyboardist, true), "Theo’s wedge switched on"),
+    (:plug_source(:drums, 1), "the drums plugged in"),
+    (:plug_speaker(:audience, :aux2), "the hall speakers plugged in"),
+    (:phantom(4, true), "channel 5’s 48V on"),
+  ]
+
+  (change, left) = each(cases)
+  round = tried(7, hinted => hinted + [change])
+  expect round.verdict == :refused and complaint(round)?.words == "You’ve left {left}."
+}
+
+test "it names something that's left even over a howl" {
+  expect complaint(tried(7, _ => [:send(0, :aux1, 5)]))?.words
+    == "Ow! There’s feedback from the voice! You’ve left the hall speakers switched on."
+}
+
+test "the guitar's line breaks on a fresh desk if Mara was never given a guitar to lose" {
+  var session = Lesson.gig_night.start(0)
+  for number in 2..=7 {
+    session.move_on()
+    expect session.was_set_afresh() == (number == 6)
+  }
+}
+
+// Makes a change with the page's own controls. A switch is taken to be the other way at first.
+fn make(tab: BrowserTab, change: Change) {
+  match change {
+    :plug_source(source, socket) => plug(tab, source.label, socket.map(it => "{it + 1}"))
+    :plug_speaker(listener, socket) => plug(
+      tab,
+      if listener == :audience { "Hall" } else { listener.label },
+      socket.map(it => "{it.label}"),
+    )
+    :power(listener, _) => tab.press_in("Power to {listener.speaker}", "enter")
+    :phantom(channel, _) => tab.click("Channel {channel + 1} 48V")
+    :mute(channel, _) => tab.click("Channel {channel + 1} mute")
+    :master_mute(bus, _) => tab.click("{bus.label} mute")
+    :gain(channel, to) => tab.type("Channel {channel + 1} gain", "{to}")
+    :fader(channel, to) => tab.type("Channel {channel + 1} fader", "{to}")
+    :send(channel, aux, to) => tab.type("Channel {channel + 1} send to {aux.bus.label}", "{to}")
+    else => panic("no hint calls for that")
+  }
+}
+
+fn plug(tab: BrowserTab, cable: Str, socket: Text?) {
+  tab.press_in("{cable} cable", "enter")
+  tab.press_in(if socket is some(name) { "Socket {name}: empty" } else { "Unplug" }, "enter")
+}
+
+fn answer_to(number: Int) -> List<Change> {
+  hinted_answer(round_of(follow_hints(number - 1, [0; 4], () => 0)), number, [0; 4], () => 0)
+}
+
+fn play_until_packing(tab: BrowserTab) {
+  tab.click("Gig night")
+  for number in 1..=6 {
+    for change in answer_to(number) { make(tab, change) }
+    for button in ["How’s that?", "Next request"] { tab.press_in(button, "enter") }
+  }
+}
+
+test "the whole night is played on the page to three stars, beside those that were saved"
+    with test_tabs {
+  set_time_limit(3m)
+  tab = open_tab("/")
+  tab.store(:local, "sound-check-progress", `{"stars":{"feedback":1,"gremlins":2}}`)
+  play_until_packing(tab)
+  expect tab.texts(css(".checklist li")) == [
+    "All four speakers off",
+    "All eight cables out",
+    "48V off on all five channels",
+    "Clean sound",
+  ]
+  for change in answer_to(7).filter(it => it != :phantom(1, false)) { make(tab, change) }
+  asks_too_soon = each(true, false)
+  if asks_too_soon {
+    tab.click("How’s that?")
+    expect tab.texts(css(".answer p")) == ["Dev: “You’ve left channel 2’s 48V on.”"]
+    expect tab.texts(css(".to-do")) == ["48V off on all five channels"]
+  }
+
+  for button in ["Channel 2 48V", "How’s that?", "Finish"] { tab.click(button) }
+  expect tab.texts(css(".best")) == ["★", if asks_too_soon { "★★" } else { "★★★" }, "★★"]
+  expect tab.is_visible("7 of 7 requests met") and tab.is_visible("Next: Gremlins")
+}
+
+test "a phone shows a bang with no scrolling" with test_tabs {
+  set_time_limit(3m)
+  tab = open_tab("/")
+  tab.resize(390, 800)
+  play_until_packing(tab)
+  tab.click("Channel 2 48V")
+  expect tab.has_text(
+    css(".toast"),
+    "Bang for the audience, Mara and Theo! You switched 48V off with channel 2 open.",
+  )
+  notice = tab.bounding_box(css(".toast"))
+  expect 0.0 <= notice.x and notice.x + notice.width <= 390.0
+  expect 0.0 <= notice.y and notice.y + notice.height <= 800.0
 }

@@ -375,8 +375,10 @@ test "a mishap that turns a send up moves only the channel controls that it owns
 }
 
 // The claims lift the tolerance from whatever a wish mentions, whoever's mix that's in.
-test "only a repair lifts the tolerance from anyone's mix but the asker's" {
-  cue = each(every_cue().filter(it => not it.wishes.has(:as_it_was)))
+test "only a repair or packing away lifts the tolerance from anyone's mix but the asker's" {
+  cue = each(
+    every_cue().filter(it => not it.wishes.any(wish => wish is :as_it_was | :goal(:packed(_))))
+  )
   request = cue.request(cue.fresh_rig, Agreement(cue.fresh_rig))
   expect all_parts()
     .all(it => it.listener == cue.asker or not request.frees(it.source, it.listener))

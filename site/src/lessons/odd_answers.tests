@@ -53,6 +53,10 @@ fn odd_attempt(request: Request, edit dice: Rng) -> List<Change> {
     }
   }
 
+  for goal in request.goals {
+    if goal is :packed(job) { changes += job.changes() }
+  }
+
   changes
 }
 
@@ -80,7 +84,10 @@ fn is_as_they_say(round: Round) -> Bool {
     ("guitar’s gone dead", heard.all(it => it.source != :guitar)),
     ("nothing in it at all", heard.all(it => it.listener != :drummer)),
     ("I’ve no voice", heard.all(it => it.source != :voice)),
-    ("guitar has just vanished", heard.all(it => it.source != :guitar) and rise(round, :guitar, :singer) < 0),
+    (
+      "guitar has just vanished",
+      heard.all(it => it.source != :guitar) and rise(round, :guitar, :singer) < 0,
+    ),
     ("wasp in a tin", distortion_stage(rig, :keys, :keyboardist) == :gain),
     ("the right volume", rise(round, :keys, :keyboardist).abs() <= 2),
     (

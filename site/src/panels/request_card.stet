@@ -2,7 +2,7 @@
 import icons { Icon }
 import widgets/dialog
 import ../practice
-import ../rules/band { Listener }
+import ../rules/band { Listener, all_parts }
 import ../rules/round { Round }
 import ../stage/faces { Head, Mood, mood_of }
 import ./wording { complaint, describe_goal, describe_tolerance, hint_for, name_of }
@@ -43,13 +43,15 @@ view Portrait(listener: Listener, mood: Mood) {
 
 view Checklist(round: Round) {
   live troubles = round.request.troubles(round.rig)
-  live goals = round.request.goals.filter(goal => goal is not :any_mix(_))
+
+  // Any mix will do in free play, and silence comes of the jobs of packing away.
+  live goals = round.request.goals.filter(goal => goal is not (:any_mix(_) | :falls_silent(_)))
 
   <ul class="checklist">
     for index, goal in @goals key index {
       <Check is_done={goal.is_reached(round.rig)} text={describe_goal(goal, round)}/>
     }
-    if not @goals.is_empty() {
+    if all_parts().any(part => not round.request.frees(part.source, part.listener)) {
       <Check is_done={@troubles.all(it => it.fault != :change)} text={describe_tolerance(round)}/>
     }
     <Check is_done={@troubles.all(it => it.fault == :change)} text="Clean sound"/>

@@ -3,8 +3,10 @@ import ../decibels { signed }
 import ../rules/band { Listener, Source }
 import ../rules/desk { Aux }
 import ../rules/goals { Goal, first_heard, greatest_lag, input_leeway, lead_needed, least_lag, quietest_backing }
+import ../rules/packing { Job }
 import ../rules/path { input_meter, loudness }
 import ../rules/request { Trouble, tolerance }
+import ../rules/rig { Rig }
 import ../rules/round { Round }
 import ../rules/setups { usual_bus }
 import ../rules/signal { inaudible }
@@ -29,6 +31,8 @@ pub fn describe_goal(goal: Goal, round: Round) -> Text {
     }
     :any_mix(listener) => "{listener.label}: any mix"
     :nothing_heard => "Nobody hears anything yet"
+    :falls_silent(listener) => "{listener.label}: silence"
+    :packed(job) => job.label
   }
 }
 
@@ -73,11 +77,16 @@ pub data Complaint { from: Listener, words: Text }
 
 // Why a request isn't met, from whoever has the worst of it.
 pub fn complaint(round: Round) -> Complaint? {
+  unreached = round.request.goals.first_where(it => not it.is_reached(round.rig))
   if round.request.troubles(round.rig).first() is some(trouble) {
-    return Complaint { from: trouble.listener, words: about_trouble(trouble, round) }
+    var words = about_trouble(trouble, round)
+
+    // When packing away, every refusal names something that's left.
+    if unreached is some(:packed(job)) { words.add(" {about_job(job, round.rig)}") }
+    return Complaint { from: trouble.listener, words }
   }
 
-  goal = try round.request.goals.first_where(it => not it.is_reached(round.rig))
+  goal = try unreached
   Complaint { from: goal.listener() else round.cue.asker, words: about_goal(goal, round) }
 }
 
@@ -132,6 +141,18 @@ fn about_goal(goal: Goal, round: Round) -> Text {
       part = first_heard(rig) else panic("silence reaches this goal")
       "Not yet! I can hear the {part.source.name} in {part.listener.speaker}."
     }
+    :falls_silent(listener) => "I can still hear {listener.speaker}."
+    :packed(job) => about_job(job, rig)
     :any_mix(_) => panic("any mix reaches this goal")
+  }
+}
+
+fn about_job(job: Job, rig: Rig) -> Text {
+  match job.changes().first_where(change => rig.changed(change) != rig) {
+    some(:power(listener, _)) => "You’ve left {listener.speaker} switched on."
+    some(:plug_source(source, _)) => "You’ve left the {source.name} plugged in."
+    some(:plug_speaker(listener, _)) => "You’ve left {listener.speaker} plugged in."
+    some(:phantom(channel, _)) => "You’ve left channel {channel + 1}’s 48V on."
+    else => panic("a job that isn't done has a switch or a plug left")
   }
 }

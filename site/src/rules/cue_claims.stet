@@ -4,6 +4,7 @@ import ./agreement { Agreement }
 import ./band { Listener, Part, Source }
 import ./cue { Cue, Wish }
 import ./faults { distorts, feeds_back, hisses, rings }
+import ./packing { is_packed }
 import ./path { input_meter, loudness }
 import ./request { Trouble }
 import ./rig { Rig }
@@ -52,9 +53,9 @@ pub spec fn mentions(wish: Wish, unharmed: Rig, asked: Rig, part: Part) -> Bool 
     :goal(:on_top(top, under, listener)) =>
       (part.source == top or part.source == under) and part.listener == listener
     :goal(:just_under(source, _, listener)) => part.source == source and part.listener == listener
-    :goal(:any_mix(listener)) => part.listener == listener
+    :goal(:any_mix(listener)) | :goal(:falls_silent(listener)) => part.listener == listener
     :goal(:good_input(_)) | :goal(:at_least(_, _, _)) | :kept_up(_, _) => false
-    :goal(:nothing_heard) => false
+    :goal(:nothing_heard) | :goal(:packed(_)) => false
     :as_it_was => rise(unharmed, asked, part) != 0
   }
 }
@@ -84,6 +85,8 @@ pub spec fn is_granted(wish: Wish, agreed: Agreement, unharmed: Rig, asked: Rig,
     :goal(:at_least(source, listener, low)) => loudness(now, source, listener) >= low
     :goal(:any_mix(_)) => true
     :goal(:nothing_heard) => every part: Part { loudness(now, part.source, part.listener) == -40 }
+    :goal(:falls_silent(listener)) => every source: Source { loudness(now, source, listener) == -40 }
+    :goal(:packed(job)) => is_packed(job, now)
     :goal(:good_input(source)) => input_meter(now, source) is some(meter) and -6 <= meter.level <= 6
     :as_it_was => every part: Part {
       rise(unharmed, asked, part) == 0 or is_in_place(agreed, unharmed, now, part)

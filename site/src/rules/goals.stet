@@ -1,5 +1,6 @@
 // The things that a musician can ask for.
 import ./band { Listener, Part, Source, all_parts }
+import ./packing { Job }
 import ./path { input_meter, loudness }
 import ./rig { Rig }
 import ./signal { inaudible }
@@ -27,6 +28,8 @@ pub type Goal =
   | any_mix(listener: Listener)
   // This is stricter than the tolerance, which lets a silent part come up a little.
   | nothing_heard
+  | falls_silent(listener: Listener)
+  | packed(job: Job)
 
 pub fn Goal.is_reached(self, rig: Rig) -> Bool {
   claim never panics
@@ -47,6 +50,8 @@ pub fn Goal.is_reached(self, rig: Rig) -> Bool {
     :at_least(source, listener, low) => loudness(rig, source, listener) >= low
     :any_mix(_) => true
     :nothing_heard => first_heard(rig) is none
+    :falls_silent(listener) => Source.all.all(source => loudness(rig, source, listener) == inaudible)
+    :packed(job) => job.is_done(rig)
   }
 }
 
@@ -66,9 +71,10 @@ pub fn range_just_under(rig: Rig, top: Source, listener: Listener) -> (Int, Int)
 // Whose mix the goal is about. Setting an input's gain is no reason to change anyone's.
 pub fn Goal.listener(self) -> Listener? {
   match self {
-    :good_input(_) | :nothing_heard => none
+    :good_input(_) | :nothing_heard | :packed(_) => none
     :level(_, listener, _, _) | :repair(_, listener, _, _) | :at_least(_, listener, _) => listener
     :on_top(_, _, listener) | :just_under(_, _, listener) | :any_mix(listener) => listener
+    :falls_silent(listener) => listener
   }
 }
 
@@ -78,8 +84,8 @@ pub fn Goal.frees(self, source: Source, listener: Listener) -> Bool {
     :good_input(named) | :level(named, _, _, _) | :repair(named, _, _, _) => source == named
     :on_top(top, under, _) => source == top or source == under
     :just_under(named, _, _) => source == named
-    :at_least(_, _, _) | :nothing_heard => false
-    :any_mix(_) => true
+    :at_least(_, _, _) | :nothing_heard | :packed(_) => false
+    :any_mix(_) | :falls_silent(_) => true
   }
 
   is_named and @listener() == listener

@@ -3,6 +3,7 @@
 import ./band { Listener, Source }
 import ./desk { Channel, Volume, aux_of, channel_count, max_volume, off }
 import ./goals { greatest_lag, least_lag }
+import ./packing { Job }
 import ./path { loudness }
 import ./request { Request }
 import ./rig { Change }
@@ -16,11 +17,13 @@ const backing_level = -15
 
 // All the work is done with the speakers off, so that nobody hears a bang or a fault on the way.
 pub fn model_answer(request: Request) -> List<Change> {
-  switch_speakers(false) + set_up(request) + switch_speakers(true)
-}
+  work = if request.goals.any(goal => goal is :packed(_)) {
+    Job.cables_out.changes() + Job.phantom_off.changes()
+  } else {
+    set_up(request) + Listener.all.map(listener => Change.power(listener, true))
+  }
 
-fn switch_speakers(is_on: Bool) -> List<Change> {
-  Listener.all.map(listener => Change.power(listener, is_on))
+  Job.speakers_off.changes() + work
 }
 
 // Each input peaks at 0 dB and each master is at 0, so a fader or a send is set to the very level

@@ -89,6 +89,7 @@ pub fn Request.wanted_range(self, rig: Rig, source: Source, listener: Listener) 
       (low, high) = range_just_under(rig, top, listener)
       if low <= high { (low, high) } else { none }
     }
+    some(:falls_silent(_)) => (inaudible, inaudible)
     some(_) => none
   }
 }
