@@ -80,7 +80,9 @@ view Timeline(round: Round, move_count: Size, on.choose: Size) {
                 {describe_act(round.moves[count - 1].act, round.rig_after(count - 1))}
               }
             </span>
-            if count > 0 { <Bang move={round.moves[count - 1]} before={round.rig_after(count - 1)}/> }
+            if count > 0 {
+              <Bang move={round.moves[count - 1]} before={round.rig_after(count - 1)}/>
+            }
             <Consequences troubles={new_troubles(round, count)}/>
           </button>
         </li>

@@ -1,8 +1,9 @@
 // The requests of Gig night, which follows one evening from start to finish.
-import ../rules/band { Listener, Source }
+import ../rules/band { Listener, Source, all_parts }
 import ../rules/cue { Cue, Wish }
 import ../rules/packing { Job }
 import ../rules/setups { disco_rig, mid_show_rig }
+import ../rules/signal { inaudible }
 
 // Each level of a new mix may be this many decibels out, either way.
 const leeway = 3
@@ -12,7 +13,8 @@ pub fn gig_night() -> List<Cue> {
     Cue {
       asker: :keyboardist,
       words: "Line check! Let’s see all four of us on your meters, with not a peep from the speakers yet.",
-      wishes: Source.all.map(source => Wish.goal(:good_input(source))) + [:goal(:nothing_heard)],
+      wishes: Source.all.map(source => Wish.goal(:good_input(source)))
+        + all_parts().map(it => Wish.goal(:stays_silent(it.source, it.listener))),
       fresh_rig: disco_rig(),
       hint: "The disco left every channel open to the hall, so mute Main first, and leave it muted. Then plug in all four, press the guitar’s 48V, and set each gain by its meter.",
       moral: "Never trust a desk as you find it. Silence the speakers before you touch a plug or 48V.",
@@ -64,7 +66,7 @@ pub fn gig_night() -> List<Cue> {
       words: "What a night! Let’s get it all packed away, before the caretaker locks up.",
       // The jobs come first, so that a refusal is about one of them.
       wishes: Job.all.map(job => Wish.goal(:packed(job)))
-        + Listener.all.map(listener => Wish.goal(:falls_silent(listener))),
+        + all_parts().map(it => Wish.goal(:level(it.source, it.listener, inaudible, inaudible))),
       fresh_rig: mid_show_rig(),
       hint: "Switch off all four speakers first. Then unplug all eight cables, and switch off every 48V, even on a channel that’s no longer in use.",
       moral: "Speakers go on last and off first. Once they’re off, nothing can bang.",

@@ -223,3 +223,13 @@ test "a phone shows a bang with no scrolling" with test_tabs {
   expect 0.0 <= notice.x and notice.x + notice.width <= 390.0
   expect 0.0 <= notice.y and notice.y + notice.height <= 800.0
 }
+
+test "the line check has one item for silence, and whoever hears something says so" with test_tabs {
+  tab = open_tab("/")
+  tab.click("Gig night")
+  for change in answer_to(1) { make(tab, change) }
+  tab.type("Main master", "-29")
+  for button in ["Main mute", "How’s that?"] { tab.click(button) }
+  expect tab.texts(css(".to-do")) == ["Nobody hears anything yet"]
+  expect tab.texts(css(".answer p")) == ["Joan, in the audience: “Not yet! I can hear the voice.”"]
+}

@@ -3,7 +3,9 @@ import icons { Icon }
 import widgets/dialog
 import ../practice
 import ../rules/band { Listener, all_parts }
+import ../rules/goals { Goal }
 import ../rules/round { Round }
+import ../rules/signal { inaudible }
 import ../stage/faces { Head, Mood, mood_of }
 import ./wording { complaint, describe_goal, describe_tolerance, hint_for, name_of }
 
@@ -43,19 +45,33 @@ view Portrait(listener: Listener, mood: Mood) {
 
 view Checklist(round: Round) {
   live troubles = round.request.troubles(round.rig)
-
-  // Any mix will do in free play, and silence comes of the jobs of packing away.
-  live goals = round.request.goals.filter(goal => goal is not (:any_mix(_) | :falls_silent(_)))
+  live goals = round.request.goals.filter(has_its_own_item)
+  live silences = round.request.goals.filter(goal => goal is :stays_silent(_, _))
 
   <ul class="checklist">
     for index, goal in @goals key index {
       <Check is_done={goal.is_reached(round.rig)} text={describe_goal(goal, round)}/>
+    }
+    if @silences.first() is some(goal) {
+      <Check
+        is_done={@silences.all(it => it.is_reached(round.rig))}
+        text={describe_goal(goal, round)}
+      />
     }
     if all_parts().any(part => not round.request.frees(part.source, part.listener)) {
       <Check is_done={@troubles.all(it => it.fault != :change)} text={describe_tolerance(round)}/>
     }
     <Check is_done={@troubles.all(it => it.fault == :change)} text="Clean sound"/>
   </ul>
+}
+
+// The parts that stay silent share an item, and those that fall silent do so by being packed away.
+fn has_its_own_item(goal: Goal) -> Bool {
+  match goal {
+    :any_mix(_) | :stays_silent(_, _) => false
+    :level(_, _, _, high) => high > inaudible
+    else => true
+  }
 }
 
 view Check(is_done: Bool, text: Str) {

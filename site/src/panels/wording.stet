@@ -2,7 +2,7 @@
 import ../decibels { signed }
 import ../rules/band { Listener, Source }
 import ../rules/desk { Aux }
-import ../rules/goals { Goal, first_heard, greatest_lag, input_leeway, lead_needed, least_lag, quietest_backing }
+import ../rules/goals { Goal, greatest_lag, input_leeway, lead_needed, least_lag, quietest_backing }
 import ../rules/packing { Job }
 import ../rules/path { input_meter, loudness }
 import ../rules/request { Trouble, tolerance }
@@ -30,8 +30,7 @@ pub fn describe_goal(goal: Goal, round: Round) -> Text {
       "{source.label} → {listener.label}: {signed(low)} or more ({recall(agreed)})"
     }
     :any_mix(listener) => "{listener.label}: any mix"
-    :nothing_heard => "Nobody hears anything yet"
-    :falls_silent(listener) => "{listener.label}: silence"
+    :stays_silent(_, _) => "Nobody hears anything yet"
     :packed(job) => job.label
   }
 }
@@ -137,11 +136,7 @@ fn about_goal(goal: Goal, round: Round) -> Text {
     }
     :at_least(source, listener, _) =>
       "I want my {source.name} back, since {recall(round.request.agreed.level(source, listener))}."
-    :nothing_heard => {
-      part = first_heard(rig) else panic("silence reaches this goal")
-      "Not yet! I can hear the {part.source.name} in {part.listener.speaker}."
-    }
-    :falls_silent(listener) => "I can still hear {listener.speaker}."
+    :stays_silent(source, _) => "Not yet! I can hear the {source.name}."
     :packed(job) => about_job(job, rig)
     :any_mix(_) => panic("any mix reaches this goal")
   }

@@ -53,9 +53,9 @@ pub spec fn mentions(wish: Wish, unharmed: Rig, asked: Rig, part: Part) -> Bool 
     :goal(:on_top(top, under, listener)) =>
       (part.source == top or part.source == under) and part.listener == listener
     :goal(:just_under(source, _, listener)) => part.source == source and part.listener == listener
-    :goal(:any_mix(listener)) | :goal(:falls_silent(listener)) => part.listener == listener
+    :goal(:any_mix(listener)) => part.listener == listener
     :goal(:good_input(_)) | :goal(:at_least(_, _, _)) | :kept_up(_, _) => false
-    :goal(:nothing_heard) | :goal(:packed(_)) => false
+    :goal(:stays_silent(_, _)) | :goal(:packed(_)) => false
     :as_it_was => rise(unharmed, asked, part) != 0
   }
 }
@@ -84,8 +84,7 @@ pub spec fn is_granted(wish: Wish, agreed: Agreement, unharmed: Rig, asked: Rig,
     :kept_up(source, listener) => drift(agreed, now, Part { source, listener }) >= -2
     :goal(:at_least(source, listener, low)) => loudness(now, source, listener) >= low
     :goal(:any_mix(_)) => true
-    :goal(:nothing_heard) => every part: Part { loudness(now, part.source, part.listener) == -40 }
-    :goal(:falls_silent(listener)) => every source: Source { loudness(now, source, listener) == -40 }
+    :goal(:stays_silent(source, listener)) => loudness(now, source, listener) == -40
     :goal(:packed(job)) => is_packed(job, now)
     :goal(:good_input(source)) => input_meter(now, source) is some(meter) and -6 <= meter.level <= 6
     :as_it_was => every part: Part {

@@ -1,5 +1,5 @@
 // The things that a musician can ask for.
-import ./band { Listener, Part, Source, all_parts }
+import ./band { Listener, Source }
 import ./packing { Job }
 import ./path { input_meter, loudness }
 import ./rig { Rig }
@@ -27,8 +27,7 @@ pub type Goal =
   | at_least(source: Source, listener: Listener, low: Int)
   | any_mix(listener: Listener)
   // This is stricter than the tolerance, which lets a silent part come up a little.
-  | nothing_heard
-  | falls_silent(listener: Listener)
+  | stays_silent(source: Source, listener: Listener)
   | packed(job: Job)
 
 pub fn Goal.is_reached(self, rig: Rig) -> Bool {
@@ -49,17 +48,9 @@ pub fn Goal.is_reached(self, rig: Rig) -> Bool {
     }
     :at_least(source, listener, low) => loudness(rig, source, listener) >= low
     :any_mix(_) => true
-    :nothing_heard => first_heard(rig) is none
-    :falls_silent(listener) => Source.all.all(source => loudness(rig, source, listener) == inaudible)
+    :stays_silent(source, listener) => loudness(rig, source, listener) == inaudible
     :packed(job) => job.is_done(rig)
   }
-}
-
-pub fn first_heard(rig: Rig) -> Part? {
-  claim never panics
-  claim (result is none) == every part: Part { loudness(rig, part.source, part.listener) == inaudible }
-
-  all_parts().first_where(part => loudness(rig, part.source, part.listener) > inaudible)
 }
 
 // Silence isn't just under anything, so this is empty if `top` can hardly be heard.
@@ -71,10 +62,10 @@ pub fn range_just_under(rig: Rig, top: Source, listener: Listener) -> (Int, Int)
 // Whose mix the goal is about. Setting an input's gain is no reason to change anyone's.
 pub fn Goal.listener(self) -> Listener? {
   match self {
-    :good_input(_) | :nothing_heard | :packed(_) => none
+    :good_input(_) | :packed(_) => none
     :level(_, listener, _, _) | :repair(_, listener, _, _) | :at_least(_, listener, _) => listener
     :on_top(_, _, listener) | :just_under(_, _, listener) | :any_mix(listener) => listener
-    :falls_silent(listener) => listener
+    :stays_silent(_, listener) => listener
   }
 }
 
@@ -84,8 +75,8 @@ pub fn Goal.frees(self, source: Source, listener: Listener) -> Bool {
     :good_input(named) | :level(named, _, _, _) | :repair(named, _, _, _) => source == named
     :on_top(top, under, _) => source == top or source == under
     :just_under(named, _, _) => source == named
-    :at_least(_, _, _) | :nothing_heard | :packed(_) => false
-    :any_mix(_) | :falls_silent(_) => true
+    :at_least(_, _, _) | :stays_silent(_, _) | :packed(_) => false
+    :any_mix(_) => true
   }
 
   is_named and @listener() == listener

@@ -82,14 +82,13 @@ pub fn Request.is_unmended(self, rig: Rig, source: Source, listener: Listener) -
 // The lowest and highest loudness that will do on `rig`, where the request sets both.
 pub fn Request.wanted_range(self, rig: Rig, source: Source, listener: Listener) -> (Int, Int)? {
   match @goals.first_where(goal => goal.frees(source, listener)) {
-    none if @goals.has(:nothing_heard) => (inaudible, inaudible)
+    none if @goals.has(:stays_silent(source, listener)) => (inaudible, inaudible)
     none => near_both(loudness(@before, source, listener), @agreed.level(source, listener))
     some(:level(_, _, low, high) | :repair(_, _, low, high)) => (low, high)
     some(:just_under(_, top, _)) => {
       (low, high) = range_just_under(rig, top, listener)
       if low <= high { (low, high) } else { none }
     }
-    some(:falls_silent(_)) => (inaudible, inaudible)
     some(_) => none
   }
 }

@@ -36,11 +36,20 @@ pub type Round {
   claim identical(@request, @cue.request(@unharmed, @request.agreed))
   claim if @verdict == :accepted { @request.is_met(@rig) }
   claim if @verdict == :refused { not @request.is_met(@rig) }
+  // Only a sweep is ever taken off the record, and no sweep bangs.
+  claim every move in @moves {
+    move.banged.is_empty() or not is_same_control(move.act, move.act)
+  }
+
+pub spec fn is_a_bang(rig: Rig, act: Act) -> Bool {
+  act is :change(change) and not bangs(rig, change).is_empty()
+}
 
 pub fn Round.new(cue: Cue, rig: Rig, agreed: Agreement) -> Round {
   claim identical(result.request.before, result.rig) and identical(result.request.agreed, agreed)
   claim identical(result.cue, cue) and identical(result.unharmed, rig)
   claim result.verdict == :not_asked and result.first_verdict == :not_asked
+  claim not result.has_banged() and result.just_banged.is_empty()
 
   request = cue.request(rig, agreed)
   Round {
@@ -60,6 +69,16 @@ pub fn Round.act(edit self, act: Act) {
   claim match act {
     :change(change) => @rig == (old @rig).changed(change)
     :start_again => @rig == @request.before
+  }
+
+  // A bang goes on the record with its speakers, and stays in its place there.
+  claim @has_banged() == (old @has_banged() or is_a_bang(old @rig, act))
+  claim if act is :change(change) and is_a_bang(old @rig, act) {
+    @moves.last() is some(last) and last.act == act and last.banged == bangs(old @rig, change)
+  }
+
+  claim every index, move in old @moves {
+    move.banged.is_empty() or (index < @moves.size and identical(@moves[index], move))
   }
 
   (after, banged) = match act {
@@ -93,6 +112,15 @@ fn Round.lay_blame(edit self, troubles: [Trouble]) {
 // One sweep of a control is one move. But a sweep into trouble and out again is two, as is one out
 // of trouble and in again, so that the debrief still shows the trouble.
 fn Round.record(edit self, act: Act, troubles: [Trouble], banged: [Listener]) {
+  proved require banged.is_empty() or not is_same_control(act, act)
+  claim identical(self, Round { ..old self, moves: @moves })
+  claim @has_banged() == (old @has_banged() or not banged.is_empty())
+  claim banged.is_empty()
+    or (@moves.last() is some(last) and last.act == act and last.banged == banged)
+  claim every index, move in old @moves {
+    move.banged.is_empty() or (index < @moves.size and identical(@moves[index], move))
+  }
+
   continues_sweep = @moves.last() is some(last)
     and is_same_control(last.act, act)
     and last.brought_in.all(trouble => @suffers(@rig, trouble))
@@ -104,7 +132,7 @@ fn Round.record(edit self, act: Act, troubles: [Trouble], banged: [Listener]) {
 
   if continues_sweep { @moves.pop() }
   previous = @rig_after(@moves.size)
-  if previous == @rig { return }
+  if continues_sweep and previous == @rig { return }
   brought_in = troubles.filter(trouble => not @suffers(previous, trouble))
   @moves.push(Move { act, after: @rig, brought_in, banged })
 }

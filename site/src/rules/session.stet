@@ -2,7 +2,7 @@
 import ./agreement { Agreement }
 import ./cue { Cue }
 import ./rig { Rig }
-import ./round { Act, Round }
+import ./round { Act, Round, is_a_bang }
 
 pub type Session {
   pub readonly cues: List<Cue>,
@@ -51,8 +51,13 @@ pub spec fn is_set_afresh(round: Round, previous: Round) -> Bool {
   not round.cue.is_fair(left_by(previous), agreement_to_pass_on(previous))
 }
 
+spec fn has_a_bang(session: Session) -> Bool {
+  (any round in session.finished { round.has_banged() })
+    or (session.current is some(current) and current.has_banged())
+}
+
 pub fn Session.new(cues: [Cue], rig: Rig) -> Session {
-  claim result.cues == cues and result.finished.is_empty()
+  claim result.cues == cues and result.finished.is_empty() and not has_a_bang(result)
   claim if result.current is some(round) { inherits(round, rig, Agreement(rig)) }
 
   Session { cues, current: round_at(cues, 0, rig, Agreement(rig)) }
@@ -83,10 +88,14 @@ pub fn Session.act(edit self, act: Act) {
     }
   }
 
+  claim has_a_bang(self)
+    == (has_a_bang(old self) or (old @current is some(was) and is_a_bang(was.rig, act)))
+
   if edit @current is some(round) { round.act(act) }
 }
 
 pub fn Session.ask(edit self) {
+  claim has_a_bang(self) == has_a_bang(old self)
   claim identical(self, Session { ..old self, current: @current })
   claim @current?.unharmed == (old @current)?.unharmed
   claim if old @current is some(was) {
@@ -99,6 +108,7 @@ pub fn Session.ask(edit self) {
 // Goes on to the next request. One that wasn't accepted is skipped, and both its mishaps and its
 // moves are undone, so that the next doesn't inherit its faults.
 pub fn Session.move_on(edit self) {
+  claim has_a_bang(self) == has_a_bang(old self)
   claim match old @current {
     some(round) => identical(@finished, old @finished + [round]) and identical(@cues, old @cues)
     none => identical(self, old self)
@@ -152,6 +162,7 @@ spec fn deserves(round: Round, star: Star) -> Bool {
 
 // Skipping a request is no way to earn any of them.
 pub fn Session.has_earned(self, star: Star) -> Bool {
+  claim if star == :gentle and has_a_bang(self) { not result }
   claim if result {
     every round in @finished { round.verdict == :accepted }
   }

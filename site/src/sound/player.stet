@@ -13,7 +13,13 @@ const thump_seconds = 0.4
 
 type Track { drive: GainNode, volume: GainNode }
 
-pub type Player { context: AudioContext, output: GainNode, tracks: List<Track>, hiss: GainNode, howl: GainNode }
+pub type Player {
+  context: AudioContext,
+  output: GainNode,
+  tracks: List<Track>,
+  hiss: GainNode,
+  howl: GainNode,
+}
 
 // It's silent until it's given a balance.
 pub fn Player.new() -> Player {

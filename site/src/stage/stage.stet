@@ -31,7 +31,9 @@ pub view BandStage(rig: Rig, banged: [Listener]) {
       <Scenery rig={rig}/>
       <StageBox/>
       <Cables rig={rig}/>
-      for listener in Listener.all { <Speaker rig={rig} listener={listener} has_banged={banged.has(listener)}/> }
+      for listener in Listener.all {
+        <Speaker rig={rig} listener={listener} has_banged={banged.has(listener)}/>
+      }
     </svg>
     for index, lead in all_leads() key index { <Tag rig={rig} lead={lead}/> }
     for index, socket in all_sockets() key index { <SocketButton rig={rig} socket={socket}/> }
