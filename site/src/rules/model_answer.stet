@@ -15,8 +15,20 @@ const spare_channel = channel_count - 1
 const top_level = -6
 const backing_level = -15
 
+// It begins by switching every speaker off, and once it switches one on, it does nothing else.
+pub spec fn is_in_a_safe_order(moves: [Change]) -> Bool {
+  (every listener: Listener { moves.get(Int(listener)) == Change.power(listener, false) })
+    and every later in 0..moves.size {
+      every earlier in 0..later {
+        moves[earlier] is not :power(_, true) or moves[later] is :power(_, true)
+      }
+    }
+}
+
 // All the work is done with the speakers off, so that nobody hears a bang or a fault on the way.
 pub fn model_answer(request: Request) -> List<Change> {
+  claim is_in_a_safe_order(result)
+
   work = if request.goals.any(goal => goal is :packed(_)) {
     Job.cables_out.changes() + Job.phantom_off.changes()
   } else {
@@ -29,6 +41,8 @@ pub fn model_answer(request: Request) -> List<Change> {
 // Each input peaks at 0 dB and each master is at 0, so a fader or a send is set to the very level
 // that's wanted.
 fn set_up(request: Request) -> List<Change> {
+  claim every change in result { change is not :power(_, _) }
+
   var changes = List<Change>()
   for listener in Listener.all {
     bus = usual_bus(listener)

@@ -67,7 +67,23 @@ pub fn Rig.changed(self, change: Change) -> Rig {
 }
 
 pub fn Rig.after(self, changes: [Change]) -> Rig {
+  claim identical(result, partway(self, changes, changes.size))
+
   var rig = self
-  for change in changes { rig.apply(change) }
+  for index, change in changes {
+    invariant identical(rig, partway(self, changes, index))
+
+    rig.apply(change)
+  }
+
   rig
+}
+
+// The rig after the first `count` of these changes.
+pub spec fn partway(rig: Rig, changes: [Change], count: Int) -> Rig {
+  if 0 < count <= changes.size {
+    partway(rig, changes, count - 1).changed(changes[count - 1])
+  } else {
+    rig
+  }
 }
