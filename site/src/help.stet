@@ -64,7 +64,7 @@ view Faults() {
         "A microphone hears too much of itself from a speaker. It rings first, and then howls. Nobody accepts either."
       </Term>
       <Term name="Bang" class="mark-bang">
-        "A plug or 48V bangs in every speaker that its channel is open to, however quietly, so mute the channel first. "
+        "A channel is open to every speaker that a sound on it would reach, however quietly. Its plug or its 48V bangs in them all, so mute it first. "
         "A speaker that’s on bangs when its own plug goes in or out, so switch it off first. "
         "A bang can wreck a speaker, and costs the third star."
       </Term>
