@@ -5,7 +5,6 @@ import ./bangs { bangs }
 import ./faults { distorts, feeds_back }
 import ./model_answer { is_in_a_safe_order, model_answer }
 import ./path { arrival }
-import ./path_claims { same_sends_give_the_same_load }
 import ./request { Request }
 import ./request_claims { nobody_is_left_with_a_fault }
 import ./rig { Change, Rig, partway }
@@ -36,11 +35,9 @@ pub proof fn the_model_answer_does_no_harm(
     }
     :power(_, true) => {
       spec last = request.before.after(moves)
-      prove identical(after, partway(request.before, moves, index + 1))
       a_sound_can_be_followed(last, source, listener)
       nobody_is_left_with_a_fault(request, last, source, listener)
       what_is_switched_on_is_final(request.before, moves, index, moves.size, source, listener)
-      the_same_sound_has_the_same_faults(last, after, source, listener)
     }
     else => speakers_stay_off(request.before, moves, index, listener)
   }
@@ -75,7 +72,6 @@ proof fn what_is_switched_on_is_final(
 
   if count - 1 > index and moves[count - 1] is :power(switched, true) {
     what_is_switched_on_is_final(rig, moves, index, count - 1, source, listener)
-    a_sound_can_be_followed(partway(rig, moves, count - 1), source, listener)
     a_power_switch_changes_no_sound(
       partway(rig, moves, count - 1),
       switched,
@@ -97,8 +93,6 @@ proof fn a_power_switch_changes_no_sound(
   claim if rig.is_powered(listener) and after.is_powered(listener) {
     arrival(after, source, listener) == arrival(rig, source, listener)
   }
-
-  if rig.bus_of(listener) is some(bus) { same_sends_give_the_same_load(rig, after, bus) }
 }
 
 proof fn a_sound_can_be_followed(rig: Rig, source: Source, listener: Listener) {

@@ -125,7 +125,7 @@ pub proof fn no_later_control_cures_an_input(
   claim if arrival(before.changed(change), source, listener) is some(heard) { heard.is_distorted() }
 }
 
-pub proof fn same_sends_give_the_same_load(before: Rig, after: Rig, bus: Bus) {
+proof fn same_sends_give_the_same_load(before: Rig, after: Rig, bus: Bus) {
   require every source: Source {
     sent_level(after, source, bus) == sent_level(before, source, bus)
   }

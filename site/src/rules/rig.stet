@@ -70,12 +70,7 @@ pub fn Rig.after(self, changes: [Change]) -> Rig {
   claim identical(result, partway(self, changes, changes.size))
 
   var rig = self
-  for index, change in changes {
-    invariant identical(rig, partway(self, changes, index))
-
-    rig.apply(change)
-  }
-
+  for change in changes { rig.apply(change) }
   rig
 }
 

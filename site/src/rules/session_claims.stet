@@ -30,7 +30,6 @@ pub proof fn no_mishap_gets_past_the_tolerance(session: Session, round: Round, p
   claim -2 <= rise(round.unharmed, round.rig, part) <= 2
 
   every_level_can_be_read(round.request.agreed)
-  prove round.cue.is_fair(round.unharmed, round.request.agreed)
   prove not round.request.frees(part.source, part.listener)
   prove rise(round.unharmed, round.request.before, part) == 0
 
