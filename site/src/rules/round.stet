@@ -10,8 +10,18 @@ import ./rig { Change, Rig }
 pub type Act = change(Change) | start_again
 
 // `brought_in` has the troubles that were there after the move, and not before it. `banged` has
-// everyone whose speaker it banged in.
-pub data Move { act: Act, after: Rig, brought_in: List<Trouble>, banged: List<Listener> }
+// everyone whose speaker it banged in. `inherited` is the round's, as the move found it.
+pub data Move {
+  act: Act,
+  after: Rig,
+  brought_in: List<Trouble>,
+  banged: List<Listener>,
+  inherited: List<Trouble>,
+}
+
+// A move that was taken back too late to save the third star. `heard` has the feedback or the
+// distortion that it brought in, where the volunteer has caused that fault.
+pub data Slip { before: Rig, move: Move, heard: List<Trouble> }
 
 // What the musician said about the rig as it stands.
 pub type Verdict = not_asked | refused | accepted
@@ -23,6 +33,7 @@ pub type Round {
   pub readonly request: Request,
   pub readonly rig: Rig,
   pub readonly moves: List<Move> = [],
+  pub readonly costly_slips: List<Slip> = [],
   // Everyone whose speaker the latest act banged in.
   pub readonly just_banged: List<Listener> = [],
   pub readonly verdict: Verdict = :not_asked,
@@ -36,7 +47,7 @@ pub type Round {
   claim identical(@request, @cue.request(@unharmed, @request.agreed))
   claim if @verdict == :accepted { @request.is_met(@rig) }
   claim if @verdict == :refused { not @request.is_met(@rig) }
-  // Only a sweep is ever taken off the record, and no sweep bangs.
+  // No sweep bangs, so joining one up never loses a bang.
   claim every move in @moves {
     move.banged.is_empty() or not is_same_control(move.act, move.act)
   }
@@ -91,8 +102,23 @@ pub fn Round.act(edit self, act: Act) {
   @rig = after
   @just_banged = banged
   troubles = @request.troubles(@rig)
-  @lay_blame(troubles)
   @record(act, troubles, banged)
+  @lay_blame(troubles)
+}
+
+// Takes back the latest move, but not what anyone heard of it. The blame goes back with the rig, so
+// a mishap's fault whose cure is taken back is still the mishap's.
+pub fn Round.undo(edit self) {
+  move = @moves.pop() else return
+  @rig = @rig_after(@moves.size)
+  @verdict = :not_asked
+  @just_banged = []
+  @inherited = move.inherited
+  heard =
+    move.brought_in.filter(it => it.fault is :feedback | :distortion and @has_caused(it.fault))
+  if not (move.banged.is_empty() and heard.is_empty()) {
+    @costly_slips.push(Slip { before: @rig, move, heard })
+  }
 }
 
 // Cutting a sound off hides its trouble and doesn't cure it. And a desk that's put back as it was
@@ -130,11 +156,16 @@ fn Round.record(edit self, act: Act, troubles: [Trouble], banged: [Listener]) {
         and not @suffers(last.after, trouble)
     })
 
-  if continues_sweep { @moves.pop() }
+  inherited = if continues_sweep and @moves.pop() is some(begun) {
+    begun.inherited
+  } else {
+    @inherited
+  }
+
   previous = @rig_after(@moves.size)
   if continues_sweep and previous == @rig { return }
   brought_in = troubles.filter(trouble => not @suffers(previous, trouble))
-  @moves.push(Move { act, after: @rig, brought_in, banged })
+  @moves.push(Move { act, after: @rig, brought_in, banged, inherited })
 }
 
 // A howl builds up and dies away through ringing, so the record counts it as ringing too. Otherwise
@@ -186,4 +217,7 @@ pub fn Round.broken_agreement(self, rig: Rig, source: Source, listener: Listener
 // Whether this fault has ever been of the volunteer's making, and not a mishap's.
 pub fn Round.has_caused(self, fault: Fault) -> Bool { @caused.has(fault) }
 
-pub fn Round.has_banged(self) -> Bool { @moves.any(move => not move.banged.is_empty()) }
+pub fn Round.has_banged(self) -> Bool {
+  @moves.any(move => not move.banged.is_empty())
+    or @costly_slips.any(slip => not slip.move.banged.is_empty())
+}

@@ -191,16 +191,19 @@ test "the record ends at the rig, and has every trouble that was ever heard" (ac
 // There are few controls here, so that steps often join up into sweeps.
 type Turn = singers_master(Volume) | keys_fader(Volume)
 
+fn change_for(turn: Turn) -> Change {
+  match turn {
+    :singers_master(volume) => :master_fader(:aux1, volume)
+    :keys_fader(volume) => :fader(2, volume)
+  }
+}
+
 test "the record has a trouble as many times as it began" (turns: List<Turn>) {
   set_time_limit(2m)
   var round = round_with_any_fault(), begun = List<Trouble>()
   for turn in turns {
     earlier = with_rings(round.request.troubles(round.rig))
-    round.act(:change(match turn {
-      :singers_master(volume) => :master_fader(:aux1, volume)
-      :keys_fader(volume) => :fader(2, volume)
-    }))
-
+    round.act(:change(change_for(turn)))
     begun += with_rings(round.request.troubles(round.rig))
       .filter(trouble => not earlier.has(trouble))
   }
@@ -213,5 +216,100 @@ test "the record has a trouble as many times as it began" (turns: List<Turn>) {
 
   for trouble in begun + recorded {
     expect recorded.count(it => it == trouble) == begun.count(it => it == trouble)
+  }
+}
+
+test "Undo takes back a whole sweep, a pushed-out plug or a Reset, and then does nothing" {
+  var round = played([:send(0, :aux3, -11), :send(0, :aux3, -10), :plug_source(:drums, 1)])
+  round.act(:start_again)
+  round.undo()
+  expect round.rig == working_rig().after([:send(0, :aux3, -10), :plug_source(:drums, 1)])
+  round.undo()
+  expect round.rig == working_rig().changed(:send(0, :aux3, -10))
+  round.undo()
+  expect round.rig == working_rig() and round.moves.is_empty()
+  round.ask()
+  round.undo()
+  expect round.rig == working_rig() and round.verdict == :refused
+}
+
+test "a sweep carries on once the slip that broke it is taken back" {
+  var round = played([:send(0, :aux3, -6), :mute(2, true)])
+  round.undo()
+  round.act(:change(:send(0, :aux3, -5)))
+  expect round.moves.map(move => move.act) == [:change(:send(0, :aux3, -5))]
+}
+
+test "a mishap's fault is still the mishap's when its cure is taken back" {
+  var howl = round_for(:as_it_was, mishaps: [:master_moved(:singer, 10)])
+  howl.act(:change(:mute(3, true)))
+  for volume in reverse 0..10 { howl.act(:change(:master_fader(:aux1, volume))) }
+  howl.undo()
+  howl.act(:change(:mute(3, false)))
+  howl.act(:change(:master_fader(:aux1, 0)))
+  howl.act(:start_again)
+  howl.undo()
+  expect not howl.has_caused(:feedback) and howl.costly_slips.is_empty()
+
+  var fuzz = round_for(:as_it_was, mishaps: [:gain_hidden(:keys, 19)])
+  for change in [Change.mute(2, true), :gain(2, 16), :mute(2, false)] { fuzz.act(:change(change)) }
+  for _ in 0..2 { fuzz.undo() }
+  for change in [Change.fader(3, -9), :mute(2, false)] { fuzz.act(:change(change)) }
+  expect fuzz.request.troubles(fuzz.rig).any(trouble => trouble.fault == :distortion)
+  expect not fuzz.has_caused(:distortion)
+}
+
+test "a howl that's taken back is owned up to, even if its sweep ended where the mishap left it" {
+  var round = round_for(:as_it_was, mishaps: [:master_moved(:singer, 10)])
+  for volume in [0, 9, 10] { round.act(:change(:master_fader(:aux1, volume))) }
+  round.undo()
+  expect round.has_caused(:feedback)
+  expect round.costly_slips.map(slip => slip.move.act) == [:change(:master_fader(:aux1, 10))]
+}
+
+// The turns often join up into sweeps, and the runs of Undo often reach the start.
+type Press = act(Act) | turn(Turn) | undo | undo_twice
+
+test "Undo matches a model that forgets the rigs since the move began, but not their harm" (
+  presses: List<Press>,
+) {
+  set_time_limit(3m)
+  var round = round_with_any_fault(), theirs = Set<Fault>(), has_banged = false
+  var rigs: List<Rig> = [round.rig], starts = List<Size>()
+  for press in presses {
+    act: Act? = match press {
+      :act(it) => it
+      :turn(turn) => Act.change(change_for(turn))
+      :undo | :undo_twice => none
+    }
+
+    if act is some(made) {
+      if made is :change(change) and not bangs(round.rig, change).is_empty() { has_banged = true }
+      round.act(made)
+      if round.moves.size > starts.size { starts.push(rigs.size) }
+      starts.truncate(round.moves.size)
+      rigs.push(round.rig)
+    } else {
+      for _ in 0..if press is :undo { 1 } else { 2 } {
+        round.undo()
+        if starts.pop() is some(start) { rigs.truncate(start) }
+      }
+    }
+
+    for trouble in round.request.troubles(round.rig) {
+      if is_volunteers(trouble, round.request, rigs) { theirs.add(trouble.fault) }
+    }
+
+    expect round.rig == rigs.last() and round.moves.size == starts.size
+    expect round.has_banged() == has_banged
+    for fault in Fault.all { expect round.has_caused(fault) == theirs.has(fault) }
+  }
+
+  // With every move taken back, the slips are left to account for just the faults that cost a star.
+  while not round.moves.is_empty() { round.undo() }
+  expect round.rig == round.request.before
+  owned_up = round.costly_slips.flat_map(slip => slip.heard).map(trouble => trouble.fault)
+  for fault in Fault.all {
+    expect owned_up.has(fault) == (fault is :feedback | :distortion and theirs.has(fault))
   }
 }

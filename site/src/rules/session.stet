@@ -94,6 +94,10 @@ pub fn Session.act(edit self, act: Act) {
   if edit @current is some(round) { round.act(act) }
 }
 
+pub fn Session.undo(edit self) {
+  if edit @current is some(round) { round.undo() }
+}
+
 pub fn Session.ask(edit self) {
   claim has_a_bang(self) == has_a_bang(old self)
   claim identical(self, Session { ..old self, current: @current })

@@ -66,6 +66,45 @@ test "a bang doesn't stop a request, and costs the third star whatever comes aft
   expect session.finished[0].moves[0].banged == [:audience, :singer, :keyboardist, :drummer]
 }
 
+test "Undo wins back no star, whether it went on a bang, a howl, distortion or a refusal" {
+  cases: List<(Change, Star)> = [
+    (:phantom(0, true), :gentle),
+    (:send(0, :aux1, 3), :gentle),
+    (:gain(2, 29), :gentle),
+    (:mute(3, true), :first_time),
+  ]
+
+  (slip, lost) = each(cases)
+  var session = two_requests()
+  answer(edit session, [:mute(2, false)])
+  session.act(:change(slip))
+  if lost == :first_time { session.ask() }
+  session.undo()
+  answer(edit session, [:send(0, :aux3, -6)])
+  expect stars(session) == Star.all.filter(star => star != lost)
+}
+
+test "Undo costs no star, even where it moves a plug on an open channel" {
+  var session = two_requests()
+  session.act(:change(:mute(3, true)))
+  session.act(:change(:plug_source(:drums, none)))
+  session.act(:start_again)
+  for _ in 0..3 { session.undo() }
+  answer(edit session, [:mute(2, false)])
+  answer(edit session, [:send(0, :aux3, -6)])
+  expect session.star_count() == 3
+}
+
+test "Undo reaches neither a mishap, nor an earlier request, nor a session that's over" {
+  var session = two_requests()
+  for changes in [[Change.mute(2, false)], [:send(0, :aux3, -6)], [:mute(0, true)]] {
+    rounds = session.rounds()
+    session.undo()
+    expect session.rounds() == rounds
+    answer(edit session, changes)
+  }
+}
+
 test "the next request starts from the rig that was accepted" {
   var session = two_requests()
   answer(edit session, [:mute(2, false), :fader(0, -3)])
