@@ -169,6 +169,7 @@ test "the guide opens and closes" {
   tab = open_tab("/")
   tab.click("Guide")
   expect tab.is_visible("What can go wrong") and tab.is_visible("Bang")
+  expect tab.has_text(css(".guide"), "Undo takes back your latest move")
   tab.press("escape")
   expect not tab.is_visible("What can go wrong")
 }

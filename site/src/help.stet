@@ -23,6 +23,13 @@ pub view HelpButton() {
         "up, since everyone remembers the levels that they last agreed to."
       </p>
       <div class="columns"><Controls/><Faults/></div>
+      <p>
+        "Knocked the wrong knob? " <strong>"Undo"</strong>
+        " takes back your latest move, and then the one before, as far as the start of the request. "
+        "One sweep of a knob or a fader is one move, and so is Reset. The move comes off the "
+        "debrief’s list, and there’s no redo. But a bang, feedback or distortion of your making has "
+        "been heard, and still costs the third star."
+      </p>
       <p class="muted">
         "Drag a knob or a fader up and down, or click it and use the arrow keys. Click a cable’s "
         "tag and then a socket, or drag it there. Click any sound under the stage to follow it."

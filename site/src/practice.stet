@@ -55,6 +55,7 @@ pub fn make(change: Change) {
   @sessions[Int(@lesson)].act(:change(change))
 }
 
+pub fn undo() { @sessions[Int(@lesson)].undo() }
 pub fn start_request_again() { @sessions[Int(@lesson)].act(:start_again) }
 pub fn move_on() { @sessions[Int(@lesson)].move_on() }
 

@@ -20,7 +20,7 @@ test "a bang is written on its speakers and told of, until the volunteer does so
   tab.click("Channel 2 48V")
   expect marked(tab) == [:audience, :singer, :keyboardist]
   expect tab.has_text(css(".toast"), "Bang for the audience, Mara and Theo! You switched 48V off")
-  tab.click(each("Reset", "Channel 2 mute", "More me"))
+  tab.click(each("Undo", "Reset", "Channel 2 mute", "More me"))
   expect marked(tab) == [] and tab.count(css(".toast")) == 0
 }
 

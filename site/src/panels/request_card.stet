@@ -1,6 +1,7 @@
 // The request that's being worked on: what's wanted, how it's going, and the musician's answer.
 import icons { Icon }
 import widgets/dialog
+import ../debrief/moves { describe_act }
 import ../practice
 import ../rules/band { Listener, all_parts }
 import ../rules/goals { Goal }
@@ -121,6 +122,15 @@ view Buttons(round: Round, is_last: Bool) {
     <button
       type="button"
       class="small ghost"
+      data-tip={tip_for_undo(round)}
+      disabled={round.moves.is_empty()}
+      on.click={practice.undo()}
+    >
+      "Undo"
+    </button>
+    <button
+      type="button"
+      class="small ghost"
       data-tip="Put everything back as it was when this was asked"
       disabled={round.rig == round.request.before}
       on.click={practice.start_request_again()}
@@ -131,6 +141,11 @@ view Buttons(round: Round, is_last: Bool) {
       "Skip"
     </button>
   </div>
+}
+
+fn tip_for_undo(round: Round) -> Text {
+  latest = round.moves.last() else return "There’s no move to take back"
+  "Take back “{describe_act(latest.act, round.rig_after(round.moves.size - 1))}”"
 }
 
 action skip_request() {
