@@ -117,6 +117,8 @@ test "wherever a lesson has got to, it's dropped unasked only if it's untouched 
     ("Lost signals", [], false),
     ("Lost signals", ["Channel 3 mute"], true),
     ("Lost signals", ["Channel 3 mute", "Reset"], true),
+    ("Lost signals", ["Channel 3 mute", "Undo"], false),
+    ("Lost signals", ["Channel 2 48V", "Undo"], true),
     ("Lost signals", ["Channel 3 mute", "How’s that?", "Next request"], true),
     ("Fuzz and hiss", skip, true),
     ("Fuzz and hiss", skip + skip + skip, false),

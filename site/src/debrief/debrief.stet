@@ -37,7 +37,9 @@ pub view Debrief(session: Session) {
 fn first_worth_a_look(session: Session) -> Size {
   if session.current is not none { return session.finished.size }
   session.finished.find_where(round => {
-    round.has_banged() or round.moves.any(move => not move.brought_in.is_empty())
+    round.has_banged()
+      or not round.costly_slips.is_empty()
+      or round.moves.any(move => not move.brought_in.is_empty())
   }) else 0
 }
 

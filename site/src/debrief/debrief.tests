@@ -179,6 +179,27 @@ test "a bang stays in the debrief after Reset, and takes a star from an otherwis
   }
 }
 
+test "a bang that's taken back leaves the list, but is still marked, unlike a harmless slip" {
+  tab = open_tab("/")
+  press_all(tab, ["Free play", "Channel 2 48V", "Channel 3 mute", "Undo", "Undo", "Debrief"])
+  expect tab.texts(css(".act")) == ["When it was asked"]
+  expect tab.is_visible("You took back every move.")
+  expect tab.texts(css(".slip span")) == [
+    "Guitar 48V off",
+    "Bang in the hall speakers, Mara’s wedge and Theo’s wedge. Muting channel 2 first would have prevented it.",
+  ]
+}
+
+test "the debrief opens at a howl that was taken back, but not at an unwanted change" {
+  tab = open_tab("/")
+  press_all(tab, ["Fuzz and hiss", "Channel 4 mute", "Undo", "Skip", "Skip it"])
+  tab.type("Channel 1 send to Aux 1", "3")
+  press_all(tab, ["Undo", "Skip", "Skip it", "Skip", "Skip it"])
+  expect tab.texts(css(".slip span")) == ["Voice Aux 1 send −6 → +3", "Feedback for Mara"]
+  tab.click("1. Theo skipped")
+  expect tab.count(css(".slips")) == 0
+}
+
 fn shows_level_at(tab: BrowserTab, stage: Stage) -> Bool {
   frame = tab.bounding_box(css("#chart-keys svg"))
   from_end = Stage.all.size - Int(stage)

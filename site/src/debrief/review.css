@@ -12,6 +12,8 @@ li { margin: 0 }
 .move:hover { background: #ffffff0c }
 .move[aria-pressed="true"] { border-color: var(--primary); background: #f2b1341c }
 .consequence { color: var(--mark); font-size: 12.5px; font-weight: 700 }
+.slips { display: grid; gap: 6px; padding-top: 8px; border-top: 1px solid #fff2 }
+.slip { display: grid; padding-inline: 16px 10px }
 .moral { padding: 8px 10px; border-radius: 8px; background: #6fe08f17 }
 
 @media (width < 1100px) {

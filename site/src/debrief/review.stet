@@ -5,7 +5,7 @@ import ../panels/findings { explain_repair }
 import ../rules/band { Listener, Source }
 import ../rules/request { Fault, Trouble }
 import ../rules/rig { Rig }
-import ../rules/round { Move, Round }
+import ../rules/round { Move, Round, Slip }
 import ./chart { Chart, Key }
 import ./moves { best_snapshot, describe_act, new_troubles, worst_off }
 
@@ -59,7 +59,7 @@ view Timeline(round: Round, move_count: Size, on.choose: Size) {
     <h3>"“{round.cue.words}”"</h3>
     <p class="muted">
       if round.moves.is_empty() {
-        "You made no moves."
+        if round.costly_slips.is_empty() { "You made no moves." } else { "You took back every move." }
       } else {
         "Pick a move to see the signals just after it."
       }
@@ -88,8 +88,23 @@ view Timeline(round: Round, move_count: Size, on.choose: Size) {
         </li>
       }
     </ol>
+    if not round.costly_slips.is_empty() { <CostlySlips slips={round.costly_slips}/> }
     if round.verdict == :accepted { <p class="moral">{round.cue.moral}</p> }
   </section>
+}
+
+// These are off the list, but the debrief still has to show where the third star went.
+view CostlySlips(slips: [Slip]) {
+  <div class="slips">
+    <p class="muted">"Taken back, but not before it was heard:"</p>
+    for index, slip in slips key index {
+      <p class="slip">
+        <span>{describe_act(slip.move.act, slip.before)}</span>
+        <Bang move={slip.move} before={slip.before}/>
+        <Consequences troubles={slip.heard}/>
+      </p>
+    }
+  </div>
 }
 
 view Bang(move: Move, before: Rig) {

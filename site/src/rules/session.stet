@@ -138,7 +138,8 @@ pub fn Session.was_set_afresh(self) -> Bool {
 
 // Whether it has been begun, and isn't over.
 pub fn Session.is_under_way(self) -> Bool {
-  @current is some(round) and not (@finished.is_empty() and round.moves.is_empty())
+  @current is some(round)
+    and not (@finished.is_empty() and round.moves.is_empty() and round.costly_slips.is_empty())
 }
 
 // Every round so far, including the one that's under way.
