@@ -38,7 +38,9 @@ h2 { font-family: var(--font-heading) }
 .top h1 { display: flex; align-items: center; gap: 8px; font-size: 20px; white-space: nowrap }
 .top h1 svg { color: var(--primary) }
 .top [role="tablist"] { flex: 1; min-width: 0; border: 0; box-shadow: none }
-.best { color: var(--primary); font-size: 10px }
+.top [role="tab"] { position: relative }
+/* A lesson's stars go under its name, so that earning them never widens the row. */
+.best { position: absolute; inset: auto 0 2px; color: var(--primary); font-size: 10px; line-height: 1; text-align: center }
 .tools { display: flex; flex-wrap: wrap; gap: 4px; margin-left: auto }
 [role="tablist"] { flex-wrap: wrap; row-gap: 0 }
 [role="tabpanel"] { padding: 0 }

@@ -1,4 +1,5 @@
 import test_tabs { BrowserTab, css, open_tab }
+import ./lessons/lesson { Lesson }
 
 with test_tabs
 
@@ -185,6 +186,25 @@ test "the desk and the debrief fit a phone, a tablet and a laptop" {
     tab.click("Debrief")
     expect not tab.overflows_horizontally(css("html"))
     tab.click("Back to the desk")
+  }
+}
+
+test "with every star earned, a laptop has the lessons on one row, and the whole desk in view" {
+  set_time_limit(2m)
+  tab = open_tab("/")
+  tab.resize(1366, 768)
+  saved = Lesson.all.filter(it => it.has_stars).map(it => "\"{it.name}\":3").join(",")
+  tab.store(:local, "sound-check-progress", "\{\"stars\":\{{saved}}}")
+  tab.reload()
+  expect tab.texts(css(".best")) == List.filled(7, "★★★")
+
+  // The Listen button grows when it's pressed, and leaves the lessons less room.
+  for button in ["Gig night 3 stars", "Free play", "Listen"] {
+    tab.click(button)
+    tops = List.filled_by(8, it => tab.bounding_box(css(".top [role=tab]:nth-child({it + 1})")).y)
+    desk = tab.bounding_box(css(".desk"))
+    expect tops.all(top => top == tops[0]) and desk.y + desk.height <= 768.0
+    expect not tab.overflows_horizontally(css("html"))
   }
 }
 
