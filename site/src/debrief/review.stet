@@ -59,7 +59,11 @@ view Timeline(round: Round, move_count: Size, on.choose: Size) {
     <h3>"“{round.cue.words}”"</h3>
     <p class="muted">
       if round.moves.is_empty() {
-        if round.costly_slips.is_empty() { "You made no moves." } else { "You took back every move." }
+        if round.costly_slips.is_empty() {
+          "You made no moves."
+        } else {
+          "You took back every move."
+        }
       } else {
         "Pick a move to see the signals just after it."
       }
