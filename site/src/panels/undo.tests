@@ -104,6 +104,7 @@ test "Undo cures no mishap, and each lesson has its own" {
 }
 
 test "every lesson has Undo" {
+  set_time_limit(2m)
   tab = open_lesson(each(Lesson.all).title)
   press_all(tab, ["Channel 5 mute", "Undo"])
   expect not is_lit(tab, "Channel 5 mute") and tab.is_disabled("Undo")

@@ -51,6 +51,37 @@ pub type Round {
   claim every move in @moves {
     move.banged.is_empty() or not is_same_control(move.act, move.act)
   }
+  // The record leads from the request to the rig, by the volunteer's own moves and nothing else.
+  claim @rig == rig_at(@request.before, @moves, @moves.size)
+  claim is_a_trail(@request.before, @moves)
+
+spec fn rig_at(start: Rig, moves: [Move], count: Int) -> Rig {
+  if count == 0 { start } else { moves[count - 1].after }
+}
+
+spec fn outcome(act: Act, rig: Rig, start: Rig) -> Rig {
+  match act {
+    :change(change) => rig.changed(change)
+    :start_again => start
+  }
+}
+
+spec fn is_a_trail(start: Rig, moves: [Move]) -> Bool {
+  every index, move in moves {
+    move.after == outcome(move.act, rig_at(start, moves, index), start)
+      and move.after.broken_line == start.broken_line
+  }
+}
+
+// An act is a move of its own, or else it carries on the last one's sweep, and may cancel it out.
+spec fn is_noted(was: [Move], now: [Move], act: Act) -> Bool {
+  is_new = now.size == was.size + 1 and now[was.size].act == act
+  is_joined = was.last() is some(last)
+    and is_same_control(last.act, act)
+    and (now.size == was.size - 1 or (now.size == was.size and now[was.size - 1].act == act))
+  kept = if is_new { was.size } else { was.size - 1 }
+  (is_new or is_joined) and every index in 0..kept { identical(now[index], was[index]) }
+}
 
 pub spec fn is_a_bang(rig: Rig, act: Act) -> Bool {
   act is :change(change) and not bangs(rig, change).is_empty()
@@ -76,11 +107,13 @@ pub fn Round.act(edit self, act: Act) {
   // No move shifts the levels that the tolerance is measured from.
   claim identical(@request, old @request)
   claim identical(@cue, old @cue) and identical(@unharmed, old @unharmed)
-  claim @first_verdict == old @first_verdict
+  claim @first_verdict == old @first_verdict and identical(@costly_slips, old @costly_slips)
   claim match act {
     :change(change) => @rig == (old @rig).changed(change)
     :start_again => @rig == @request.before
   }
+
+  claim if @rig == old @rig { identical(self, old self) } else { is_noted(old @moves, @moves, act) }
 
   // A bang goes on the record with its speakers, and stays in its place there.
   claim @has_banged() == (old @has_banged() or is_a_bang(old @rig, act))
@@ -99,19 +132,41 @@ pub fn Round.act(edit self, act: Act) {
 
   if after == @rig { return }
   @verdict = :not_asked
-  @rig = after
   @just_banged = banged
-  troubles = @request.troubles(@rig)
-  @record(act, troubles, banged)
+  troubles = @request.troubles(after)
+  @record(act, after, troubles, banged)
   @lay_blame(troubles)
 }
 
 // Takes back the latest move, but not what anyone heard of it. The blame goes back with the rig, so
 // a mishap's fault whose cure is taken back is still the mishap's.
 pub fn Round.undo(edit self) {
-  move = @moves.pop() else return
-  @rig = @rig_after(@moves.size)
+  claim identical(@request, old @request)
+  claim identical(@cue, old @cue) and identical(@unharmed, old @unharmed)
+  claim if old @moves.is_empty() {
+    identical(self, old self)
+  } else {
+    identical(old @moves, @moves + [(old @moves)[@moves.size]])
+      and @rig == (old self).rig_after(@moves.size)
+      and @verdict == :not_asked
+      and @just_banged.is_empty()
+  }
+
+  // Nothing that a star depends on is won back or lost.
+  claim @first_verdict == old @first_verdict and @has_banged() == old @has_banged()
+  claim every fault: Fault { @has_caused(fault) == old @has_caused(fault) }
+
+  // A move that banged stays on the record with its speakers, among the slips.
+  claim if old @moves.last() is some(last) and not last.banged.is_empty() {
+    @costly_slips.last() is some(slip) and identical(slip.move, last) and slip.before == @rig
+  }
+
+  claim every index, slip in old @costly_slips { identical(@costly_slips.get(index), some(slip)) }
+
+  move = @moves.last() else return
   @verdict = :not_asked
+  @rig = @rig_after(@moves.size - 1)
+  @moves.pop()
   @just_banged = []
   @inherited = move.inherited
   heard =
@@ -137,9 +192,11 @@ fn Round.lay_blame(edit self, troubles: [Trouble]) {
 
 // One sweep of a control is one move. But a sweep into trouble and out again is two, as is one out
 // of trouble and in again, so that the debrief still shows the trouble.
-fn Round.record(edit self, act: Act, troubles: [Trouble], banged: [Listener]) {
+fn Round.record(edit self, act: Act, after: Rig, troubles: [Trouble], banged: [Listener]) {
+  proved require @verdict == :not_asked and after == outcome(act, @rig, @request.before)
   proved require banged.is_empty() or not is_same_control(act, act)
-  claim identical(self, Round { ..old self, moves: @moves })
+  claim identical(self, Round { ..old self, rig: after, moves: @moves })
+  claim is_noted(old @moves, @moves, act)
   claim @has_banged() == (old @has_banged() or not banged.is_empty())
   claim banged.is_empty()
     or (@moves.last() is some(last) and last.act == act and last.banged == banged)
@@ -149,23 +206,25 @@ fn Round.record(edit self, act: Act, troubles: [Trouble], banged: [Listener]) {
 
   continues_sweep = @moves.last() is some(last)
     and is_same_control(last.act, act)
-    and last.brought_in.all(trouble => @suffers(@rig, trouble))
+    and last.brought_in.all(trouble => @suffers(after, trouble))
     and not possible_troubles().any(trouble => {
-      @suffers(@rig, trouble)
+      @suffers(after, trouble)
         and @suffers(@rig_after(@moves.size - 1), trouble)
         and not @suffers(last.after, trouble)
     })
 
-  inherited = if continues_sweep and @moves.pop() is some(begun) {
-    begun.inherited
-  } else {
-    @inherited
+  earlier = if continues_sweep { @moves.size - 1 } else { @moves.size }
+  previous = @rig_after(earlier)
+  inherited = if continues_sweep { @moves[earlier].inherited } else { @inherited }
+  brought_in = troubles.filter(trouble => not @suffers(previous, trouble))
+  move = Move { act, after, brought_in, banged, inherited }
+  if continues_sweep {
+    proof only_the_end_of_a_sweep_counts(previous, @moves[earlier].act, act, @request.before)
   }
 
-  previous = @rig_after(@moves.size)
-  if continues_sweep and previous == @rig { return }
-  brought_in = troubles.filter(trouble => not @suffers(previous, trouble))
-  @moves.push(Move { act, after: @rig, brought_in, banged, inherited })
+  @rig = after
+  @moves.truncate(earlier)
+  if not (continues_sweep and previous == after) { @moves.push(move) }
 }
 
 // A howl builds up and dies away through ringing, so the record counts it as ringing too. Otherwise
@@ -176,7 +235,7 @@ fn Round.suffers(self, rig: Rig, trouble: Trouble) -> Bool {
       and @request.has_trouble(rig, Trouble { ..trouble, fault: :feedback }))
 }
 
-fn is_same_control(earlier: Act, later: Act) -> Bool {
+pub fn is_same_control(earlier: Act, later: Act) -> Bool {
   (:change(first), :change(second)) = (earlier, later) else return false
   match (first, second) {
     (:gain(a, _), :gain(b, _)) | (:fader(a, _), :fader(b, _)) => a == b
@@ -184,6 +243,11 @@ fn is_same_control(earlier: Act, later: Act) -> Bool {
     (:master_fader(a, _), :master_fader(b, _)) => a == b
     else => false
   }
+}
+
+proof fn only_the_end_of_a_sweep_counts(rig: Rig, earlier: Act, later: Act, start: Rig) {
+  require is_same_control(earlier, later)
+  claim outcome(later, outcome(earlier, rig, start), start) == outcome(later, rig, start)
 }
 
 // The rig as it was after this many moves.

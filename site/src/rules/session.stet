@@ -95,6 +95,14 @@ pub fn Session.act(edit self, act: Act) {
 }
 
 pub fn Session.undo(edit self) {
+  claim has_a_bang(self) == has_a_bang(old self)
+  claim identical(self, Session { ..old self, current: @current })
+  claim if old @current is some(was) {
+    @current is some(round)
+      and identical(round.request, was.request)
+      and round.rig == was.rig_after(if was.moves.is_empty() { 0 } else { was.moves.size - 1 })
+  }
+
   if edit @current is some(round) { round.undo() }
 }
 
