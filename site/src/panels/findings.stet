@@ -1,8 +1,11 @@
 // What there is to say about one signal, and the stage of its path that each remark belongs to.
 import ../decibels { signed }
 import ../rules/band { Listener, Source }
+import ../rules/desk { Aux }
 import ../rules/faults { gain_before_feedback }
-import ../rules/path { Gap, Stage, arrival, first_gap, follows_faders, loudness, probe }
+import ../rules/path {
+  Gap, Stage, arrival, first_gap, follows_faders, input_meter, loudness, probe,
+}
 import ../rules/request { Fault, Request, Trouble, change_stage }
 import ../rules/rig { Rig }
 import ../rules/round { Round }
@@ -33,8 +36,27 @@ pub fn stage_label(rig: Rig, listener: Listener, stage: Stage) -> Text {
   if stage == :fader and skips_fader { "No fader" } else { stage.label }
 }
 
+spec fn has_the_gain_asked_for(round: Round, rig: Rig, source: Source) -> Bool {
+  round.request.goals.has(:good_input(source))
+    and input_meter(rig, source) is some(meter)
+    and -6 <= meter.level <= 6
+}
+
+spec fn passes_a_fader(rig: Rig, listener: Listener) -> Bool {
+  rig.bus_of(listener) == :main
+    or any aux: Aux { rig.bus_of(listener) == aux.bus and rig.is_post_fader(aux) }
+}
+
 // The worst comes first.
 pub fn findings(round: Round, rig: Rig, source: Source, listener: Listener) -> List<Finding> {
+  // Nobody is sent to a gain that they've put right, or to a fader that can't help.
+  claim every finding in result {
+    if finding.mark == :fault(:change) {
+      (finding.stage != :gain or not has_the_gain_asked_for(round, rig, source))
+        and (finding.stage != :fader or passes_a_fader(rig, listener))
+    }
+  }
+
   var found = List<Finding>()
   for fault in Fault.all {
     trouble = Trouble { fault, source, listener }
