@@ -1,12 +1,10 @@
 // What there is to say about one signal, and the stage of its path that each remark belongs to.
 import ../decibels { signed }
-import ../rules/band { Listener, Source }
-import ../rules/desk { Aux }
+import ../rules/band { Listener, Part, Source }
 import ../rules/faults { gain_before_feedback }
-import ../rules/path {
-  Gap, Stage, arrival, first_gap, follows_faders, input_meter, loudness, probe,
-}
-import ../rules/request { Fault, Request, Trouble, change_stage }
+import ../rules/path { Gap, Stage, arrival, first_gap, loudness, probe, skips_faders }
+import ../rules/request { Blame, Fault, Request, Trouble }
+import ../rules/request_claims { is_beyond_blame }
 import ../rules/rig { Rig }
 import ../rules/round { Round }
 import ../rules/signal { inaudible }
@@ -32,33 +30,23 @@ pub fn Mark.label(self) -> Text {
 pub fn Finding.title(self) -> Text { "{@mark.label()} at {@stage.label}" }
 
 pub fn stage_label(rig: Rig, listener: Listener, stage: Stage) -> Text {
-  skips_fader = rig.bus_of(listener) is some(bus) and not follows_faders(rig, bus)
-  if stage == :fader and skips_fader { "No fader" } else { stage.label }
+  if stage == :fader and skips_faders(rig, listener) { "No fader" } else { stage.label }
 }
 
-spec fn has_the_gain_asked_for(round: Round, rig: Rig, source: Source) -> Bool {
-  round.request.goals.has(:good_input(source))
-    and input_meter(rig, source) is some(meter)
-    and -6 <= meter.level <= 6
-}
-
-spec fn passes_a_fader(rig: Rig, listener: Listener) -> Bool {
-  rig.bus_of(listener) == :main
-    or any aux: Aux { rig.bus_of(listener) == aux.bus and rig.is_post_fader(aux) }
+spec fn misleads(finding: Finding, round: Round, rig: Rig, part: Part) -> Bool {
+  finding.mark == :fault(:change) and is_beyond_blame(finding.stage, round.request, rig, part)
 }
 
 // The worst comes first.
 pub fn findings(round: Round, rig: Rig, source: Source, listener: Listener) -> List<Finding> {
-  // Nobody is sent to a gain that they've put right, or to a fader that can't help.
-  claim every finding in result {
-    if finding.mark == :fault(:change) {
-      (finding.stage != :gain or not has_the_gain_asked_for(round, rig, source))
-        and (finding.stage != :fader or passes_a_fader(rig, listener))
-    }
-  }
+  claim every finding in result { not misleads(finding, round, rig, Part { source, listener }) }
 
   var found = List<Finding>()
   for fault in Fault.all {
+    invariant every finding in found {
+      not misleads(finding, round, rig, Part { source, listener })
+    }
+
     trouble = Trouble { fault, source, listener }
     if not round.request.has_trouble(rig, trouble) { continue }
     found.push(explain(round, rig, trouble) else panic("a trouble came from nowhere"))
@@ -74,19 +62,23 @@ pub fn findings(round: Round, rig: Rig, source: Source, listener: Listener) -> L
 }
 
 fn explain(round: Round, rig: Rig, trouble: Trouble) -> Finding? {
+  claim if result is some(finding) {
+    not misleads(finding, round, rig, Part { source: trouble.source, listener: trouble.listener })
+  }
+
   Trouble { fault, source, listener } = trouble
-  stage = try round.request.origin(rig, trouble)
+  blame = try round.request.origin(rig, trouble)
   text = match fault {
     :feedback => {
       cut = 1 - try gain_before_feedback(rig, source, listener)
       "Its microphone hears this speaker. Take at least {cut} dB out of the loop."
     }
     :distortion => {
-      signal = try probe(rig, source, listener, stage)
+      signal = try probe(rig, source, listener, blame.stage)
       "That stage is overloaded by {signal.distortion} dB, and no later control can clean it."
     }
     :hiss => {
-      signal = try probe(rig, source, listener, stage)
+      signal = try probe(rig, source, listener, blame.stage)
       "It’s only {signal.level - signal.hiss} dB above its hiss there, and later controls lift both."
     }
     :ringing => "Another {try gain_before_feedback(rig, source, listener)} dB, and it will howl."
@@ -95,7 +87,12 @@ fn explain(round: Round, rig: Rig, trouble: Trouble) -> Finding? {
     :change => "{describe_shift(round.request, rig, source, listener)}, and nobody asked for that."
   }
 
-  Finding { mark: :fault(fault), stage, text }
+  finding_for(fault, blame, text)
+}
+
+fn finding_for(fault: Fault, blame: Blame, text: Str) -> Finding {
+  cause = if blame.is_for_post { " Post was switched off." } else { "" }
+  Finding { mark: :fault(fault), stage: blame.stage, text: "{text}{cause}" }
 }
 
 fn describe_shift(request: Request, rig: Rig, source: Source, listener: Listener) -> Text {
@@ -106,25 +103,26 @@ fn describe_shift(request: Request, rig: Rig, source: Source, listener: Listener
 
 // A sound that doesn't arrive at all is explained by its gap.
 pub fn explain_repair(round: Round, rig: Rig, source: Source, listener: Listener) -> Finding? {
+  claim if result is some(finding) { not misleads(finding, round, rig, Part { source, listener }) }
+
   if not round.request.is_unmended(rig, source, listener) { return none }
   heard = try arrival(rig, source, listener)
   if round.broken_agreement(rig, source, listener) is some(agreed) {
-    return Finding {
-      mark: :fault(:change),
-      stage: change_stage(round.request.agreed.rig_for(source, listener), rig, source, listener),
-      text: describe_drift(heard.level, agreed),
-    }
+    agreed_rig = round.request.agreed.rig_for(source, listener)
+    blame = round.request.blame(agreed_rig, rig, source, listener)
+    return finding_for(:change, blame, describe_drift(heard.level, agreed))
   }
 
   was = loudness(round.unharmed, source, listener)
-  stage = change_stage(round.unharmed, rig, source, listener)
+  blame = round.request.blame(round.unharmed, rig, source, listener)
   text = if was == inaudible {
     "It was silent before the mishap, and now arrives at {signed(heard.level)} dB."
   } else {
-    "It’s {louder_or_quieter(heard.level - was)} than before the mishap, from the {stage.label} on."
+    shift = louder_or_quieter(heard.level - was)
+    "It’s {shift} than before the mishap, from the {blame.stage.label} on."
   }
 
-  Finding { mark: :fault(:change), stage, text }
+  finding_for(:change, blame, text)
 }
 
 fn describe_drift(level: Int, agreed: Int) -> Text {

@@ -35,9 +35,29 @@ fn expect_remark_on_level(round: Round, rig: Rig, source: Source, listener: List
     }
   )
 
-  // The stage is the one that would be blamed if there had been no mishap, and no request.
-  unasked = Request { before: round.unharmed, agreed: round.request.agreed, goals: [] }
-  expect said[0].stage == unasked.origin(rig, Trouble { fault: :change, source, listener })
+  // The stage is the one that would be blamed if there had been no mishap, and no repair to make.
+  goals = round.request.goals.filter(it => it is :good_input(_))
+  unasked = Request { before: round.unharmed, agreed: round.request.agreed, goals }
+  expect said[0].stage == unasked.origin(rig, Trouble { fault: :change, source, listener })?.stage
+}
+
+test "a repair's remark passes the blame on too, from a gain that's right or a fader that's gone" {
+  // The guitar's fader can't go up far enough to hide its low gain, so the hall is under repair.
+  cue = mending.fuzz_and_hiss()[1]
+  loud = cue.fresh_rig.after([:gain(1, 30), :fader(1, 0)])
+  hissing = Round(cue, loud, Agreement(loud))
+  expect said_of_guitar(hissing, loud.changed(:gain(1, 34)), :audience)
+    == ["Unwanted change at Fader. It’s 4 dB louder than before the mishap, from the Fader on."]
+
+  on_post = cue.fresh_rig.changed(:post_fader(:aux1, true))
+  dead = Round(mending.lost_signals()[2], on_post, Agreement(on_post))
+  expect said_of_guitar(dead, cue.fresh_rig, :singer) == [
+    "Unwanted change at Send. It’s 9 dB louder than before the mishap, from the Send on. Post was switched off.",
+  ]
+}
+
+fn said_of_guitar(round: Round, rig: Rig, listener: Listener) -> List<Text> {
+  findings(round, rig, :guitar, listener).map(it => "{it.title()}. {it.text}")
 }
 
 test "a remark recalls the agreed level just when that's the only limit that's broken" {

@@ -74,6 +74,10 @@ pub fn follows_faders(rig: Rig, bus: Bus) -> Bool {
   rig.is_post_fader(aux)
 }
 
+pub fn skips_faders(rig: Rig, listener: Listener) -> Bool {
+  rig.bus_of(listener) is some(bus) and not follows_faders(rig, bus)
+}
+
 fn after_fader(rig: Rig, source: Source, bus: Bus) -> Signal {
   input = after_mute(rig, source)
   if not follows_faders(rig, bus) { return input }

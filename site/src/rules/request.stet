@@ -1,10 +1,11 @@
 // When a request is met, and what stands in its way.
 import ./agreement { Agreement }
-import ./band { Listener, Source }
+import ./band { Listener, Part, Source }
 import ./desk { aux_of, off }
 import ./faults { distortion_stage, distorts, feeds_back, hiss_stage, hisses, rings }
 import ./goals { Goal, range_just_under }
-import ./path { Stage, arrival, first_gap, follows_faders, loudness, probe }
+import ./path { Stage, arrival, first_gap, follows_faders, loudness, probe, skips_faders }
+import ./request_claims { is_beyond_blame }
 import ./rig { Rig }
 import ./signal { inaudible }
 
@@ -108,24 +109,42 @@ pub fn Request.drift(self, rig: Rig, source: Source, listener: Listener) -> Int 
   loudness(rig, source, listener) - @agreed.level(source, listener)
 }
 
-// The stage at which a trouble comes in.
-pub fn Request.origin(self, rig: Rig, trouble: Trouble) -> Stage? {
+// `is_for_post` says that the send stands in for a fader that Post has taken out of the path.
+pub data Blame { stage: Stage, is_for_post: Bool = false }
+
+// The stage that answers for a trouble.
+pub fn Request.origin(self, rig: Rig, trouble: Trouble) -> Blame? {
   claim never panics
   claim if @has_trouble(rig, trouble) { result is not none }
 
   Trouble { fault, source, listener } = trouble
   match fault {
-    :feedback | :ringing => :speaker
-    :distortion => distortion_stage(rig, source, listener)
-    :hiss => hiss_stage(rig, source, listener)
+    :feedback | :ringing => Blame { stage: :speaker }
+    :distortion => Blame { stage: try distortion_stage(rig, source, listener) }
+    :hiss => Blame { stage: try hiss_stage(rig, source, listener) }
     :change if @shift(rig, source, listener).abs() > tolerance =>
-      change_stage(@before, rig, source, listener)
-    :change => change_stage(@agreed.rig_for(source, listener), rig, source, listener)
+      @blame(@before, rig, source, listener)
+    :change => @blame(@agreed.rig_for(source, listener), rig, source, listener)
   }
 }
 
-// The stage that answers for a part's level having changed since `before`.
-pub fn change_stage(before: Rig, rig: Rig, source: Source, listener: Listener) -> Stage {
+// What answers for a part's level having changed since `before`. That's never a gain that's where
+// this request wants it, or a fader that isn't in the path, since neither can put it right.
+pub fn Request.blame(self, before: Rig, rig: Rig, source: Source, listener: Listener) -> Blame {
+  claim not is_beyond_blame(result.stage, self, rig, Part { source, listener })
+
+  good_input = Goal.good_input(source)
+  match change_stage(before, rig, source, listener) {
+    :gain if @goals.has(good_input) and good_input.is_reached(rig) => Blame {
+      stage: if skips_faders(rig, listener) { :send } else { :fader },
+    }
+    :fader if skips_faders(rig, listener) => Blame { stage: :send, is_for_post: true }
+    stage => Blame { stage }
+  }
+}
+
+// The stage at which a part's level has changed since `before`.
+fn change_stage(before: Rig, rig: Rig, source: Source, listener: Listener) -> Stage {
   stage = if first_gap(rig, source, listener) is some(gap) {
     gap.stage
   } else if first_gap(before, source, listener) is some(old_gap) {

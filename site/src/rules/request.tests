@@ -1,4 +1,4 @@
-import ./desk { aux_of, off }
+import ./desk { Aux, aux_of, off }
 import ./path { mix_load }
 import ./rig { Change }
 import ./setups { working_rig }
@@ -18,7 +18,8 @@ fn is_met_by(changes: [Change]) -> Bool {
 
 fn origins(changes: [Change]) -> List<(Fault, Source, Listener, Stage?)> {
   (request, rig) = (more_voice_for_dev(), working_rig().after(changes))
-  request.troubles(rig).map(it => (it.fault, it.source, it.listener, request.origin(rig, it)))
+  request.troubles(rig)
+    .map(it => (it.fault, it.source, it.listener, request.origin(rig, it)?.stage))
 }
 
 test "Dev's send meets his request, within the range that he asked for" {
@@ -70,7 +71,7 @@ test "a sound that strays into a mix is blamed on its send, and not on a cable t
   loose: List<Change> = [:plug_source(:guitar, none), :plug_speaker(:drummer, none)]
   request = first_request(working_rig().changed(each(loose)), [])
   stray = Trouble { fault: :change, source: :guitar, listener: :drummer }
-  expect request.origin(working_rig().changed(:send(1, :aux3, -10)), stray) == :send
+  expect request.origin(working_rig().changed(:send(1, :aux3, -10)), stray)?.stage == :send
 }
 
 test "a speaker that's moved isn't blamed for what its channel does" {
@@ -80,6 +81,21 @@ test "a speaker that's moved isn't blamed for what its channel does" {
 
 test "a speaker that's moved to another output is blamed for what changes" {
   expect origins([:plug_speaker(:audience, :aux3)]).has((:change, :voice, :audience, :speaker))
+}
+
+test "a gain that's right passes its blame to the fader of a mix that's on Post, and no other's does" {
+  before = working_rig().changed(:post_fader(:aux3, true))
+  request = first_request(before, [:good_input(:keys)])
+  rig = before.after([:gain(2, 21), :gain(3, 31)])
+  expect request.blame(before, rig, :keys, :drummer) == Blame { stage: :fader }
+  expect request.blame(before, rig, :drums, :drummer) == Blame { stage: :gain }
+}
+
+test "a sound that gets past a closed fader when Post goes off is blamed on its send" {
+  before = working_rig().after([:post_fader(:aux3, true), :fader(2, off)])
+  rig = before.changed(:post_fader(:aux3, false))
+  expect first_request(before, []).blame(before, rig, :keys, :drummer)
+    == Blame { stage: :send, is_for_post: true }
 }
 
 test "a voice is on top only while what's under it can still be heard" {
@@ -153,12 +169,21 @@ test "the stage that's blamed for a change has itself moved the sound that way" 
   // Starting from the working rig mends what the earlier changes broke.
   now = each(before, working_rig()).after(moves)
   for trouble in request.troubles(now).filter(it => it.fault == :change) {
-    blamed = request.origin(now, trouble) else panic("no stage was blamed")
+    blame = request.origin(now, trouble) else panic("no stage was blamed")
+    blamed = blame.stage
 
     // A speaker on another output answers for all that comes after the channel's mute.
     is_moved =
       blamed == :speaker and now.bus_of(trouble.listener) != before.bus_of(trouble.listener)
-    stages = Stage.all.filter(it => it == blamed or (is_moved and Int(it) > Int(Stage.mute)))
+    stages = if blame.is_for_post {
+      // The send is named in place of the fader that Post took away.
+      aux = Aux.all.first_where(it => it.bus == now.bus_of(trouble.listener)) else panic("no Aux")
+      expect blamed == :send and before.is_post_fader(aux) and not now.is_post_fader(aux)
+      List.filled(1, Stage.fader)
+    } else {
+      Stage.all.filter(it => it == blamed or (is_moved and Int(it) > Int(Stage.mute)))
+    }
+
     lift_now = stages.sum(stage => lift(now, [now, before], trouble, stage))
     on_old_route = stages.sum(stage => lift(before, [before, now], trouble, stage))
     on_new_route = stages.sum(stage => lift(before, [now, before], trouble, stage))

@@ -1,7 +1,8 @@
-// The harm that a met request never does, whatever it asked for.
-import ./band { Listener, Source }
+// The harm that a met request never does, whatever it asked for, and what's never blamed.
+import ./band { Listener, Part, Source }
+import ./desk { Aux }
 import ./faults { distorts, feeds_back, gain_before_feedback, hisses }
-import ./path { arrival, input_meter, loudness }
+import ./path { Stage, arrival, input_meter, loudness }
 import ./request { Request, Trouble }
 import ./rig { Rig }
 
@@ -73,4 +74,16 @@ pub proof fn a_met_request_is_within_every_wanted_range(
   }
 
   prove not request.has_trouble(rig, Trouble { fault: :change, source, listener })
+}
+
+// A gain that's where the request wants it, or a fader that isn't in this part's path.
+pub spec fn is_beyond_blame(stage: Stage, request: Request, rig: Rig, part: Part) -> Bool {
+  bus = rig.bus_of(part.listener)
+  match stage {
+    :gain => request.goals.has(:good_input(part.source))
+      and input_meter(rig, part.source) is some(meter)
+      and -6 <= meter.level <= 6
+    :fader => bus != :main and not any aux: Aux { bus == aux.bus and rig.is_post_fader(aux) }
+    else => false
+  }
 }
