@@ -1,4 +1,5 @@
 // Several fingers on the stage at once.
+import random
 import test_tabs { BrowserTab, css, open_blank_tab }
 
 with test_tabs
@@ -36,6 +37,48 @@ test "a finger drags its own plug, though a second comes to rest on another" {
   tab.finger_move("Socket 5: empty", 20, 20, finger: 1)
   for finger in each([1, 2], [2, 1]) { tab.finger_up(finger: finger) }
   expect inputs(tab) == "Voice Guitar Keys empty Drums" and not has_banged(tab)
+}
+
+test "a finger that's left on a plug keeps others off until it lifts, or the touch is canceled" {
+  set_time_limit(2m)
+  tab = open_on_a_tablet()
+  tab.finger_down("Socket 1: Voice", 20, 20, finger: 1)
+  tab.finger_down("Socket 2: Guitar", 20, 20, finger: 2)
+  tab.finger_up(finger: 1)
+  drag_drums_to_spare(tab)
+  expect inputs(tab) == "Voice Guitar Keys Drums empty"
+  if each(true, false) { tab.finger_up(finger: 2) } else { tab.cancel_touch() }
+  drag_drums_to_spare(tab)
+  expect inputs(tab) == "Voice Guitar Keys empty Drums"
+}
+
+test "a finger that was on the scenery first doesn't drop the cable that another is dragging" {
+  set_time_limit(2m)
+  tab = open_on_a_tablet()
+  tab.finger_down(css(".stage"), 20, 20, finger: 1)
+  tab.finger_down("Socket 4: Drums", 20, 20, finger: 2)
+  tab.finger_move("Socket 5: empty", 20, 20, finger: 2)
+  tab.finger_move(css(".stage"), 20, 120, finger: 1)
+  for finger in [1, 2] { tab.finger_up(finger: finger) }
+  expect inputs(tab) == "Voice Guitar Keys empty Drums"
+}
+
+test "a finger that's on a plug when the lesson changes doesn't lock the stage" {
+  set_time_limit(2m)
+  tab = open_on_a_tablet()
+  tab.finger_down("Socket 1: Voice", 20, 20, finger: 1)
+  tab.press_in("Debrief", "enter")
+  tab.finger_up(finger: 1)
+  tab.click("Free play")
+  drag_drums_to_spare(tab)
+  expect inputs(tab) == "Voice Guitar Keys empty Drums"
+}
+
+fn drag_drums_to_spare(tab: BrowserTab) {
+  tab.focus("Socket 4: Drums")
+  tab.finger_down("Socket 4: Drums", 20, 20, finger: 3)
+  tab.finger_move("Socket 5: empty", 20, 20, finger: 3)
+  tab.finger_up(finger: 3)
 }
 
 // These targets don't change their names as the cables move.
@@ -96,20 +139,36 @@ table outcome(drag: Drag) -> (Spot, Spot, Str) {
   :tag_to_nowhere  => (:drums_tag, :scenery, "Voice Guitar Keys Drums empty")
 }
 
-test "whatever other fingers do meanwhile, a drag does just what it would have done alone" (
-  drag: Drag,
-  before_it_moves: [Meddling; 3],
-  before_it_lifts: [Meddling; 3],
-) {
+fn every_meddling(seed: Int) -> List<Meddling> {
+  var steps: List<Meddling> = [:click_prompt(true), :click_prompt(false)]
+  for spot in Spot.all { steps.push(:click(spot)) }
+  for finger in 2..=3 {
+    for spot in Spot.all { steps.push(:touch(finger, spot)) }
+    for _ in 0..3 { steps.push(:lift(finger)) }
+  }
+
+  var generator = random.new(u32(seed))
+  generator.shuffle(edit steps)
+  steps
+}
+
+// Opening a page takes far longer than a step, so there are a few long runs and not many short
+// ones.
+test "whatever other fingers do meanwhile, a drag does just what it would have done alone" {
   set_time_limit(3m)
+  (drag, shuffle) = (each(Drag.all), each(0..2))
+  seed = Int(drag) * 4 + shuffle * 2
   (from, to, patched) = outcome(drag)
   tab = open_on_a_tablet()
+
+  // With the whole stage in view, no step scrolls it under the first finger.
+  tab.resize(1024, 1100)
   var down = Set<OtherFinger>()
   tab.finger_down(css(from.target), 12, 12)
-  meddle(tab, before_it_moves, edit down)
+  meddle(tab, every_meddling(seed), edit down)
   tab.finger_move(css(to.target), 12, 12)
   expect tab.count(css(".prompt")) == 1
-  meddle(tab, before_it_lifts, edit down)
+  meddle(tab, every_meddling(seed + 1), edit down)
   tab.finger_up()
   expect inputs(tab) == patched
 

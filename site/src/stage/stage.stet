@@ -11,22 +11,22 @@ import ./scenery { Scenery }
 import ./speakers { Speaker }
 
 pub view BandStage(rig: Rig, banged: [Listener]) {
-  task start_empty_handed { hand.put_down() }
+  task start_empty_handed { hand.start_afresh() }
 
   <section
     class="stage"
     aria-label="Stage"
     on.pointermove={hand.move(event)}
-    on.pointerup={hand.release()}
-    on.pointerleave={hand.leave()}
-    on.pointercancel={hand.put_down()}
+    on.pointerup={hand.release(event)}
+    on.pointerleave={hand.leave(event)}
+    on.pointercancel={hand.cancel(event)}
     on.keydown.escape={hand.put_down()}
   >
     <svg
       viewBox="0 0 {width} {height}"
       role="img"
       aria-label="Theo, Mara and Dev, each with a wedge"
-      on.pointerdown={hand.put_down()}
+      on.pointerdown={hand.press_on_scenery(event)}
     >
       <Scenery rig={rig}/>
       <StageBox/>
@@ -106,8 +106,8 @@ view Prompt(lead: Lead, is_plugged: Bool) {
       :speaker(listener) => <span>"Choose an output for {listener.speaker}."</span>
     }
     if is_plugged {
-      <button type="button" class="small" on.click={hand.unplug()}>"Unplug"</button>
+      <button type="button" class="small" on.click={hand.click_unplug(event)}>"Unplug"</button>
     }
-    <button type="button" class="small ghost" on.click={hand.put_down()}>"Cancel"</button>
+    <button type="button" class="small ghost" on.click={hand.click_cancel(event)}>"Cancel"</button>
   </div>
 }
