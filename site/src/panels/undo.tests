@@ -65,6 +65,32 @@ test "Undo takes away the musician's thanks, or their complaint" {
   expect tab.texts(css(".answer p")) == ["Dev: “I need more voice than that.”"]
 }
 
+test "Undo goes back to a level that was accepted, even from where its sweep began" {
+  tab = open_lesson("More me")
+  tab.type(voice_send, "-6")
+  tab.click("How’s that?")
+  expect tab.has_text(css(".answer"), "That’s it, thank you!")
+  for slip in ["-20", "-12"] {
+    tab.type(voice_send, slip)
+    tab.click("Undo")
+    expect tab.value(voice_send) == "-6"
+  }
+
+  tab.click("Undo")
+  expect tab.value(voice_send) == "-12" and tab.is_disabled("Undo")
+}
+
+test "a refusal ends a sweep too, and the turns after it join up as usual" {
+  tab = open_lesson("More me")
+  tab.type(voice_send, "-10")
+  tab.click("How’s that?")
+  expect tab.has_text(css(".answer"), "I need more voice than that.")
+  for volume in ["-8", "-6"] { tab.type(voice_send, volume) }
+  tab.click("How’s that?")
+  expect tab.has_text(css(".answer"), "That’s it, thank you!")
+  expect listed_moves(tab) == ["Voice Aux 3 send −12 → −10", "Voice Aux 3 send −10 → −6"]
+}
+
 test "Undo puts back a plug that was pushed out" {
   tab = open_lesson("Free play")
   press_all(tab, ["Channel 2 mute", "Channel 4 mute", "Drums cable", "Socket 2: Guitar"])

@@ -240,6 +240,15 @@ test "a sweep carries on once the slip that broke it is taken back" {
   expect round.moves.map(move => move.act) == [:change(:send(0, :aux3, -5))]
 }
 
+test "an asking ends a sweep, even one that only becomes the last move with an Undo" {
+  var round = played([:send(0, :aux3, -6), :mute(2, true)])
+  round.ask()
+  round.undo()
+  round.act(:change(:send(0, :aux3, -5)))
+  expect round.moves.map(move => move.act)
+    == [:change(:send(0, :aux3, -6)), :change(:send(0, :aux3, -5))]
+}
+
 test "a mishap's fault is still the mishap's when its cure is taken back" {
   var howl = round_for(:as_it_was, mishaps: [:master_moved(:singer, 10)])
   howl.act(:change(:mute(3, true)))
