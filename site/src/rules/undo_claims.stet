@@ -40,3 +40,41 @@ pub proof fn undo_never_goes_back_past_the_request(round: Round) {
   claim undone.rig == as_asked or any move in round.moves { undone.rig == move.after }
   claim undone.rig.broken_line == as_asked.broken_line
 }
+
+// Anything that the volunteer can do during a request.
+pub type Step = act(Act) | undo | ask
+
+fn after_step(round: Round, step: Step) -> Round {
+  var next = round
+  match step {
+    :act(act) => next.act(act)
+    :undo => next.undo()
+    :ask => next.ask()
+  }
+
+  next
+}
+
+// Whatever follows an asking, each move from before it stays just as it was until it's taken back.
+// `rounds[count]` is the round after that many of the steps, and `index` is the move's place.
+pub proof fn no_move_runs_across_an_asking(
+  rounds: [Round],
+  steps: [Step],
+  count: Size,
+  index: Size,
+) {
+  require 0 < count <= steps.size < rounds.size
+  require every at, step in steps {
+    after_step(rounds[at], step) returns _
+      and identical(rounds[at + 1], after_step(rounds[at], step))
+  }
+
+  require steps[0] == :ask and index < rounds[0].moves.size
+  require every at in 0..count { steps[at] != :undo or index < rounds[at + 1].moves.size }
+
+  claim identical(rounds[count].moves.get(index), some(rounds[0].moves[index]))
+
+  if count > 1 {
+    no_move_runs_across_an_asking(rounds, steps, count - 1, index)
+  }
+}
