@@ -26,9 +26,9 @@ pub view HelpButton() {
       <p>
         "Knocked the wrong knob? " <strong>"Undo"</strong>
         " takes back your latest move, and then the one before, as far as the start of the request. "
-        "One sweep of a knob or a fader is one move, and so is Reset. The move comes off the "
-        "debrief’s list, and there’s no redo. But a bang, feedback or distortion of your making has "
-        "been heard, and still costs the third star."
+        "One sweep of a knob or a fader is one move, and so is Reset. Asking “How’s that?” ends a "
+        "sweep. The move comes off the debrief’s list, and there’s no redo. But a bang, feedback or "
+        "distortion of your making has been heard, and still costs the third star."
       </p>
       <p class="muted">
         "Drag a knob or a fader up and down, or click it and use the arrow keys. Click a cable’s "

@@ -33,6 +33,8 @@ pub type Round {
   pub readonly request: Request,
   pub readonly rig: Rig,
   pub readonly moves: List<Move> = [],
+  // How many of those were made before the latest asking, which ended their sweeps for good.
+  pub readonly ended_count: Size = 0,
   pub readonly costly_slips: List<Slip> = [],
   // Everyone whose speaker the latest act banged in.
   pub readonly just_banged: List<Listener> = [],
@@ -47,6 +49,7 @@ pub type Round {
   claim identical(@request, @cue.request(@unharmed, @request.agreed))
   claim if @verdict == :accepted { @request.is_met(@rig) }
   claim if @verdict == :refused { not @request.is_met(@rig) }
+  claim @ended_count <= @moves.size
   // No sweep bangs, so joining one up never loses a bang.
   claim every move in @moves {
     move.banged.is_empty() or not is_same_control(move.act, move.act)
@@ -115,6 +118,9 @@ pub fn Round.act(edit self, act: Act) {
 
   claim if @rig == old @rig { identical(self, old self) } else { is_noted(old @moves, @moves, act) }
 
+  claim @ended_count == old @ended_count
+  claim every index in 0..@ended_count { identical(@moves[index], (old @moves)[index]) }
+
   // A bang goes on the record with its speakers, and stays in its place there.
   claim @has_banged() == (old @has_banged() or is_a_bang(old @rig, act))
   claim if act is :change(change) and is_a_bang(old @rig, act) {
@@ -152,6 +158,8 @@ pub fn Round.undo(edit self) {
       and @just_banged.is_empty()
   }
 
+  claim @ended_count == min(old @ended_count, @moves.size)
+
   // Nothing that a star depends on is won back or lost.
   claim @first_verdict == old @first_verdict and @has_banged() == old @has_banged()
   claim every fault: Fault { @has_caused(fault) == old @has_caused(fault) }
@@ -167,6 +175,7 @@ pub fn Round.undo(edit self) {
   @verdict = :not_asked
   @rig = @rig_after(@moves.size - 1)
   @moves.pop()
+  @ended_count = min(@ended_count, @moves.size)
   @just_banged = []
   @inherited = move.inherited
   heard =
@@ -190,13 +199,14 @@ fn Round.lay_blame(edit self, troubles: [Trouble]) {
   }
 }
 
-// One sweep of a control is one move. But a sweep into trouble and out again is two, as is one out
-// of trouble and in again, so that the debrief still shows the trouble.
+// One sweep of a control is one move, and an asking ends it. A sweep into trouble and out again is
+// two, as is one out of trouble and in again, so that the debrief still shows the trouble.
 fn Round.record(edit self, act: Act, after: Rig, troubles: [Trouble], banged: [Listener]) {
   proved require @verdict == :not_asked and after == outcome(act, @rig, @request.before)
   proved require banged.is_empty() or not is_same_control(act, act)
   claim identical(self, Round { ..old self, rig: after, moves: @moves })
   claim is_noted(old @moves, @moves, act)
+  claim every index in 0..@ended_count { identical(@moves[index], (old @moves)[index]) }
   claim @has_banged() == (old @has_banged() or not banged.is_empty())
   claim banged.is_empty()
     or (@moves.last() is some(last) and last.act == act and last.banged == banged)
@@ -204,7 +214,8 @@ fn Round.record(edit self, act: Act, after: Rig, troubles: [Trouble], banged: [L
     move.banged.is_empty() or (index < @moves.size and identical(@moves[index], move))
   }
 
-  continues_sweep = @moves.last() is some(last)
+  continues_sweep = @moves.size > @ended_count
+    and @moves.last() is some(last)
     and is_same_control(last.act, act)
     and last.brought_in.all(trouble => @suffers(after, trouble))
     and not possible_troubles().any(trouble => {
@@ -261,7 +272,9 @@ pub fn Round.ask(edit self) {
   claim identical(@cue, old @cue) and identical(@unharmed, old @unharmed)
   claim @first_verdict
     == if old @first_verdict == :not_asked { @verdict } else { old @first_verdict }
+  claim identical(@moves, old @moves) and @ended_count == @moves.size
 
+  @ended_count = @moves.size
   @verdict = if @request.is_met(@rig) { :accepted } else { :refused }
   if @first_verdict == :not_asked { @first_verdict = @verdict }
 }

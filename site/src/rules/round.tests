@@ -277,7 +277,7 @@ test "a howl that's taken back is owned up to, even if its sweep ended where the
 }
 
 // The turns often join up into sweeps, and the runs of Undo often reach the start.
-type Press = act(Act) | turn(Turn) | undo | undo_twice
+type Press = act(Act) | turn(Turn) | undo | undo_twice | ask
 
 test "Undo matches a model that forgets the rigs since the move began, but not their harm" (
   presses: List<Press>,
@@ -290,6 +290,10 @@ test "Undo matches a model that forgets the rigs since the move began, but not t
       :act(it) => it
       :turn(turn) => Act.change(change_for(turn))
       :undo | :undo_twice => none
+      :ask => {
+        round.ask()
+        continue
+      }
     }
 
     if act is some(made) {

@@ -18,7 +18,9 @@ pub proof fn undo_puts_everything_back(round: Round, act: Act) {
   spec moved = after_act(round, act)
   spec undone = after_undo(moved)
   spec is_a_new_move = moved.moves.size > round.moves.size
-  spec could_join = round.moves.last() is some(last) and is_same_control(last.act, act)
+  spec could_join = round.moves.size > round.ended_count
+    and round.moves.last() is some(last)
+    and is_same_control(last.act, act)
 
   claim if moved.rig != round.rig and not could_join { is_a_new_move }
   claim if is_a_new_move {
@@ -73,6 +75,7 @@ pub proof fn no_move_runs_across_an_asking(
   require every at in 0..count { steps[at] != :undo or index < rounds[at + 1].moves.size }
 
   claim identical(rounds[count].moves.get(index), some(rounds[0].moves[index]))
+  claim index < rounds[count].ended_count  // This carries the proof from one step to the next.
 
   if count > 1 {
     no_move_runs_across_an_asking(rounds, steps, count - 1, index)
