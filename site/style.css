@@ -64,3 +64,13 @@ h2 { font-family: var(--font-heading) }
 @media (prefers-reduced-motion: reduce) {
   *, ::before, ::after { animation: none !important }
 }
+
+/* Forced colors drop every fill that isn't a system color, so each view's sheet draws its own again.
+   The look stops forcing colors on whatever is pressed or selected, and Chromium can leave what's
+   inside it stale when that changes. So each control here is forced in every state, or in none. */
+@media (forced-colors: active) {
+  .app * { transition: none }
+  .app [role="tab"] { forced-color-adjust: none; padding-inline: 6px; background: Canvas; box-shadow: none; color: CanvasText; outline-color: currentColor; outline-offset: -4px }
+  .app [role="tab"][aria-selected="true"] { background: Highlight; color: HighlightText }
+  .app [role="tab"] * { border-color: currentColor; background: none; color: inherit }
+}

@@ -26,3 +26,8 @@ text { fill: #b3a9a4; font-size: 11px; text-anchor: middle }
 @media (width < 560px) {
   text { font-size: 13px }
 }
+
+/* A drawing keeps its own colors, so it has to keep the background that they were chosen for. */
+@media (forced-colors: active) {
+  svg { forced-color-adjust: none; background: var(--panel) }
+}

@@ -11,3 +11,7 @@ h2 small { display: block; color: var(--primary); font: 700 12px var(--font-sans
 .is-earned :global(svg) { color: var(--primary); fill: currentColor; animation: appear 0.5s ease-out }
 
 @keyframes appear { from { scale: 0; rotate: -120deg } }
+
+@media (forced-colors: active) {
+  .is-earned :global(svg) { color: inherit }
+}

@@ -23,3 +23,8 @@ li { margin: 0 }
 @media (width < 760px) {
   .charts { grid-template-columns: 1fr }
 }
+
+@media (forced-colors: active) {
+  .lamp { border: 4px solid }
+  .move[aria-pressed="true"] { forced-color-adjust: auto; padding: 4px 8px 4px 10px; border: 3px solid Highlight; color: ButtonText }
+}

@@ -51,3 +51,13 @@
 
 .switch:hover { filter: brightness(1.15) }
 .switch[aria-pressed="true"] { background: var(--lit); box-shadow: 0 0 10px -1px var(--lit); color: #12161b }
+
+@media (forced-colors: active) {
+  .track { stroke: CanvasText; stroke-width: 0.5 }
+  .arc { stroke: CanvasText }
+  .fader::before, .mark, .mark.unity { background: CanvasText }
+  .fader-cap { border: 2px solid ButtonText; background: ButtonFace; color: ButtonText; line-height: 22px }
+  .switch { forced-color-adjust: none; border-color: ButtonText; background: ButtonFace; box-shadow: none; color: ButtonText; outline-color: CanvasText }
+  .switch:hover { filter: none }
+  .switch[aria-pressed="true"] { background: Highlight; box-shadow: none; color: HighlightText }
+}

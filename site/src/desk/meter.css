@@ -23,3 +23,11 @@
 }
 
 @keyframes fall { 85% { scale: 1 1 } }
+
+@media (forced-colors: active) {
+  .clip-lamp { border: 1px solid CanvasText }
+  .clip-lamp.is-lit { outline: 2px solid Highlight; outline-offset: 1px; background: Highlight }
+  .ladder { outline: 1px solid CanvasText }
+  .ladder::before { background: CanvasText }
+  .lights { background: Highlight }
+}

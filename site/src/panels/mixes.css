@@ -24,3 +24,11 @@ h2 small { color: var(--color); font-size: 11px }
 @media (width < 620px) {
   .mixes { grid-template-columns: 1fr 1fr }
 }
+
+@media (forced-colors: active) {
+  .part[aria-pressed="true"] { forced-color-adjust: auto; padding-inline: 2px; border: 3px solid Highlight; color: ButtonText }
+  .scale { border-bottom: 1px solid CanvasText }
+  .bar { background: CanvasText }
+  .range { border: 1px solid CanvasText }
+  .range.is-asked-for { border-color: Highlight; background: Highlight }
+}

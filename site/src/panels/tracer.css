@@ -35,3 +35,7 @@ h2 small { display: block; font: 700 12px var(--font-sans); letter-spacing: 0.04
   .path li { font-size: 10px }
   .tracer .remarks { min-height: 4lh }
 }
+
+@media (forced-colors: active) {
+  .path li:not(.mark-none) b { outline: 3px solid Highlight }
+}

@@ -36,3 +36,8 @@
 }
 
 @keyframes beckon { to { opacity: 0.45 } }
+
+/* These are seen against the picture, which keeps its own colors. */
+@media (forced-colors: active) {
+  .placed button { forced-color-adjust: none }
+}
