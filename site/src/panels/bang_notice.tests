@@ -1,3 +1,4 @@
+import random
 import test_tabs { BrowserTab, css, open_tab, role, wait }
 import ../rules/band { Listener }
 
@@ -52,11 +53,45 @@ test "a bang isn't announced again on coming back to the desk, but the next one 
   expect tab.has_text(css(".toast"), "You switched 48V on")
 }
 
+type Doing = bang | quiet_move | undo | dismiss | linger | ask | look_at_debrief | change_lesson
+
+// Each run is long, since opening a page takes far longer than a step.
+test "whatever is done, a notice shows only from its bang until it's dismissed, old or left" {
+  set_time_limit(3m)
+  tab = open_free_play()
+  var generator = random.new(u32(each(0..4))), has_notice = false
+
+  // Whether the latest act banged, here and in the other lesson.
+  var is_written = false, is_written_elsewhere = false, lessons = ("Free play", "More me")
+  for _ in 0..40 {
+    doing = if generator.below(4) == 0 { Doing.bang } else { Doing.all[generator.below(8)] }
+    match doing {
+      :bang => tab.click("Channel 2 48V")
+      :quiet_move => tab.click("Channel 5 mute")
+      :undo => if tab.is_enabled("Undo") { tab.click("Undo") }
+      :dismiss => if has_notice { tab.press_in("OK", "enter") }
+      :linger => wait(11s)
+      :ask => if tab.is_visible("How’s that?") { tab.click("How’s that?") }
+      :look_at_debrief => for button in ["Debrief", "Back to the desk"] { tab.click(button) }
+      :change_lesson => {
+        tab.click(lessons.1)
+        lessons = (lessons.1, lessons.0)
+        (is_written, is_written_elsewhere) = (is_written_elsewhere, is_written)
+      }
+    }
+
+    if doing != :ask { has_notice = doing == :bang }
+    if doing is :bang | :quiet_move | :undo { is_written = doing == :bang }
+    expect tab.count(css(".toast")) == if has_notice { 1 } else { 0 }
+    expect marked(tab).is_empty() != is_written
+  }
+}
+
 // Scrolls the page until there's this much room under a control.
 fn scroll_near_foot(tab: BrowserTab, control: Str, height: Int, room: Int) {
   tab.focus(control)
   box = tab.bounding_box(control)
-  tab.scroll_by(control, 0.0, box.y + box.height + F64(room - height))
+  tab.scroll_by(css("html"), 0.0, box.y + box.height + F64(room - height))
 }
 
 fn is_notice_covered(tab: BrowserTab) -> Bool {
@@ -86,4 +121,39 @@ test "on a phone, the tip of a button at the foot of the screen leaves its notic
   tab.point_at("Channel 1 48V", 24, 16)
   wait(1s)
   expect tab.texts(role(:tooltip)) == ["Powers a condenser microphone"]
+}
+
+test "wherever a tip is, it shows just when it's clear of the notice" {
+  set_time_limit(3m)
+  (width, height, control) = each(
+    (390, 800, "Channel 3 mute"),
+    (390, 800, "Channel 5 gain"),
+    (844, 300, "Undo"),
+    (1024, 768, "Aux 3 post-fader"),
+    (1024, 768, "Channel 1 48V"),
+  )
+
+  tab = open_free_play()
+  tab.resize(width, height)
+  tab.press_in("Channel 2 48V", "enter")
+  notice = tab.bounding_box(css(".toast"))
+  for room in 0..=150 by 30 {
+    // Each bang has ten seconds of its own.
+    tab.press_in("Channel 2 48V", "enter")
+    rest_on(tab, control, height, room)
+    is_shown = tab.is_visible(role(:tooltip))
+    expect not is_notice_covered(tab)
+
+    wait(11s)
+    rest_on(tab, control, height, room)
+    expect is_shown != tab.bounding_box(css(".floating-panel")).overlaps(notice)
+  }
+}
+
+// Gives a control the keyboard's focus for long enough to bring up its tip.
+fn rest_on(tab: BrowserTab, control: Str, height: Int, room: Int) {
+  scroll_near_foot(tab, control, height, room)
+  tab.press("tab")
+  tab.press("shift+tab")
+  wait(1s)
 }
