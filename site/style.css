@@ -45,6 +45,9 @@ h2 { font-family: var(--font-heading) }
 [role="tablist"] { flex-wrap: wrap; row-gap: 0 }
 [role="tabpanel"] { padding: 0 }
 
+/* It keeps its box, so that it can be seen to move clear. */
+.app:has(.notice-under-tip) .tip { visibility: hidden }
+
 .hall {
   display: grid;
   grid-template: "request request" "stage desk" "mixes desk" 1fr "trace trace" / minmax(0, 1fr) auto;

@@ -30,7 +30,7 @@ view Page() {
     </main>
     <dialog.ConfirmDialog/>
     <toasts.ToastList/>
-    <tooltips.Tooltips delay={700ms}/>
+    <tooltips.Tooltips popup_class="tip" delay={700ms}/>
   </div>
 }
 

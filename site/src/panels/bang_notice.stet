@@ -1,17 +1,36 @@
 // Tells of a bang in a toast, which is in view wherever the page has been scrolled to.
+import page
 import widgets/toasts
 import ../rules/round { Round }
 import ./bang_words { describe_bang }
 
 // The toast goes when its task is stopped, so it never outlasts its move, and two never pile up.
 pub view BangNotice(round: Round) {
+  // A bang that's there when the desk comes back into view has been announced already.
+  var has_just_appeared = true
+  var is_under_tip = false
+
   task announce {
-    run while not round.just_banged.is_empty()
     restart on round.moves.size
 
+    if replace(edit @has_just_appeared, false) or round.just_banged.is_empty() { return }
     earlier = round.moves.size - 1
     :change(change) = round.moves[earlier].act else panic("Reset never bangs")
     words = describe_bang(round.rig_after(earlier), change)
     _ = await toasts.show_with_button(words, "OK", kind: :error)
   }
+
+  // The browser draws the later of two popovers on top, so a tip that would cover this is hidden.
+  task watch_for_tips {
+    run while announce.running
+
+    loop {
+      _ = await Window.next_frame()
+      @is_under_tip = page.rect(".tip") is some(tip)
+        and page.rect(".toast") is some(toast)
+        and tip.overlaps(toast)
+    }
+  }
+
+  if announce.running and @is_under_tip { <i class="notice-under-tip" hidden></i> }
 }
