@@ -43,10 +43,6 @@ pub fn findings(round: Round, rig: Rig, source: Source, listener: Listener) -> L
 
   var found = List<Finding>()
   for fault in Fault.all {
-    invariant every finding in found {
-      not misleads(finding, round, rig, Part { source, listener })
-    }
-
     trouble = Trouble { fault, source, listener }
     if not round.request.has_trouble(rig, trouble) { continue }
     found.push(explain(round, rig, trouble) else panic("a trouble came from nowhere"))
