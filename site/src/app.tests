@@ -1,12 +1,8 @@
 import test_tabs { BrowserTab, css, open_tab }
 import ./lessons/lesson { Lesson }
+import ./testing/page_steps { accept_and_go_on, open_lesson, plug }
 
 with test_tabs
-
-fn plug(tab: BrowserTab, cable: Str, socket: Str) {
-  tab.press_in("{cable} cable", "enter")
-  tab.press_in("Socket {socket}: empty", "enter")
-}
 
 fn send_to_hall(tab: BrowserTab, cable: Str, channel: Str, gain: Str) {
   plug(tab, cable, channel)
@@ -15,31 +11,26 @@ fn send_to_hall(tab: BrowserTab, cable: Str, channel: Str, gain: Str) {
   tab.type("Channel {channel} fader", "-10")
 }
 
-fn ask_and_go_on(tab: BrowserTab) {
-  tab.click("How’s that?")
-  tab.click("Next request")
-}
-
 // This uses other sockets than the hints suggest, since any will do.
 fn meet_first_sounds_requests(tab: BrowserTab) {
   plug(tab, "Voice", "5")
   tab.type("Channel 5 gain", "40")
-  ask_and_go_on(tab)
+  accept_and_go_on(tab)
 
   plug(tab, "Hall", "Main")
   tab.press_in("Power to the hall speakers", "enter")
   tab.click("Channel 5 to Main")
   tab.type("Channel 5 fader", "-4")
-  ask_and_go_on(tab)
+  accept_and_go_on(tab)
 
   plug(tab, "Mara", "Aux 2")
   tab.press_in("Power to Mara’s wedge", "enter")
   tab.type("Channel 5 send to Aux 2", "-6")
-  ask_and_go_on(tab)
+  accept_and_go_on(tab)
 
   tab.click("Channel 1 48V")
   send_to_hall(tab, "Guitar", "1", "34")
-  ask_and_go_on(tab)
+  accept_and_go_on(tab)
 
   send_to_hall(tab, "Keys", "2", "16")
   send_to_hall(tab, "Drums", "3", "26")
@@ -128,8 +119,7 @@ test "wherever a lesson has got to, it's dropped unasked only if it's untouched 
   ]
 
   (lesson, buttons, is_under_way) = each(cases)
-  tab = open_tab("/")
-  tab.click(lesson)
+  tab = open_lesson(lesson)
   for button in buttons { tab.click(button) }
   leaves_the_page = each(true, false)
   if leaves_the_page {
@@ -144,8 +134,7 @@ test "wherever a lesson has got to, it's dropped unasked only if it's untouched 
 }
 
 test "free play has a debrief, and no stars" {
-  tab = open_tab("/")
-  tab.click("Free play")
+  tab = open_lesson("Free play")
   tab.click("Main mute")
   tab.click("How’s that?")
   tab.click("Finish")
@@ -210,7 +199,6 @@ test "with every star earned, a laptop has the lessons on one row, and the whole
 
 test "random clicks and reloads break nothing" {
   set_time_limit(3m)
-  tab = open_tab("/")
-  tab.click("Gremlins")
+  tab = open_lesson("Gremlins")
   tab.run_random_steps(60)
 }

@@ -1,12 +1,12 @@
-import test_tabs { BrowserTab, css, open_tab, role }
+import test_tabs { BrowserTab, css, role }
 import ../rules/path { Stage }
+import ../testing/page_steps { accept_and_go_on, open_lesson, press_all, skip_requests }
 
 with test_tabs
 
 // Tries the gain for Dev's request, thinks better of it, and uses his send.
 fn debrief_after_a_detour() -> BrowserTab {
-  tab = open_tab("/")
-  tab.click("More me")
+  tab = open_lesson("More me")
   tab.type("Channel 1 gain", "43")
   tab.type("Channel 1 gain", "45")
   tab.click("Reset")
@@ -68,13 +68,8 @@ test "any move and any listener can be looked at, which leaves the desk alone" {
 }
 
 test "a lesson that's skipped through shows where each of its faults came in, and no stars" {
-  tab = open_tab("/")
-  tab.click("Fuzz and hiss")
-  for _ in 0..3 {
-    tab.click("Skip")
-    tab.click("Skip it")
-  }
-
+  tab = open_lesson("Fuzz and hiss")
+  skip_requests(tab, 3)
   expect tab.is_visible("0 of 3 requests met") and tab.count(css(".stars li:not(.is-earned)")) == 3
   expect remarks(tab, "keys").starts_with("Distortion at Gain. That stage is overloaded by 7 dB")
   expect points(tab, "#chart-keys .distorted").starts_with("164,28 216,28 268,68")
@@ -87,8 +82,7 @@ test "a lesson that's skipped through shows where each of its faults came in, an
 }
 
 test "picking a move shows the listener that it troubled" {
-  tab = open_tab("/")
-  tab.click("More me")
+  tab = open_lesson("More me")
   tab.click("Channel 4 to Main")
   tab.type("Channel 3 send to Aux 2", "0")
   tab.click("Debrief")
@@ -97,14 +91,11 @@ test "picking a move shows the listener that it troubled" {
 }
 
 test "requests are marked met, skipped or open, and the open one is shown first" {
-  tab = open_tab("/")
-  tab.click("Lost signals")
-  for button in [
-    "Channel 3 mute", "How’s that?", "Next request", "How’s that?", "Skip", "Skip it",
-  ] {
-    tab.click(button)
-  }
-
+  tab = open_lesson("Lost signals")
+  tab.click("Channel 3 mute")
+  accept_and_go_on(tab)
+  tab.click("How’s that?")
+  skip_requests(tab, 1)
   tab.click("Debrief")
   expect tab.texts(css(".badge")) == ["met", "skipped", "open"]
   expect tab.is_visible("1 of 5 requests met")
@@ -112,8 +103,7 @@ test "requests are marked met, skipped or open, and the open one is shown first"
 }
 
 test "a botched repair is told how far it's out, which way, and from which stage" {
-  tab = open_tab("/")
-  tab.click("Lost signals")
+  tab = open_lesson("Lost signals")
   tab.click("Channel 3 mute")
   tab.type("Channel 3 fader", "4")
   tab.click("How’s that?")
@@ -132,8 +122,7 @@ test "a botched repair is told how far it's out, which way, and from which stage
 }
 
 test "the debrief opens at the listener whose repair was botched, and lights their lamp" {
-  tab = open_tab("/")
-  tab.click("Lost signals")
+  tab = open_lesson("Lost signals")
   tab.click("Channel 3 mute")
   tab.type("Channel 3 send to Aux 3", "-16")
   tab.click("Debrief")
@@ -142,16 +131,11 @@ test "the debrief opens at the listener whose repair was botched, and lights the
     == "Unwanted change at Send. It’s 5 dB quieter than before the mishap, from the Send on."
 }
 
-fn press_all(tab: BrowserTab, buttons: [Str]) {
-  for button in buttons { tab.press_in(button, "enter") }
-}
-
 test "a bang stays in the debrief after Reset, and takes a star from an otherwise perfect run" {
   set_time_limit(2m)
   is_hasty = each(true, false)
   go_on: List<Str> = ["How’s that?", "Next request"]
-  tab = open_tab("/")
-  tab.click("Lost signals")
+  tab = open_lesson("Lost signals")
   for button in ["Channel 3 mute", "Channel 4 to Main"] { press_all(tab, [button] + go_on) }
   if is_hasty {
     press_all(tab, ["Channel 2 48V", "How’s that?"])
@@ -180,8 +164,8 @@ test "a bang stays in the debrief after Reset, and takes a star from an otherwis
 }
 
 test "a bang that's taken back leaves the list, but is still marked, unlike a harmless slip" {
-  tab = open_tab("/")
-  press_all(tab, ["Free play", "Channel 2 48V", "Channel 3 mute", "Undo", "Undo", "Debrief"])
+  tab = open_lesson("Free play")
+  press_all(tab, ["Channel 2 48V", "Channel 3 mute", "Undo", "Undo", "Debrief"])
   expect tab.texts(css(".act")) == ["When it was asked"]
   expect tab.is_visible("You took back every move.")
   expect tab.texts(css(".slip span")) == [
@@ -191,10 +175,12 @@ test "a bang that's taken back leaves the list, but is still marked, unlike a ha
 }
 
 test "the debrief opens at a howl that was taken back, but not at an unwanted change" {
-  tab = open_tab("/")
-  press_all(tab, ["Fuzz and hiss", "Channel 4 mute", "Undo", "Skip", "Skip it"])
+  tab = open_lesson("Fuzz and hiss")
+  press_all(tab, ["Channel 4 mute", "Undo"])
+  skip_requests(tab, 1)
   tab.type("Channel 1 send to Aux 1", "3")
-  press_all(tab, ["Undo", "Skip", "Skip it", "Skip", "Skip it"])
+  tab.click("Undo")
+  skip_requests(tab, 2)
   expect tab.texts(css(".slip span")) == ["Voice Aux 1 send −6 → +3", "Feedback for Mara"]
   tab.click("1. Theo skipped")
   expect tab.count(css(".slips")) == 0
@@ -209,8 +195,7 @@ fn shows_level_at(tab: BrowserTab, stage: Stage) -> Bool {
 
 test "the level that overloads a mix can be read on its diagram" {
   set_time_limit(2m)
-  tab = open_tab("/")
-  tab.click("Free play")
+  tab = open_lesson("Free play")
   tab.type("Channel 3 fader", "10")
   tab.type("Channel 3 gain", "28")
   tab.click("Debrief")
@@ -222,8 +207,7 @@ test "the level that overloads a mix can be read on its diagram" {
 // be.
 test "every figure is inside its diagram, however high or low the level" {
   set_time_limit(3m)
-  tab = open_tab("/")
-  tab.click("Free play")
+  tab = open_lesson("Free play")
   tab.click("Aux 1 post-fader")
   for (gain, volume) in [(0, -39), (28, 2), (28, 3), (28, 5), (28, 10)] {
     tab.type("Channel 3 gain", "{gain}")

@@ -1,4 +1,5 @@
 import test_tabs { css, open_tab, role, wait }
+import ../testing/page_steps { open_lesson }
 
 with test_tabs
 
@@ -13,8 +14,7 @@ test "the desk shows its settings, its meters and what's plugged in" {
 }
 
 test "a clip lamp stays lit until the gain comes down" {
-  tab = open_tab("/")
-  tab.click("Free play")
+  tab = open_lesson("Free play")
   tab.type("Channel 3 gain", "29")
   tab.type("Channel 3 fader", "-30")
   tab.click("Channel 3 mute")
@@ -26,8 +26,7 @@ test "a clip lamp stays lit until the gain comes down" {
 }
 
 test "each control of an output moves that output's meter alone" {
-  tab = open_tab("/")
-  tab.click("Free play")
+  tab = open_lesson("Free play")
   tab.click("Aux 1 mute")
   tab.type("Aux 2 master", "-10")
   tab.click("Aux 3 post-fader")
@@ -45,8 +44,7 @@ test "a lesson keeps its desk while another is open" {
 
 test "a knob turns from where it was, stops at its end, and stays once it's let go" {
   set_time_limit(2m)
-  tab = open_tab("/")
-  tab.click("Free play")
+  tab = open_lesson("Free play")
   knob = css(".source-keys .gain .slider")
   tab.point_at(knob, 20, 30)
   tab.pointer_down()
@@ -62,8 +60,7 @@ test "a knob turns from where it was, stops at its end, and stays once it's let 
 }
 
 test "a knob, a fader and a meter are drawn where their numbers say" {
-  tab = open_tab("/")
-  tab.click("Free play")
+  tab = open_lesson("Free play")
   tab.type("Channel 1 send to Aux 1", "-15")
   tab.type("Channel 1 gain", "22")
   expect tab.attribute(css(".source-voice .bus-aux1 .pointer"), "transform") == "rotate(135)"

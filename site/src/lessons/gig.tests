@@ -1,11 +1,12 @@
 import random
-import test_tabs { BrowserTab, css, open_tab }
+import test_tabs { BrowserTab, css }
 import ../panels/wording { complaint }
 import ../rules/desk { Aux }
 import ../rules/rig { Change }
 import ../rules/round { Round }
 import ../rules/session { Session }
 import ./lesson { Lesson }
+import ../testing/page_steps { open_lesson, plug, press_all }
 
 // The hints' answers. The inputs peak at `peaks`, and `slip` gives how far out each level is.
 fn hinted_answer(round: Round, number: Int, peaks: [Int], slip: fn() -> Int) -> List<Change> {
@@ -150,12 +151,10 @@ test "the guitar's line breaks on a fresh desk if Mara was never given a guitar 
 // Makes a change with the page's own controls. A switch is taken to be the other way at first.
 fn make(tab: BrowserTab, change: Change) {
   match change {
-    :plug_source(source, socket) => plug(tab, source.label, socket.map(it => "{it + 1}"))
-    :plug_speaker(listener, socket) => plug(
-      tab,
-      if listener == :audience { "Hall" } else { listener.label },
-      socket.map(it => "{it.label}"),
-    )
+    :plug_source(source, some(channel)) => plug(tab, source.label, "{channel + 1}")
+    :plug_source(source, none) => press_all(tab, ["{source.label} cable", "Unplug"])
+    :plug_speaker(listener, some(bus)) => plug(tab, cable_of(listener), bus.label)
+    :plug_speaker(listener, none) => press_all(tab, ["{cable_of(listener)} cable", "Unplug"])
     :power(listener, _) => tab.press_in("Power to {listener.speaker}", "enter")
     :phantom(channel, _) => tab.click("Channel {channel + 1} 48V")
     :mute(channel, _) => tab.click("Channel {channel + 1} mute")
@@ -167,9 +166,8 @@ fn make(tab: BrowserTab, change: Change) {
   }
 }
 
-fn plug(tab: BrowserTab, cable: Str, socket: Text?) {
-  tab.press_in("{cable} cable", "enter")
-  tab.press_in(if socket is some(name) { "Socket {name}: empty" } else { "Unplug" }, "enter")
+fn cable_of(listener: Listener) -> Text {
+  if listener == :audience { "Hall" } else { listener.label }
 }
 
 fn answer_to(number: Int) -> List<Change> {
@@ -177,17 +175,16 @@ fn answer_to(number: Int) -> List<Change> {
 }
 
 fn play_until_packing(tab: BrowserTab) {
-  tab.click("Gig night")
   for number in 1..=6 {
     for change in answer_to(number) { make(tab, change) }
-    for button in ["How’s that?", "Next request"] { tab.press_in(button, "enter") }
+    press_all(tab, ["How’s that?", "Next request"])
   }
 }
 
 test "the whole night is played on the page to three stars, beside those that were saved"
     with test_tabs {
   set_time_limit(3m)
-  tab = open_tab("/")
+  tab = open_lesson("Gig night")
   tab.store(:local, "sound-check-progress", `{"stars":{"feedback":1,"gremlins":2}}`)
   play_until_packing(tab)
   expect tab.texts(css(".checklist li")) == [
@@ -211,7 +208,7 @@ test "the whole night is played on the page to three stars, beside those that we
 
 test "a phone shows a bang with no scrolling" with test_tabs {
   set_time_limit(3m)
-  tab = open_tab("/")
+  tab = open_lesson("Gig night")
   tab.resize(390, 800)
   play_until_packing(tab)
   tab.click("Channel 2 48V")
@@ -225,8 +222,7 @@ test "a phone shows a bang with no scrolling" with test_tabs {
 }
 
 test "the line check has one item for silence, and whoever hears something says so" with test_tabs {
-  tab = open_tab("/")
-  tab.click("Gig night")
+  tab = open_lesson("Gig night")
   for change in answer_to(1) { make(tab, change) }
   tab.type("Main master", "-29")
   for button in ["Main mute", "How’s that?"] { tab.click(button) }

@@ -1,6 +1,7 @@
 import random
-import test_tabs { BrowserTab, css, open_tab, role, wait }
+import test_tabs { BrowserTab, css, role, wait }
 import ../rules/band { Listener }
+import ../testing/page_steps { open_lesson, press_all }
 
 with test_tabs
 
@@ -8,14 +9,8 @@ fn marked(tab: BrowserTab) -> List<Listener> {
   Listener.all.filter(listener => tab.texts(css("#speaker-{listener.name} .bang")).has("BANG"))
 }
 
-fn open_free_play() -> BrowserTab {
-  tab = open_tab("/")
-  tab.click("Free play")
-  tab
-}
-
 test "a bang is written on its speakers and told of, until the volunteer does something else" {
-  tab = open_free_play()
+  tab = open_lesson("Free play")
   tab.click("Channel 5 48V")
   expect marked(tab) == [] and tab.count(css(".toast")) == 0
   tab.click("Channel 2 48V")
@@ -26,7 +21,7 @@ test "a bang is written on its speakers and told of, until the volunteer does so
 }
 
 test "a second bang has its own notice, whether or not the first has gone" {
-  tab = open_free_play()
+  tab = open_lesson("Free play")
   tab.click("Channel 2 48V")
   wait(each(1s, 30s))
   tab.click("Channel 2 48V")
@@ -34,15 +29,15 @@ test "a second bang has its own notice, whether or not the first has gone" {
 }
 
 test "an old bang doesn't come back with a knob that's put back, or with a cable that is" {
-  tab = open_free_play()
+  tab = open_lesson("Free play")
   tab.click("Channel 2 48V")
   for gain in ["41", "40"] { tab.type("Channel 1 gain", gain) }
-  for button in ["Voice cable", "Socket 1: Voice"] { tab.press_in(button, "enter") }
+  press_all(tab, ["Voice cable", "Socket 1: Voice"])
   expect marked(tab) == [] and tab.count(css(".toast")) == 0
 }
 
 test "a bang isn't announced again on coming back to the desk, but the next one is" {
-  tab = open_free_play()
+  tab = open_lesson("Free play")
   for button in ["Channel 2 48V", "OK"] { tab.click(button) }
   for detour in [["Debrief", "Back to the desk"], ["More me", "Free play"]] {
     for button in detour { tab.click(button) }
@@ -58,7 +53,7 @@ type Doing = bang | quiet_move | undo | dismiss | linger | ask | look_at_debrief
 // Each run is long, since opening a page takes far longer than a step.
 test "whatever is done, a notice shows only from its bang until it's dismissed, old or left" {
   set_time_limit(3m)
-  tab = open_free_play()
+  tab = open_lesson("Free play")
   var generator = random.new(u32(each(0..4))), has_notice = false
 
   // Whether the latest act banged, here and in the other lesson.
@@ -101,7 +96,7 @@ fn is_notice_covered(tab: BrowserTab) -> Bool {
 
 test "on a phone, the tip of a button at the foot of the screen leaves its notice readable" {
   set_time_limit(2m)
-  tab = open_free_play()
+  tab = open_lesson("Free play")
   tab.resize(390, 800)
   scroll_near_foot(tab, "Channel 2 48V", 800, 0)
   tab.point_at("Channel 2 48V", 24, 16)
@@ -133,7 +128,7 @@ test "wherever a tip is, it shows just when it's clear of the notice" {
     (1024, 768, "Channel 1 48V"),
   )
 
-  tab = open_free_play()
+  tab = open_lesson("Free play")
   tab.resize(width, height)
   tab.press_in("Channel 2 48V", "enter")
   notice = tab.bounding_box(css(".toast"))

@@ -1,13 +1,8 @@
 // Which control a volunteer is sent to for an unwanted change.
-import test_tabs { BrowserTab, css, open_tab, role }
+import test_tabs { BrowserTab, css, role }
+import ../testing/page_steps { open_lesson, skip_requests }
 
 with test_tabs
-
-fn open_lesson(title: Str) -> BrowserTab {
-  tab = open_tab("/")
-  tab.click(title)
-  tab
-}
 
 fn remarks_on_keys(tab: BrowserTab, listener: Str) -> Text {
   tab.click("Follow Keys to {listener}")
@@ -60,10 +55,7 @@ test "a gain is blamed unless the request asks for its meter, and that's from -6
 
 test "switching Post off is blamed on the send, and the remark says what was switched" {
   tab = open_lesson("More me")
-  for _ in 0..4 {
-    for button in ["Skip", "Skip it"] { tab.click(button) }
-  }
-
+  skip_requests(tab, 4)
   tab.click("Aux 3 post-fader")
   expect remarks_on_keys(tab, "Dev") == "{unasked("Send", "8 dB louder")} Post was switched off."
   expect tab.texts(css(".path li:last-child b")) == ["−3"]

@@ -1,4 +1,5 @@
 import test_tabs { BrowserTab, css, open_tab }
+import ../testing/page_steps { open_lesson }
 
 with test_tabs
 
@@ -16,8 +17,7 @@ test "each listener's mix is shown, and a fader moves only the audience's" {
 }
 
 test "a bar is drawn against the range that's asked for, or else against the tolerance" {
-  tab = open_tab("/")
-  tab.click("More me")
+  tab = open_lesson("More me")
 
   // The scale is 52 dB long, and starts at -40.
   expect tab.attribute(css("#mix-drummer .source-voice .bar"), "style") == "width: 53%;"
@@ -37,8 +37,7 @@ test "each kind of fault has a word of its own, and a clean sound has none" {
   ]
 
   (lesson, settings, part, words) = each(cases)
-  tab = open_tab("/")
-  tab.click(lesson)
+  tab = open_lesson(lesson)
   for (control, setting) in settings { tab.type("Channel {control}", setting) }
   expect tab.texts(css("#mix-{part} .fault")) == words
 }

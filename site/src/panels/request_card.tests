@@ -1,26 +1,11 @@
 import test_tabs { BrowserTab, css, open_tab }
+import ../testing/page_steps { accept_and_go_on, open_lesson, plug, press_all, skip_requests }
 
 with test_tabs
-
-fn open_lesson(title: Str) -> BrowserTab {
-  tab = open_tab("/")
-  tab.click(title)
-  tab
-}
 
 fn reply(tab: BrowserTab) -> Text {
   tab.click("How’s that?")
   tab.texts(css(".answer p"))[0]
-}
-
-fn skip(tab: BrowserTab) {
-  tab.click("Skip")
-  tab.click("Skip it")
-}
-
-fn accept_and_go_on(tab: BrowserTab) {
-  tab.click("How’s that?")
-  tab.click("Next request")
 }
 
 // Sets a control and asks. It gives the complaint and what's unticked, so nothing if all is well.
@@ -34,8 +19,7 @@ test "Mara talks a beginner through the gain" {
   tab = open_tab("/")
   expect tab.texts(css(".to-do")) == ["Voice meter: −6 to +6"] and tab.count(css(".hint")) == 1
   expect reply(tab) == "Mara: “There’s no sign of the voice on your meters.”"
-  tab.press_in("Voice cable", "enter")
-  tab.press_in("Socket 1: empty", "enter")
+  plug(tab, "Voice", "1")
   expect reply(tab) == "Mara: “You need more gain on the voice.”"
   tab.type("Channel 1 gain", "47")
   expect reply(tab) == "Mara: “You need less gain on the voice.”"
@@ -127,7 +111,7 @@ test "pulling down the fader doesn't answer a complaint of distortion" {
 
 test "Mara's voice howls before it gets on top of the keys, which have to come down instead" {
   tab = open_lesson("Feedback")
-  skip(tab)
+  skip_requests(tab, 1)
   expect reply(tab) == "Mara: “My voice is still lost in the keys.”"
   tab.type("Channel 1 send to Aux 1", "7")
   expect reply(tab) == "Mara: “Ow! There’s feedback from the voice!”"
@@ -182,7 +166,7 @@ test "skipping asks first, and the next request hides its hint" {
   tab.click("Skip")
   tab.click("Cancel")
   expect tab.texts(css(".asker")) == ["Dev · request 1 of 5"] and tab.count(css(".hint")) == 1
-  skip(tab)
+  skip_requests(tab, 1)
   expect tab.texts(css(".asker")) == ["Mara · request 2 of 5"] and tab.count(css(".hint")) == 0
 }
 
@@ -190,7 +174,7 @@ test "the card says so when the desk has been set up afresh, and only then" {
   tab = open_lesson("Feedback")
   for _ in 0..3 {
     expect tab.count(css(".afresh")) == 0
-    skip(tab)
+    skip_requests(tab, 1)
   }
 
   expect tab.is_visible("The desk has been set up afresh for this request.")
@@ -200,12 +184,10 @@ test "the card says so when the desk has been set up afresh, and only then" {
 test "a hall that was skipped is given a voice, and Joan wants the guitar just under it" {
   set_time_limit(2m)
   tab = open_tab("/")
-  for _ in 0..3 { skip(tab) }
+  skip_requests(tab, 3)
   expect tab.count(css(".afresh")) == 1
-  for button in ["Guitar cable", "Socket 2: empty", "Channel 2 48V", "Channel 2 to Main"] {
-    tab.press_in(button, "enter")
-  }
-
+  plug(tab, "Guitar", "2")
+  press_all(tab, ["Channel 2 48V", "Channel 2 to Main"])
   tab.type("Channel 2 gain", "34")
   for (volume, words) in [
     (-40, "I can’t hear the guitar at all."),
@@ -230,18 +212,15 @@ test "someone with a complaint doesn't smile until it's dealt with" {
 // Meets First sound's first two requests with the hall on this output.
 fn open_with_hall_on(output: Str, also_press: [Str] = []) -> BrowserTab {
   tab = open_tab("/")
-  for button in ["Voice cable", "Socket 1: empty"] { tab.press_in(button, "enter") }
+  plug(tab, "Voice", "1")
   tab.type("Channel 1 gain", "40")
-  for button in ["How’s that?", "Next request", "Hall cable"] { tab.press_in(button, "enter") }
-  tab.press_in("Socket {output}: empty", "enter")
-  for button in ["Power to the hall speakers", "Channel 1 to Main"] {
-    tab.press_in(button, "enter")
-  }
-
+  accept_and_go_on(tab)
+  plug(tab, "Hall", output)
+  press_all(tab, ["Power to the hall speakers", "Channel 1 to Main"])
   tab.type("Channel 1 fader", "-4")
   if output != "Main" { tab.type("Channel 1 send to {output}", "-4") }
   for button in also_press { tab.click(button) }
-  for button in ["How’s that?", "Next request"] { tab.click(button) }
+  accept_and_go_on(tab)
   expect tab.is_visible("Mara · request 3 of 5")
   tab
 }

@@ -1,10 +1,10 @@
-import test_tabs { BrowserTab, css, open_tab }
+import test_tabs { BrowserTab, css }
+import ../testing/page_steps { open_lesson }
 
 with test_tabs
 
 fn follow_in_free_play(signal: Str) -> BrowserTab {
-  tab = open_tab("/")
-  tab.click("Free play")
+  tab = open_lesson("Free play")
   tab.click("Follow {signal}")
   tab
 }
@@ -51,8 +51,7 @@ test "hiss is traced to a low gain" {
 }
 
 test "an unwanted change says how far it has gone" {
-  tab = open_tab("/")
-  tab.click("More me")
+  tab = open_lesson("More me")
   tab.type("Channel 1 fader", "-9")
   expect remarks(tab) == "Unwanted change at Fader. It’s 5 dB quieter, and nobody asked for that."
   tab.type("Channel 1 fader", "-40")
@@ -65,9 +64,8 @@ test "an unwanted change says how far it has gone" {
 test "a sound's path and its remark are in view once it's clicked, on a laptop and a phone" {
   set_time_limit(2m)
   (width, height) = each((390, 800), (1366, 650))
-  tab = open_tab("/")
+  tab = open_lesson("Fuzz and hiss")
   tab.resize(width, height)
-  tab.click("Fuzz and hiss")
 
   // The page is scrolled to its top for one click, and down to the desk for the other.
   for control in ["Guide", "Channel 3 fader"] {

@@ -1,20 +1,11 @@
 // The Undo button, as a volunteer meets it.
-import test_tabs { BrowserTab, css, open_tab, role, wait }
+import test_tabs { BrowserTab, css, role, wait }
 import ../lessons/lesson { Lesson }
+import ../testing/page_steps { open_lesson, press_all }
 
 with test_tabs
 
 const voice_send = "Channel 1 send to Aux 3"
-
-fn open_lesson(title: Str) -> BrowserTab {
-  tab = open_tab("/")
-  tab.click(title)
-  tab
-}
-
-fn press_all(tab: BrowserTab, buttons: [Str]) {
-  for button in buttons { tab.press_in(button, "enter") }
-}
 
 fn is_lit(tab: BrowserTab, button: Str) -> Bool { tab.attribute(button, "aria-pressed") == "true" }
 
@@ -139,9 +130,8 @@ test "every lesson has Undo" {
 test "on a phone or a laptop, Undo is in view beside Reset and Skip, and takes the keyboard" {
   set_time_limit(2m)
   (width, height) = each((390, 800), (1366, 768))
-  tab = open_tab("/")
+  tab = open_lesson("More me")
   tab.resize(width, height)
-  tab.click("More me")
   tab.click("Channel 3 mute")
   tab.focus("How’s that?")
   tab.press("tab")

@@ -1,4 +1,5 @@
 import test_tabs { BrowserTab, css, open_blank_tab, open_tab }
+import ../testing/page_steps { open_lesson }
 
 with test_tabs
 
@@ -9,8 +10,7 @@ fn activities(tab: BrowserTab) -> List<Text> {
 }
 
 test "a speaker shows when it's silent, ringing or howling, and the band wince at a howl" {
-  tab = open_tab("/")
-  tab.click("Free play")
+  tab = open_lesson("Free play")
   tab.click("Aux 3 mute")
   tab.type("Channel 1 send to Aux 1", "2")
   expect activities(tab) == ["playing", "ringing", "playing", "silent"]
@@ -46,8 +46,7 @@ test "a microphone doesn't fit an output, and stays in the hand" {
 
 test "a plug can be put back, moved in place of another, or pulled out" {
   set_time_limit(2m)
-  tab = open_tab("/")
-  tab.click("Free play")
+  tab = open_lesson("Free play")
   tab.click("Socket 1: Voice")
   tab.press("escape")
   tab.click("Socket 5: empty")
@@ -70,8 +69,7 @@ test "a cable isn't carried into another lesson" {
 
 test "a speaker's power button silences that speaker alone" {
   set_time_limit(2m)
-  tab = open_tab("/")
-  tab.click("Free play")
+  tab = open_lesson("Free play")
   tab.click("Power to Theo’s wedge")
   expect activities(tab) == ["playing", "playing", "silent", "playing"]
 }
@@ -105,8 +103,7 @@ test "a drag that the browser cancels leaves the plug where it was" {
 }
 
 test "only the musicians who hear a distorted sound frown at it" {
-  tab = open_tab("/")
-  tab.click("Free play")
+  tab = open_lesson("Free play")
   tab.type("Channel 4 gain", "39")
   expect tab.count(css(".stage .mood-doubtful")) == 2 and tab.count(css(".stage .mood-happy")) == 1
 }
