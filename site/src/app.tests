@@ -141,6 +141,16 @@ test "free play has a debrief, and no stars" {
   expect tab.is_visible("Main mute on") and tab.count(css(".best, .stars")) == 0
 }
 
+test "the page opens at the first lesson with no star, or else at free play" {
+  (gig_night, title) = each(("", "Gig night"), (`,"gig_night":1`, "Free play"))
+  others =
+    `"first_sound":1,"more_me":2,"lost_signals":3,"fuzz_and_hiss":1,"feedback":1,"gremlins":1`
+  tab = open_tab("/")
+  tab.store(:local, "sound-check-progress", "\{\"stars\":\{{others}{gig_night}}}")
+  tab.reload()
+  expect tab.texts(css(".top [aria-selected=true]")) == [title]
+}
+
 test "progress that can't be read is ignored" {
   tab = open_tab("/")
   tab.store(:local, "sound-check-progress", `{"stars":{"first_sound":99}}`)

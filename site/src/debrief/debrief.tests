@@ -19,7 +19,7 @@ fn levels(tab: BrowserTab, source: Str) -> Text {
   tab.texts(css("#chart-{source} .dot text")).join(" ")
 }
 
-fn remarks(tab: BrowserTab, source: Str) -> Text {
+fn remarks_on(tab: BrowserTab, source: Str) -> Text {
   tab.texts(css("#chart-{source} .remarks p")).join(" / ")
 }
 
@@ -37,7 +37,7 @@ test "the debrief lists the moves, and opens at the one that changed other peopl
   expect tab.count(css(".lamp")) == 3
   expect levels(tab, "voice") == "−40 −40 +5 +5 +1 +1 +1 +1 +1"
   expect levels(tab, "drums") == "−26 −26 0 0 −10 −10 −10 −10 −10"
-  expect remarks(tab, "voice").starts_with("Unwanted change at Gain. It’s 5 dB louder")
+  expect remarks_on(tab, "voice").starts_with("Unwanted change at Gain. It’s 5 dB louder")
 }
 
 // The stages are 52 apart from x = 60, and y is 52 at 0 dB, with two to a decibel.
@@ -62,7 +62,7 @@ test "any move and any listener can be looked at, which leaves the desk alone" {
   expect levels(tab, "guitar") == "−34 −34 0 0 0"
   expect tab.has_text(css("#chart-voice"), "No fader")
   tab.click("When it was asked")
-  expect remarks(tab, "voice") == "It arrives at −12 dB, and sounds clean."
+  expect remarks_on(tab, "voice") == "It arrives at −12 dB, and sounds clean."
   tab.click("Back to the desk")
   expect tab.value("Channel 1 send to Aux 3") == "-6"
 }
@@ -71,12 +71,12 @@ test "a lesson that's skipped through shows where each of its faults came in, an
   tab = open_lesson("Fuzz and hiss")
   skip_requests(tab, 3)
   expect tab.is_visible("0 of 3 requests met") and tab.count(css(".stars li:not(.is-earned)")) == 3
-  expect remarks(tab, "keys").starts_with("Distortion at Gain. That stage is overloaded by 7 dB")
+  expect remarks_on(tab, "keys").starts_with("Distortion at Gain. That stage is overloaded by 7 dB")
   expect points(tab, "#chart-keys .distorted").starts_with("164,28 216,28 268,68")
   tab.click("2. Audience skipped")
-  expect remarks(tab, "guitar").starts_with("Hiss at Gain.")
+  expect remarks_on(tab, "guitar").starts_with("Hiss at Gain.")
   tab.click("3. Theo skipped")
-  expect remarks(tab, "drums").starts_with("Distortion at Master.")
+  expect remarks_on(tab, "drums").starts_with("Distortion at Master.")
   tab.click("Start this lesson again")
   expect tab.is_visible("Theo · request 1 of 3")
 }
@@ -88,6 +88,34 @@ test "picking a move shows the listener that it troubled" {
   tab.click("Debrief")
   tab.click(css(".act", text: "Keys Aux 2 send −5 → 0"))
   expect tab.texts(css("#chart-keys h3")) == ["Keys to Theo’s wedge"]
+}
+
+test "each move is marked with what it brought in, and the debrief opens at the first of those" {
+  tab = open_lesson("Free play")
+  tab.type("Channel 4 gain", "6")
+  for (control, setting, words) in [
+    ("Channel 4 fader", "10", "hiss on the drums"),
+    ("Channel 1 send to Aux 1", "1", "hiss on the drums"),
+    ("Channel 3 gain", "29", "distortion on the keys"),
+  ] {
+    tab.type(control, setting)
+    tab.click("How’s that?")
+    expect tab.texts(css(".answer p")) == ["Joan, in the audience: “I can hear {words}.”"]
+  }
+
+  tab.click("Debrief")
+  expect tab.texts(css(".move span")) == [
+    "When it was asked",
+    "Drums gain +26 → +6",
+    "Drums fader −10 → +10",
+    "Hiss for Audience",
+    "Voice Aux 1 send −6 → +1",
+    "Ringing for Mara",
+    "Keys gain +16 → +29",
+    "Distortion for Audience, Mara, Theo, Dev",
+  ]
+
+  expect tab.texts(css(".move[aria-pressed=true] .act")) == ["Drums fader −10 → +10"]
 }
 
 test "requests are marked met, skipped or open, and the open one is shown first" {
@@ -110,7 +138,7 @@ test "a botched repair is told how far it's out, which way, and from which stage
   expect tab.texts(css(".answer p")) == ["Joan, in the audience: “That’s too much keys.”"]
   tab.click("Debrief")
   expect tab.texts(css("#chart-keys h3")) == ["Keys to the hall speakers"]
-  expect remarks(tab, "keys")
+  expect remarks_on(tab, "keys")
     == "Unwanted change at Fader. It’s 12 dB louder than before the mishap, from the Fader on."
 
   tab.click("Back to the desk")
@@ -118,7 +146,7 @@ test "a botched repair is told how far it's out, which way, and from which stage
   tab.click("How’s that?")
   expect tab.is_visible("Next request")
   tab.click("Debrief")
-  expect remarks(tab, "keys") == "It arrives at −6 dB, and sounds clean."
+  expect remarks_on(tab, "keys") == "It arrives at −6 dB, and sounds clean."
 }
 
 test "the debrief opens at the listener whose repair was botched, and lights their lamp" {
@@ -127,7 +155,7 @@ test "the debrief opens at the listener whose repair was botched, and lights the
   tab.type("Channel 3 send to Aux 3", "-16")
   tab.click("Debrief")
   expect tab.texts(css("[role=tab]:has(.lamp)")) == ["Dev"]
-  expect remarks(tab, "keys")
+  expect remarks_on(tab, "keys")
     == "Unwanted change at Send. It’s 5 dB quieter than before the mishap, from the Send on."
 }
 
@@ -171,6 +199,21 @@ test "a bang that's taken back leaves the list, but is still marked, unlike a ha
   expect tab.texts(css(".slip span")) == [
     "Guitar 48V off",
     "Bang in the hall speakers, Mara’s wedge and Theo’s wedge. Muting channel 2 first would have prevented it.",
+  ]
+}
+
+test "the slips are listed in the order that they were taken back, each with what was heard" {
+  tab = open_lesson("More me")
+  expect tab.attribute("Undo", "data-tip") == "There’s no move to take back"
+  tab.type("Channel 1 gain", "53")
+  press_all(tab, ["Channel 2 48V", "Undo", "Undo", "Debrief"])
+  expect tab.is_visible("You took back every move.")
+  expect tab.texts(css(".slip span")) == [
+    "Guitar 48V off",
+    "Bang in the hall speakers, Mara’s wedge and Theo’s wedge. Muting channel 2 first would have prevented it.",
+    "Voice gain +40 → +53",
+    "Feedback for Audience, Mara",
+    "Distortion for Audience, Mara, Theo, Dev",
   ]
 }
 

@@ -1,12 +1,12 @@
 // Which control a volunteer is sent to for an unwanted change.
 import test_tabs { BrowserTab, css, role }
-import ../testing/page_steps { open_lesson, skip_requests }
+import ../testing/page_steps { open_lesson, plug, remarks, skip_requests }
 
 with test_tabs
 
 fn remarks_on_keys(tab: BrowserTab, listener: Str) -> Text {
   tab.click("Follow Keys to {listener}")
-  tab.texts(css(".remarks p")).join(" / ")
+  remarks(tab)
 }
 
 fn unasked(stage: Str, shift: Str) -> Text {
@@ -72,4 +72,20 @@ test "switching Post on is blamed on the fader that it brings into the path" {
   tab = open_lesson("More me")
   tab.click("Aux 3 post-fader")
   expect remarks_on_keys(tab, "Dev") == unasked("Fader", "8 dB quieter")
+}
+
+test "a sound that's moved off its broken line is compared with its old channel" {
+  tab = open_lesson("Lost signals")
+  skip_requests(tab, 4)
+  tab.click("Follow Voice to Audience")
+  expect remarks(tab) == "Stops at Cable. The line from its socket to the desk is broken."
+  plug(tab, "Voice", "5")
+  expect remarks(tab) == "Stops at Fader. Its channel’s fader is all the way down."
+  tab.click("Channel 5 to Main")
+  tab.type("Channel 5 fader", "-4")
+  tab.type("Channel 5 gain", "35")
+  expect remarks(tab)
+    == "Unwanted change at Gain. It’s 5 dB quieter than before the mishap, from the Gain on."
+  tab.click("How’s that?")
+  expect tab.texts(css(".answer p")) == ["Joan, in the audience: “I need more voice than that.”"]
 }

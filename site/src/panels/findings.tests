@@ -56,6 +56,15 @@ test "a repair's remark passes the blame on too, from a gain that's right or a f
   ]
 }
 
+test "below silence, a repair's remark counts every decibel, and another's stops at -40" {
+  (keys_lost, drums_lost) = (mending.lost_signals()[0], mending.lost_signals()[1])
+  agreed = Agreement(keys_lost.fresh_rig.changed(:fader(3, -37)))
+  left = keys_lost.fresh_rig.changed(:fader(3, -39))
+  (cue, drop) = each((keys_lost, 3), (drums_lost, 7))
+  said = findings(Round(cue, left, agreed), left.changed(:gain(3, 21)), :drums, :audience)
+  expect said.map(it => it.text) == ["It’s {drop} dB quieter than the −37 dB that was agreed."]
+}
+
 fn said_of_guitar(round: Round, rig: Rig, listener: Listener) -> List<Text> {
   findings(round, rig, :guitar, listener).map(it => "{it.title()}. {it.text}")
 }

@@ -1,5 +1,7 @@
 import test_tabs { BrowserTab, css, open_tab }
-import ../testing/page_steps { accept_and_go_on, open_lesson, plug, press_all, skip_requests }
+import ../testing/page_steps {
+  accept_and_go_on, open_lesson, plug, press_all, remarks, skip_requests,
+}
 
 with test_tabs
 
@@ -78,6 +80,26 @@ test "where only the agreed level is broken, the page says what it was" {
   for volume in [-10, -9, -8] { expect objections(tab, voice, volume) == [] }
   expect objections(tab, voice, -7)
     == ["Dev: “I didn’t ask for more voice!”", "Nothing else moves over 2 dB"]
+}
+
+test "it says so where silence was agreed, until the sound is too loud for this request alone" {
+  set_time_limit(2m)
+  tab = open_lesson("More me")
+  guitar = "Channel 2 send to Aux 3"
+  tab.type("Channel 1 send to Aux 3", "-6")
+  tab.type(guitar, "-38")
+  accept_and_go_on(tab)
+  tab.type("Channel 3 send to Aux 1", "-15")
+  tab.click("Follow Guitar to Dev")
+  expect objections(tab, guitar, -37) == [
+    "Dev: “You’ve let the guitar creep up, and silence was agreed.”",
+    "Nothing else moves over 2 dB (Guitar → Dev: silence was agreed)",
+  ]
+
+  expect remarks(tab) == "Unwanted change at Send. It arrives at −37 dB, where silence was agreed."
+  expect objections(tab, guitar, -35)
+    == ["Dev: “I didn’t ask for more guitar!”", "Nothing else moves over 2 dB"]
+  expect remarks(tab) == "Unwanted change at Send. It’s 3 dB louder, and nobody asked for that."
 }
 
 test "it says so of a sound under repair too" {

@@ -1,5 +1,5 @@
 import test_tabs { BrowserTab, css }
-import ../testing/page_steps { open_lesson }
+import ../testing/page_steps { open_lesson, press_all, remarks }
 
 with test_tabs
 
@@ -10,7 +10,6 @@ fn follow_in_free_play(signal: Str) -> BrowserTab {
 }
 
 fn levels(tab: BrowserTab) -> Text { tab.texts(css(".path b")).join(" ") }
-fn remarks(tab: BrowserTab) -> Text { tab.texts(css(".remarks p")).join(" / ") }
 
 test "a signal is followed to its speaker, or to where it goes missing" {
   tab = follow_in_free_play("Guitar to Theo")
@@ -22,6 +21,20 @@ test "a signal is followed to its speaker, or to where it goes missing" {
   expect levels(tab) == "−34 −34 0 × · · · · ·"
   tab.click("Channel 2 48V")
   expect remarks(tab) == "Stops at Cable. Its condenser microphone needs 48V."
+}
+
+test "a signal stops at a speaker that's off or unplugged, and at a master that's down" {
+  tab = follow_in_free_play("Voice to Dev")
+  press_all(tab, ["Power to Dev’s wedge"])
+  expect remarks(tab) == "Stops at Speaker. The speaker is switched off."
+  tab.type("Aux 3 master", "-40")
+  expect remarks(tab) == "Stops at Master. This output’s master is all the way down."
+  tab.click("Dev cable")
+  expect tab.texts(css(".prompt span")) == ["Choose an output for Dev’s wedge."]
+  tab.click("Unplug")
+  expect tab.count(css(".bang, .toast")) == 0
+  expect remarks(tab)
+    == "Stops at Speaker. The speaker isn’t plugged into an output, so there’s no mix to follow."
 }
 
 test "distortion is shown from the stage that clips to the speaker" {

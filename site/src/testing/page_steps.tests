@@ -1,5 +1,5 @@
 // The steps that the tests of the page share.
-import test_tabs { BrowserTab, open_tab }
+import test_tabs { BrowserTab, css, open_tab }
 
 pub fn open_lesson(title: Str) -> BrowserTab {
   tab = open_tab("/")
@@ -27,3 +27,6 @@ pub fn skip_requests(tab: BrowserTab, count: Int) {
     tab.click("Skip it")
   }
 }
+
+// What's said about the signal that's being followed.
+pub fn remarks(tab: BrowserTab) -> Text { tab.texts(css(".remarks p")).join(" / ") }
