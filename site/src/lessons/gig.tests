@@ -7,6 +7,7 @@ import ../rules/round { Round }
 import ../rules/session { Session }
 import ./lesson { Lesson }
 import ../testing/page_steps { open_lesson, plug, press_all }
+import ../testing/answers { answer, meet, round_of }
 
 // The hints' answers. The inputs peak at `peaks`, and `slip` gives how far out each level is.
 fn hinted_answer(round: Round, number: Int, peaks: [Int], slip: fn() -> Int) -> List<Change> {
@@ -54,34 +55,33 @@ fn wedge(
   changes
 }
 
-fn round_of(session: Session) -> Round { session.current else panic("the night is over") }
-
 // Answers this many requests, and expects each to be accepted on the desk that the last one left.
 fn follow_hints(count: Int, peaks: [Int], slip: fn() -> Int) -> Session {
   var session = Lesson.gig_night.start(0)
   for number in 1..=count {
-    for change in hinted_answer(round_of(session), number, peaks, slip) {
-      session.act(:change(change))
-    }
-
-    session.ask()
-    expect round_of(session).verdict == :accepted and not round_of(session).has_banged()
-    session.move_on()
-    expect not session.was_set_afresh()
+    meet(edit session, hinted_answer(round_of(session), number, peaks, slip))
+    expect not session.finished[number - 1].has_banged() and not session.was_set_afresh()
   }
 
   session
 }
 
-// Makes these changes in a request, after the very levels asked for in those before it, and asks.
-fn tried(number: Int, changes: fn(List<Change>) -> List<Change>) -> Round {
-  var round = round_of(follow_hints(number - 1, [0; 4], () => 0))
-  for change in changes(hinted_answer(round, number, [0; 4], () => 0)) {
-    round.act(:change(change))
-  }
+// In an exact answer, every meter peaks at 0 dB, and every level is the very one that's asked for.
+const peaks_at_zero = [0; 4]
+fn no_slip() -> Int { 0 }
 
-  round.ask()
-  round
+// The night as this request is made, after exact answers to those before it.
+fn night_at(number: Int) -> Session { follow_hints(number - 1, peaks_at_zero, no_slip) }
+
+fn exact_answer(number: Int) -> List<Change> {
+  hinted_answer(round_of(night_at(number)), number, peaks_at_zero, no_slip)
+}
+
+// Makes these changes as a request is made, and asks.
+fn tried(number: Int, changes: [Change]) -> Round {
+  var session = night_at(number)
+  answer(edit session, changes)
+  round_of(session)
 }
 
 test "the hints earn three stars with any levels in range, and never set the desk up afresh" (
@@ -101,25 +101,25 @@ test "so do the very levels asked for, and the ends of every range at once" {
 
 test "the disco left every channel open to the audience alone" {
   channel = each(0..5)
-  expect tried(1, _ => [:plug_source(:voice, channel)]).just_banged == [:audience]
-  expect tried(6, _ => [:plug_source(:guitar, 4)]).just_banged == [:audience]
+  expect tried(1, [:plug_source(:voice, channel)]).just_banged == [:audience]
+  expect tried(6, [:plug_source(:guitar, 4)]).just_banged == [:audience]
 }
 
 test "the line check is refused if anyone hears anything, however little" {
-  expect tried(1, hinted => hinted + [:master_mute(:main, false)]).verdict == :refused
+  expect tried(1, exact_answer(1) + [:master_mute(:main, false)]).verdict == :refused
 
   // The faders are at -10, so with the master at -30 nothing can be heard.
   master = each(-31..=-27)
-  round = tried(1, hinted => hinted + [:master_fader(:main, master), :master_mute(:main, false)])
+  round = tried(1, exact_answer(1) + [:master_fader(:main, master), :master_mute(:main, false)])
   expect (round.verdict == :accepted) == (master <= -30)
   expect round.request.wanted_range(round.rig, :voice, :audience) == (-40, -40)
 }
 
 test "Mara's voice may be 3 dB out, and she wants no drums" {
   volume = each(-10, -9, -3, -2)
-  expect (tried(2, hinted => hinted + [:send(0, :aux1, volume)]).verdict == :accepted)
+  expect (tried(2, exact_answer(2) + [:send(0, :aux1, volume)]).verdict == :accepted)
     == (-9 <= volume <= -3)
-  expect tried(2, hinted => hinted + [:send(3, :aux1, -20)]).verdict == :refused
+  expect tried(2, exact_answer(2) + [:send(3, :aux1, -20)]).verdict == :refused
 }
 
 test "packing away is refused for any one thing that's left, which the reply names" {
@@ -131,12 +131,12 @@ test "packing away is refused for any one thing that's left, which the reply nam
   ]
 
   (change, left) = each(cases)
-  round = tried(7, hinted => hinted + [change])
+  round = tried(7, exact_answer(7) + [change])
   expect round.verdict == :refused and complaint(round)?.words == "You’ve left {left}."
 }
 
 test "it names something that's left even over a howl" {
-  expect complaint(tried(7, _ => [:send(0, :aux1, 5)]))?.words
+  expect complaint(tried(7, [:send(0, :aux1, 5)]))?.words
     == "Ow! There’s feedback from the voice! You’ve left the hall speakers switched on."
 }
 
@@ -170,13 +170,9 @@ fn cable_of(listener: Listener) -> Text {
   if listener == :audience { "Hall" } else { listener.label }
 }
 
-fn answer_to(number: Int) -> List<Change> {
-  hinted_answer(round_of(follow_hints(number - 1, [0; 4], () => 0)), number, [0; 4], () => 0)
-}
-
 fn play_until_packing(tab: BrowserTab) {
   for number in 1..=6 {
-    for change in answer_to(number) { make(tab, change) }
+    for change in exact_answer(number) { make(tab, change) }
     press_all(tab, ["How’s that?", "Next request"])
   }
 }
@@ -193,7 +189,7 @@ test "the whole night is played on the page to three stars, beside those that we
     "48V off on all five channels",
     "Clean sound",
   ]
-  for change in answer_to(7).filter(it => it != :phantom(1, false)) { make(tab, change) }
+  for change in exact_answer(7).filter(it => it != :phantom(1, false)) { make(tab, change) }
   asks_too_soon = each(true, false)
   if asks_too_soon {
     tab.click("How’s that?")
@@ -223,7 +219,7 @@ test "a phone shows a bang with no scrolling" with test_tabs {
 
 test "the line check has one item for silence, and whoever hears something says so" with test_tabs {
   tab = open_lesson("Gig night")
-  for change in answer_to(1) { make(tab, change) }
+  for change in exact_answer(1) { make(tab, change) }
   tab.type("Main master", "-29")
   for button in ["Main mute", "How’s that?"] { tab.click(button) }
   expect tab.texts(css(".to-do")) == ["Nobody hears anything yet"]

@@ -9,6 +9,7 @@ import ../rules/rig { Change, Rig }
 import ../rules/setups { voice_only_rig, working_rig }
 import ./mending
 import ./mixing
+import ../testing/answers { into_hall }
 
 // Two desks count as one if they're set alike, and the same levels are agreed.
 type Desks { agreements: Map<(Rig, List<Int>), Agreement> = Map() }
@@ -49,19 +50,6 @@ fn sweep(low: Int, high: Int, answer: fn(Int) -> List<Change>) -> List<List<Chan
   List.filled_by(high - low + 1, step => answer(low + step))
 }
 
-fn into_hall(source: Source, peak: Int, level: Int) -> List<Change> {
-  channel: Channel = Int(source)
-  [
-    :plug_source(source, channel),
-    :phantom(channel, source == :guitar),
-    :gain(channel, peak - source.level),
-    :main_switch(channel, true),
-    :fader(channel, level - peak),
-    :plug_speaker(:audience, :main),
-    :power(:audience, true),
-  ]
-}
-
 // Where the voice was left on its meter, or 0 dB if that was skipped.
 fn voice_peak(desk: Rig) -> Int {
   if desk.channel_of(:voice) is none { 0 } else { desk.strips[0].gain - 40 }
@@ -71,7 +59,9 @@ test "First sound carries any hinted answer on, so long as the hall gets its voi
   set_time_limit(3m)
   var walk = Walk(mixing.first_sound(), Rig {})
   walk.answer(_ => sweep(34, 46, gain => [:plug_source(:voice, 0), :gain(0, gain)]))
-  walk.answer(desk => sweep(-8, 0, level => into_hall(:voice, voice_peak(desk), level)))
+  walk.answer(
+    desk => sweep(-8, 0, level => into_hall(:voice, peak: voice_peak(desk), level: level))
+  )
   walk.answer(desk => sweep(-10, -2, level => [
     :plug_source(:voice, 0),
     :gain(0, 40 + voice_peak(desk)),
@@ -87,10 +77,12 @@ test "First sound carries any hinted answer on, so long as the hall gets its voi
   // There are over a thousand desks by now, so this has just the ends of the gain's range.
   walk.answer(desk => {
     voice = loudness(desk, :voice, :audience)
-    [-6, 6].flat_map(peak => sweep(voice - 8, voice - 2, level => into_hall(:guitar, peak, level)))
+    [-6, 6].flat_map(
+      peak => sweep(voice - 8, voice - 2, level => into_hall(:guitar, peak: peak, level: level))
+    )
   })
 
-  walk.answer(_ => [into_hall(:keys, -6, -6) + into_hall(:drums, 6, -14)])
+  walk.answer(_ => [into_hall(:keys, peak: -6, level: -6) + into_hall(:drums, peak: 6, level: -14)])
   expect walk.cues.is_empty()
 }
 

@@ -1,39 +1,21 @@
 import ../rules/agreement { Agreement }
 import ../rules/band { Listener, Source, all_parts }
-import ../rules/desk { Aux, Bus, Channel, Strip, Volume }
+import ../rules/desk { Bus, Channel, Volume }
 import ../rules/faults { distorts, hisses }
 import ../rules/path { loudness }
 import ../rules/request { Fault }
 import ../rules/rig { Change }
-import ../rules/round { Round }
+import ../testing/answers {
+  answer, into_hall, keys_peaking_at, meet, opening_faults, round_after, round_of, session_after,
+  set_strip,
+}
 
 // Answers each request in turn, and returns the faults that each began with.
 fn play(lesson: Lesson, answers: [List<Change>]) -> List<List<Fault>> {
-  var session = lesson.start(0)
-  for changes in answers {
-    for change in changes { session.act(:change(change)) }
-    session.ask()
-    expect session.current?.verdict == :accepted
-    session.move_on()
-  }
-
+  session = session_after(lesson, answers)
   expect session.current is none and session.star_count() == 3
   expect session.finished.all(round => not round.request.is_met(round.request.before))
   session.finished.map(opening_faults)
-}
-
-fn opening_faults(round: Round) -> List<Fault> {
-  troubles = round.request.troubles(round.request.before)
-  Fault.all.filter(fault => troubles.any(trouble => trouble.fault == fault))
-}
-
-fn into_hall(source: Source, channel: Channel) -> List<Change> {
-  [
-    :plug_source(source, channel),
-    :gain(channel, -source.level),
-    :main_switch(channel, true),
-    :fader(channel, -10),
-  ]
 }
 
 fn while_muted(channel: Channel, changes: List<Change>) -> List<Change> {
@@ -57,8 +39,8 @@ test "First sound can be done as its hints say" {
       :fader(0, -4),
     ],
     [:plug_speaker(:singer, :aux1), :power(:singer, true), :send(0, :aux1, -6)],
-    while_muted(1, [:plug_source(:guitar, 1), :phantom(1, true)] + into_hall(:guitar, 1)),
-    while_muted(2, into_hall(:keys, 2)) + while_muted(3, into_hall(:drums, 3)),
+    while_muted(1, into_hall(:guitar)),
+    while_muted(2, into_hall(:keys)) + while_muted(3, into_hall(:drums)),
   ])
 }
 
@@ -112,19 +94,6 @@ test "ringing on the way costs no star" {
   ])
 }
 
-// The request that follows these answers.
-fn round_after(lesson: Lesson, answers: [List<Change>]) -> Round {
-  var session = lesson.start(0)
-  for changes in answers {
-    for change in changes { session.act(:change(change)) }
-    session.ask()
-    expect session.current?.verdict == :accepted
-    session.move_on()
-  }
-
-  session.current else panic("the lesson is over")
-}
-
 // Who got each bang, when these changes are made as a lesson's request begins.
 fn bangs_at(lesson: Lesson, number: Int, changes: List<Change>) -> List<List<Listener>> {
   var session = lesson.start(0)
@@ -175,8 +144,7 @@ test "a repair agrees nothing new, and nor does a wish about a gain" {
 
 test "a skip agrees nothing new, even if the request had been accepted" {
   var session = Lesson.more_me.start(0)
-  session.act(:change(:send(0, :aux3, -8)))
-  session.ask()
+  answer(edit session, [:send(0, :aux3, -8)])
   session.act(:change(:send(0, :aux3, -7)))
   session.move_on()
   expect session.current?.request.agreed.level(:voice, :drummer) == -12
@@ -185,9 +153,7 @@ test "a skip agrees nothing new, even if the request had been accepted" {
 test "a desk that's set up afresh is agreed afresh" {
   var session = Lesson.feedback.start(0)
   session.move_on()
-  session.act(:change(:send(2, :aux1, -20)))
-  session.ask()
-  session.move_on()
+  meet(edit session, [:send(2, :aux1, -20)])
   expect session.current?.request.agreed.level(:keys, :singer) == -20
   session.move_on()
   expect session.was_set_afresh() and session.current?.request.agreed.level(:keys, :singer) == -9
@@ -206,17 +172,11 @@ test "just under the voice is 2 to 8 dB under it, as it's heard at that moment" 
     [:plug_speaker(:singer, :aux1), :power(:singer, true), :send(0, :aux1, -6)],
   ])
 
-  rig = round.rig.after(into_hall(:guitar, 1) + [:phantom(1, true), :fader(0, voice)])
+  rig = round.rig.after(into_hall(:guitar) + [:fader(0, voice)])
   expect round.request.wanted_range(rig, :guitar, :audience) == (voice - 8, voice - 2)
   for guitar in -20..=2 {
     expect round.request.is_met(rig.changed(:fader(1, guitar))) == (2 <= voice - guitar <= 8)
   }
-}
-
-// The keys peak at this level on their meter, and everyone hears them as on the working rig.
-fn keys_peaking_at(peak: Int) -> List<Change> {
-  sends: [Volume; 3] = [-9 - peak, -5 - peak, -11 - peak]
-  set_strip(2, Strip { gain: 16 + peak, fader: -8 - peak, sends, is_in_main: true })
 }
 
 test "Theo's wedge crackles wherever the keys' gain was accepted" {
@@ -227,12 +187,9 @@ test "Theo's wedge crackles wherever the keys' gain was accepted" {
 }
 
 test "Theo touches only a master and a send, even if the keys' gain was left low" {
-  var session = Lesson.fuzz_and_hiss.start(0)
-  for change in keys_peaking_at(-4) { session.act(:change(change)) }
-  session.ask()
+  var session = session_after(:fuzz_and_hiss, [keys_peaking_at(-4)])
   session.move_on()
-  session.move_on()
-  round = session.current else panic("the lesson is over")
+  round = round_of(session)
   left = working_rig().after(keys_peaking_at(-4))
   expect round.unharmed == left
   expect Source.all.all(source => distorts(round.rig, source, :keyboardist))
@@ -280,18 +237,6 @@ test "the grandson's Post button leaves Dev's mix alone even if his master was l
     == Source.all.map(source => loudness(round.unharmed, source, :drummer))
 }
 
-fn set_strip(channel: Channel, strip: Strip) -> List<Change> {
-  controls: List<Change> = [
-    :phantom(channel, strip.has_phantom),
-    :gain(channel, strip.gain),
-    :mute(channel, strip.is_muted),
-    :fader(channel, strip.fader),
-    :main_switch(channel, strip.is_in_main),
-  ]
-
-  controls + Aux.all.map(aux => Change.send(channel, aux, strip.send(aux)))
-}
-
 // Sets everything as the working rig has it, with the spare channel in place of a broken line.
 fn rebuild(broken_line: Channel?) -> List<Change> {
   inputs = Source.all.flat_map(source => {
@@ -313,9 +258,7 @@ test "in any drill, each of five different gremlins does harm that can be mended
   var session = Lesson.gremlins.start(seed)
   while copy session.current is some(round) {
     expect not round.request.is_met(round.rig)
-    for change in rebuild(round.rig.broken_line) { session.act(:change(change)) }
-    session.ask()
-    session.move_on()
+    meet(edit session, rebuild(round.rig.broken_line))
   }
 
   expect session.met_count() == 5

@@ -9,7 +9,7 @@ import ../rules/path { loudness }
 import ../rules/request { Request }
 import ../rules/rig { Change }
 import ../rules/round { Round }
-import ../rules/session { Session }
+import ../testing/answers { answer, round_of }
 import ./lesson { Lesson }
 
 fn odd_level(request: Request, source: Source, listener: Listener, edit dice: Rng) -> Int {
@@ -116,11 +116,6 @@ fn rise(round: Round, source: Source, listener: Listener) -> Int {
   loudness(round.rig, source, listener) - loudness(round.unharmed, source, listener)
 }
 
-fn give(edit session: Session, changes: [Change]) {
-  for change in changes { session.act(:change(change)) }
-  session.ask()
-}
-
 // Returns how many of the answers were odd ones.
 fn play_oddly(lesson: Lesson, seed: u32) -> Int {
   var dice = random.new(seed), session = lesson.start(seed), odd_count = 0
@@ -129,17 +124,17 @@ fn play_oddly(lesson: Lesson, seed: u32) -> Int {
     expect round.request.goals.any(goal => not goal.is_reached(round.rig))
 
     var plainly = copy session
-    give(edit plainly, model_answer(round.request))
-    answered = plainly.current else panic("an answer doesn't end its round")
+    answer(edit plainly, model_answer(round.request))
+    answered = round_of(plainly)
     expect answered.verdict == :accepted and not answered.has_banged()
     expect not answered.has_caused(:feedback) and not answered.has_caused(:distortion)
 
     if dice.chance(0.8) and odd_answer(round.request, edit dice) is some(changes) {
-      give(edit session, changes)
+      answer(edit session, changes)
       expect session.current?.verdict == :accepted
       odd_count += 1
     } else {
-      give(edit session, odd_attempt(round.request, edit dice))
+      answer(edit session, odd_attempt(round.request, edit dice))
     }
 
     session.move_on()

@@ -1,5 +1,6 @@
 import ./rig { Change }
 import ./setups { working_rig }
+import ../testing/answers { answer, meet }
 
 // The keys get muted, and then Dev wants more voice.
 fn two_requests() -> Session {
@@ -8,27 +9,21 @@ fn two_requests() -> Session {
   Session([repair, Cue { ..blank, wishes: [:more(:voice, :drummer)] }], working_rig())
 }
 
-fn answer(edit session: Session, changes: [Change]) {
-  for change in changes { session.act(:change(change)) }
-  session.ask()
-  session.move_on()
-}
-
 fn stars(session: Session) -> List<Star> { Star.all.filter(star => session.has_earned(star)) }
 
 test "a clean run earns every star" {
   var session = two_requests()
-  answer(edit session, [:mute(2, false)])
+  meet(edit session, [:mute(2, false)])
   expect stars(session) == []
-  answer(edit session, [:send(0, :aux3, -6)])
+  meet(edit session, [:send(0, :aux3, -6)])
   expect session.current is none and session.met_count() == 2 and session.star_count() == 3
 }
 
 test "asking too soon costs a star" {
   var session = two_requests()
   session.ask()
-  answer(edit session, [:mute(2, false)])
-  answer(edit session, [:send(0, :aux3, -6)])
+  meet(edit session, [:mute(2, false)])
+  meet(edit session, [:send(0, :aux3, -6)])
   expect stars(session) == [:complete, :gentle]
 }
 
@@ -39,8 +34,8 @@ test "the second star goes by a request's first asking alone" (is_muted_at_each:
     session.ask()
   }
 
-  answer(edit session, [:mute(2, false)])
-  answer(edit session, [:send(0, :aux3, -6)])
+  meet(edit session, [:mute(2, false)])
+  meet(edit session, [:send(0, :aux3, -6)])
   expect session.has_earned(:first_time) == (is_muted_at_each.first() != true)
 }
 
@@ -48,8 +43,8 @@ test "feedback or distortion on the way costs a star" {
   howl: List<Change> = [:send(0, :aux1, 3), :send(0, :aux1, -6)]
   fuzz: List<Change> = [:gain(2, 29), :gain(2, 16)]
   var session = two_requests()
-  answer(edit session, [:mute(2, false)])
-  answer(edit session, each(howl, fuzz) + [:send(0, :aux3, -6)])
+  meet(edit session, [:mute(2, false)])
+  meet(edit session, each(howl, fuzz) + [:send(0, :aux3, -6)])
   expect stars(session) == [:complete, :first_time]
 }
 
@@ -60,8 +55,8 @@ test "a bang doesn't stop a request, and costs the third star whatever comes aft
   session.act(:change(:phantom(0, true)))
   for act in acts { session.act(act) }
   session.act(:start_again)
-  answer(edit session, [:mute(2, false)])
-  answer(edit session, [:send(0, :aux3, -6)])
+  meet(edit session, [:mute(2, false)])
+  meet(edit session, [:send(0, :aux3, -6)])
   expect stars(session) == [:complete, :first_time]
   expect session.finished[0].moves[0].banged == [:audience, :singer, :keyboardist, :drummer]
 }
@@ -76,11 +71,11 @@ test "Undo wins back no star, whether it went on a bang, a howl, distortion or a
 
   (slip, lost) = each(cases)
   var session = two_requests()
-  answer(edit session, [:mute(2, false)])
+  meet(edit session, [:mute(2, false)])
   session.act(:change(slip))
   if lost == :first_time { session.ask() }
   session.undo()
-  answer(edit session, [:send(0, :aux3, -6)])
+  meet(edit session, [:send(0, :aux3, -6)])
   expect stars(session) == Star.all.filter(star => star != lost)
 }
 
@@ -90,8 +85,8 @@ test "Undo costs no star, even where it moves a plug on an open channel" {
   session.act(:change(:plug_source(:drums, none)))
   session.act(:start_again)
   for _ in 0..3 { session.undo() }
-  answer(edit session, [:mute(2, false)])
-  answer(edit session, [:send(0, :aux3, -6)])
+  meet(edit session, [:mute(2, false)])
+  meet(edit session, [:send(0, :aux3, -6)])
   expect session.star_count() == 3
 }
 
@@ -102,12 +97,13 @@ test "Undo reaches neither a mishap, nor an earlier request, nor a session that'
     session.undo()
     expect session.rounds() == rounds
     answer(edit session, changes)
+    session.move_on()
   }
 }
 
 test "the next request starts from the rig that was accepted" {
   var session = two_requests()
-  answer(edit session, [:mute(2, false), :fader(0, -3)])
+  meet(edit session, [:mute(2, false), :fader(0, -3)])
   expect session.current?.rig == working_rig().changed(:fader(0, -3))
 }
 
@@ -116,7 +112,7 @@ test "a skipped request is undone, and earns nothing" {
   session.act(:change(:gain(0, 60)))
   session.move_on()
   expect session.current?.rig == working_rig()
-  answer(edit session, [:send(0, :aux3, -6)])
+  meet(edit session, [:send(0, :aux3, -6)])
   expect session.met_count() == 1 and stars(session) == []
 }
 
@@ -126,5 +122,6 @@ test "nothing changes a session that's over" (change: Change) {
   session.move_on()
   rounds = session.rounds()
   answer(edit session, [change])
+  session.move_on()
   expect session.rounds() == rounds
 }
