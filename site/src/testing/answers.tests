@@ -1,11 +1,18 @@
-// The ways of answering a request that the tests of the rules and the lessons share.
+// The requests, and the ways of answering them, that the tests of the rules and the lessons share.
 import ../lessons/lesson { Lesson }
+import ../lessons/mending
 import ../rules/band { Source }
+import ../rules/cue { Cue }
 import ../rules/desk { Aux, Channel, Strip, Volume }
 import ../rules/request { Fault }
 import ../rules/rig { Change }
 import ../rules/round { Round }
 import ../rules/session { Session }
+
+pub fn every_cue() -> List<Cue> {
+  Lesson.all.filter(lesson => lesson.has_stars).flat_map(lesson => lesson.start(0).cues)
+    + mending.gremlins()
+}
 
 pub fn round_of(session: Session) -> Round { session.current else panic("the lesson is over") }
 
@@ -70,3 +77,13 @@ pub fn keys_peaking_at(peak: Int) -> List<Change> {
   sends: [Volume; 3] = [-9 - peak, -5 - peak, -11 - peak]
   set_strip(2, Strip { gain: 16 + peak, fader: -8 - peak, sends, is_in_main: true })
 }
+
+// The quiet answer to Feedback's last request.
+pub const wedges_swapped_back: List<Change> = [
+  :power(:singer, false),
+  :power(:drummer, false),
+  :plug_speaker(:singer, :aux1),
+  :plug_speaker(:drummer, :aux3),
+  :power(:singer, true),
+  :power(:drummer, true),
+]
