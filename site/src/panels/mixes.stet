@@ -16,7 +16,7 @@ pub view Mixes(round: Round) {
       <div class="mix bus-{bus?.name else "none"}" id="mix-{listener.name}">
         <h2>"{listener.label} hears" <small>{bus?.label else ""}</small></h2>
         for source in Source.all {
-          <Part round={round} source={source} listener={listener}/>
+          <PartButton round={round} source={source} listener={listener}/>
         }
       </div>
     }
@@ -46,7 +46,7 @@ action show_path(source: Source, listener: Listener) {
   Window.scroll_into_view("tracer")
 }
 
-view Part(round: Round, source: Source, listener: Listener) {
+view PartButton(round: Round, source: Source, listener: Listener) {
   live level = loudness(round.rig, source, listener)
   live mark = findings(round, round.rig, source, listener).first_where(it => it.mark != :lost)?.mark
   live reminder =

@@ -20,14 +20,14 @@ const ringing_volume = 0.05
 const thump_volume = 0.8
 
 // These are all factors to multiply samples by. `drive` comes before a clipper, and `volume` after.
-pub data Part { drive: F64 = 1.0, volume: F64 = 0.0 }
-pub data Balance { parts: List<Part>, hiss: F64, howl: F64 }
+pub data Volumes { drive: F64 = 1.0, volume: F64 = 0.0 }
+pub data Balance { tracks: List<Volumes>, hiss: F64, howl: F64 }
 
 pub fn balance_for(rig: Rig, listener: Listener) -> Balance {
   arrivals = Source.all.map(source => arrival(rig, source, listener))
   hiss = arrivals.filter_map(heard => heard?.hiss).max() else inaudible
   Balance {
-    parts: arrivals.map(part_for),
+    tracks: arrivals.map(volumes_for),
     hiss: hiss_emphasis * volume_of(hiss),
     howl: howl_in(rig),
   }
@@ -44,10 +44,10 @@ fn volume_of(level: Int) -> F64 {
   if level > inaudible { factor(level) } else { 0.0 }
 }
 
-fn part_for(arrived: Signal?) -> Part {
-  heard = arrived else return Part {}
+fn volumes_for(arrived: Signal?) -> Volumes {
+  heard = arrived else return Volumes {}
   drive = if heard.is_distorted() { heard.distortion + extra_drive } else { 0 }
-  Part { drive: factor(drive), volume: volume_of(heard.level) }
+  Volumes { drive: factor(drive), volume: volume_of(heard.level) }
 }
 
 // Feedback in any speaker is heard all over the hall.

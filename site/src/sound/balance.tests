@@ -2,18 +2,19 @@ import ../rules/setups { working_rig }
 
 test "a listener is played their own mix, with no faults added" {
   balance = balance_for(working_rig(), :singer)
-  expect balance.parts.map(part => part.volume.to_fixed(2)) == ["0.50", "0.25", "0.35", "0.00"]
-  expect balance.parts.all(part => part.drive == 1.0)
+  expect balance.tracks.map(volumes => volumes.volume.to_fixed(2))
+    == ["0.50", "0.25", "0.35", "0.00"]
+  expect balance.tracks.all(volumes => volumes.drive == 1.0)
     and balance.hiss == 0.0
     and balance.howl == 0.0
 }
 
 test "a fader changes a clipped input's volume, and not how hard it's clipped" {
   hot = working_rig().changed(:gain(2, 39))
-  expect balance_for(hot.changed(:fader(2, -12)), :audience).parts[2]
-    == Part { drive: 10.0, volume: 1.0 }
-  expect balance_for(hot.changed(:fader(2, -32)), :audience).parts[2]
-    == Part { drive: 10.0, volume: 0.1 }
+  expect balance_for(hot.changed(:fader(2, -12)), :audience).tracks[2]
+    == Volumes { drive: 10.0, volume: 1.0 }
+  expect balance_for(hot.changed(:fader(2, -32)), :audience).tracks[2]
+    == Volumes { drive: 10.0, volume: 0.1 }
 }
 
 test "hiss is heard only in the mix that has it" {

@@ -74,9 +74,9 @@ fn gain_between(context: AudioContext, input: AudioNode, output: AudioNode) -> G
 }
 
 pub fn Player.play(self, balance: Balance) {
-  for index, part in balance.parts {
-    @glide(@tracks[index].drive, part.drive)
-    @glide(@tracks[index].volume, part.volume)
+  for index, volumes in balance.tracks {
+    @glide(@tracks[index].drive, volumes.drive)
+    @glide(@tracks[index].volume, volumes.volume)
   }
 
   @glide(@hiss, balance.hiss)
