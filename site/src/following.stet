@@ -1,10 +1,6 @@
 // The signal that's being followed, from one source to one listener.
-import ./rules/band { Listener, Source }
+import ./rules/band { Part }
 
-pub var source = Source.voice
-pub var listener = Listener.audience
+pub var part = Part(:voice, :audience)
 
-pub fn follow(from: Source, to: Listener) {
-  @source = from
-  @listener = to
-}
+pub fn follow(chosen: Part) { @part = chosen }

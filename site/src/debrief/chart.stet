@@ -2,7 +2,7 @@
 import ../decibels { signed }
 import ../panels/findings { Finding, findings, stage_label }
 import ../panels/tracer { Remarks }
-import ../rules/band { Listener, Source }
+import ../rules/band { Listener, Part }
 import ../rules/path { Stage, loudness, probe }
 import ../rules/rig { Rig }
 import ../rules/round { Round }
@@ -20,8 +20,8 @@ const room_for_figure = 24
 
 data Sample { key stage: Stage, signal: Signal }
 
-fn samples(rig: Rig, source: Source, listener: Listener) -> List<Sample> {
-  Stage.all.filter_map(stage => Sample { stage, signal: try probe(rig, source, listener, stage) })
+fn samples(rig: Rig, part: Part) -> List<Sample> {
+  Stage.all.filter_map(stage => Sample { stage, signal: try probe(rig, part, stage) })
 }
 
 fn x_of(stage: Stage) -> Int { left + Int(stage) * column_width + column_width / 2 }
@@ -41,25 +41,24 @@ fn hiss_area(points: [Sample]) -> Text {
   (upper_edge + lower_edge).join(" ")
 }
 
-pub view Chart(round: Round, rig: Rig, source: Source, listener: Listener) {
-  live now = samples(rig, source, listener)
-  live found = findings(round, rig, source, listener)
+pub view Chart(round: Round, rig: Rig, part: Part) {
+  live now = samples(rig, part)
+  live found = findings(round, rig, part)
   live spoken = @now.map(point => "{point.stage.label} {signed(point.signal.level)}").join(", ")
 
-  <figure class="chart source-{source.name}" id="chart-{source.name}">
-    <h3>"{source.label} to {listener.speaker}"</h3>
+  <figure class="chart source-{part.source.name}" id="chart-{part.source.name}">
+    <h3>"{part.source.label} to {part.listener.speaker}"</h3>
     <svg
       viewBox="0 0 {left + plot_width} {y_of(bottom_level) + 20}"
       role="img"
       aria-label="In decibels: {@spoken}"
     >
-      <Axes rig={rig} listener={listener}/>
+      <Axes rig={rig} listener={part.listener}/>
       <polygon class="hiss" points={hiss_area(@now)}/>
       for stage in Stage.all {
         <Highlight stage={stage} found={@found.filter(finding => finding.stage == stage)}/>
       }
-      if round.request.wanted_range(rig, source, listener) is some((low, high))
-          and low > inaudible {
+      if round.request.wanted_range(rig, part) is some((low, high)) and low > inaudible {
         <rect
           class="wanted"
           x={x_of(:speaker) - 16}
@@ -69,10 +68,7 @@ pub view Chart(round: Round, rig: Rig, source: Source, listener: Listener) {
           rx="2"
         />
       }
-      <polyline
-        class="before"
-        points={level_line(samples(round.request.before, source, listener))}
-      />
+      <polyline class="before" points={level_line(samples(round.request.before, part))}/>
       <polyline class="now" points={level_line(@now)}/>
       <polyline
         class="distorted"
@@ -80,7 +76,7 @@ pub view Chart(round: Round, rig: Rig, source: Source, listener: Listener) {
       />
       for point in @now { <Dot point={point}/> }
     </svg>
-    <Remarks found={@found} loudness={loudness(rig, source, listener)}/>
+    <Remarks found={@found} loudness={loudness(rig, part)}/>
   </figure>
 }
 

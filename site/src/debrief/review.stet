@@ -2,7 +2,7 @@
 import widgets/tabs
 import ../panels/bang_words { review_bang }
 import ../panels/findings { explain_repair }
-import ../rules/band { Listener, Source }
+import ../rules/band { Listener, Part, Source }
 import ../rules/request { Fault, Trouble }
 import ../rules/rig { Rig }
 import ../rules/round { Move, Round, Slip }
@@ -35,7 +35,7 @@ pub view Review(round: Round) {
             if @troubles.first_where(trouble => trouble.listener == listener) is some(worst) {
               <i class="lamp mark-{worst.fault.name}"></i>
             } else if Source.all.any(
-              source => explain_repair(round, @rig, source, listener) is not none
+              source => explain_repair(round, @rig, Part(source, listener)) is not none
             ) {
               <i class="lamp mark-change"></i>
             }
@@ -46,7 +46,7 @@ pub view Review(round: Round) {
       <tabs.Panel id="listeners">
         <div class="charts">
           for source in Source.all {
-            <Chart round={round} rig={@rig} source={source} listener={@shown.listener}/>
+            <Chart round={round} rig={@rig} part={Part(source, @shown.listener)}/>
           }
         </div>
       </tabs.Panel>

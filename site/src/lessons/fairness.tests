@@ -20,6 +20,5 @@ test "only a repair or packing away lifts the tolerance from anyone's mix but th
     every_cue().filter(it => not it.wishes.any(wish => wish is :as_it_was | :goal(:packed(_))))
   )
   request = cue.request(cue.fresh_rig, Agreement(cue.fresh_rig))
-  expect all_parts()
-    .all(it => it.listener == cue.asker or not request.frees(it.source, it.listener))
+  expect all_parts().all(it => it.listener == cue.asker or not request.frees(it))
 }

@@ -8,6 +8,7 @@ import ../rules/session { Session }
 import ./lesson { Lesson }
 import ../testing/page_steps { open_lesson, plug, press_all }
 import ../testing/answers { answer, meet, round_of }
+import ../rules/band { Part }
 
 // The hints' answers. The inputs peak at `peaks`, and `slip` gives how far out each level is.
 fn hinted_answer(round: Round, number: Int, peaks: [Int], slip: fn() -> Int) -> List<Change> {
@@ -112,7 +113,7 @@ test "the line check is refused if anyone hears anything, however little" {
   master = each(-31..=-27)
   round = tried(1, exact_answer(1) + [:master_fader(:main, master), :master_mute(:main, false)])
   expect (round.verdict == :accepted) == (master <= -30)
-  expect round.request.wanted_range(round.rig, :voice, :audience) == (-40, -40)
+  expect round.request.wanted_range(round.rig, Part(:voice, :audience)) == (-40, -40)
 }
 
 test "Mara's voice may be 3 dB out, and she wants no drums" {

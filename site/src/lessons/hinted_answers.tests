@@ -1,7 +1,7 @@
 // Follows each lesson's hints across the range that's accepted, in every combination with skips.
 // Each request has to be fair on the very desk that it's left, so none of these sets it up afresh.
 import ../rules/agreement { Agreement }
-import ../rules/band { Source, all_parts }
+import ../rules/band { Part, Source, all_parts }
 import ../rules/cue { Cue }
 import ../rules/desk { Aux, Channel, off }
 import ../rules/path { loudness }
@@ -15,7 +15,7 @@ import ../testing/answers { into_hall }
 type Desks { agreements: Map<(Rig, List<Int>), Agreement> = Map() }
 
 fn Desks.add(edit self, rig: Rig, agreed: Agreement) {
-  @agreements[(rig, all_parts().map(it => agreed.level(it.source, it.listener)))] = agreed
+  @agreements[(rig, all_parts().map(it => agreed.level(it)))] = agreed
 }
 
 // The desks that the next of these cues may be left.
@@ -71,12 +71,12 @@ test "First sound carries any hinted answer on, so long as the hall gets its voi
   ]))
 
   // A hall with no voice has nothing for the guitar to be under, so that desk is set up afresh.
-  walk.desks.agreements.retain((key, _) => loudness(key.0, :voice, :audience) > -40)
+  walk.desks.agreements.retain((key, _) => loudness(key.0, Part(:voice, :audience)) > -40)
   walk.desks.add(voice_only_rig(), Agreement(voice_only_rig()))
 
   // There are over a thousand desks by now, so this has just the ends of the gain's range.
   walk.answer(desk => {
-    voice = loudness(desk, :voice, :audience)
+    voice = loudness(desk, Part(:voice, :audience))
     [-6, 6].flat_map(
       peak => sweep(voice - 8, voice - 2, level => into_hall(:guitar, peak: peak, level: level))
     )

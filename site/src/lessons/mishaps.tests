@@ -1,6 +1,6 @@
 // Each mishap does what its request says, and no more, however the desk was left.
 import ../rules/agreement { Agreement }
-import ../rules/band { Source }
+import ../rules/band { Part, Source }
 import ../rules/cue { Cue }
 import ../rules/desk { Bus, Volume }
 import ../rules/faults { distorts, hisses }
@@ -24,7 +24,7 @@ test "Theo touches only a master and a send, even if the keys' gain was left low
   round = round_of(session)
   left = working_rig().after(keys_peaking_at(-4))
   expect round.unharmed == left
-  expect Source.all.all(source => distorts(round.rig, source, :keyboardist))
+  expect Source.all.all(source => distorts(round.rig, Part(source, :keyboardist)))
   expect round.rig.after([:master_fader(:aux2, 0), :send(2, :aux2, -1)]) == left
 }
 
@@ -33,7 +33,7 @@ test "the keys drown Mara even if their gain and her master were left low" {
     :master_fader(:aux1, -8), :send(0, :aux1, 4), :send(1, :aux1, -4), :send(2, :aux1, 5),
   ]
   round = round_after(:feedback, [keys_peaking_at(-6) + low_master])
-  expect loudness(round.rig, :keys, :singer) > loudness(round.rig, :voice, :singer)
+  expect loudness(round.rig, Part(:keys, :singer)) > loudness(round.rig, Part(:voice, :singer))
   expect not round.request.is_met(round.rig)
 }
 
@@ -47,14 +47,14 @@ test "the drums drop out of the hall even if it was left on an Aux" {
   }
 
   round = round_after(:lost_signals, [exchange])
-  expect loudness(round.rig, :drums, :audience) == -40 and not round.request.is_met(round.rig)
+  expect loudness(round.rig, Part(:drums, :audience)) == -40 and not round.request.is_met(round.rig)
 }
 
 test "the guitar hisses in the hall even if the Main master was left low" {
   var low_master: List<Change> = [:master_fader(:main, -10)]
   for channel, strip in working_rig().strips { low_master.push(:fader(channel, strip.fader + 10)) }
   round = round_after(:fuzz_and_hiss, [keys_peaking_at(0) + low_master])
-  expect hisses(round.rig, :guitar, :audience)
+  expect hisses(round.rig, Part(:guitar, :audience))
 }
 
 test "the grandson's Post button leaves Dev's mix alone even if his master was left low" {
@@ -65,8 +65,8 @@ test "the grandson's Post button leaves Dev's mix alone even if his master was l
     [:master_fader(:aux2, 5)],
   ])
 
-  expect Source.all.map(source => loudness(round.rig, source, :drummer))
-    == Source.all.map(source => loudness(round.unharmed, source, :drummer))
+  expect Source.all.map(source => loudness(round.rig, Part(source, :drummer)))
+    == Source.all.map(source => loudness(round.unharmed, Part(source, :drummer)))
 }
 
 // Whether a cue's words or hint own up to this control having moved, on the usual patch.

@@ -1,7 +1,7 @@
 // Plays the lessons with answers that no hint suggests: any sockets, gains, masters and Post
 // switches, with every mix drifting as far as the tolerance lets it.
 import random { Rng }
-import ../rules/band { Listener, Source, all_parts }
+import ../rules/band { Listener, Part, Source, all_parts }
 import ../rules/desk { Aux, Bus, Channel, Volume, aux_of, max_gain, max_volume, off }
 import ../rules/faults { distortion_stage, distorts, feeds_back, hiss_stage, hisses }
 import ../rules/model_answer { model_answer }
@@ -12,8 +12,8 @@ import ../rules/round { Round }
 import ../testing/answers { answer, round_of }
 import ./lesson { Lesson }
 
-fn odd_level(request: Request, source: Source, listener: Listener, edit dice: Rng) -> Int {
-  (low, high) = request.wanted_range(request.before, source, listener) else (-24, 2)
+fn odd_level(request: Request, part: Part, edit dice: Rng) -> Int {
+  (low, high) = request.wanted_range(request.before, part) else (-24, 2)
   [low, high, low + dice.below(high - low + 1)][dice.below(3)]
 }
 
@@ -41,7 +41,7 @@ fn odd_attempt(request: Request, edit dice: Rng) -> List<Change> {
     var fader = 0
     for bus in Bus.all {
       listener = outputs.listener_on(bus) else panic("every output has a speaker")
-      level = odd_level(request, source, listener, edit dice)
+      level = odd_level(request, Part(source, listener), edit dice)
       needed = level - peak - outputs.master(bus).fader
       if aux_of(bus) is some(aux) {
         send = if outputs.is_post_fader(aux) { needed - fader } else { needed }
@@ -76,32 +76,32 @@ fn odd_answer(request: Request, edit dice: Rng) -> List<Change>? {
 fn is_as_they_say(round: Round) -> Bool {
   rig = round.rig
   said = "{round.cue.words}"
-  heard = all_parts().filter(it => loudness(rig, it.source, it.listener) > -40)
-  moved = all_parts().filter(it => (rise(round, it.source, it.listener)).abs() > 2)
+  heard = all_parts().filter(it => loudness(rig, it) > -40)
+  moved = all_parts().filter(it => (rise(round, it)).abs() > 2)
   meanings: List<(Str, Bool)> = [
     ("anyone hear the keys", heard.all(it => it.source != :keys)),
-    ("drums have dropped out", loudness(rig, :drums, :audience) == -40 and moved.size == 1),
+    ("drums have dropped out", loudness(rig, Part(:drums, :audience)) == -40 and moved.size == 1),
     ("guitar’s gone dead", heard.all(it => it.source != :guitar)),
     ("nothing in it at all", heard.all(it => it.listener != :drummer)),
     ("I’ve no voice", heard.all(it => it.source != :voice)),
     (
       "guitar has just vanished",
-      heard.all(it => it.source != :guitar) and rise(round, :guitar, :singer) < 0,
+      heard.all(it => it.source != :guitar) and rise(round, Part(:guitar, :singer)) < 0,
     ),
-    ("wasp in a tin", distortion_stage(rig, :keys, :keyboardist) == :gain),
-    ("the right volume", rise(round, :keys, :keyboardist).abs() <= 2),
+    ("wasp in a tin", distortion_stage(rig, Part(:keys, :keyboardist)) == :gain),
+    ("the right volume", rise(round, Part(:keys, :keyboardist)).abs() <= 2),
     (
       "hiss all over",
-      hisses(rig, :guitar, :audience) and hiss_stage(rig, :guitar, :audience) == :gain,
+      hisses(rig, Part(:guitar, :audience)) and hiss_stage(rig, Part(:guitar, :audience)) == :gain,
     ),
-    ("everything in my wedge", Source.all.all(source => distorts(rig, source, :keyboardist))),
-    ("Make it stop", feeds_back(rig, :voice, :singer)),
-    ("drowning me", loudness(rig, :keys, :singer) > loudness(rig, :voice, :singer)),
-    ("tidied the cables", feeds_back(rig, :voice, :singer)),
+    ("everything in my wedge", Source.all.all(source => distorts(rig, Part(source, :keyboardist)))),
+    ("Make it stop", feeds_back(rig, Part(:voice, :singer))),
+    ("drowning me", loudness(rig, Part(:keys, :singer)) > loudness(rig, Part(:voice, :singer))),
+    ("tidied the cables", feeds_back(rig, Part(:voice, :singer))),
     ("still got my drums", heard.all(it => it.source != :drums)),
     ("all gone quiet", heard.all(it => it.listener != :audience)),
-    ("see that Mara’s singing", loudness(rig, :voice, :keyboardist) == -40),
-    ("Dev keeps wincing", rise(round, :voice, :drummer) > 2),
+    ("see that Mara’s singing", loudness(rig, Part(:voice, :keyboardist)) == -40),
+    ("Dev keeps wincing", rise(round, Part(:voice, :drummer)) > 2),
     (
       "pressing buttons",
       Aux.all.any(it => rig.is_post_fader(it) and rig.bus_of(:drummer) == it.bus),
@@ -112,8 +112,8 @@ fn is_as_they_say(round: Round) -> Bool {
   meant.is_empty() == round.cue.mishaps.is_empty() and meant.all(it => it.1)
 }
 
-fn rise(round: Round, source: Source, listener: Listener) -> Int {
-  loudness(round.rig, source, listener) - loudness(round.unharmed, source, listener)
+fn rise(round: Round, part: Part) -> Int {
+  loudness(round.rig, part) - loudness(round.unharmed, part)
 }
 
 // Returns how many of the answers were odd ones.

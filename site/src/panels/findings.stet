@@ -1,6 +1,6 @@
 // What there is to say about one signal, and the stage of its path that each remark belongs to.
 import ../decibels { signed }
-import ../rules/band { Listener, Part, Source }
+import ../rules/band { Listener, Part }
 import ../rules/faults { gain_before_feedback }
 import ../rules/path { Gap, Stage, arrival, first_gap, loudness, probe, skips_faders }
 import ../rules/request { Blame, Fault, Request, Trouble }
@@ -38,19 +38,19 @@ spec fn misleads(finding: Finding, round: Round, rig: Rig, part: Part) -> Bool {
 }
 
 // The worst comes first.
-pub fn findings(round: Round, rig: Rig, source: Source, listener: Listener) -> List<Finding> {
-  claim every finding in result { not misleads(finding, round, rig, Part { source, listener }) }
+pub fn findings(round: Round, rig: Rig, part: Part) -> List<Finding> {
+  claim every finding in result { not misleads(finding, round, rig, part) }
 
   var found = List<Finding>()
   for fault in Fault.all {
-    trouble = Trouble { fault, source, listener }
+    trouble = Trouble { fault, source: part.source, listener: part.listener }
     if not round.request.has_trouble(rig, trouble) { continue }
     found.push(explain(round, rig, trouble) else panic("a trouble came from nowhere"))
   }
 
-  if explain_repair(round, rig, source, listener) is some(finding) { found.push(finding) }
+  if explain_repair(round, rig, part) is some(finding) { found.push(finding) }
 
-  if first_gap(rig, source, listener) is some(gap) {
+  if first_gap(rig, part) is some(gap) {
     found.push(Finding { mark: :lost, stage: gap.stage, text: explain_gap(gap) })
   }
 
@@ -59,28 +59,30 @@ pub fn findings(round: Round, rig: Rig, source: Source, listener: Listener) -> L
 
 fn explain(round: Round, rig: Rig, trouble: Trouble) -> Finding? {
   claim if result is some(finding) {
-    not misleads(finding, round, rig, Part { source: trouble.source, listener: trouble.listener })
+    not misleads(finding, round, rig, Part(trouble.source, trouble.listener))
   }
 
   Trouble { fault, source, listener } = trouble
   blame = try round.request.origin(rig, trouble)
   text = match fault {
     :feedback => {
-      cut = 1 - try gain_before_feedback(rig, source, listener)
+      cut = 1 - try gain_before_feedback(rig, Part(source, listener))
       "Its microphone hears this speaker. Take at least {cut} dB out of the loop."
     }
     :distortion => {
-      signal = try probe(rig, source, listener, blame.stage)
+      signal = try probe(rig, Part(source, listener), blame.stage)
       "That stage is overloaded by {signal.distortion} dB, and no later control can clean it."
     }
     :hiss => {
-      signal = try probe(rig, source, listener, blame.stage)
+      signal = try probe(rig, Part(source, listener), blame.stage)
       "It’s only {signal.level - signal.hiss} dB above its hiss there, and later controls lift both."
     }
-    :ringing => "Another {try gain_before_feedback(rig, source, listener)} dB, and it will howl."
-    :change if round.broken_agreement(rig, source, listener) is some(agreed) =>
-      describe_drift(loudness(rig, source, listener), agreed)
-    :change => "{describe_shift(round.request, rig, source, listener)}, and nobody asked for that."
+    :ringing =>
+      "Another {try gain_before_feedback(rig, Part(source, listener))} dB, and it will howl."
+    :change if round.broken_agreement(rig, Part(source, listener)) is some(agreed) =>
+      describe_drift(loudness(rig, Part(source, listener)), agreed)
+    :change =>
+      "{describe_shift(round.request, rig, Part(source, listener))}, and nobody asked for that."
   }
 
   finding_for(fault, blame, text)
@@ -91,26 +93,26 @@ fn finding_for(fault: Fault, blame: Blame, text: Str) -> Finding {
   Finding { mark: :fault(fault), stage: blame.stage, text: "{text}{cause}" }
 }
 
-fn describe_shift(request: Request, rig: Rig, source: Source, listener: Listener) -> Text {
-  if loudness(rig, source, listener) == inaudible { return "It has left this mix" }
-  if loudness(request.before, source, listener) == inaudible { return "It has joined this mix" }
-  "It’s {louder_or_quieter(request.shift(rig, source, listener))}"
+fn describe_shift(request: Request, rig: Rig, part: Part) -> Text {
+  if loudness(rig, part) == inaudible { return "It has left this mix" }
+  if loudness(request.before, part) == inaudible { return "It has joined this mix" }
+  "It’s {louder_or_quieter(request.shift(rig, part))}"
 }
 
 // A sound that doesn't arrive at all is explained by its gap.
-pub fn explain_repair(round: Round, rig: Rig, source: Source, listener: Listener) -> Finding? {
-  claim if result is some(finding) { not misleads(finding, round, rig, Part { source, listener }) }
+pub fn explain_repair(round: Round, rig: Rig, part: Part) -> Finding? {
+  claim if result is some(finding) { not misleads(finding, round, rig, part) }
 
-  if not round.request.is_unmended(rig, source, listener) { return none }
-  heard = try arrival(rig, source, listener)
-  if round.broken_agreement(rig, source, listener) is some(agreed) {
-    agreed_rig = round.request.agreed.rig_for(source, listener)
-    blame = round.request.blame(agreed_rig, rig, source, listener)
+  if not round.request.is_unmended(rig, part) { return none }
+  heard = try arrival(rig, part)
+  if round.broken_agreement(rig, part) is some(agreed) {
+    agreed_rig = round.request.agreed.rig_for(part)
+    blame = round.request.blame(agreed_rig, rig, part)
     return finding_for(:change, blame, describe_drift(heard.level, agreed))
   }
 
-  was = loudness(round.unharmed, source, listener)
-  blame = round.request.blame(round.unharmed, rig, source, listener)
+  was = loudness(round.unharmed, part)
+  blame = round.request.blame(round.unharmed, rig, part)
   text = if was == inaudible {
     "It was silent before the mishap, and now arrives at {signed(heard.level)} dB."
   } else {

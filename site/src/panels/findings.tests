@@ -10,20 +10,18 @@ test "in any repair, just the sounds that arrive out of range are told how far, 
   for cue in (mending.gremlins() + mending.feedback()).filter(it => it.wishes.has(:as_it_was)) {
     round = Round(cue, cue.fresh_rig, Agreement(cue.fresh_rig))
     for rig in [round.rig.after(changes), round.unharmed.after(changes)] {
-      for part in all_parts() {
-        expect_remark_on_level(round, rig, part.source, part.listener)
-      }
+      for part in all_parts() { expect_remark_on_level(round, rig, part) }
     }
   }
 }
 
-fn expect_remark_on_level(round: Round, rig: Rig, source: Source, listener: Listener) {
-  heard = arrival(rig, source, listener) else return
-  was = loudness(round.unharmed, source, listener)
-  said = findings(round, rig, source, listener).filter(it => it.mark == :fault(:change))
+fn expect_remark_on_level(round: Round, rig: Rig, part: Part) {
+  heard = arrival(rig, part) else return
+  was = loudness(round.unharmed, part)
+  said = findings(round, rig, part).filter(it => it.mark == :fault(:change))
   is_out = (max(heard.level, -40) - was).abs() > 2
   expect said.size == if is_out { 1 } else { 0 }
-  if not is_out or not round.request.frees(source, listener) { return }
+  if not is_out or not round.request.frees(part) { return }
 
   expect said[0].text.contains(
     if was == -40 {
@@ -38,7 +36,12 @@ fn expect_remark_on_level(round: Round, rig: Rig, source: Source, listener: List
   // The stage is the one that would be blamed if there had been no mishap, and no repair to make.
   goals = round.request.goals.filter(it => it is :good_input(_))
   unasked = Request { before: round.unharmed, agreed: round.request.agreed, goals }
-  expect said[0].stage == unasked.origin(rig, Trouble { fault: :change, source, listener })?.stage
+  expect said[0].stage
+    == unasked.origin(rig, Trouble {
+      fault: :change,
+      source: part.source,
+      listener: part.listener,
+    })?.stage
 }
 
 test "a repair's remark passes the blame on too, from a gain that's right or a fader that's gone" {
@@ -61,12 +64,12 @@ test "below silence, a repair's remark counts every decibel, and another's stops
   agreed = Agreement(keys_lost.fresh_rig.changed(:fader(3, -37)))
   left = keys_lost.fresh_rig.changed(:fader(3, -39))
   (cue, drop) = each((keys_lost, 3), (drums_lost, 7))
-  said = findings(Round(cue, left, agreed), left.changed(:gain(3, 21)), :drums, :audience)
+  said = findings(Round(cue, left, agreed), left.changed(:gain(3, 21)), Part(:drums, :audience))
   expect said.map(it => it.text) == ["It’s {drop} dB quieter than the −37 dB that was agreed."]
 }
 
 fn said_of_guitar(round: Round, rig: Rig, listener: Listener) -> List<Text> {
-  findings(round, rig, :guitar, listener).map(it => "{it.title()}. {it.text}")
+  findings(round, rig, Part(:guitar, listener)).map(it => "{it.title()}. {it.text}")
 }
 
 test "a remark recalls the agreed level just when that's the only limit that's broken" {
@@ -74,7 +77,7 @@ test "a remark recalls the agreed level just when that's the only limit that's b
   cue = each(mending.lost_signals()[..2])
   (left, now) = (each(-12..=-8), each(-16..=-4))
   round = Round(cue, cue.fresh_rig.changed(:fader(3, left)), Agreement(cue.fresh_rig))
-  said = findings(round, cue.fresh_rig.changed(:fader(3, now)), :drums, :audience)
+  said = findings(round, cue.fresh_rig.changed(:fader(3, now)), Part(:drums, :audience))
   (has_moved, has_drifted) = ((now - left).abs() > 2, (now + 10).abs() > 2)
   expect said.size == if has_moved or has_drifted { 1 } else { 0 }
   expect said.all(

@@ -1,7 +1,7 @@
 // What each listener hears, against what they want.
 import ../decibels { signed }
 import ../following
-import ../rules/band { Listener, Source }
+import ../rules/band { Listener, Part, Source }
 import ../rules/path { loudness }
 import ../rules/request { Fault }
 import ../rules/round { Round }
@@ -16,7 +16,7 @@ pub view Mixes(round: Round) {
       <div class="mix bus-{bus?.name else "none"}" id="mix-{listener.name}">
         <h2>"{listener.label} hears" <small>{bus?.label else ""}</small></h2>
         for source in Source.all {
-          <PartButton round={round} source={source} listener={listener}/>
+          <PartButton round={round} part={Part(source, listener)}/>
         }
       </div>
     }
@@ -36,39 +36,39 @@ table word_for(fault: Fault) -> Literal {
   :change     => "moved"
 }
 
-action show_path(source: Source, listener: Listener) {
+action show_path(part: Part) {
   restart if running
 
-  following.follow(source, listener)
+  following.follow(part)
 
   // The new remarks may make the panel taller.
   await next_draw()
   Window.scroll_into_view("tracer")
 }
 
-view PartButton(round: Round, source: Source, listener: Listener) {
-  live level = loudness(round.rig, source, listener)
-  live mark = findings(round, round.rig, source, listener).first_where(it => it.mark != :lost)?.mark
+view PartButton(round: Round, part: Part) {
+  live level = loudness(round.rig, part)
+  live mark = findings(round, round.rig, part).first_where(it => it.mark != :lost)?.mark
   live reminder =
-    round.broken_agreement(round.rig, source, listener).map(agreed => " ({recall(agreed)})") else ""
+    round.broken_agreement(round.rig, part).map(agreed => " ({recall(agreed)})") else ""
   live spoken_level = if @level == inaudible { "silent" } else { "{@level} dB" }
 
   <button
     type="button"
-    class="plain part source-{source.name} mark-{@mark?.word() else "none"}"
-    aria-label="Follow {source.label} to {listener.label}"
+    class="plain part source-{part.source.name} mark-{@mark?.word() else "none"}"
+    aria-label="Follow {part.source.label} to {part.listener.label}"
     aria-description="{@spoken_level} {@mark?.label() else ""}{@reminder}"
-    aria-pressed={following.source == source and following.listener == listener}
+    aria-pressed={following.part == part}
     data-tip="{if @mark is some(mark) { "{mark.label()}{@reminder}. " } else { "" }}Click to follow this signal"
-    on.click={show_path(source, listener)}
+    on.click={show_path(part)}
   >
-    <span>{source.label}</span>
+    <span>{part.source.label}</span>
     <span class="scale">
       if @mark is some(:fault(fault)) { <span class="fault">{word_for(fault)}</span> }
-      if round.request.wanted_range(round.rig, source, listener) is some((low, high)) {
+      if round.request.wanted_range(round.rig, part) is some((low, high)) {
         <i
           class="range"
-          class.is-asked-for={round.request.frees(source, listener)}
+          class.is-asked-for={round.request.frees(part)}
           style.left="{percent(low)}%"
           style.right="{100 - percent(high)}%"
         ></i>

@@ -59,7 +59,7 @@ view Checklist(round: Round) {
         text={describe_goal(goal, round)}
       />
     }
-    if all_parts().any(part => not round.request.frees(part.source, part.listener)) {
+    if all_parts().any(part => not round.request.frees(part)) {
       <Check is_done={@troubles.all(it => it.fault != :change)} text={describe_tolerance(round)}/>
     }
     <Check is_done={@troubles.all(it => it.fault == :change)} text="Clean sound"/>

@@ -7,15 +7,14 @@ import ../rules/signal { inaudible }
 import ./findings { Finding, findings, stage_label }
 
 pub view Tracer(round: Round) {
-  live source = following.source
-  live listener = following.listener
-  live found = findings(round, round.rig, @source, @listener)
+  live part = following.part
+  live found = findings(round, round.rig, @part)
 
-  <section class="tracer source-{@source.name}" id="tracer" aria-label="Signal path">
-    <h2><small>"Following"</small>"{@source.label} to {@listener.speaker}"</h2>
+  <section class="tracer source-{@part.source.name}" id="tracer" aria-label="Signal path">
+    <h2><small>"Following"</small>"{@part.source.label} to {@part.listener.speaker}"</h2>
     <ol class="path">
       for stage in Stage.all {
-        signal = probe(round.rig, @source, @listener, stage)
+        signal = probe(round.rig, @part, stage)
         mark = @found.first_where(finding => finding.stage == stage)?.mark
         <li
           class="mark-{mark?.word() else "none"}"
@@ -31,11 +30,11 @@ pub view Tracer(round: Round) {
               "×"
             }
           </b>
-          <span>{stage_label(round.rig, @listener, stage)}</span>
+          <span>{stage_label(round.rig, @part.listener, stage)}</span>
         </li>
       }
     </ol>
-    <Remarks found={@found} loudness={loudness(round.rig, @source, @listener)}/>
+    <Remarks found={@found} loudness={loudness(round.rig, @part)}/>
   </section>
 }
 

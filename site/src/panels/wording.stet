@@ -1,6 +1,6 @@
 // Puts goals, hints and the musicians' replies into words.
 import ../decibels { signed }
-import ../rules/band { Listener, Source }
+import ../rules/band { Listener, Part, Source }
 import ../rules/desk { Aux }
 import ../rules/goals { Goal, greatest_lag, input_leeway, lead_needed, least_lag, quietest_backing }
 import ../rules/packing { Job }
@@ -19,14 +19,14 @@ pub fn describe_goal(goal: Goal, round: Round) -> Text {
   match goal {
     :good_input(source) => "{source.label} meter: {span(-input_leeway, input_leeway)}"
     :repair(source, listener, low, high)
-      if round.broken_agreement(round.rig, source, listener) is some(agreed) =>
+      if round.broken_agreement(round.rig, Part(source, listener)) is some(agreed) =>
         "{source.label} → {listener.label}: {span(low, high)} ({recall(agreed)})"
     :level(source, listener, low, high) | :repair(source, listener, low, high) =>
       "{source.label} → {listener.label}: {span(low, high)}"
     :on_top(top, under, listener) => "{top.label} → {listener.label}: {lead_needed} dB over {under.name}, with {under.name} at {signed(quietest_backing)} or more"
     :just_under(source, top, listener) => "{source.label} → {listener.label}: {just_under(top)}"
     :at_least(source, listener, low) => {
-      agreed = round.request.agreed.level(source, listener)
+      agreed = round.request.agreed.level(Part(source, listener))
       "{source.label} → {listener.label}: {signed(low)} or more ({recall(agreed)})"
     }
     :any_mix(listener) => "{listener.label}: any mix"
@@ -37,7 +37,7 @@ pub fn describe_goal(goal: Goal, round: Round) -> Text {
 
 pub fn describe_tolerance(round: Round) -> Text {
   drifted = round.request.troubles(round.rig).filter(it => it.fault == :change).filter_map(it => {
-    agreed = try round.broken_agreement(round.rig, it.source, it.listener)
+    agreed = try round.broken_agreement(round.rig, Part(it.source, it.listener))
     "{it.source.label} → {it.listener.label}: {recall(agreed)}"
   })
 
@@ -91,22 +91,22 @@ pub fn complaint(round: Round) -> Complaint? {
 
 fn about_trouble(trouble: Trouble, round: Round) -> Text {
   name = trouble.source.name
-  shift = round.request.shift(round.rig, trouble.source, trouble.listener)
+  shift = round.request.shift(round.rig, Part(trouble.source, trouble.listener))
   match trouble.fault {
     :feedback => "Ow! There’s feedback from the {name}!"
     :distortion => "I can hear distortion on the {name}."
     :hiss => "I can hear hiss on the {name}."
     :ringing => "It’s ringing! Any more {name}, and it’ll howl."
-    :change if about_drift(round, trouble.source, trouble.listener) is some(words) => words
+    :change if about_drift(round, Part(trouble.source, trouble.listener)) is some(words) => words
     :change if shift > 0 => "I didn’t ask for more {name}!"
     :change => "I didn’t ask for less {name}!"
   }
 }
 
-fn about_drift(round: Round, source: Source, listener: Listener) -> Text? {
-  agreed = try round.broken_agreement(round.rig, source, listener)
-  way = if loudness(round.rig, source, listener) > agreed { "up" } else { "down" }
-  "You’ve let the {source.name} creep {way}, and {recall(agreed)}."
+fn about_drift(round: Round, part: Part) -> Text? {
+  agreed = try round.broken_agreement(round.rig, part)
+  way = if loudness(round.rig, part) > agreed { "up" } else { "down" }
+  "You’ve let the {part.source.name} creep {way}, and {recall(agreed)}."
 }
 
 fn about_goal(goal: Goal, round: Round) -> Text {
@@ -117,25 +117,26 @@ fn about_goal(goal: Goal, round: Round) -> Text {
       some(meter) if meter.level < 0 => "You need more gain on the {source.name}."
       some(_) => "You need less gain on the {source.name}."
     }
-    :repair(source, listener, _, _) if about_drift(round, source, listener) is some(words) => words
+    :repair(source, listener, _, _) if about_drift(round, Part(source, listener)) is some(words) =>
+      words
     :level(source, listener, low, _) | :repair(source, listener, low, _) => match loudness(
-      rig, source, listener,
+      rig,
+      Part(source, listener),
     ) {
       level if level == inaudible => "I can’t hear the {source.name} at all."
       level if level < low => "I need more {source.name} than that."
       else => "That’s too much {source.name}."
     }
-    :on_top(_, under, listener) if loudness(rig, under, listener) < quietest_backing =>
+    :on_top(_, under, listener) if loudness(rig, Part(under, listener)) < quietest_backing =>
       "I do still need some {under.name}."
     :on_top(top, under, _) => "My {top.name} is still lost in the {under.name}."
-    :just_under(source, top, listener) => match loudness(rig, source, listener) {
+    :just_under(source, top, listener) => match loudness(rig, Part(source, listener)) {
       level if level == inaudible => "I can’t hear the {source.name} at all."
-      level if level < loudness(rig, top, listener) - greatest_lag =>
+      level if level < loudness(rig, Part(top, listener)) - greatest_lag =>
         "I need more {source.name} than that. I’d like it {just_under(top)}."
       else => "That’s too much {source.name}. I’d like it {just_under(top)}."
     }
-    :at_least(source, listener, _) =>
-      "I want my {source.name} back, since {recall(round.request.agreed.level(source, listener))}."
+    :at_least(source, listener, _) => "I want my {source.name} back, since {recall(round.request.agreed.level(Part(source, listener)))}."
     :stays_silent(source, _) => "Not yet! I can hear the {source.name}."
     :packed(job) => about_job(job, rig)
     :any_mix(_) => panic("any mix reaches this goal")

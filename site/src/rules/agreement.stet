@@ -1,5 +1,5 @@
 // The level that each part was last agreed at, which holds from one request to the next.
-import ./band { Listener, Part, Source, all_parts }
+import ./band { Part, all_parts }
 import ./goals { Goal }
 import ./path { loudness }
 import ./rig { Rig }
@@ -9,33 +9,29 @@ import ./signal { ceiling, inaudible }
 pub type Agreement { first: Rig, later: Map<Part, Rig> = Map() }
 
 pub fn Agreement.new(rig: Rig) -> Agreement {
-  claim every part: Part {
-    result.level(part.source, part.listener) == loudness(rig, part.source, part.listener)
-  }
+  claim every part: Part { result.level(part) == loudness(rig, part) }
 
   Agreement { first: rig }
 }
 
 // The rig on which this part's level was agreed.
-pub fn Agreement.rig_for(self, source: Source, listener: Listener) -> read Rig {
-  @later.get(Part { source, listener }) else @first
-}
+pub fn Agreement.rig_for(self, part: Part) -> read Rig { @later.get(part) else @first }
 
-pub fn Agreement.level(self, source: Source, listener: Listener) -> Int {
+pub fn Agreement.level(self, part: Part) -> Int {
   claim never panics
   claim inaudible <= result <= ceiling
 
-  loudness(@rig_for(source, listener), source, listener)
+  loudness(@rig_for(part), part)
 }
 
 // What's agreed once these goals have been met on `rig`.
 pub fn Agreement.renewed(self, goals: [Goal], rig: Rig) -> Agreement {
   claim every part: Part {
-    result.level(part.source, part.listener)
-      == if goals.any(goal => goal.asks_to_change(part.source, part.listener)) {
-        loudness(rig, part.source, part.listener)
+    result.level(part)
+      == if goals.any(goal => goal.asks_to_change(part)) {
+        loudness(rig, part)
       } else {
-        @level(part.source, part.listener)
+        @level(part)
       }
   }
 
@@ -43,12 +39,11 @@ pub fn Agreement.renewed(self, goals: [Goal], rig: Rig) -> Agreement {
   parts = all_parts()
   for index, part in parts {
     invariant every other: Part {
-      is_renewed = parts[..index].has(other)
-        and goals.any(goal => goal.asks_to_change(other.source, other.listener))
+      is_renewed = parts[..index].has(other) and goals.any(goal => goal.asks_to_change(other))
       identical(later.get(other), if is_renewed { some(rig) } else { @later.get(other) })
     }
 
-    if goals.any(goal => goal.asks_to_change(part.source, part.listener)) { later[part] = rig }
+    if goals.any(goal => goal.asks_to_change(part)) { later[part] = rig }
   }
 
   Agreement { first: @first, later }

@@ -20,8 +20,10 @@ pub table Listener | label: Str | speaker: Str {
 // One source in one listener's mix.
 pub data Part { source: Source, listener: Listener }
 
+pub fn Part.new(source: Source, listener: Listener) -> Part { Part { source, listener } }
+
 pub fn all_parts() -> List<Part> {
   claim every part: Part { result.has(part) }
 
-  Listener.all.flat_map(listener => Source.all.map(source => Part { source, listener }))
+  Listener.all.flat_map(listener => Source.all.map(source => Part(source, listener)))
 }

@@ -1,5 +1,5 @@
 // Where a change bangs, stated from what it does to the rig, and from the path that a sound takes.
-import ./band { Listener, Source }
+import ./band { Listener, Part, Source }
 import ./bangs { bangs, is_open, jolted_channels }
 import ./desk { Channel }
 import ./path { arrival }
@@ -8,7 +8,7 @@ import ./rig { Change, Rig }
 // The keys need no 48V, so on a line that works they stand for any sound on the channel.
 spec fn would_reach(rig: Rig, channel: Channel, listener: Listener) -> Bool {
   tried = Rig { ..rig, broken_line: none }.changed(:plug_source(:keys, channel))
-  arrival(tried, :keys, listener) is not none
+  arrival(tried, Part(:keys, listener)) is not none
 }
 
 spec fn is_jolted(before: Rig, after: Rig, channel: Channel) -> Bool {

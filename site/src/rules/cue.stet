@@ -46,12 +46,11 @@ pub fn Cue.request(self, rig: Rig, agreed: Agreement) -> Request {
 
   // The tolerance is lifted from the parts that the wishes mention, and from no others.
   claim every part: Part {
-    result.frees(part.source, part.listener)
-      == any wish in @wishes { mentions(wish, rig, result.before, part) }
+    result.frees(part) == any wish in @wishes { mentions(wish, rig, result.before, part) }
   }
 
   claim every part: Part {
-    result.goals.any(goal => goal.asks_to_change(part.source, part.listener))
+    result.goals.any(goal => goal.asks_to_change(part))
       == any wish in @wishes { asks_for(wish, rig, result.before, part) }
   }
 
@@ -70,7 +69,7 @@ pub fn Cue.request(self, rig: Rig, agreed: Agreement) -> Request {
 pub fn Cue.is_fair(self, rig: Rig, agreed: Agreement) -> Bool {
   request = @request(rig, agreed)
   @symptoms.all(symptom => symptom.shows(rig, request.before))
-    and spoiled_parts(rig, request.before).all(part => request.frees(part.source, part.listener))
+    and spoiled_parts(rig, request.before).all(part => request.frees(part))
     and not request.is_met(request.before)
     and request.is_met(request.before.after(model_answer(request)))
 }
@@ -79,8 +78,7 @@ pub fn Cue.is_fair_afresh(self) -> Bool { @is_fair(@fresh_rig, Agreement(@fresh_
 
 fn Wish.goals(self, agreed: Agreement, unharmed: Rig, rig: Rig) -> List<Goal> {
   claim every part: Part {
-    (any goal in result { goal.frees(part.source, part.listener) })
-      == mentions(self, unharmed, rig, part)
+    (any goal in result { goal.frees(part) }) == mentions(self, unharmed, rig, part)
   }
 
   claim every goal in result { (goal is :repair(_, _, _, _)) == (self == :as_it_was) }
@@ -94,10 +92,10 @@ fn Wish.goals(self, agreed: Agreement, unharmed: Rig, rig: Rig) -> List<Goal> {
   proof every_level_can_be_read(agreed)
   match self {
     :goal(goal) => [goal]
-    :more(source, listener) => [moved(rig, source, listener, least_step, greatest_step)]
-    :less(source, listener) => [moved(rig, source, listener, -greatest_step, -least_step)]
+    :more(source, listener) => [moved(rig, Part(source, listener), least_step, greatest_step)]
+    :less(source, listener) => [moved(rig, Part(source, listener), -greatest_step, -least_step)]
     :kept_up(source, listener) => [
-      :at_least(source, listener, agreed.level(source, listener) - tolerance),
+      :at_least(source, listener, agreed.level(Part(source, listener)) - tolerance),
     ]
     :as_it_was => repairs(agreed, unharmed, spoiled_parts(unharmed, rig))
   }
@@ -106,14 +104,12 @@ fn Wish.goals(self, agreed: Agreement, unharmed: Rig, rig: Rig) -> List<Goal> {
 fn spoiled_parts(unharmed: Rig, harmed: Rig) -> List<Part> {
   claim every part: Part { result.has(part) == (rise(unharmed, harmed, part) != 0) }
 
-  all_parts().filter(part => {
-    loudness(harmed, part.source, part.listener) != loudness(unharmed, part.source, part.listener)
-  })
+  all_parts().filter(part => { loudness(harmed, part) != loudness(unharmed, part) })
 }
 
 fn repairs(agreed: Agreement, unharmed: Rig, parts: [Part]) -> List<Goal> {
   claim every part: Part {
-    (any goal in result { goal.frees(part.source, part.listener) }) == parts.has(part)
+    (any goal in result { goal.frees(part) }) == parts.has(part)
   }
 
   claim every now: Rig {
@@ -121,21 +117,21 @@ fn repairs(agreed: Agreement, unharmed: Rig, parts: [Part]) -> List<Goal> {
       == (every part in parts { is_in_place(agreed, unharmed, now, part) })
   }
 
-  parts.map(part => repair(agreed, unharmed, part.source, part.listener))
+  parts.map(part => repair(agreed, unharmed, part))
 }
 
-fn repair(agreed: Agreement, unharmed: Rig, source: Source, listener: Listener) -> Goal {
-  claim result is :repair(named, whose, _, _) and named == source and whose == listener
+fn repair(agreed: Agreement, unharmed: Rig, part: Part) -> Goal {
+  claim result is :repair(named, whose, _, _) and named == part.source and whose == part.listener
   claim every now: Rig {
-    result.is_reached(now) == is_in_place(agreed, unharmed, now, Part { source, listener })
+    result.is_reached(now) == is_in_place(agreed, unharmed, now, part)
   }
 
-  (low, high) = near_both(loudness(unharmed, source, listener), agreed.level(source, listener))
-  :repair(source, listener, max(low, inaudible), high)
+  (low, high) = near_both(loudness(unharmed, part), agreed.level(part))
+  :repair(part.source, part.listener, max(low, inaudible), high)
 }
 
 // A goal for a level that's from `low` to `high` decibels above where it is in `rig`.
-fn moved(rig: Rig, source: Source, listener: Listener, low: Int, high: Int) -> Goal {
-  level = loudness(rig, source, listener)
-  :level(source, listener, max(level + low, inaudible), max(level + high, inaudible))
+fn moved(rig: Rig, part: Part, low: Int, high: Int) -> Goal {
+  level = loudness(rig, part)
+  :level(part.source, part.listener, max(level + low, inaudible), max(level + high, inaudible))
 }

@@ -1,7 +1,7 @@
 // What it takes to meet a request, stated from the musician's wishes and not from the goals that
 // they're turned into. `unharmed` is the rig before a cue's mishaps, and `asked` is the rig after.
 import ./agreement { Agreement }
-import ./band { Listener, Part, Source }
+import ./band { Part }
 import ./cue { Cue, Wish }
 import ./faults { distorts, feeds_back, hisses, rings }
 import ./packing { is_packed }
@@ -11,34 +11,28 @@ import ./rig { Rig }
 
 // How much louder a part is on the second rig than on the first.
 pub spec fn rise(from: Rig, to: Rig, part: Part) -> Int {
-  loudness(to, part.source, part.listener) - loudness(from, part.source, part.listener)
+  loudness(to, part) - loudness(from, part)
 }
 
 // How much louder a part is than its agreed level.
 pub spec fn drift(agreed: Agreement, now: Rig, part: Part) -> Int {
-  loudness(now, part.source, part.listener) - agreed.level(part.source, part.listener)
+  loudness(now, part) - agreed.level(part)
 }
 
 // A claim says nothing of a call that doesn't return, so this is needed to chain two of them.
 pub proof fn every_level_can_be_read(agreed: Agreement) {
-  claim every source: Source {
-    every listener: Listener { agreed.level(source, listener) returns _ }
-  } by {
-    a_level_can_be_read(agreed.rig_for(source, listener), source, listener)
+  claim every part: Part { agreed.level(part) returns _ } by {
+    a_level_can_be_read(agreed.rig_for(part), part)
   }
 
   claim every rig: Rig {
-    every source: Source {
-      every listener: Listener { loudness(rig, source, listener) returns _ }
-    }
+    every part: Part { loudness(rig, part) returns _ }
   } by {
-    a_level_can_be_read(rig, source, listener)
+    a_level_can_be_read(rig, part)
   }
 }
 
-proof fn a_level_can_be_read(rig: Rig, source: Source, listener: Listener) {
-  claim loudness(rig, source, listener) returns _
-}
+proof fn a_level_can_be_read(rig: Rig, part: Part) { claim loudness(rig, part) returns _ }
 
 // Whether a part is within 2 dB both of where it was and of its agreed level.
 pub spec fn is_in_place(agreed: Agreement, was: Rig, now: Rig, part: Part) -> Bool {
@@ -68,23 +62,23 @@ pub spec fn asks_for(wish: Wish, unharmed: Rig, asked: Rig, part: Part) -> Bool 
 pub spec fn is_granted(wish: Wish, agreed: Agreement, unharmed: Rig, asked: Rig, now: Rig) -> Bool {
   opaque
   match wish {
-    :more(source, listener) => 4 <= rise(asked, now, Part { source, listener }) <= 8
+    :more(source, listener) => 4 <= rise(asked, now, Part(source, listener)) <= 8
     :less(source, listener) => {
-      drop = -rise(asked, now, Part { source, listener })
-      drop <= 8 and (drop >= 4 or loudness(now, source, listener) == -40)
+      drop = -rise(asked, now, Part(source, listener))
+      drop <= 8 and (drop >= 4 or loudness(now, Part(source, listener)) == -40)
     }
     :goal(:level(source, listener, low, high)) | :goal(:repair(source, listener, low, high)) =>
-      low <= loudness(now, source, listener) <= high
+      low <= loudness(now, Part(source, listener)) <= high
     :goal(:on_top(top, under, listener)) =>
-      -24 <= loudness(now, under, listener) <= loudness(now, top, listener) - 6
+      -24 <= loudness(now, Part(under, listener)) <= loudness(now, Part(top, listener)) - 6
     :goal(:just_under(source, top, listener)) => {
-      level = loudness(now, source, listener)
-      2 <= loudness(now, top, listener) - level <= 8 and level > -40
+      level = loudness(now, Part(source, listener))
+      2 <= loudness(now, Part(top, listener)) - level <= 8 and level > -40
     }
-    :kept_up(source, listener) => drift(agreed, now, Part { source, listener }) >= -2
-    :goal(:at_least(source, listener, low)) => loudness(now, source, listener) >= low
+    :kept_up(source, listener) => drift(agreed, now, Part(source, listener)) >= -2
+    :goal(:at_least(source, listener, low)) => loudness(now, Part(source, listener)) >= low
     :goal(:any_mix(_)) => true
-    :goal(:stays_silent(source, listener)) => loudness(now, source, listener) == -40
+    :goal(:stays_silent(source, listener)) => loudness(now, Part(source, listener)) == -40
     :goal(:packed(job)) => is_packed(job, now)
     :goal(:good_input(source)) => input_meter(now, source) is some(meter) and -6 <= meter.level <= 6
     :as_it_was => every part: Part {
@@ -173,10 +167,10 @@ pub proof fn a_harmless_answer_is_accepted(cue: Cue, agreed: Agreement, unharmed
   require every wish in cue.wishes { is_granted(wish, agreed, unharmed, request.before, now) }
   require every part: Part {
     (is_mentioned(cue, agreed, unharmed, part) or is_in_place(agreed, request.before, now, part))
-      and not feeds_back(now, part.source, part.listener)
-      and not rings(now, part.source, part.listener)
-      and not distorts(now, part.source, part.listener)
-      and not hisses(now, part.source, part.listener)
+      and not feeds_back(now, part)
+      and not rings(now, part)
+      and not distorts(now, part)
+      and not hisses(now, part)
   }
 
   claim request.is_met(now)

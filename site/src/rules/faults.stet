@@ -1,5 +1,5 @@
 // Feedback, distortion and hiss: when each is there, and the stage at which it comes in.
-import ./band { Listener, Source }
+import ./band { Listener, Part, Source }
 import ./path { Stage, arrival, probe }
 import ./rig { Rig }
 import ./signal { inaudible }
@@ -20,42 +20,42 @@ pub table feedback_point(source: Source, listener: Listener) -> Int? {
 
 // How much more gain the loop from a microphone to a speaker can take. Clipping limits a howl and
 // doesn't prevent it, so what was clipped off still counts.
-pub fn gain_before_feedback(rig: Rig, source: Source, listener: Listener) -> Int? {
-  heard = try arrival(rig, source, listener)
-  point = try feedback_point(source, listener)
+pub fn gain_before_feedback(rig: Rig, part: Part) -> Int? {
+  heard = try arrival(rig, part)
+  point = try feedback_point(part.source, part.listener)
   point - (heard.level + heard.distortion)
 }
 
-pub fn feeds_back(rig: Rig, source: Source, listener: Listener) -> Bool {
+pub fn feeds_back(rig: Rig, part: Part) -> Bool {
   claim never panics
 
-  gain_before_feedback(rig, source, listener) is some(spare) and spare <= 0
+  gain_before_feedback(rig, part) is some(spare) and spare <= 0
 }
 
-pub fn rings(rig: Rig, source: Source, listener: Listener) -> Bool {
+pub fn rings(rig: Rig, part: Part) -> Bool {
   claim never panics
 
-  gain_before_feedback(rig, source, listener) is some(spare) and 0 < spare <= ringing_margin
+  gain_before_feedback(rig, part) is some(spare) and 0 < spare <= ringing_margin
 }
 
 // Distortion counts however quiet it has been made.
-pub fn distorts(rig: Rig, source: Source, listener: Listener) -> Bool {
+pub fn distorts(rig: Rig, part: Part) -> Bool {
   claim never panics
 
-  arrival(rig, source, listener) is some(heard) and heard.is_distorted()
+  arrival(rig, part) is some(heard) and heard.is_distorted()
 }
 
-pub fn hisses(rig: Rig, source: Source, listener: Listener) -> Bool {
+pub fn hisses(rig: Rig, part: Part) -> Bool {
   claim never panics
 
-  heard = arrival(rig, source, listener) else return false
+  heard = arrival(rig, part) else return false
   heard.is_noisy() and min(heard.level, heard.hiss) > inaudible
 }
 
-pub fn distortion_stage(rig: Rig, source: Source, listener: Listener) -> Stage? {
-  Stage.all.first_where(stage => probe(rig, source, listener, stage)?.is_distorted() == true)
+pub fn distortion_stage(rig: Rig, part: Part) -> Stage? {
+  Stage.all.first_where(stage => probe(rig, part, stage)?.is_distorted() == true)
 }
 
-pub fn hiss_stage(rig: Rig, source: Source, listener: Listener) -> Stage? {
-  Stage.all.first_where(stage => probe(rig, source, listener, stage)?.is_noisy() == true)
+pub fn hiss_stage(rig: Rig, part: Part) -> Stage? {
+  Stage.all.first_where(stage => probe(rig, part, stage)?.is_noisy() == true)
 }

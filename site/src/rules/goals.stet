@@ -1,5 +1,5 @@
 // The things that a musician can ask for.
-import ./band { Listener, Source }
+import ./band { Listener, Part, Source }
 import ./packing { Job }
 import ./path { input_meter, loudness }
 import ./rig { Rig }
@@ -37,25 +37,25 @@ pub fn Goal.is_reached(self, rig: Rig) -> Bool {
     :good_input(source) =>
       input_meter(rig, source) is some(meter) and meter.level.abs() <= input_leeway
     :level(source, listener, low, high) | :repair(source, listener, low, high) =>
-      low <= loudness(rig, source, listener) <= high
+      low <= loudness(rig, Part(source, listener)) <= high
     :on_top(source, under, listener) => {
-      backing = loudness(rig, under, listener)
-      quietest_backing <= backing <= loudness(rig, source, listener) - lead_needed
+      backing = loudness(rig, Part(under, listener))
+      quietest_backing <= backing <= loudness(rig, Part(source, listener)) - lead_needed
     }
     :just_under(source, top, listener) => {
       (low, high) = range_just_under(rig, top, listener)
-      low <= loudness(rig, source, listener) <= high
+      low <= loudness(rig, Part(source, listener)) <= high
     }
-    :at_least(source, listener, low) => loudness(rig, source, listener) >= low
+    :at_least(source, listener, low) => loudness(rig, Part(source, listener)) >= low
     :any_mix(_) => true
-    :stays_silent(source, listener) => loudness(rig, source, listener) == inaudible
+    :stays_silent(source, listener) => loudness(rig, Part(source, listener)) == inaudible
     :packed(job) => job.is_done(rig)
   }
 }
 
 // Silence isn't just under anything, so this is empty if `top` can hardly be heard.
 pub fn range_just_under(rig: Rig, top: Source, listener: Listener) -> (Int, Int) {
-  level = loudness(rig, top, listener)
+  level = loudness(rig, Part(top, listener))
   (max(level - greatest_lag, inaudible + 1), level - least_lag)
 }
 
@@ -70,19 +70,19 @@ pub fn Goal.listener(self) -> Listener? {
 }
 
 // Whether the goal lets this part of this listener's mix change.
-pub fn Goal.frees(self, source: Source, listener: Listener) -> Bool {
+pub fn Goal.frees(self, part: Part) -> Bool {
   is_named = match self {
-    :good_input(named) | :level(named, _, _, _) | :repair(named, _, _, _) => source == named
-    :on_top(top, under, _) => source == top or source == under
-    :just_under(named, _, _) => source == named
+    :good_input(named) | :level(named, _, _, _) | :repair(named, _, _, _) => part.source == named
+    :on_top(top, under, _) => part.source == top or part.source == under
+    :just_under(named, _, _) => part.source == named
     :at_least(_, _, _) | :stays_silent(_, _) | :packed(_) => false
     :any_mix(_) => true
   }
 
-  is_named and @listener() == listener
+  is_named and @listener() == part.listener
 }
 
 // Whether it asks for a new level there. A repair only asks for the old one back.
-pub fn Goal.asks_to_change(self, source: Source, listener: Listener) -> Bool {
-  self is not :repair(_, _, _, _) and @frees(source, listener)
+pub fn Goal.asks_to_change(self, part: Part) -> Bool {
+  self is not :repair(_, _, _, _) and @frees(part)
 }

@@ -1,6 +1,6 @@
 // The things that go wrong while the volunteer's back is turned. A mishap names a source or a
 // listener and not a channel or a bus, so that it strikes however the desk has been patched.
-import ./band { Listener, Source }
+import ./band { Listener, Part, Source }
 import ./desk { Aux, Volume, aux_of, max_gain, max_volume, off }
 import ./path { arrival, input_meter }
 import ./rig { Change, Rig }
@@ -56,12 +56,12 @@ fn Mishap.changes(self, rig: Rig) -> List<Change>? {
     ]
     :turned_up(source, listener, level) => {
       (channel, aux) = (try rig.channel_of(source), try aux_for(rig, listener))
-      step = try shortfall(rig, source, listener, level)
+      step = try shortfall(rig, Part(source, listener), level)
       [:send(channel, aux, nudged(rig.strips[channel].send(aux), step))]
     }
     :master_turned_up(source, listener, level) => {
       bus = try rig.bus_of(listener)
-      step = try shortfall(rig, source, listener, level)
+      step = try shortfall(rig, Part(source, listener), level)
       [:master_fader(bus, nudged(rig.master(bus).fader, step))]
     }
     :gain_hidden(source, peak) => hide_gain(rig, source, peak)
@@ -72,8 +72,8 @@ fn Mishap.changes(self, rig: Rig) -> List<Change>? {
 fn aux_for(rig: Rig, listener: Listener) -> Aux? { aux_of(try rig.bus_of(listener)) }
 
 // How far a sound has to go up to drive a listener's speaker at this level.
-fn shortfall(rig: Rig, source: Source, listener: Listener, level: Int) -> Int? {
-  heard = try arrival(rig, source, listener)
+fn shortfall(rig: Rig, part: Part, level: Int) -> Int? {
+  heard = try arrival(rig, part)
   max(0, level - (heard.level + heard.distortion))
 }
 

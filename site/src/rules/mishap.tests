@@ -3,7 +3,7 @@ import ./path { Gap, first_gap, loudness }
 import ./setups { working_rig }
 
 fn mixes(rig: Rig) -> List<List<Int>> {
-  Listener.all.map(listener => Source.all.map(source => loudness(rig, source, listener)))
+  Listener.all.map(listener => Source.all.map(source => loudness(rig, Part(source, listener))))
 }
 
 test "a mishap finds its source and its speaker after they've been moved" {
@@ -28,22 +28,22 @@ test "a mishap finds its source and its speaker after they've been moved" {
   ]
 
   for (mishap, listener, gap) in cases {
-    expect first_gap(moved, :guitar, listener) is none
-    expect first_gap(mishap.strike(moved), :guitar, listener) == gap
+    expect first_gap(moved, Part(:guitar, listener)) is none
+    expect first_gap(mishap.strike(moved), Part(:guitar, listener)) == gap
   }
 }
 
 test "a hidden gain leaves every level as it was, but distorts or hisses" {
   hot = Mishap.gain_hidden(:keys, 19).strike(working_rig())
   weak = Mishap.gain_hidden(:guitar, -18).strike(working_rig())
-  expect mixes(hot) == mixes(working_rig()) and distorts(hot, :keys, :audience)
-  expect mixes(weak) == mixes(working_rig()) and hisses(weak, :guitar, :audience)
+  expect mixes(hot) == mixes(working_rig()) and distorts(hot, Part(:keys, :audience))
+  expect mixes(weak) == mixes(working_rig()) and hisses(weak, Part(:guitar, :audience))
 }
 
 test "a mix that's made post-fader sounds the same until a fader moves" {
   rig = Mishap.made_post_fader(:drummer).strike(working_rig())
   expect mixes(rig) == mixes(working_rig())
-  expect loudness(rig.changed(:fader(2, -3)), :keys, :drummer) == -6
+  expect loudness(rig.changed(:fader(2, -3)), Part(:keys, :drummer)) == -6
 }
 
 test "a send that's turned up moves alone, stops at the end of its travel, and never goes down" {

@@ -1,6 +1,6 @@
 // A plain way to answer any request, which shows that it can be met. It only proposes moves, and
 // Request.is_met judges them as it would a volunteer's.
-import ./band { Listener, Source }
+import ./band { Listener, Part, Source }
 import ./desk { Channel, Volume, aux_of, channel_count, max_volume, off }
 import ./goals { greatest_lag, least_lag }
 import ./packing { Job }
@@ -60,7 +60,7 @@ fn set_up(request: Request) -> List<Change> {
     changes += [:plug_source(source, channel), :phantom(channel, source.needs_phantom)]
     changes += [:gain(channel, -source.level), :mute(channel, false), :main_switch(channel, true)]
     for listener in Listener.all {
-      volume: Volume = aim(request, source, listener).clamp(off, max_volume)
+      volume: Volume = aim(request, Part(source, listener)).clamp(off, max_volume)
       changes.push(match aux_of(usual_bus(listener)) {
         some(aux) => :send(channel, aux, volume)
         none => :fader(channel, volume)
@@ -71,12 +71,12 @@ fn set_up(request: Request) -> List<Change> {
   changes
 }
 
-fn aim(request: Request, source: Source, listener: Listener) -> Int {
-  match request.goals.first_where(goal => goal.frees(source, listener)) {
+fn aim(request: Request, part: Part) -> Int {
+  match request.goals.first_where(goal => goal.frees(part)) {
     some(:level(_, _, low, high) | :repair(_, _, low, high)) => (low + high) / 2
-    some(:on_top(top, _, _)) => if source == top { top_level } else { backing_level }
+    some(:on_top(top, _, _)) => if part.source == top { top_level } else { backing_level }
     some(:just_under(_, top, _)) =>
-      loudness(request.before, top, listener) - (least_lag + greatest_lag) / 2
-    else => loudness(request.before, source, listener)
+      loudness(request.before, Part(top, part.listener)) - (least_lag + greatest_lag) / 2
+    else => loudness(request.before, part)
   }
 }

@@ -1,6 +1,6 @@
 // Follows a signal from its source to a speaker. Each stage's function starts from the one before
 // it, and fails with the first gap on the way.
-import ./band { Listener, Source }
+import ./band { Listener, Part, Source }
 import ./desk { Bus, Strip, aux_of, off }
 import ./rig { Rig }
 import ./signal { Signal, ceiling, combined, inaudible }
@@ -140,57 +140,57 @@ fn after_master(rig: Rig, source: Source, bus: Bus) -> Signal {
   after_mix(rig, source, bus).amplified(master_volume(rig, bus)).clipped(master_load(rig, bus))
 }
 
-fn at_speaker(rig: Rig, source: Source, listener: Listener) -> Signal {
+fn at_speaker(rig: Rig, part: Part) -> Signal {
   // A gap in the channel comes earlier than a speaker that's unplugged, so it's looked for first.
-  _ = after_mute(rig, source)
-  input = after_master(rig, source, bus_for(rig, listener))
-  if not rig.is_powered(listener) { fail Gap.speaker_off }
+  _ = after_mute(rig, part.source)
+  input = after_master(rig, part.source, bus_for(rig, part.listener))
+  if not rig.is_powered(part.listener) { fail Gap.speaker_off }
   input
 }
 
 // The signal that leaves a stage on its way to a listener, if it gets that far.
-pub fn probe(rig: Rig, source: Source, listener: Listener, stage: Stage) -> Signal? {
+pub fn probe(rig: Rig, part: Part, stage: Stage) -> Signal? {
   claim never panics
 
   match stage {
-    :source => at_source(source)
-    :cable => after_cable(rig, source)
-    :gain => after_gain(rig, source)
-    :mute => after_mute(rig, source)
-    :fader => after_fader(rig, source, bus_for(rig, listener))
-    :send => after_send(rig, source, bus_for(rig, listener))
-    :mix => after_mix(rig, source, bus_for(rig, listener))
-    :master => after_master(rig, source, bus_for(rig, listener))
-    :speaker => at_speaker(rig, source, listener)
+    :source => at_source(part.source)
+    :cable => after_cable(rig, part.source)
+    :gain => after_gain(rig, part.source)
+    :mute => after_mute(rig, part.source)
+    :fader => after_fader(rig, part.source, bus_for(rig, part.listener))
+    :send => after_send(rig, part.source, bus_for(rig, part.listener))
+    :mix => after_mix(rig, part.source, bus_for(rig, part.listener))
+    :master => after_master(rig, part.source, bus_for(rig, part.listener))
+    :speaker => at_speaker(rig, part)
   } catch _ {
     return none
   }
 }
 
 // What comes out of a listener's speaker.
-pub fn arrival(rig: Rig, source: Source, listener: Listener) -> Signal? {
+pub fn arrival(rig: Rig, part: Part) -> Signal? {
   claim never panics
 
-  probe(rig, source, listener, :speaker)
+  probe(rig, part, :speaker)
 }
 
-pub fn first_gap(rig: Rig, source: Source, listener: Listener) -> Gap? {
-  claim (result is none) == (arrival(rig, source, listener) is not none)
+pub fn first_gap(rig: Rig, part: Part) -> Gap? {
+  claim (result is none) == (arrival(rig, part) is not none)
 
-  _ = at_speaker(rig, source, listener) catch gap { return gap }
+  _ = at_speaker(rig, part) catch gap { return gap }
   none
 }
 
 // How loud a source is to a listener. All that's too quiet to hear counts as the same.
-pub fn loudness(rig: Rig, source: Source, listener: Listener) -> Int {
+pub fn loudness(rig: Rig, part: Part) -> Int {
   claim never panics
   claim inaudible <= result <= ceiling
-  claim match arrival(rig, source, listener) {
+  claim match arrival(rig, part) {
     some(heard) if heard.level > inaudible => result == heard.level
     else => result == inaudible
   }
 
-  max(arrival(rig, source, listener)?.level else inaudible, inaudible)
+  max(arrival(rig, part)?.level else inaudible, inaudible)
 }
 
 // What a meter shows.

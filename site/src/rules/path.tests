@@ -1,19 +1,19 @@
 import ./rig { Change }
 import ./setups { working_rig }
 
-fn levels(rig: Rig, source: Source, listener: Listener) -> List<Int?> {
-  Stage.all.map(stage => probe(rig, source, listener, stage)?.level)
+fn levels(rig: Rig, part: Part) -> List<Int?> {
+  Stage.all.map(stage => probe(rig, part, stage)?.level)
 }
 
 test "the main mix goes through the fader, and a pre-fader send goes round it" {
   rig = working_rig().after([:master_fader(:main, 2), :master_fader(:aux3, -1)])
-  expect levels(rig, :voice, :audience) == [-40, -40, 0, 0, -4, -4, -4, -2, -2]
-  expect levels(rig, :voice, :drummer) == [-40, -40, 0, 0, 0, -12, -12, -13, -13]
+  expect levels(rig, Part(:voice, :audience)) == [-40, -40, 0, 0, -4, -4, -4, -2, -2]
+  expect levels(rig, Part(:voice, :drummer)) == [-40, -40, 0, 0, 0, -12, -12, -13, -13]
 }
 
 test "a post-fader send goes through both" {
   rig = working_rig().after([:post_fader(:aux3, true)])
-  expect levels(rig, :voice, :drummer) == [-40, -40, 0, 0, -4, -16, -16, -16, -16]
+  expect levels(rig, Part(:voice, :drummer)) == [-40, -40, 0, 0, -4, -16, -16, -16, -16]
 }
 
 test "each gap is named, and the signal gets just as far as its stage" {
@@ -32,25 +32,25 @@ test "each gap is named, and the signal gets just as far as its stage" {
 
   for (change, listener, gap) in cases {
     rig = Rig { ..working_rig(), broken_line: 4 }.after([change])
-    expect first_gap(rig, :guitar, listener) == gap
-    expect levels(rig, :guitar, listener).find(none) == Int(gap.stage)
+    expect first_gap(rig, Part(:guitar, listener)) == gap
+    expect levels(rig, Part(:guitar, listener)).find(none) == Int(gap.stage)
   }
 }
 
 test "of two gaps, the one nearer the source is named" {
   rig = working_rig().after([:plug_speaker(:singer, none)])
-  expect first_gap(rig, :voice, :singer) == :speaker_unplugged
-  expect first_gap(rig.after([:mute(0, true)]), :voice, :singer) == :muted
+  expect first_gap(rig, Part(:voice, :singer)) == :speaker_unplugged
+  expect first_gap(rig.after([:mute(0, true)]), Part(:voice, :singer)) == :muted
 }
 
 test "a speaker plays the mix that it's plugged into" {
   rig = working_rig().after([:plug_speaker(:drummer, :aux1)])
-  expect Source.all.map(source => loudness(rig, source, :drummer)) == [-6, -12, -9, inaudible]
+  expect Source.all.map(source => loudness(rig, Part(source, :drummer))) == [-6, -12, -9, inaudible]
 }
 
 test "a low fader makes a clipped input quieter, and no cleaner" {
   rig = working_rig().after([:gain(2, 35), :fader(2, -30)])
-  expect arrival(rig, :keys, :audience) is some(Signal { level: -18, distortion: 7, .. })
+  expect arrival(rig, Part(:keys, :audience)) is some(Signal { level: -18, distortion: 7, .. })
   expect input_meter(rig, :keys) == Reading { level: 12, is_clipping: true }
 }
 
@@ -58,19 +58,19 @@ test "two signals that each fit can overload a mix together, which distorts all 
   rig = working_rig()
     .after([:gain(2, 18), :fader(2, 10), :gain(3, 28), :fader(3, 10), :master_fader(:main, -20)])
 
-  expect arrival(rig, :voice, :audience) is some(Signal { level: -27, distortion: 3, .. })
+  expect arrival(rig, Part(:voice, :audience)) is some(Signal { level: -27, distortion: 3, .. })
   expect output_meter(rig, :main) == Reading { level: -8, is_clipping: true }
 }
 
 test "a master can clip a clean mix" {
   rig = working_rig().after([:fader(2, 8), :master_fader(:main, 10)])
-  expect probe(rig, :keys, :audience, :mix)?.distortion == 0
-  expect arrival(rig, :keys, :audience) is some(Signal { level: 12, distortion: 6, .. })
+  expect probe(rig, Part(:keys, :audience), :mix)?.distortion == 0
+  expect arrival(rig, Part(:keys, :audience)) is some(Signal { level: 12, distortion: 6, .. })
 }
 
 test "a high fader lifts the hiss along with a weak input" {
   rig = working_rig().after([:gain(1, 16), :fader(1, 9)])
-  expect arrival(rig, :guitar, :audience) == Signal { level: -9, hiss: -36 }
+  expect arrival(rig, Part(:guitar, :audience)) == Signal { level: -9, hiss: -36 }
 }
 
 test "a bus's meter adds up its signals, and is dark without any" {

@@ -1,6 +1,6 @@
 // What always holds of a signal's path, however the desk is patched and set. These are stated from
 // the cables and the controls alone, and share no helper with path.stet.
-import ./band { Listener, Source }
+import ./band { Listener, Part, Source }
 import ./desk { Aux, Bus, Channel, Volume, off }
 import ./path { Stage, arrival, input_meter, mix_load, output_meter, probe, sent_level }
 import ./rig { Change, Rig }
@@ -28,12 +28,12 @@ spec fn feeds_speaker(rig: Rig, bus: Bus, listener: Listener) -> Bool {
     and rig.is_powered(listener)
 }
 
-pub proof fn reaches_exactly_what_is_connected(rig: Rig, source: Source, listener: Listener) {
-  claim (arrival(rig, source, listener) is not none) == (any channel: Channel {
+pub proof fn reaches_exactly_what_is_connected(rig: Rig, part: Part) {
+  claim (arrival(rig, part) is not none) == (any channel: Channel {
     any bus: Bus {
-      feeds_channel(rig, source, channel)
+      feeds_channel(rig, part.source, channel)
         and feeds_bus(rig, channel, bus)
-        and feeds_speaker(rig, bus, listener)
+        and feeds_speaker(rig, bus, part.listener)
     }
   })
 }
@@ -65,7 +65,7 @@ pub proof fn a_level_is_the_sum_of_its_controls(
   listener: Listener,
 ) {
   require rig.channel_of(source) == channel and rig.bus_of(listener) == bus
-  claim if arrival(rig, source, listener) is some(heard) {
+  claim if arrival(rig, Part(source, listener)) is some(heard) {
     heard.distortion >= 0
       and heard.level == source.level + total_gain(rig, channel, bus) - heard.distortion
   }
@@ -78,7 +78,7 @@ pub proof fn a_sound_is_distorted_just_when_a_lamp_is_lit(
   listener: Listener,
 ) {
   require rig.bus_of(listener) == bus
-  claim if arrival(rig, source, listener) is some(heard) {
+  claim if arrival(rig, Part(source, listener)) is some(heard) {
     heard.is_distorted()
       == (input_meter(rig, source)?.is_clipping == true
         or output_meter(rig, bus)?.is_clipping == true)
@@ -105,7 +105,7 @@ pub proof fn input_distortion_is_carried_on(
   stage: Stage,
 ) {
   require rig.channel_of(source) == channel and Int(stage) >= Int(Stage.gain)
-  claim if probe(rig, source, listener, stage) is some(signal) {
+  claim if probe(rig, Part(source, listener), stage) is some(signal) {
     signal.distortion >= source.level + rig.strips[channel].gain - 12
   }
 }
@@ -114,15 +114,10 @@ spec fn comes_after_the_gain(change: Change) -> Bool {
   change is not (:plug_source(_, _) | :phantom(_, _) | :gain(_, _))
 }
 
-pub proof fn no_later_control_cures_an_input(
-  before: Rig,
-  change: Change,
-  source: Source,
-  listener: Listener,
-) {
-  require input_meter(before, source)?.is_clipping == true and comes_after_the_gain(change)
-  claim input_meter(before.changed(change), source)?.is_clipping == true
-  claim if arrival(before.changed(change), source, listener) is some(heard) { heard.is_distorted() }
+pub proof fn no_later_control_cures_an_input(before: Rig, change: Change, part: Part) {
+  require input_meter(before, part.source)?.is_clipping == true and comes_after_the_gain(change)
+  claim input_meter(before.changed(change), part.source)?.is_clipping == true
+  claim if arrival(before.changed(change), part) is some(heard) { heard.is_distorted() }
 }
 
 proof fn same_sends_give_the_same_load(before: Rig, after: Rig, bus: Bus) {
@@ -138,15 +133,14 @@ pub proof fn a_send_changes_only_its_own_speaker(
   channel: Channel,
   aux: Aux,
   volume: Volume,
-  source: Source,
-  listener: Listener,
+  part: Part,
 ) {
-  require before.bus_of(listener) != aux.bus
+  require before.bus_of(part.listener) != aux.bus
 
   spec after = before.changed(:send(channel, aux, volume))
-  claim arrival(after, source, listener) == arrival(before, source, listener)
+  claim arrival(after, part) == arrival(before, part)
 
-  if before.bus_of(listener) is some(bus) { same_sends_give_the_same_load(before, after, bus) }
+  if before.bus_of(part.listener) is some(bus) { same_sends_give_the_same_load(before, after, bus) }
 }
 
 pub proof fn a_fader_leaves_a_pre_fader_mix_alone(
@@ -154,13 +148,12 @@ pub proof fn a_fader_leaves_a_pre_fader_mix_alone(
   channel: Channel,
   aux: Aux,
   volume: Volume,
-  source: Source,
-  listener: Listener,
+  part: Part,
 ) {
-  require before.bus_of(listener) == aux.bus and not before.is_post_fader(aux)
+  require before.bus_of(part.listener) == aux.bus and not before.is_post_fader(aux)
 
   spec after = before.changed(:fader(channel, volume))
-  claim arrival(after, source, listener) == arrival(before, source, listener)
+  claim arrival(after, part) == arrival(before, part)
 
   same_sends_give_the_same_load(before, after, aux.bus)
 }

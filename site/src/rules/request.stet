@@ -58,36 +58,31 @@ pub fn Request.has_trouble(self, rig: Rig, trouble: Trouble) -> Bool {
 
   Trouble { fault, source, listener } = trouble
   match fault {
-    :feedback => feeds_back(rig, source, listener)
-    :distortion => distorts(rig, source, listener)
-    :hiss => hisses(rig, source, listener)
-    :ringing => rings(rig, source, listener)
-    :change => not @frees(source, listener)
-      and max(@shift(rig, source, listener).abs(), @drift(rig, source, listener).abs()) > tolerance
+    :feedback => feeds_back(rig, Part(source, listener))
+    :distortion => distorts(rig, Part(source, listener))
+    :hiss => hisses(rig, Part(source, listener))
+    :ringing => rings(rig, Part(source, listener))
+    :change => not @frees(Part(source, listener))
+      and max(@shift(rig, Part(source, listener)).abs(), @drift(rig, Part(source, listener)).abs())
+        > tolerance
   }
 }
 
-pub fn Request.frees(self, source: Source, listener: Listener) -> Bool {
-  @goals.any(goal => goal.frees(source, listener))
-}
+pub fn Request.frees(self, part: Part) -> Bool { @goals.any(goal => goal.frees(part)) }
 
 // Whether this part is under repair, and isn't yet back where it's wanted.
-pub fn Request.is_unmended(self, rig: Rig, source: Source, listener: Listener) -> Bool {
-  @goals.any(
-    goal => goal is :repair(_, _, _, _)
-      and goal.frees(source, listener)
-      and not goal.is_reached(rig)
-  )
+pub fn Request.is_unmended(self, rig: Rig, part: Part) -> Bool {
+  @goals.any(goal => goal is :repair(_, _, _, _) and goal.frees(part) and not goal.is_reached(rig))
 }
 
 // The lowest and highest loudness that will do on `rig`, where the request sets both.
-pub fn Request.wanted_range(self, rig: Rig, source: Source, listener: Listener) -> (Int, Int)? {
-  match @goals.first_where(goal => goal.frees(source, listener)) {
-    none if @goals.has(:stays_silent(source, listener)) => (inaudible, inaudible)
-    none => near_both(loudness(@before, source, listener), @agreed.level(source, listener))
+pub fn Request.wanted_range(self, rig: Rig, part: Part) -> (Int, Int)? {
+  match @goals.first_where(goal => goal.frees(part)) {
+    none if @goals.has(:stays_silent(part.source, part.listener)) => (inaudible, inaudible)
+    none => near_both(loudness(@before, part), @agreed.level(part))
     some(:level(_, _, low, high) | :repair(_, _, low, high)) => (low, high)
     some(:just_under(_, top, _)) => {
-      (low, high) = range_just_under(rig, top, listener)
+      (low, high) = range_just_under(rig, top, part.listener)
       if low <= high { (low, high) } else { none }
     }
     some(_) => none
@@ -100,13 +95,13 @@ pub fn near_both(was: Int, agreed: Int) -> (Int, Int) {
 }
 
 // How much louder a source has become for a listener since the request was made.
-pub fn Request.shift(self, rig: Rig, source: Source, listener: Listener) -> Int {
-  loudness(rig, source, listener) - loudness(@before, source, listener)
+pub fn Request.shift(self, rig: Rig, part: Part) -> Int {
+  loudness(rig, part) - loudness(@before, part)
 }
 
 // How much louder it is than its agreed level.
-pub fn Request.drift(self, rig: Rig, source: Source, listener: Listener) -> Int {
-  loudness(rig, source, listener) - @agreed.level(source, listener)
+pub fn Request.drift(self, rig: Rig, part: Part) -> Int {
+  loudness(rig, part) - @agreed.level(part)
 }
 
 // `is_for_post` says that the send stands in for a fader that Post has taken out of the path.
@@ -120,43 +115,43 @@ pub fn Request.origin(self, rig: Rig, trouble: Trouble) -> Blame? {
   Trouble { fault, source, listener } = trouble
   match fault {
     :feedback | :ringing => Blame { stage: :speaker }
-    :distortion => Blame { stage: try distortion_stage(rig, source, listener) }
-    :hiss => Blame { stage: try hiss_stage(rig, source, listener) }
-    :change if @shift(rig, source, listener).abs() > tolerance =>
-      @blame(@before, rig, source, listener)
-    :change => @blame(@agreed.rig_for(source, listener), rig, source, listener)
+    :distortion => Blame { stage: try distortion_stage(rig, Part(source, listener)) }
+    :hiss => Blame { stage: try hiss_stage(rig, Part(source, listener)) }
+    :change if @shift(rig, Part(source, listener)).abs() > tolerance =>
+      @blame(@before, rig, Part(source, listener))
+    :change => @blame(@agreed.rig_for(Part(source, listener)), rig, Part(source, listener))
   }
 }
 
 // What answers for a part's level having changed since `before`. That's never a gain that's where
 // this request wants it, or a fader that isn't in the path, since neither can put it right.
-pub fn Request.blame(self, before: Rig, rig: Rig, source: Source, listener: Listener) -> Blame {
-  claim not is_beyond_blame(result.stage, self, rig, Part { source, listener })
+pub fn Request.blame(self, before: Rig, rig: Rig, part: Part) -> Blame {
+  claim not is_beyond_blame(result.stage, self, rig, part)
 
-  good_input = Goal.good_input(source)
-  match change_stage(before, rig, source, listener) {
+  good_input = Goal.good_input(part.source)
+  match change_stage(before, rig, part) {
     :gain if @goals.has(good_input) and good_input.is_reached(rig) => Blame {
-      stage: if skips_faders(rig, listener) { :send } else { :fader },
+      stage: if skips_faders(rig, part.listener) { :send } else { :fader },
     }
-    :fader if skips_faders(rig, listener) => Blame { stage: :send, is_for_post: true }
+    :fader if skips_faders(rig, part.listener) => Blame { stage: :send, is_for_post: true }
     stage => Blame { stage }
   }
 }
 
 // The stage at which a part's level has changed since `before`.
-fn change_stage(before: Rig, rig: Rig, source: Source, listener: Listener) -> Stage {
-  stage = if first_gap(rig, source, listener) is some(gap) {
+fn change_stage(before: Rig, rig: Rig, part: Part) -> Stage {
+  stage = if first_gap(rig, part) is some(gap) {
     gap.stage
-  } else if first_gap(before, source, listener) is some(old_gap) {
+  } else if first_gap(before, part) is some(old_gap) {
     // Other sounds or listeners may need the cable or the speaker, so this part's own way in is
     // blamed before them.
-    if opened_way_in(before, rig, source, listener) is some(opened) { return opened }
+    if opened_way_in(before, rig, part) is some(opened) { return opened }
     old_gap.stage
   } else {
-    drift_stage(before, rig, source, listener)
+    drift_stage(before, rig, part)
   }
 
-  if can_compare(before, rig, listener, stage) { stage } else { :speaker }
+  if can_compare(before, rig, part.listener, stage) { stage } else { :speaker }
 }
 
 // A speaker on another output hears another mix, whose stages can't be compared with the old's.
@@ -165,9 +160,9 @@ fn can_compare(before: Rig, rig: Rig, listener: Listener, stage: Stage) -> Bool 
 }
 
 // The send, Main button or fader that now lets a source into a listener's mix, if it didn't before.
-fn opened_way_in(before: Rig, rig: Rig, source: Source, listener: Listener) -> Stage? {
-  was = before.strips[try rig.channel_of(source)]
-  bus = try rig.bus_of(listener)
+fn opened_way_in(before: Rig, rig: Rig, part: Part) -> Stage? {
+  was = before.strips[try rig.channel_of(part.source)]
+  bus = try rig.bus_of(part.listener)
   was_sent = if aux_of(bus) is some(aux) { was.send(aux) != off } else { was.is_in_main }
   if not was_sent { return :send }
   if was.fader == off and follows_faders(before, bus) { :fader } else { none }
@@ -175,15 +170,15 @@ fn opened_way_in(before: Rig, rig: Rig, source: Source, listener: Listener) -> S
 
 // A change that a later control makes up for does no harm, so this is the first stage from which
 // the level stays out of tolerance, on the same side, all the way to the speaker.
-fn drift_stage(before: Rig, rig: Rig, source: Source, listener: Listener) -> Stage {
-  proved require arrival(rig, source, listener) is not none
-  proved require arrival(before, source, listener) is not none
+fn drift_stage(before: Rig, rig: Rig, part: Part) -> Stage {
+  proved require arrival(rig, part) is not none
+  proved require arrival(before, part) is not none
 
-  is_louder = loudness(rig, source, listener) > loudness(before, source, listener)
+  is_louder = loudness(rig, part) > loudness(before, part)
   var found = Stage.speaker
   for stage in reverse Stage.all {
-    if not can_compare(before, rig, listener, stage) { continue }
-    rise = level_at(rig, source, listener, stage) - level_at(before, source, listener, stage)
+    if not can_compare(before, rig, part.listener, stage) { continue }
+    rise = level_at(rig, part, stage) - level_at(before, part, stage)
     drift = if is_louder { rise } else { -rise }
     if drift <= tolerance { break }
     found = stage
@@ -192,10 +187,10 @@ fn drift_stage(before: Rig, rig: Rig, source: Source, listener: Listener) -> Sta
   found
 }
 
-fn level_at(rig: Rig, source: Source, listener: Listener, stage: Stage) -> Int {
-  proved require arrival(rig, source, listener) is not none
+fn level_at(rig: Rig, part: Part, stage: Stage) -> Int {
+  proved require arrival(rig, part) is not none
   claim never panics
   claim -1000 <= result <= 1000  // This is only so that two levels can be subtracted.
 
-  probe(rig, source, listener, stage)?.level else panic("a signal that arrives passes every stage")
+  probe(rig, part, stage)?.level else panic("a signal that arrives passes every stage")
 }

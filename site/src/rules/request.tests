@@ -87,14 +87,14 @@ test "a gain that's right passes its blame to the fader of a mix that's on Post,
   before = working_rig().changed(:post_fader(:aux3, true))
   request = first_request(before, [:good_input(:keys)])
   rig = before.after([:gain(2, 21), :gain(3, 31)])
-  expect request.blame(before, rig, :keys, :drummer) == Blame { stage: :fader }
-  expect request.blame(before, rig, :drums, :drummer) == Blame { stage: :gain }
+  expect request.blame(before, rig, Part(:keys, :drummer)) == Blame { stage: :fader }
+  expect request.blame(before, rig, Part(:drums, :drummer)) == Blame { stage: :gain }
 }
 
 test "a sound that gets past a closed fader when Post goes off is blamed on its send" {
   before = working_rig().after([:post_fader(:aux3, true), :fader(2, off)])
   rig = before.changed(:post_fader(:aux3, false))
-  expect first_request(before, []).blame(before, rig, :keys, :drummer)
+  expect first_request(before, []).blame(before, rig, Part(:keys, :drummer))
     == Blame { stage: :send, is_for_post: true }
 }
 
@@ -187,7 +187,7 @@ test "the stage that's blamed for a change has itself moved the sound that way" 
     lift_now = stages.sum(stage => lift(now, [now, before], trouble, stage))
     on_old_route = stages.sum(stage => lift(before, [before, now], trouble, stage))
     on_new_route = stages.sum(stage => lift(before, [now, before], trouble, stage))
-    if request.shift(now, trouble.source, trouble.listener) > 0 {
+    if request.shift(now, Part(trouble.source, trouble.listener)) > 0 {
       expect lift_now > on_old_route or on_new_route == cut_off
     } else {
       expect lift_now < on_old_route

@@ -1,6 +1,6 @@
 // The work on one request, with a record of each move for the debrief.
 import ./agreement { Agreement }
-import ./band { Listener, Source }
+import ./band { Listener, Part }
 import ./bangs { bangs }
 import ./cue { Cue }
 import ./path { arrival, loudness }
@@ -191,7 +191,7 @@ fn Round.lay_blame(edit self, troubles: [Trouble]) {
   @inherited = if @rig == @request.before {
     troubles
   } else {
-    @inherited.filter(it => troubles.has(it) or arrival(@rig, it.source, it.listener) is none)
+    @inherited.filter(it => troubles.has(it) or arrival(@rig, Part(it.source, it.listener)) is none)
   }
 
   for trouble in troubles {
@@ -280,12 +280,12 @@ pub fn Round.ask(edit self) {
 }
 
 // A part's agreed level, if that's the only limit that it breaks on `rig`.
-pub fn Round.broken_agreement(self, rig: Rig, source: Source, listener: Listener) -> Int? {
-  if @request.goals.any(goal => goal.asks_to_change(source, listener)) { return none }
-  was = if @request.frees(source, listener) { @unharmed } else { @request.before }
-  shift = loudness(rig, source, listener) - loudness(was, source, listener)
-  if shift.abs() <= tolerance < @request.drift(rig, source, listener).abs() {
-    @request.agreed.level(source, listener)
+pub fn Round.broken_agreement(self, rig: Rig, part: Part) -> Int? {
+  if @request.goals.any(goal => goal.asks_to_change(part)) { return none }
+  was = if @request.frees(part) { @unharmed } else { @request.before }
+  shift = loudness(rig, part) - loudness(was, part)
+  if shift.abs() <= tolerance < @request.drift(rig, part).abs() {
+    @request.agreed.level(part)
   } else {
     none
   }

@@ -150,7 +150,7 @@ fn is_volunteers(trouble: Trouble, request: Request, rigs: [Rig]) -> Bool {
   for rig in reverse rigs {
     is_clean = not request.has_trouble(rig, trouble)
     if rig == request.before { return is_clean }
-    if is_clean and arrival(rig, trouble.source, trouble.listener) is not none { return true }
+    if is_clean and arrival(rig, Part(trouble.source, trouble.listener)) is not none { return true }
   }
 
   panic("the rigs start from the request's")

@@ -30,7 +30,7 @@ pub proof fn no_mishap_gets_past_the_tolerance(session: Session, round: Round, p
   claim -2 <= rise(round.unharmed, round.rig, part) <= 2
 
   every_level_can_be_read(round.request.agreed)
-  prove not round.request.frees(part.source, part.listener)
+  prove not round.request.frees(part)
   prove rise(round.unharmed, round.request.before, part) == 0
 
   the_unmentioned_stays_put(round.cue, round.request.agreed, round.unharmed, round.rig, part)
@@ -57,15 +57,15 @@ pub proof fn only_a_met_request_agrees_a_new_level(
 ) {
   require is_round_at(session, index, round)
 
-  spec agreed = round.request.agreed.level(part.source, part.listener)
+  spec agreed = round.request.agreed.level(part)
   claim if index == 0 or is_set_afresh(round, session.finished[index - 1]) {
-    agreed == loudness(round.unharmed, part.source, part.listener)
+    agreed == loudness(round.unharmed, part)
   } else {
     previous = session.finished[index - 1]
     if previous.verdict == :accepted and asks_to_change(previous, part) {
-      agreed == loudness(previous.rig, part.source, part.listener)
+      agreed == loudness(previous.rig, part)
     } else {
-      agreed == previous.request.agreed.level(part.source, part.listener)
+      agreed == previous.request.agreed.level(part)
     }
   }
 }

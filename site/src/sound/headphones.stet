@@ -15,7 +15,7 @@ var player: Player? = none
 
 // The band takes a break during a debrief, and a rig with nothing plugged in is silent.
 live rig = if @is_on and practice.round_at_desk is some(round) { round.rig } else { Rig {} }
-live balance = balance_for(@rig, following.listener)
+live balance = balance_for(@rig, following.part.listener)
 
 task keep_balance {
   restart on @balance
@@ -24,7 +24,7 @@ task keep_balance {
 }
 
 pub fn play_bang(banged: [Listener]) {
-  volume = thump_for(banged, following.listener) else return
+  volume = thump_for(banged, following.part.listener) else return
   if @is_on and @player is some(player) { player.thump(volume) }
 }
 
@@ -47,7 +47,7 @@ pub view ListenButton() {
     } else if @player is none {
       "No sound in this browser"
     } else {
-      "Listening as {following.listener.label}"
+      "Listening as {following.part.listener.label}"
     }
   </button>
 }

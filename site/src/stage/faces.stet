@@ -1,5 +1,5 @@
 // The faces of the band, and of Joan, who speaks for the audience.
-import ../rules/band { Listener, Source }
+import ../rules/band { Listener, Part, Source }
 import ../rules/faults { distorts, feeds_back, hisses }
 import ../rules/rig { Rig }
 
@@ -7,12 +7,13 @@ pub type Mood = happy | doubtful | pained
 
 pub fn mood_of(rig: Rig, listener: Listener) -> Mood {
   // A howl in any speaker fills the whole hall.
-  if Listener.all.any(other => Source.all.any(source => feeds_back(rig, source, other))) {
+  if Listener.all.any(other => Source.all.any(source => feeds_back(rig, Part(source, other)))) {
     return :pained
   }
 
-  sounds_bad =
-    Source.all.any(source => distorts(rig, source, listener) or hisses(rig, source, listener))
+  sounds_bad = Source.all.any(
+    source => distorts(rig, Part(source, listener)) or hisses(rig, Part(source, listener))
+  )
   if sounds_bad { :doubtful } else { :happy }
 }
 
