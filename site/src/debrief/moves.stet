@@ -62,7 +62,7 @@ pub fn worst_off(round: Round, move_count: Size) -> Listener? {
     return listener
   }
 
-  new_troubles(round, move_count).first()?.listener
+  new_troubles(round, move_count).first()?.part.listener
 }
 
 // The first moment at which something was wrong, or else the end, with whoever is still waiting.

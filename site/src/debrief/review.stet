@@ -32,7 +32,7 @@ pub view Review(round: Round) {
         >
           view label(listener) {
             {listener.label}
-            if @troubles.first_where(trouble => trouble.listener == listener) is some(worst) {
+            if @troubles.first_where(trouble => trouble.part.listener == listener) is some(worst) {
               <i class="lamp mark-{worst.fault.name}"></i>
             } else if Source.all.any(
               source => explain_repair(round, @rig, Part(source, listener)) is not none
@@ -120,7 +120,7 @@ view Bang(move: Move, before: Rig) {
 view Consequences(troubles: [Trouble]) {
   for fault in Fault.all {
     sufferers = Listener.all.filter(
-      listener => troubles.any(it => it.fault == fault and it.listener == listener)
+      listener => troubles.any(it => it.fault == fault and it.part.listener == listener)
     )
     if sufferers.is_empty() { continue }
     <span class="consequence mark-{fault.name}">

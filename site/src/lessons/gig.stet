@@ -1,5 +1,5 @@
 // The requests of Gig night, which follows one evening from start to finish.
-import ../rules/band { Listener, Source, all_parts }
+import ../rules/band { Listener, Part, Source, all_parts }
 import ../rules/cue { Cue, Wish }
 import ../rules/packing { Job }
 import ../rules/setups { disco_rig, mid_show_rig }
@@ -14,7 +14,7 @@ pub fn gig_night() -> List<Cue> {
       asker: :keyboardist,
       words: "Line check! Let’s see all four of us on your meters, with not a peep from the speakers yet.",
       wishes: Source.all.map(source => Wish.goal(:good_input(source)))
-        + all_parts().map(it => Wish.goal(:stays_silent(it.source, it.listener))),
+        + all_parts().map(it => Wish.goal(:stays_silent(it))),
       fresh_rig: disco_rig(),
       hint: "The disco left every channel open to the hall, so mute Main first, and leave it muted. Then plug in all four, press the guitar’s 48V, and set each gain by its meter.",
       moral: "Never trust a desk as you find it. Silence the speakers before you touch a plug or 48V.",
@@ -56,7 +56,7 @@ pub fn gig_night() -> List<Cue> {
       words: "Psst! My guitar has just vanished from my wedge, in the middle of a song!",
       wishes: [:as_it_was],
       mishaps: [:line_broken(:guitar)],
-      symptoms: [:lost(:guitar, :singer, :broken_line)],
+      symptoms: [:lost(Part(:guitar, :singer), :broken_line)],
       fresh_rig: mid_show_rig(),
       hint: "Its line is broken, and the disco left the spare channel open. Mute that channel first, then move the guitar to it and press its 48V. Copy the old gain, fader and sends, and unmute it.",
       moral: "An empty channel can still be open. Its mute lets you repatch while the show goes on.",
@@ -66,7 +66,7 @@ pub fn gig_night() -> List<Cue> {
       words: "What a night! Let’s get it all packed away, before the caretaker locks up.",
       // The jobs come first, so that a refusal is about one of them.
       wishes: Job.all.map(job => Wish.goal(:packed(job)))
-        + all_parts().map(it => Wish.goal(:level(it.source, it.listener, inaudible, inaudible))),
+        + all_parts().map(it => Wish.goal(:level(it, inaudible, inaudible))),
       fresh_rig: mid_show_rig(),
       hint: "Switch off all four speakers first. Then unplug all eight cables, and switch off every 48V, even on a channel that’s no longer in use.",
       moral: "Speakers go on last and off first. Once they’re off, nothing can bang.",
@@ -76,6 +76,6 @@ pub fn gig_night() -> List<Cue> {
 
 fn mix(listener: Listener, levels: [(Source, Int)]) -> List<Wish> {
   levels.map(
-    ((source, level)) => Wish.goal(:level(source, listener, level - leeway, level + leeway))
+    ((source, level)) => Wish.goal(:level(Part(source, listener), level - leeway, level + leeway))
   )
 }

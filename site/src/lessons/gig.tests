@@ -8,7 +8,6 @@ import ../rules/session { Session }
 import ./lesson { Lesson }
 import ../testing/page_steps { open_lesson, plug, press_all }
 import ../testing/answers { answer, meet, round_of }
-import ../rules/band { Part }
 
 // The hints' answers. The inputs peak at `peaks`, and `slip` gives how far out each level is.
 fn hinted_answer(round: Round, number: Int, peaks: [Int], slip: fn() -> Int) -> List<Change> {

@@ -43,7 +43,7 @@ pub fn findings(round: Round, rig: Rig, part: Part) -> List<Finding> {
 
   var found = List<Finding>()
   for fault in Fault.all {
-    trouble = Trouble { fault, source: part.source, listener: part.listener }
+    trouble = Trouble { fault, part }
     if not round.request.has_trouble(rig, trouble) { continue }
     found.push(explain(round, rig, trouble) else panic("a trouble came from nowhere"))
   }
@@ -58,31 +58,27 @@ pub fn findings(round: Round, rig: Rig, part: Part) -> List<Finding> {
 }
 
 fn explain(round: Round, rig: Rig, trouble: Trouble) -> Finding? {
-  claim if result is some(finding) {
-    not misleads(finding, round, rig, Part(trouble.source, trouble.listener))
-  }
+  claim if result is some(finding) { not misleads(finding, round, rig, trouble.part) }
 
-  Trouble { fault, source, listener } = trouble
+  Trouble { fault, part } = trouble
   blame = try round.request.origin(rig, trouble)
   text = match fault {
     :feedback => {
-      cut = 1 - try gain_before_feedback(rig, Part(source, listener))
+      cut = 1 - try gain_before_feedback(rig, part)
       "Its microphone hears this speaker. Take at least {cut} dB out of the loop."
     }
     :distortion => {
-      signal = try probe(rig, Part(source, listener), blame.stage)
+      signal = try probe(rig, part, blame.stage)
       "That stage is overloaded by {signal.distortion} dB, and no later control can clean it."
     }
     :hiss => {
-      signal = try probe(rig, Part(source, listener), blame.stage)
+      signal = try probe(rig, part, blame.stage)
       "It’s only {signal.level - signal.hiss} dB above its hiss there, and later controls lift both."
     }
-    :ringing =>
-      "Another {try gain_before_feedback(rig, Part(source, listener))} dB, and it will howl."
-    :change if round.broken_agreement(rig, Part(source, listener)) is some(agreed) =>
-      describe_drift(loudness(rig, Part(source, listener)), agreed)
-    :change =>
-      "{describe_shift(round.request, rig, Part(source, listener))}, and nobody asked for that."
+    :ringing => "Another {try gain_before_feedback(rig, part)} dB, and it will howl."
+    :change if round.broken_agreement(rig, part) is some(agreed) =>
+      describe_drift(loudness(rig, part), agreed)
+    :change => "{describe_shift(round.request, rig, part)}, and nobody asked for that."
   }
 
   finding_for(fault, blame, text)

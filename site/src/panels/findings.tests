@@ -36,12 +36,7 @@ fn expect_remark_on_level(round: Round, rig: Rig, part: Part) {
   // The stage is the one that would be blamed if there had been no mishap, and no repair to make.
   goals = round.request.goals.filter(it => it is :good_input(_))
   unasked = Request { before: round.unharmed, agreed: round.request.agreed, goals }
-  expect said[0].stage
-    == unasked.origin(rig, Trouble {
-      fault: :change,
-      source: part.source,
-      listener: part.listener,
-    })?.stage
+  expect said[0].stage == unasked.origin(rig, Trouble { fault: :change, part })?.stage
 }
 
 test "a repair's remark passes the blame on too, from a gain that's right or a fader that's gone" {

@@ -47,7 +47,7 @@ view Portrait(listener: Listener, mood: Mood) {
 view Checklist(round: Round) {
   live troubles = round.request.troubles(round.rig)
   live goals = round.request.goals.filter(has_its_own_item)
-  live silences = round.request.goals.filter(goal => goal is :stays_silent(_, _))
+  live silences = round.request.goals.filter(goal => goal is :stays_silent(_))
 
   <ul class="checklist">
     for index, goal in @goals key index {
@@ -69,8 +69,8 @@ view Checklist(round: Round) {
 // The parts that stay silent share an item, and those that fall silent do so by being packed away.
 fn has_its_own_item(goal: Goal) -> Bool {
   match goal {
-    :any_mix(_) | :stays_silent(_, _) => false
-    :level(_, _, _, high) => high > inaudible
+    :any_mix(_) | :stays_silent(_) => false
+    :level(_, _, high) => high > inaudible
     else => true
   }
 }

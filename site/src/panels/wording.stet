@@ -18,27 +18,27 @@ pub fn name_of(listener: Listener) -> Text {
 pub fn describe_goal(goal: Goal, round: Round) -> Text {
   match goal {
     :good_input(source) => "{source.label} meter: {span(-input_leeway, input_leeway)}"
-    :repair(source, listener, low, high)
-      if round.broken_agreement(round.rig, Part(source, listener)) is some(agreed) =>
-        "{source.label} → {listener.label}: {span(low, high)} ({recall(agreed)})"
-    :level(source, listener, low, high) | :repair(source, listener, low, high) =>
-      "{source.label} → {listener.label}: {span(low, high)}"
-    :on_top(top, under, listener) => "{top.label} → {listener.label}: {lead_needed} dB over {under.name}, with {under.name} at {signed(quietest_backing)} or more"
-    :just_under(source, top, listener) => "{source.label} → {listener.label}: {just_under(top)}"
-    :at_least(source, listener, low) => {
-      agreed = round.request.agreed.level(Part(source, listener))
-      "{source.label} → {listener.label}: {signed(low)} or more ({recall(agreed)})"
+    :repair(part, low, high) if round.broken_agreement(round.rig, part) is some(agreed) =>
+      "{route(part)}: {span(low, high)} ({recall(agreed)})"
+    :level(part, low, high) | :repair(part, low, high) => "{route(part)}: {span(low, high)}"
+    :on_top(part, under) => "{route(part)}: {lead_needed} dB over {under.name}, with {under.name} at {signed(quietest_backing)} or more"
+    :just_under(part, top) => "{route(part)}: {just_under(top)}"
+    :at_least(part, low) => {
+      agreed = round.request.agreed.level(part)
+      "{route(part)}: {signed(low)} or more ({recall(agreed)})"
     }
     :any_mix(listener) => "{listener.label}: any mix"
-    :stays_silent(_, _) => "Nobody hears anything yet"
+    :stays_silent(_) => "Nobody hears anything yet"
     :packed(job) => job.label
   }
 }
 
+fn route(part: Part) -> Text { "{part.source.label} → {part.listener.label}" }
+
 pub fn describe_tolerance(round: Round) -> Text {
   drifted = round.request.troubles(round.rig).filter(it => it.fault == :change).filter_map(it => {
-    agreed = try round.broken_agreement(round.rig, Part(it.source, it.listener))
-    "{it.source.label} → {it.listener.label}: {recall(agreed)}"
+    agreed = try round.broken_agreement(round.rig, it.part)
+    "{route(it.part)}: {recall(agreed)}"
   })
 
   rule = "Nothing else moves over {tolerance} dB"
@@ -82,7 +82,7 @@ pub fn complaint(round: Round) -> Complaint? {
 
     // When packing away, every refusal names something that's left.
     if unreached is some(:packed(job)) { words.add(" {about_job(job, round.rig)}") }
-    return Complaint { from: trouble.listener, words }
+    return Complaint { from: trouble.part.listener, words }
   }
 
   goal = try unreached
@@ -90,14 +90,14 @@ pub fn complaint(round: Round) -> Complaint? {
 }
 
 fn about_trouble(trouble: Trouble, round: Round) -> Text {
-  name = trouble.source.name
-  shift = round.request.shift(round.rig, Part(trouble.source, trouble.listener))
+  name = trouble.part.source.name
+  shift = round.request.shift(round.rig, trouble.part)
   match trouble.fault {
     :feedback => "Ow! There’s feedback from the {name}!"
     :distortion => "I can hear distortion on the {name}."
     :hiss => "I can hear hiss on the {name}."
     :ringing => "It’s ringing! Any more {name}, and it’ll howl."
-    :change if about_drift(round, Part(trouble.source, trouble.listener)) is some(words) => words
+    :change if about_drift(round, trouble.part) is some(words) => words
     :change if shift > 0 => "I didn’t ask for more {name}!"
     :change => "I didn’t ask for less {name}!"
   }
@@ -117,27 +117,24 @@ fn about_goal(goal: Goal, round: Round) -> Text {
       some(meter) if meter.level < 0 => "You need more gain on the {source.name}."
       some(_) => "You need less gain on the {source.name}."
     }
-    :repair(source, listener, _, _) if about_drift(round, Part(source, listener)) is some(words) =>
-      words
-    :level(source, listener, low, _) | :repair(source, listener, low, _) => match loudness(
-      rig,
-      Part(source, listener),
-    ) {
-      level if level == inaudible => "I can’t hear the {source.name} at all."
-      level if level < low => "I need more {source.name} than that."
-      else => "That’s too much {source.name}."
+    :repair(part, _, _) if about_drift(round, part) is some(words) => words
+    :level(part, low, _) | :repair(part, low, _) => match loudness(rig, part) {
+      level if level == inaudible => "I can’t hear the {part.source.name} at all."
+      level if level < low => "I need more {part.source.name} than that."
+      else => "That’s too much {part.source.name}."
     }
-    :on_top(_, under, listener) if loudness(rig, Part(under, listener)) < quietest_backing =>
+    :on_top(part, under) if loudness(rig, Part(under, part.listener)) < quietest_backing =>
       "I do still need some {under.name}."
-    :on_top(top, under, _) => "My {top.name} is still lost in the {under.name}."
-    :just_under(source, top, listener) => match loudness(rig, Part(source, listener)) {
-      level if level == inaudible => "I can’t hear the {source.name} at all."
-      level if level < loudness(rig, Part(top, listener)) - greatest_lag =>
-        "I need more {source.name} than that. I’d like it {just_under(top)}."
-      else => "That’s too much {source.name}. I’d like it {just_under(top)}."
+    :on_top(part, under) => "My {part.source.name} is still lost in the {under.name}."
+    :just_under(part, top) => match loudness(rig, part) {
+      level if level == inaudible => "I can’t hear the {part.source.name} at all."
+      level if level < loudness(rig, Part(top, part.listener)) - greatest_lag =>
+        "I need more {part.source.name} than that. I’d like it {just_under(top)}."
+      else => "That’s too much {part.source.name}. I’d like it {just_under(top)}."
     }
-    :at_least(source, listener, _) => "I want my {source.name} back, since {recall(round.request.agreed.level(Part(source, listener)))}."
-    :stays_silent(source, _) => "Not yet! I can hear the {source.name}."
+    :at_least(part, _) =>
+      "I want my {part.source.name} back, since {recall(round.request.agreed.level(part))}."
+    :stays_silent(part) => "Not yet! I can hear the {part.source.name}."
     :packed(job) => about_job(job, rig)
     :any_mix(_) => panic("any mix reaches this goal")
   }

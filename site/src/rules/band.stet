@@ -22,8 +22,10 @@ pub data Part { source: Source, listener: Listener }
 
 pub fn Part.new(source: Source, listener: Listener) -> Part { Part { source, listener } }
 
+pub fn Listener.parts(self) -> List<Part> { Source.all.map(source => Part(source, self)) }
+
 pub fn all_parts() -> List<Part> {
   claim every part: Part { result.has(part) }
 
-  Listener.all.flat_map(listener => Source.all.map(source => Part(source, listener)))
+  Listener.all.flat_map(listener => listener.parts())
 }

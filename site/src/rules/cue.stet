@@ -1,6 +1,6 @@
 // A request as it's written in a lesson, before it's known how the desk will be set by then.
 import ./agreement { Agreement }
-import ./band { Listener, Part, Source, all_parts }
+import ./band { Listener, Part, all_parts }
 import ./cue_claims { asks_for, every_level_can_be_read, is_granted, is_in_place, mentions, rise }
 import ./goals { Goal }
 import ./mishap { Mishap }
@@ -17,14 +17,14 @@ const least_step = 4
 const greatest_step = 8
 
 // A repair's range comes from the desk, so a lesson can't write one out.
-pub type WrittenGoal = Goal where it is not :repair(_, _, _, _)
+pub type WrittenGoal = Goal where it is not :repair(_, _, _)
 
 pub type Wish =
   | goal(WrittenGoal)
-  | more(Source, Listener)
-  | less(Source, Listener)
+  | more(Part)
+  | less(Part)
   // It ends no further under its agreed level than the tolerance.
-  | kept_up(Source, Listener)
+  | kept_up(Part)
   // Whatever the mishaps changed in anyone's mix goes back to how it was.
   | as_it_was
 
@@ -81,7 +81,7 @@ fn Wish.goals(self, agreed: Agreement, unharmed: Rig, rig: Rig) -> List<Goal> {
     (any goal in result { goal.frees(part) }) == mentions(self, unharmed, rig, part)
   }
 
-  claim every goal in result { (goal is :repair(_, _, _, _)) == (self == :as_it_was) }
+  claim every goal in result { (goal is :repair(_, _, _)) == (self == :as_it_was) }
 
   claim every now: Rig {
     (every goal in result { goal.is_reached(now) }) == is_granted(self, agreed, unharmed, rig, now)
@@ -92,11 +92,9 @@ fn Wish.goals(self, agreed: Agreement, unharmed: Rig, rig: Rig) -> List<Goal> {
   proof every_level_can_be_read(agreed)
   match self {
     :goal(goal) => [goal]
-    :more(source, listener) => [moved(rig, Part(source, listener), least_step, greatest_step)]
-    :less(source, listener) => [moved(rig, Part(source, listener), -greatest_step, -least_step)]
-    :kept_up(source, listener) => [
-      :at_least(source, listener, agreed.level(Part(source, listener)) - tolerance),
-    ]
+    :more(part) => [moved(rig, part, least_step, greatest_step)]
+    :less(part) => [moved(rig, part, -greatest_step, -least_step)]
+    :kept_up(part) => [:at_least(part, agreed.level(part) - tolerance)]
     :as_it_was => repairs(agreed, unharmed, spoiled_parts(unharmed, rig))
   }
 }
@@ -104,7 +102,7 @@ fn Wish.goals(self, agreed: Agreement, unharmed: Rig, rig: Rig) -> List<Goal> {
 fn spoiled_parts(unharmed: Rig, harmed: Rig) -> List<Part> {
   claim every part: Part { result.has(part) == (rise(unharmed, harmed, part) != 0) }
 
-  all_parts().filter(part => { loudness(harmed, part) != loudness(unharmed, part) })
+  all_parts().filter(part => loudness(harmed, part) != loudness(unharmed, part))
 }
 
 fn repairs(agreed: Agreement, unharmed: Rig, parts: [Part]) -> List<Goal> {
@@ -121,17 +119,17 @@ fn repairs(agreed: Agreement, unharmed: Rig, parts: [Part]) -> List<Goal> {
 }
 
 fn repair(agreed: Agreement, unharmed: Rig, part: Part) -> Goal {
-  claim result is :repair(named, whose, _, _) and named == part.source and whose == part.listener
+  claim result is :repair(named, _, _) and named == part
   claim every now: Rig {
     result.is_reached(now) == is_in_place(agreed, unharmed, now, part)
   }
 
   (low, high) = near_both(loudness(unharmed, part), agreed.level(part))
-  :repair(part.source, part.listener, max(low, inaudible), high)
+  :repair(part, max(low, inaudible), high)
 }
 
 // A goal for a level that's from `low` to `high` decibels above where it is in `rig`.
 fn moved(rig: Rig, part: Part, low: Int, high: Int) -> Goal {
   level = loudness(rig, part)
-  :level(part.source, part.listener, max(level + low, inaudible), max(level + high, inaudible))
+  :level(part, max(level + low, inaudible), max(level + high, inaudible))
 }

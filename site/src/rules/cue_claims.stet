@@ -41,15 +41,13 @@ pub spec fn is_in_place(agreed: Agreement, was: Rig, now: Rig, part: Part) -> Bo
 
 pub spec fn mentions(wish: Wish, unharmed: Rig, asked: Rig, part: Part) -> Bool {
   match wish {
-    :more(source, listener) | :less(source, listener) | :goal(:level(source, listener, _, _)) =>
-      part.source == source and part.listener == listener
-    :goal(:repair(source, listener, _, _)) => part.source == source and part.listener == listener
-    :goal(:on_top(top, under, listener)) =>
-      (part.source == top or part.source == under) and part.listener == listener
-    :goal(:just_under(source, _, listener)) => part.source == source and part.listener == listener
+    :more(named) | :less(named) | :goal(:level(named, _, _)) => part == named
+    :goal(:repair(named, _, _)) | :goal(:just_under(named, _)) => part == named
+    :goal(:on_top(top, under)) =>
+      (part.source == top.source or part.source == under) and part.listener == top.listener
     :goal(:any_mix(listener)) => part.listener == listener
-    :goal(:good_input(_)) | :goal(:at_least(_, _, _)) | :kept_up(_, _) => false
-    :goal(:stays_silent(_, _)) | :goal(:packed(_)) => false
+    :goal(:good_input(_)) | :goal(:at_least(_, _)) | :kept_up(_) => false
+    :goal(:stays_silent(_)) | :goal(:packed(_)) => false
     :as_it_was => rise(unharmed, asked, part) != 0
   }
 }
@@ -62,23 +60,23 @@ pub spec fn asks_for(wish: Wish, unharmed: Rig, asked: Rig, part: Part) -> Bool 
 pub spec fn is_granted(wish: Wish, agreed: Agreement, unharmed: Rig, asked: Rig, now: Rig) -> Bool {
   opaque
   match wish {
-    :more(source, listener) => 4 <= rise(asked, now, Part(source, listener)) <= 8
-    :less(source, listener) => {
-      drop = -rise(asked, now, Part(source, listener))
-      drop <= 8 and (drop >= 4 or loudness(now, Part(source, listener)) == -40)
+    :more(part) => 4 <= rise(asked, now, part) <= 8
+    :less(part) => {
+      drop = -rise(asked, now, part)
+      drop <= 8 and (drop >= 4 or loudness(now, part) == -40)
     }
-    :goal(:level(source, listener, low, high)) | :goal(:repair(source, listener, low, high)) =>
-      low <= loudness(now, Part(source, listener)) <= high
-    :goal(:on_top(top, under, listener)) =>
-      -24 <= loudness(now, Part(under, listener)) <= loudness(now, Part(top, listener)) - 6
-    :goal(:just_under(source, top, listener)) => {
-      level = loudness(now, Part(source, listener))
-      2 <= loudness(now, Part(top, listener)) - level <= 8 and level > -40
+    :goal(:level(part, low, high)) | :goal(:repair(part, low, high)) =>
+      low <= loudness(now, part) <= high
+    :goal(:on_top(part, under)) =>
+      -24 <= loudness(now, Part(under, part.listener)) <= loudness(now, part) - 6
+    :goal(:just_under(part, top)) => {
+      level = loudness(now, part)
+      2 <= loudness(now, Part(top, part.listener)) - level <= 8 and level > -40
     }
-    :kept_up(source, listener) => drift(agreed, now, Part(source, listener)) >= -2
-    :goal(:at_least(source, listener, low)) => loudness(now, Part(source, listener)) >= low
+    :kept_up(part) => drift(agreed, now, part) >= -2
+    :goal(:at_least(part, low)) => loudness(now, part) >= low
     :goal(:any_mix(_)) => true
-    :goal(:stays_silent(source, listener)) => loudness(now, Part(source, listener)) == -40
+    :goal(:stays_silent(part)) => loudness(now, part) == -40
     :goal(:packed(job)) => is_packed(job, now)
     :goal(:good_input(source)) => input_meter(now, source) is some(meter) and -6 <= meter.level <= 6
     :as_it_was => every part: Part {
@@ -116,7 +114,7 @@ pub proof fn the_unmentioned_stays_put(
   claim -2 <= rise(request.before, now, part) <= 2
   claim -2 <= drift(agreed, now, part) <= 2
 
-  spec change = Trouble { fault: :change, source: part.source, listener: part.listener }
+  spec change = Trouble { fault: :change, part }
   prove not request.has_trouble(now, change)
 }
 

@@ -1,9 +1,9 @@
 import ./setups { working_rig }
 
 test "the working rig has no faults" {
-  (rig, source, listener) = (working_rig(), each(Source.all), each(Listener.all))
-  expect not feeds_back(rig, Part(source, listener)) and not rings(rig, Part(source, listener))
-  expect not distorts(rig, Part(source, listener)) and not hisses(rig, Part(source, listener))
+  (rig, part) = (working_rig(), Part(each(Source.all), each(Listener.all)))
+  expect not feeds_back(rig, part) and not rings(rig, part)
+  expect not distorts(rig, part) and not hisses(rig, part)
 }
 
 test "the voice rings in Mara's wedge from 0 dB, and feeds back from +3" {

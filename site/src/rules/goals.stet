@@ -18,16 +18,16 @@ pub const greatest_lag = 8
 
 pub type Goal =
   | good_input(source: Source)
-  | level(source: Source, listener: Listener, low: Int, high: Int)
+  | level(part: Part, low: Int, high: Int)
   // A level that a mishap changed, and that has to come back.
-  | repair(source: Source, listener: Listener, low: Int, high: Int)
-  | on_top(source: Source, under: Source, listener: Listener)
-  | just_under(source: Source, top: Source, listener: Listener)
+  | repair(part: Part, low: Int, high: Int)
+  | on_top(part: Part, under: Source)
+  | just_under(part: Part, top: Source)
   // A floor under a part that another goal frees.
-  | at_least(source: Source, listener: Listener, low: Int)
+  | at_least(part: Part, low: Int)
   | any_mix(listener: Listener)
   // This is stricter than the tolerance, which lets a silent part come up a little.
-  | stays_silent(source: Source, listener: Listener)
+  | stays_silent(part: Part)
   | packed(job: Job)
 
 pub fn Goal.is_reached(self, rig: Rig) -> Bool {
@@ -36,26 +36,25 @@ pub fn Goal.is_reached(self, rig: Rig) -> Bool {
   match self {
     :good_input(source) =>
       input_meter(rig, source) is some(meter) and meter.level.abs() <= input_leeway
-    :level(source, listener, low, high) | :repair(source, listener, low, high) =>
-      low <= loudness(rig, Part(source, listener)) <= high
-    :on_top(source, under, listener) => {
-      backing = loudness(rig, Part(under, listener))
-      quietest_backing <= backing <= loudness(rig, Part(source, listener)) - lead_needed
+    :level(part, low, high) | :repair(part, low, high) => low <= loudness(rig, part) <= high
+    :on_top(part, under) => {
+      backing = loudness(rig, Part(under, part.listener))
+      quietest_backing <= backing <= loudness(rig, part) - lead_needed
     }
-    :just_under(source, top, listener) => {
-      (low, high) = range_just_under(rig, top, listener)
-      low <= loudness(rig, Part(source, listener)) <= high
+    :just_under(part, top) => {
+      (low, high) = range_just_under(rig, Part(top, part.listener))
+      low <= loudness(rig, part) <= high
     }
-    :at_least(source, listener, low) => loudness(rig, Part(source, listener)) >= low
+    :at_least(part, low) => loudness(rig, part) >= low
     :any_mix(_) => true
-    :stays_silent(source, listener) => loudness(rig, Part(source, listener)) == inaudible
+    :stays_silent(part) => loudness(rig, part) == inaudible
     :packed(job) => job.is_done(rig)
   }
 }
 
 // Silence isn't just under anything, so this is empty if `top` can hardly be heard.
-pub fn range_just_under(rig: Rig, top: Source, listener: Listener) -> (Int, Int) {
-  level = loudness(rig, Part(top, listener))
+pub fn range_just_under(rig: Rig, top: Part) -> (Int, Int) {
+  level = loudness(rig, top)
   (max(level - greatest_lag, inaudible + 1), level - least_lag)
 }
 
@@ -63,26 +62,23 @@ pub fn range_just_under(rig: Rig, top: Source, listener: Listener) -> (Int, Int)
 pub fn Goal.listener(self) -> Listener? {
   match self {
     :good_input(_) | :packed(_) => none
-    :level(_, listener, _, _) | :repair(_, listener, _, _) | :at_least(_, listener, _) => listener
-    :on_top(_, _, listener) | :just_under(_, _, listener) | :any_mix(listener) => listener
-    :stays_silent(_, listener) => listener
+    :level(part, _, _) | :repair(part, _, _) | :at_least(part, _) => part.listener
+    :on_top(part, _) | :just_under(part, _) | :stays_silent(part) => part.listener
+    :any_mix(listener) => listener
   }
 }
 
-// Whether the goal lets this part of this listener's mix change.
+// Whether the goal lets this part change.
 pub fn Goal.frees(self, part: Part) -> Bool {
-  is_named = match self {
-    :good_input(named) | :level(named, _, _, _) | :repair(named, _, _, _) => part.source == named
-    :on_top(top, under, _) => part.source == top or part.source == under
-    :just_under(named, _, _) => part.source == named
-    :at_least(_, _, _) | :stays_silent(_, _) | :packed(_) => false
-    :any_mix(_) => true
+  match self {
+    :level(named, _, _) | :repair(named, _, _) | :just_under(named, _) => part == named
+    :on_top(top, under) => part == top or part == Part(under, top.listener)
+    :any_mix(listener) => part.listener == listener
+    :good_input(_) | :at_least(_, _) | :stays_silent(_) | :packed(_) => false
   }
-
-  is_named and @listener() == part.listener
 }
 
 // Whether it asks for a new level there. A repair only asks for the old one back.
 pub fn Goal.asks_to_change(self, part: Part) -> Bool {
-  self is not :repair(_, _, _, _) and @frees(part)
+  self is not :repair(_, _, _) and @frees(part)
 }

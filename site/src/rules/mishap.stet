@@ -12,16 +12,16 @@ pub type Mishap =
   | muted(Source)
   | fader_moved(Source, Volume)
   | out_of_main(Source)
-  | send_moved(Source, Listener, Volume)
+  | send_moved(Part, Volume)
   | master_moved(Listener, Volume)
   | master_muted(Listener)
   | speaker_pulled(Listener)
   | speaker_off(Listener)
   | speakers_swapped(Listener, Listener)
   // The send goes up until the listener gets this level, or as far as it can.
-  | turned_up(Source, Listener, level: i8)
+  | turned_up(Part, level: i8)
   // The listener's master does the same.
-  | master_turned_up(Source, Listener, level: i8)
+  | master_turned_up(Part, level: i8)
   // The gain is set so that the input peaks at this level, and the later controls hide it.
   | gain_hidden(Source, peak: i8)
   // The listener's mix is switched to follow the faders, and the sends hide it.
@@ -43,8 +43,8 @@ fn Mishap.changes(self, rig: Rig) -> List<Change>? {
     :muted(source) => [:mute(try rig.channel_of(source), true)]
     :fader_moved(source, volume) => [:fader(try rig.channel_of(source), volume)]
     :out_of_main(source) => [:main_switch(try rig.channel_of(source), false)]
-    :send_moved(source, listener, volume) => [
-      :send(try rig.channel_of(source), try aux_for(rig, listener), volume),
+    :send_moved(part, volume) => [
+      :send(try rig.channel_of(part.source), try aux_for(rig, part.listener), volume),
     ]
     :master_moved(listener, volume) => [:master_fader(try rig.bus_of(listener), volume)]
     :master_muted(listener) => [:master_mute(try rig.bus_of(listener), true)]
@@ -54,14 +54,14 @@ fn Mishap.changes(self, rig: Rig) -> List<Change>? {
       :plug_speaker(one, rig.bus_of(other)),
       :plug_speaker(other, rig.bus_of(one)),
     ]
-    :turned_up(source, listener, level) => {
-      (channel, aux) = (try rig.channel_of(source), try aux_for(rig, listener))
-      step = try shortfall(rig, Part(source, listener), level)
+    :turned_up(part, level) => {
+      (channel, aux) = (try rig.channel_of(part.source), try aux_for(rig, part.listener))
+      step = try shortfall(rig, part, level)
       [:send(channel, aux, nudged(rig.strips[channel].send(aux), step))]
     }
-    :master_turned_up(source, listener, level) => {
-      bus = try rig.bus_of(listener)
-      step = try shortfall(rig, Part(source, listener), level)
+    :master_turned_up(part, level) => {
+      bus = try rig.bus_of(part.listener)
+      step = try shortfall(rig, part, level)
       [:master_fader(bus, nudged(rig.master(bus).fader, step))]
     }
     :gain_hidden(source, peak) => hide_gain(rig, source, peak)

@@ -20,7 +20,7 @@ test "a mishap finds its source and its speaker after they've been moved" {
     (:muted(:guitar), :singer, :muted),
     (:fader_moved(:guitar, off), :audience, :fader_down),
     (:out_of_main(:guitar), :audience, :not_in_main),
-    (:send_moved(:guitar, :singer, off), :singer, :send_down),
+    (:send_moved(Part(:guitar, :singer), off), :singer, :send_down),
     (:master_moved(:singer, off), :singer, :master_down),
     (:master_muted(:singer), :singer, :master_muted),
     (:speaker_pulled(:singer), :singer, :speaker_unplugged),
@@ -49,13 +49,13 @@ test "a mix that's made post-fader sounds the same until a fader moves" {
 test "a send that's turned up moves alone, stops at the end of its travel, and never goes down" {
   level = each(-20..=2)
   rig = working_rig().changed(:master_fader(:aux2, -10))
-  expect Mishap.turned_up(:keys, :keyboardist, i8(level)).strike(rig)
+  expect Mishap.turned_up(Part(:keys, :keyboardist), i8(level)).strike(rig)
     == rig.changed(:send(2, :aux2, (level + 10).clamp(-5, 10)))
 }
 
 test "so does a master" {
   level = each(-8..=8)
-  expect Mishap.master_turned_up(:keys, :keyboardist, i8(level)).strike(working_rig())
+  expect Mishap.master_turned_up(Part(:keys, :keyboardist), i8(level)).strike(working_rig())
     == working_rig().changed(:master_fader(:aux2, (level + 5).clamp(0, 10)))
 }
 

@@ -73,9 +73,9 @@ fn set_up(request: Request) -> List<Change> {
 
 fn aim(request: Request, part: Part) -> Int {
   match request.goals.first_where(goal => goal.frees(part)) {
-    some(:level(_, _, low, high) | :repair(_, _, low, high)) => (low + high) / 2
-    some(:on_top(top, _, _)) => if part.source == top { top_level } else { backing_level }
-    some(:just_under(_, top, _)) =>
+    some(:level(_, low, high) | :repair(_, low, high)) => (low + high) / 2
+    some(:on_top(top, _)) => if part == top { top_level } else { backing_level }
+    some(:just_under(_, top)) =>
       loudness(request.before, Part(top, part.listener)) - (least_lag + greatest_lag) / 2
     else => loudness(request.before, part)
   }

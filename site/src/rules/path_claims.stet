@@ -57,30 +57,19 @@ spec fn way_into_aux(rig: Rig, channel: Channel, aux: Aux) -> Int {
 }
 
 // The tolerance is measured in these levels, so a control mustn't be left out of one.
-pub proof fn a_level_is_the_sum_of_its_controls(
-  rig: Rig,
-  source: Source,
-  channel: Channel,
-  bus: Bus,
-  listener: Listener,
-) {
-  require rig.channel_of(source) == channel and rig.bus_of(listener) == bus
-  claim if arrival(rig, Part(source, listener)) is some(heard) {
+pub proof fn a_level_is_the_sum_of_its_controls(rig: Rig, part: Part, channel: Channel, bus: Bus) {
+  require rig.channel_of(part.source) == channel and rig.bus_of(part.listener) == bus
+  claim if arrival(rig, part) is some(heard) {
     heard.distortion >= 0
-      and heard.level == source.level + total_gain(rig, channel, bus) - heard.distortion
+      and heard.level == part.source.level + total_gain(rig, channel, bus) - heard.distortion
   }
 }
 
-pub proof fn a_sound_is_distorted_just_when_a_lamp_is_lit(
-  rig: Rig,
-  source: Source,
-  bus: Bus,
-  listener: Listener,
-) {
-  require rig.bus_of(listener) == bus
-  claim if arrival(rig, Part(source, listener)) is some(heard) {
+pub proof fn a_sound_is_distorted_just_when_a_lamp_is_lit(rig: Rig, part: Part, bus: Bus) {
+  require rig.bus_of(part.listener) == bus
+  claim if arrival(rig, part) is some(heard) {
     heard.is_distorted()
-      == (input_meter(rig, source)?.is_clipping == true
+      == (input_meter(rig, part.source)?.is_clipping == true
         or output_meter(rig, bus)?.is_clipping == true)
   }
 }
@@ -97,16 +86,10 @@ pub proof fn an_input_meter_tells_the_truth(rig: Rig, source: Source, channel: C
 }
 
 // An input clips above +12 dB, and every later stage carries at least what was clipped there.
-pub proof fn input_distortion_is_carried_on(
-  rig: Rig,
-  source: Source,
-  channel: Channel,
-  listener: Listener,
-  stage: Stage,
-) {
-  require rig.channel_of(source) == channel and Int(stage) >= Int(Stage.gain)
-  claim if probe(rig, Part(source, listener), stage) is some(signal) {
-    signal.distortion >= source.level + rig.strips[channel].gain - 12
+pub proof fn input_distortion_is_carried_on(rig: Rig, part: Part, channel: Channel, stage: Stage) {
+  require rig.channel_of(part.source) == channel and Int(stage) >= Int(Stage.gain)
+  claim if probe(rig, part, stage) is some(signal) {
+    signal.distortion >= part.source.level + rig.strips[channel].gain - 12
   }
 }
 

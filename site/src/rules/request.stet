@@ -24,8 +24,7 @@ pub table Fault | label: Str {
   change        | "Unwanted change"
 }
 
-// A fault in one source, as one listener hears it.
-pub data Trouble { fault: Fault, source: Source, listener: Listener }
+pub data Trouble { fault: Fault, part: Part }
 
 pub fn Request.is_met(self, rig: Rig) -> Bool {
   claim never panics
@@ -49,22 +48,23 @@ pub fn possible_troubles() -> List<Trouble> {
   claim every trouble: Trouble { result.has(trouble) }
 
   Fault.all.flat_map(fault => {
-    Source.all.flat_map(source => Listener.all.map(listener => Trouble { fault, source, listener }))
+    Source.all.flat_map(source => {
+      Listener.all.map(listener => Trouble { fault, part: Part(source, listener) })
+    })
   })
 }
 
 pub fn Request.has_trouble(self, rig: Rig, trouble: Trouble) -> Bool {
   claim never panics
 
-  Trouble { fault, source, listener } = trouble
+  Trouble { fault, part } = trouble
   match fault {
-    :feedback => feeds_back(rig, Part(source, listener))
-    :distortion => distorts(rig, Part(source, listener))
-    :hiss => hisses(rig, Part(source, listener))
-    :ringing => rings(rig, Part(source, listener))
-    :change => not @frees(Part(source, listener))
-      and max(@shift(rig, Part(source, listener)).abs(), @drift(rig, Part(source, listener)).abs())
-        > tolerance
+    :feedback => feeds_back(rig, part)
+    :distortion => distorts(rig, part)
+    :hiss => hisses(rig, part)
+    :ringing => rings(rig, part)
+    :change =>
+      not @frees(part) and max(@shift(rig, part).abs(), @drift(rig, part).abs()) > tolerance
   }
 }
 
@@ -72,17 +72,17 @@ pub fn Request.frees(self, part: Part) -> Bool { @goals.any(goal => goal.frees(p
 
 // Whether this part is under repair, and isn't yet back where it's wanted.
 pub fn Request.is_unmended(self, rig: Rig, part: Part) -> Bool {
-  @goals.any(goal => goal is :repair(_, _, _, _) and goal.frees(part) and not goal.is_reached(rig))
+  @goals.any(goal => goal is :repair(_, _, _) and goal.frees(part) and not goal.is_reached(rig))
 }
 
 // The lowest and highest loudness that will do on `rig`, where the request sets both.
 pub fn Request.wanted_range(self, rig: Rig, part: Part) -> (Int, Int)? {
   match @goals.first_where(goal => goal.frees(part)) {
-    none if @goals.has(:stays_silent(part.source, part.listener)) => (inaudible, inaudible)
+    none if @goals.has(:stays_silent(part)) => (inaudible, inaudible)
     none => near_both(loudness(@before, part), @agreed.level(part))
-    some(:level(_, _, low, high) | :repair(_, _, low, high)) => (low, high)
-    some(:just_under(_, top, _)) => {
-      (low, high) = range_just_under(rig, top, part.listener)
+    some(:level(_, low, high) | :repair(_, low, high)) => (low, high)
+    some(:just_under(_, top)) => {
+      (low, high) = range_just_under(rig, Part(top, part.listener))
       if low <= high { (low, high) } else { none }
     }
     some(_) => none
@@ -112,14 +112,13 @@ pub fn Request.origin(self, rig: Rig, trouble: Trouble) -> Blame? {
   claim never panics
   claim if @has_trouble(rig, trouble) { result is not none }
 
-  Trouble { fault, source, listener } = trouble
+  Trouble { fault, part } = trouble
   match fault {
     :feedback | :ringing => Blame { stage: :speaker }
-    :distortion => Blame { stage: try distortion_stage(rig, Part(source, listener)) }
-    :hiss => Blame { stage: try hiss_stage(rig, Part(source, listener)) }
-    :change if @shift(rig, Part(source, listener)).abs() > tolerance =>
-      @blame(@before, rig, Part(source, listener))
-    :change => @blame(@agreed.rig_for(Part(source, listener)), rig, Part(source, listener))
+    :distortion => Blame { stage: try distortion_stage(rig, part) }
+    :hiss => Blame { stage: try hiss_stage(rig, part) }
+    :change if @shift(rig, part).abs() > tolerance => @blame(@before, rig, part)
+    :change => @blame(@agreed.rig_for(part), rig, part)
   }
 }
 

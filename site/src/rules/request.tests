@@ -9,7 +9,7 @@ fn first_request(before: Rig, goals: [Goal]) -> Request {
 
 // Dev has the voice at -12 dB.
 fn more_voice_for_dev() -> Request {
-  first_request(working_rig(), [:level(:voice, :drummer, -8, -4)])
+  first_request(working_rig(), [:level(Part(:voice, :drummer), -8, -4)])
 }
 
 fn is_met_by(changes: [Change]) -> Bool {
@@ -19,7 +19,7 @@ fn is_met_by(changes: [Change]) -> Bool {
 fn origins(changes: [Change]) -> List<(Fault, Source, Listener, Stage?)> {
   (request, rig) = (more_voice_for_dev(), working_rig().after(changes))
   request.troubles(rig)
-    .map(it => (it.fault, it.source, it.listener, request.origin(rig, it)?.stage))
+    .map(it => (it.fault, it.part.source, it.part.listener, request.origin(rig, it)?.stage))
 }
 
 test "Dev's send meets his request, within the range that he asked for" {
@@ -70,7 +70,7 @@ test "a gain that went up isn't blamed for a sound that's quieter, or gone" {
 test "a sound that strays into a mix is blamed on its send, and not on a cable that was needed" {
   loose: List<Change> = [:plug_source(:guitar, none), :plug_speaker(:drummer, none)]
   request = first_request(working_rig().changed(each(loose)), [])
-  stray = Trouble { fault: :change, source: :guitar, listener: :drummer }
+  stray = Trouble { fault: :change, part: Part(:guitar, :drummer) }
   expect request.origin(working_rig().changed(:send(1, :aux3, -10)), stray)?.stage == :send
 }
 
@@ -99,7 +99,7 @@ test "a sound that gets past a closed fader when Post goes off is blamed on its 
 }
 
 test "a voice is on top only while what's under it can still be heard" {
-  goal = Goal.on_top(:voice, :keys, :singer)
+  goal = Goal.on_top(Part(:voice, :singer), :keys)
   volume = each(-40, -25, -24, -12, -11)
   expect goal.is_reached(working_rig().changed(:send(2, :aux1, volume))) == [-24, -12].has(volume)
 }
@@ -107,7 +107,7 @@ test "a voice is on top only while what's under it can still be heard" {
 test "silence isn't just under a voice that can hardly be heard" {
   volume = each(-39, -40)
   rig = working_rig().after([:fader(0, -36), :fader(1, volume)])
-  expect Goal.just_under(:guitar, :voice, :audience).is_reached(rig) == (volume == -39)
+  expect Goal.just_under(Part(:guitar, :audience), :voice).is_reached(rig) == (volume == -39)
 }
 
 test "an input is good from -6 to +6 dB" {
@@ -132,8 +132,8 @@ fn faded(volume: Int) -> Int {
 
 // What one stage does to a level, read from its own controls on `rig`. The stage is the one on the
 // channel and the bus that `routes` first gives, since a cable on `rig` may be unplugged.
-fn lift(rig: Rig, routes: [Rig], trouble: Trouble, stage: Stage) -> Int {
-  Trouble { source, listener, .. } = trouble
+fn lift(rig: Rig, routes: [Rig], part: Part, stage: Stage) -> Int {
+  Part { source, listener } = part
   channel = routes.filter_map(it => it.channel_of(source))[0]
   bus = routes.filter_map(it => it.bus_of(listener))[0]
   (strip, master, load) = (rig.strips[channel], rig.master(bus), mix_load(rig, bus))
@@ -173,21 +173,22 @@ test "the stage that's blamed for a change has itself moved the sound that way" 
     blamed = blame.stage
 
     // A speaker on another output answers for all that comes after the channel's mute.
-    is_moved =
-      blamed == :speaker and now.bus_of(trouble.listener) != before.bus_of(trouble.listener)
+    is_moved = blamed == :speaker
+      and now.bus_of(trouble.part.listener) != before.bus_of(trouble.part.listener)
     stages = if blame.is_for_post {
       // The send is named in place of the fader that Post took away.
-      aux = Aux.all.first_where(it => it.bus == now.bus_of(trouble.listener)) else panic("no Aux")
+      aux = Aux.all.first_where(it => it.bus == now.bus_of(trouble.part.listener))
+        else panic("no Aux")
       expect blamed == :send and before.is_post_fader(aux) and not now.is_post_fader(aux)
       List.filled(1, Stage.fader)
     } else {
       Stage.all.filter(it => it == blamed or (is_moved and Int(it) > Int(Stage.mute)))
     }
 
-    lift_now = stages.sum(stage => lift(now, [now, before], trouble, stage))
-    on_old_route = stages.sum(stage => lift(before, [before, now], trouble, stage))
-    on_new_route = stages.sum(stage => lift(before, [now, before], trouble, stage))
-    if request.shift(now, Part(trouble.source, trouble.listener)) > 0 {
+    lift_now = stages.sum(stage => lift(now, [now, before], trouble.part, stage))
+    on_old_route = stages.sum(stage => lift(before, [before, now], trouble.part, stage))
+    on_new_route = stages.sum(stage => lift(before, [now, before], trouble.part, stage))
+    if request.shift(now, trouble.part) > 0 {
       expect lift_now > on_old_route or on_new_route == cut_off
     } else {
       expect lift_now < on_old_route

@@ -12,22 +12,14 @@ pub proof fn other_listeners_stay_within_tolerance(request: Request, rig: Rig, p
   claim -2 <= loudness(rig, part) - loudness(request.before, part) <= 2
   claim -2 <= loudness(rig, part) - request.agreed.level(part) <= 2
 
-  prove not request.has_trouble(rig, Trouble {
-    fault: :change,
-    source: part.source,
-    listener: part.listener,
-  })
+  prove not request.has_trouble(rig, Trouble { fault: :change, part })
 }
 
 pub proof fn nobody_is_left_with_a_clipped_input(request: Request, rig: Rig, part: Part) {
   require request.is_met(rig) and input_meter(rig, part.source)?.is_clipping == true
   claim arrival(rig, part) is none
 
-  prove not request.has_trouble(rig, Trouble {
-    fault: :distortion,
-    source: part.source,
-    listener: part.listener,
-  })
+  prove not request.has_trouble(rig, Trouble { fault: :distortion, part })
 }
 
 pub proof fn nobody_is_left_with_a_fault(request: Request, rig: Rig, part: Part) {
@@ -36,40 +28,20 @@ pub proof fn nobody_is_left_with_a_fault(request: Request, rig: Rig, part: Part)
   claim not distorts(rig, part)
   claim not hisses(rig, part)
 
-  prove not request.has_trouble(rig, Trouble {
-    fault: :feedback,
-    source: part.source,
-    listener: part.listener,
-  })
+  prove not request.has_trouble(rig, Trouble { fault: :feedback, part })
 
-  prove not request.has_trouble(rig, Trouble {
-    fault: :distortion,
-    source: part.source,
-    listener: part.listener,
-  })
+  prove not request.has_trouble(rig, Trouble { fault: :distortion, part })
 
-  prove not request.has_trouble(rig, Trouble {
-    fault: :hiss,
-    source: part.source,
-    listener: part.listener,
-  })
+  prove not request.has_trouble(rig, Trouble { fault: :hiss, part })
 }
 
 pub proof fn no_speaker_is_left_near_a_howl(request: Request, rig: Rig, part: Part) {
   require request.is_met(rig)
   claim if gain_before_feedback(rig, part) is some(spare) { spare > 3 }
 
-  prove not request.has_trouble(rig, Trouble {
-    fault: :feedback,
-    source: part.source,
-    listener: part.listener,
-  })
+  prove not request.has_trouble(rig, Trouble { fault: :feedback, part })
 
-  prove not request.has_trouble(rig, Trouble {
-    fault: :ringing,
-    source: part.source,
-    listener: part.listener,
-  })
+  prove not request.has_trouble(rig, Trouble { fault: :ringing, part })
 }
 
 // The page draws this range beside each level, so it mustn't rule out a level that's accepted.
@@ -79,11 +51,7 @@ pub proof fn a_met_request_is_within_every_wanted_range(request: Request, rig: R
     low <= loudness(rig, part) <= high
   }
 
-  prove not request.has_trouble(rig, Trouble {
-    fault: :change,
-    source: part.source,
-    listener: part.listener,
-  })
+  prove not request.has_trouble(rig, Trouble { fault: :change, part })
 }
 
 // A gain that's where the request wants it, or a fader that isn't in this part's path.

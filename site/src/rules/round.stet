@@ -191,7 +191,7 @@ fn Round.lay_blame(edit self, troubles: [Trouble]) {
   @inherited = if @rig == @request.before {
     troubles
   } else {
-    @inherited.filter(it => troubles.has(it) or arrival(@rig, Part(it.source, it.listener)) is none)
+    @inherited.filter(it => troubles.has(it) or arrival(@rig, it.part) is none)
   }
 
   for trouble in troubles {

@@ -13,22 +13,25 @@ fn round_for(wish: Wish, mishaps: List<Mishap> = []) -> Round {
 }
 
 fn played(changes: [Change]) -> Round {
-  var round = round_for(:more(:voice, :drummer))
+  var round = round_for(:more(Part(:voice, :drummer)))
   for change in changes { round.act(:change(change)) }
   round
 }
 
 test "more and less are measured from where the level is" {
-  expect round_for(:more(:voice, :drummer)).request.goals == [:level(:voice, :drummer, -8, -4)]
-  expect round_for(:less(:keys, :singer)).request.goals == [:level(:keys, :singer, -17, -13)]
-  expect round_for(:less(:drums, :singer)).request.goals == [:level(:drums, :singer, -40, -40)]
+  expect round_for(:more(Part(:voice, :drummer))).request.goals
+    == [:level(Part(:voice, :drummer), -8, -4)]
+  expect round_for(:less(Part(:keys, :singer))).request.goals
+    == [:level(Part(:keys, :singer), -17, -13)]
+  expect round_for(:less(Part(:drums, :singer))).request.goals
+    == [:level(Part(:drums, :singer), -40, -40)]
 }
 
 test "a repair asks for just the levels that the mishap changed" {
   expect round_for(:as_it_was, mishaps: [:muted(:guitar)]).request.goals == [
-    :repair(:guitar, :audience, -11, -7),
-    :repair(:guitar, :singer, -14, -10),
-    :repair(:guitar, :keyboardist, -16, -12),
+    :repair(Part(:guitar, :audience), -11, -7),
+    :repair(Part(:guitar, :singer), -14, -10),
+    :repair(Part(:guitar, :keyboardist), -16, -12),
   ]
 }
 
@@ -138,7 +141,7 @@ fn round_with_any_fault() -> Round {
     [:master_moved(:singer, 10)],
     [:gain_hidden(:keys, 19)],
     [:gain_hidden(:guitar, -18)],
-    [:master_moved(:keyboardist, 6), :turned_up(:keys, :keyboardist, 16)],
+    [:master_moved(:keyboardist, 6), :turned_up(Part(:keys, :keyboardist), 16)],
   ]
 
   round_for(:as_it_was, mishaps: each(mishaps))
@@ -150,7 +153,7 @@ fn is_volunteers(trouble: Trouble, request: Request, rigs: [Rig]) -> Bool {
   for rig in reverse rigs {
     is_clean = not request.has_trouble(rig, trouble)
     if rig == request.before { return is_clean }
-    if is_clean and arrival(rig, Part(trouble.source, trouble.listener)) is not none { return true }
+    if is_clean and arrival(rig, trouble.part) is not none { return true }
   }
 
   panic("the rigs start from the request's")

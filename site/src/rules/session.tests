@@ -1,12 +1,13 @@
 import ./rig { Change }
 import ./setups { working_rig }
 import ../testing/answers { answer, meet }
+import ./band { Part }
 
 // The keys get muted, and then Dev wants more voice.
 fn two_requests() -> Session {
   blank = Cue { asker: :drummer, words: "", wishes: [], hint: "", moral: "" }
   repair = Cue { ..blank, wishes: [:as_it_was], mishaps: [:muted(:keys)] }
-  Session([repair, Cue { ..blank, wishes: [:more(:voice, :drummer)] }], working_rig())
+  Session([repair, Cue { ..blank, wishes: [:more(Part(:voice, :drummer))] }], working_rig())
 }
 
 fn stars(session: Session) -> List<Star> { Star.all.filter(star => session.has_earned(star)) }

@@ -8,26 +8,23 @@ import ./rig { Rig }
 import ./signal { inaudible }
 
 pub type Symptom =
-  | lost(Source, Listener, Gap)
-  | distorted(Source, Listener)
-  | hissing(Source, Listener)
-  | howling(Source, Listener)
-  | louder(Source, Listener)
-  | drowning(Source, over: Source, Listener)
+  | lost(Part, Gap)
+  | distorted(Part)
+  | hissing(Part)
+  | howling(Part)
+  | louder(Part)
+  | drowning(Part, over: Source)
   | post_fader(Listener)
 
 // `unharmed` is the rig before the mishaps, and `rig` is the rig after them.
 pub fn Symptom.shows(self, unharmed: Rig, rig: Rig) -> Bool {
   match self {
-    :lost(source, listener, gap) => loudness(unharmed, Part(source, listener)) > inaudible
-      and first_gap(rig, Part(source, listener)) == gap
-    :distorted(source, listener) => distorts(rig, Part(source, listener))
-    :hissing(source, listener) => hisses(rig, Part(source, listener))
-    :howling(source, listener) => feeds_back(rig, Part(source, listener))
-    :louder(source, listener) =>
-      loudness(rig, Part(source, listener)) > loudness(unharmed, Part(source, listener)) + tolerance
-    :drowning(source, over, listener) =>
-      loudness(rig, Part(source, listener)) > loudness(rig, Part(over, listener))
+    :lost(part, gap) => loudness(unharmed, part) > inaudible and first_gap(rig, part) == gap
+    :distorted(part) => distorts(rig, part)
+    :hissing(part) => hisses(rig, part)
+    :howling(part) => feeds_back(rig, part)
+    :louder(part) => loudness(rig, part) > loudness(unharmed, part) + tolerance
+    :drowning(part, over) => loudness(rig, part) > loudness(rig, Part(over, part.listener))
     :post_fader(listener) =>
       rig.bus_of(listener) is some(bus) and aux_of(bus) is some(aux) and rig.is_post_fader(aux)
   }

@@ -1,5 +1,5 @@
 // What to play so that it sounds as one listener's speaker does.
-import ../rules/band { Listener, Part, Source }
+import ../rules/band { Listener, all_parts }
 import ../rules/faults { feeds_back, rings }
 import ../rules/path { arrival }
 import ../rules/rig { Rig }
@@ -24,7 +24,7 @@ pub data Volumes { drive: F64 = 1.0, volume: F64 = 0.0 }
 pub data Balance { tracks: List<Volumes>, hiss: F64, howl: F64 }
 
 pub fn balance_for(rig: Rig, listener: Listener) -> Balance {
-  arrivals = Source.all.map(source => arrival(rig, Part(source, listener)))
+  arrivals = listener.parts().map(part => arrival(rig, part))
   hiss = arrivals.filter_map(heard => heard?.hiss).max() else inaudible
   Balance {
     tracks: arrivals.map(volumes_for),
@@ -53,11 +53,9 @@ fn volumes_for(arrived: Signal?) -> Volumes {
 // Feedback in any speaker is heard all over the hall.
 fn howl_in(rig: Rig) -> F64 {
   var volume = 0.0
-  for source in Source.all {
-    for listener in Listener.all {
-      if feeds_back(rig, Part(source, listener)) { return howl_volume }
-      if rings(rig, Part(source, listener)) { volume = ringing_volume }
-    }
+  for part in all_parts() {
+    if feeds_back(rig, part) { return howl_volume }
+    if rings(rig, part) { volume = ringing_volume }
   }
 
   volume

@@ -1,5 +1,5 @@
 // The faces of the band, and of Joan, who speaks for the audience.
-import ../rules/band { Listener, Part, Source }
+import ../rules/band { Listener, all_parts }
 import ../rules/faults { distorts, feeds_back, hisses }
 import ../rules/rig { Rig }
 
@@ -7,13 +7,9 @@ pub type Mood = happy | doubtful | pained
 
 pub fn mood_of(rig: Rig, listener: Listener) -> Mood {
   // A howl in any speaker fills the whole hall.
-  if Listener.all.any(other => Source.all.any(source => feeds_back(rig, Part(source, other)))) {
-    return :pained
-  }
+  if all_parts().any(part => feeds_back(rig, part)) { return :pained }
 
-  sounds_bad = Source.all.any(
-    source => distorts(rig, Part(source, listener)) or hisses(rig, Part(source, listener))
-  )
+  sounds_bad = listener.parts().any(part => distorts(rig, part) or hisses(rig, part))
   if sounds_bad { :doubtful } else { :happy }
 }
 

@@ -1,5 +1,5 @@
 // The speakers, which show whether they're playing, ringing or feeding back, or have just banged.
-import ../rules/band { Listener, Part, Source }
+import ../rules/band { Listener }
 import ../rules/faults { feeds_back, rings }
 import ../rules/path { loudness }
 import ../rules/rig { Rig }
@@ -9,9 +9,10 @@ import ./layout { speaker_place, width }
 type Activity = silent | playing | ringing | howling
 
 fn activity_of(rig: Rig, listener: Listener) -> Activity {
-  if Source.all.any(source => feeds_back(rig, Part(source, listener))) { return :howling }
-  if Source.all.any(source => rings(rig, Part(source, listener))) { return :ringing }
-  if Source.all.any(source => loudness(rig, Part(source, listener)) > inaudible) { return :playing }
+  parts = listener.parts()
+  if parts.any(part => feeds_back(rig, part)) { return :howling }
+  if parts.any(part => rings(rig, part)) { return :ringing }
+  if parts.any(part => loudness(rig, part) > inaudible) { return :playing }
   :silent
 }
 
