@@ -56,7 +56,7 @@ pub fn make(change: Change) {
 }
 
 pub fn undo() { @sessions[Int(@lesson)].undo() }
-pub fn start_request_again() { @sessions[Int(@lesson)].act(:start_again) }
+pub fn reset() { @sessions[Int(@lesson)].act(:reset) }
 pub fn move_on() { @sessions[Int(@lesson)].move_on() }
 
 // The stars are earned when the last request is accepted.

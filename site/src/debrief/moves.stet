@@ -2,14 +2,15 @@
 import ../decibels { setting }
 import ../rules/band { Listener }
 import ../rules/desk { Channel }
+import ../rules/move { Move }
 import ../rules/request { Trouble }
 import ../rules/rig { Change, Rig }
-import ../rules/round { Act, Round }
+import ../rules/round { Round }
 
-pub fn describe_act(act: Act, before: Rig) -> Text {
-  match act {
-    :change(change) => describe_change(change, before)
-    :start_again => "Reset to how it was"
+pub fn describe_move(move: Move) -> Text {
+  match move.act {
+    :change(change) => describe_change(change, move.before)
+    :reset => "Reset to how it was"
   }
 }
 

@@ -3,11 +3,11 @@ import widgets/tabs
 import ../panels/bang_words { review_bang }
 import ../panels/findings { explain_repair }
 import ../rules/band { Listener, Part, Source }
+import ../rules/move { Move, Slip }
 import ../rules/request { Fault, Trouble }
-import ../rules/rig { Rig }
-import ../rules/round { Move, Round, Slip }
+import ../rules/round { Round }
 import ./chart { Chart, Key }
-import ./moves { best_snapshot, describe_act, new_troubles, worst_off }
+import ./moves { best_snapshot, describe_move, new_troubles, worst_off }
 
 pub view Review(round: Round) {
   var shown = best_snapshot(round)
@@ -77,15 +77,12 @@ view Timeline(round: Round, move_count: Size, on.choose: Size) {
             aria-pressed={count == move_count}
             on.click={on.choose(count)}
           >
-            <span class="act">
-              if count == 0 {
-                "When it was asked"
-              } else {
-                {describe_act(round.moves[count - 1].act, round.rig_after(count - 1))}
-              }
-            </span>
-            if count > 0 {
-              <Bang move={round.moves[count - 1]} before={round.rig_after(count - 1)}/>
+            if count == 0 {
+              <span class="act">"When it was asked"</span>
+            } else {
+              move = round.moves[count - 1]
+              <span class="act">{describe_move(move)}</span>
+              <Bang move={move}/>
             }
             <Consequences troubles={new_troubles(round, count)}/>
           </button>
@@ -103,17 +100,17 @@ view CostlySlips(slips: [Slip]) {
     <p class="muted">"Taken back, but not before it was heard:"</p>
     for index, slip in slips key index {
       <p class="slip">
-        <span>{describe_act(slip.move.act, slip.before)}</span>
-        <Bang move={slip.move} before={slip.before}/>
+        <span>{describe_move(slip.move)}</span>
+        <Bang move={slip.move}/>
         <Consequences troubles={slip.heard}/>
       </p>
     }
   </div>
 }
 
-view Bang(move: Move, before: Rig) {
+view Bang(move: Move) {
   if not move.banged.is_empty() and move.act is :change(change) {
-    <span class="consequence mark-bang">{review_bang(before, change)}</span>
+    <span class="consequence mark-bang">{review_bang(move.before, change)}</span>
   }
 }
 

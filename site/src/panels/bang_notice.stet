@@ -14,9 +14,9 @@ pub view BangNotice(round: Round) {
     restart on round.moves.size
 
     if replace(edit @has_just_appeared, false) or round.just_banged.is_empty() { return }
-    earlier = round.moves.size - 1
-    :change(change) = round.moves[earlier].act else panic("Reset never bangs")
-    words = describe_bang(round.rig_after(earlier), change)
+    move = round.moves.last() else panic("a bang is a move")
+    :change(change) = move.act else panic("Reset never bangs")
+    words = describe_bang(move.before, change)
     _ = await toasts.show_with_button(words, "OK", kind: :error)
   }
 

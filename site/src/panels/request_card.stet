@@ -1,7 +1,7 @@
 // The request that's being worked on: what's wanted, how it's going, and the musician's answer.
 import icons { Icon }
 import widgets/dialog
-import ../debrief/moves { describe_act }
+import ../debrief/moves { describe_move }
 import ../practice
 import ../rules/band { Listener, all_parts }
 import ../rules/goals { Goal }
@@ -133,7 +133,7 @@ view Buttons(round: Round, is_last: Bool) {
       class="small ghost"
       data-tip="Put everything back as it was when this was asked"
       disabled={round.rig == round.request.before}
-      on.click={practice.start_request_again()}
+      on.click={practice.reset()}
     >
       "Reset"
     </button>
@@ -145,7 +145,7 @@ view Buttons(round: Round, is_last: Bool) {
 
 fn tip_for_undo(round: Round) -> Text {
   latest = round.moves.last() else return "There’s no move to take back"
-  "Take back “{describe_act(latest.act, round.rig_after(round.moves.size - 1))}”"
+  "Take back “{describe_move(latest)}”"
 }
 
 action skip_request() {

@@ -3,25 +3,10 @@ import ./agreement { Agreement }
 import ./band { Listener, Part }
 import ./bangs { bangs }
 import ./cue { Cue }
+import ./move { Act, Move, Slip, is_same_knob_or_fader }
 import ./path { arrival, loudness }
 import ./request { Fault, Request, Trouble, possible_troubles, tolerance }
-import ./rig { Change, Rig }
-
-pub type Act = change(Change) | start_again
-
-// `brought_in` has the troubles that were there after the move, and not before it. `banged` has
-// everyone whose speaker it banged in. `inherited` is the round's, as the move found it.
-pub data Move {
-  act: Act,
-  after: Rig,
-  brought_in: List<Trouble>,
-  banged: List<Listener>,
-  inherited: List<Trouble>,
-}
-
-// A move that was taken back too late to save the third star. `heard` has the feedback or the
-// distortion that it brought in, where the volunteer has caused that fault.
-pub data Slip { before: Rig, move: Move, heard: List<Trouble> }
+import ./rig { Rig }
 
 // What the musician said about the rig as it stands.
 pub type Verdict = not_asked | refused | accepted
@@ -51,9 +36,7 @@ pub type Round {
   claim if @verdict == :refused { not @request.is_met(@rig) }
   claim @ended_count <= @moves.size
   // No sweep bangs, so joining one up never loses a bang.
-  claim every move in @moves {
-    move.banged.is_empty() or not is_same_control(move.act, move.act)
-  }
+  claim every move in @moves { move.banged.is_empty() or not move.act.is_a_knob_or_fader() }
   // The record leads from the request to the rig, by the volunteer's own moves and nothing else.
   claim @rig == rig_at(@request.before, @moves, @moves.size)
   claim is_a_trail(@request.before, @moves)
@@ -65,13 +48,14 @@ spec fn rig_at(start: Rig, moves: [Move], count: Int) -> Rig {
 spec fn outcome(act: Act, rig: Rig, start: Rig) -> Rig {
   match act {
     :change(change) => rig.changed(change)
-    :start_again => start
+    :reset => start
   }
 }
 
 spec fn is_a_trail(start: Rig, moves: [Move]) -> Bool {
   every index, move in moves {
-    move.after == outcome(move.act, rig_at(start, moves, index), start)
+    move.before == rig_at(start, moves, index)
+      and move.after == outcome(move.act, move.before, start)
       and move.after.broken_line == start.broken_line
   }
 }
@@ -80,7 +64,7 @@ spec fn is_a_trail(start: Rig, moves: [Move]) -> Bool {
 spec fn is_noted(was: [Move], now: [Move], act: Act) -> Bool {
   is_new = now.size == was.size + 1 and now[was.size].act == act
   is_joined = was.last() is some(last)
-    and is_same_control(last.act, act)
+    and is_same_knob_or_fader(last.act, act)
     and (now.size == was.size - 1 or (now.size == was.size and now[was.size - 1].act == act))
   kept = if is_new { was.size } else { was.size - 1 }
   (is_new or is_joined) and every index in 0..kept { identical(now[index], was[index]) }
@@ -113,7 +97,7 @@ pub fn Round.act(edit self, act: Act) {
   claim @first_verdict == old @first_verdict and identical(@costly_slips, old @costly_slips)
   claim match act {
     :change(change) => @rig == (old @rig).changed(change)
-    :start_again => @rig == @request.before
+    :reset => @rig == @request.before
   }
 
   claim if @rig == old @rig { identical(self, old self) } else { is_noted(old @moves, @moves, act) }
@@ -133,7 +117,7 @@ pub fn Round.act(edit self, act: Act) {
 
   (after, banged) = match act {
     :change(change) => (@rig.changed(change), bangs(@rig, change))
-    :start_again => (@request.before, List<Listener>())
+    :reset => (@request.before, List<Listener>())
   }
 
   if after == @rig { return }
@@ -166,23 +150,21 @@ pub fn Round.undo(edit self) {
 
   // A move that banged stays on the record with its speakers, among the slips.
   claim if old @moves.last() is some(last) and not last.banged.is_empty() {
-    @costly_slips.last() is some(slip) and identical(slip.move, last) and slip.before == @rig
+    @costly_slips.last() is some(slip) and identical(slip.move, last) and slip.move.before == @rig
   }
 
   claim every index, slip in old @costly_slips { identical(@costly_slips.get(index), some(slip)) }
 
   move = @moves.last() else return
   @verdict = :not_asked
-  @rig = @rig_after(@moves.size - 1)
+  @rig = move.before
   @moves.pop()
   @ended_count = min(@ended_count, @moves.size)
   @just_banged = []
   @inherited = move.inherited
   heard =
     move.brought_in.filter(it => it.fault is :feedback | :distortion and @has_caused(it.fault))
-  if not (move.banged.is_empty() and heard.is_empty()) {
-    @costly_slips.push(Slip { before: @rig, move, heard })
-  }
+  if not (move.banged.is_empty() and heard.is_empty()) { @costly_slips.push(Slip { move, heard }) }
 }
 
 // Cutting a sound off hides its trouble and doesn't cure it. And a desk that's put back as it was
@@ -203,7 +185,7 @@ fn Round.lay_blame(edit self, troubles: [Trouble]) {
 // two, as is one out of trouble and in again, so that the debrief still shows the trouble.
 fn Round.record(edit self, act: Act, after: Rig, troubles: [Trouble], banged: [Listener]) {
   proved require @verdict == :not_asked and after == outcome(act, @rig, @request.before)
-  proved require banged.is_empty() or not is_same_control(act, act)
+  proved require banged.is_empty() or not act.is_a_knob_or_fader()
   claim identical(self, Round { ..old self, rig: after, moves: @moves })
   claim is_noted(old @moves, @moves, act)
   claim every index in 0..@ended_count { identical(@moves[index], (old @moves)[index]) }
@@ -216,11 +198,11 @@ fn Round.record(edit self, act: Act, after: Rig, troubles: [Trouble], banged: [L
 
   continues_sweep = @moves.size > @ended_count
     and @moves.last() is some(last)
-    and is_same_control(last.act, act)
+    and is_same_knob_or_fader(last.act, act)
     and last.brought_in.all(trouble => @suffers(after, trouble))
     and not possible_troubles().any(trouble => {
       @suffers(after, trouble)
-        and @suffers(@rig_after(@moves.size - 1), trouble)
+        and @suffers(last.before, trouble)
         and not @suffers(last.after, trouble)
     })
 
@@ -228,7 +210,7 @@ fn Round.record(edit self, act: Act, after: Rig, troubles: [Trouble], banged: [L
   previous = @rig_after(earlier)
   inherited = if continues_sweep { @moves[earlier].inherited } else { @inherited }
   brought_in = troubles.filter(trouble => not @suffers(previous, trouble))
-  move = Move { act, after, brought_in, banged, inherited }
+  move = Move { act, before: previous, after, brought_in, banged, inherited }
   if continues_sweep {
     proof only_the_end_of_a_sweep_counts(previous, @moves[earlier].act, act, @request.before)
   }
@@ -246,18 +228,8 @@ fn Round.suffers(self, rig: Rig, trouble: Trouble) -> Bool {
       and @request.has_trouble(rig, Trouble { ..trouble, fault: :feedback }))
 }
 
-pub fn is_same_control(earlier: Act, later: Act) -> Bool {
-  (:change(first), :change(second)) = (earlier, later) else return false
-  match (first, second) {
-    (:gain(a, _), :gain(b, _)) | (:fader(a, _), :fader(b, _)) => a == b
-    (:send(a, a_aux, _), :send(b, b_aux, _)) => a == b and a_aux == b_aux
-    (:master_fader(a, _), :master_fader(b, _)) => a == b
-    else => false
-  }
-}
-
 proof fn only_the_end_of_a_sweep_counts(rig: Rig, earlier: Act, later: Act, start: Rig) {
-  require is_same_control(earlier, later)
+  require is_same_knob_or_fader(earlier, later)
   claim outcome(later, outcome(earlier, rig, start), start) == outcome(later, rig, start)
 }
 

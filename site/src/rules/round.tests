@@ -1,5 +1,6 @@
 import ./cue { Wish }
 import ./desk { Volume }
+import ./rig { Change }
 import ./mishap { Mishap }
 import ./path { arrival }
 import ./setups { working_rig }
@@ -77,9 +78,9 @@ test "a sweep of one control is one move, and none if it ends where it began" {
   expect played([:fader(0, -3), :fader(0, -4)]).moves.is_empty()
 }
 
-test "a howl stays on the record after it's turned down, or the request is started again" {
+test "a howl stays on the record after it's turned down, or after Reset" {
   var round = played([:send(0, :aux1, 3), :send(0, :aux1, -6), :mute(0, true)])
-  round.act(:start_again)
+  round.act(:reset)
   expect round.rig == working_rig() and round.has_caused(:feedback)
 }
 
@@ -111,7 +112,7 @@ test "a howl that a mishap began isn't blamed on the volunteer" {
 test "nor is a mishap's fault when it comes back with Reset, or from behind a mute" {
   var howl = round_for(:as_it_was, mishaps: [:master_moved(:singer, 10)])
   howl.act(:change(:master_fader(:aux1, 0)))
-  howl.act(:start_again)
+  howl.act(:reset)
   var fuzz = round_for(:as_it_was, mishaps: [:gain_hidden(:keys, 19)])
   for change in [Change.mute(2, true), :gain(2, 30), :mute(2, false)] { fuzz.act(:change(change)) }
   expect (howl.has_caused(:feedback), fuzz.has_caused(:distortion)) == (false, false)
@@ -131,7 +132,7 @@ test "neither a mishap nor Reset bangs, though they move plugs and 48V" {
   ]
 
   for change in mending { round.act(:change(change)) }
-  round.act(:start_again)
+  round.act(:reset)
   expect round.moves.size == 7 and not round.has_banged()
 }
 
@@ -224,7 +225,7 @@ test "the record has a trouble as many times as it began" (turns: List<Turn>) {
 
 test "Undo takes back a whole sweep, a pushed-out plug or a Reset, and then does nothing" {
   var round = played([:send(0, :aux3, -11), :send(0, :aux3, -10), :plug_source(:drums, 1)])
-  round.act(:start_again)
+  round.act(:reset)
   round.undo()
   expect round.rig == working_rig().after([:send(0, :aux3, -10), :plug_source(:drums, 1)])
   round.undo()
@@ -259,7 +260,7 @@ test "a mishap's fault is still the mishap's when its cure is taken back" {
   howl.undo()
   howl.act(:change(:mute(3, false)))
   howl.act(:change(:master_fader(:aux1, 0)))
-  howl.act(:start_again)
+  howl.act(:reset)
   howl.undo()
   expect not howl.has_caused(:feedback) and howl.costly_slips.is_empty()
 

@@ -1,8 +1,9 @@
 // One run through a list of requests, and the stars that it earns.
 import ./agreement { Agreement }
 import ./cue { Cue }
+import ./move { Act }
 import ./rig { Rig }
-import ./round { Act, Round, is_a_bang }
+import ./round { Round, is_a_bang }
 
 pub type Session {
   pub readonly cues: List<Cue>,
@@ -84,7 +85,7 @@ pub fn Session.act(edit self, act: Act) {
   claim if old @current is some(was) {
     @current?.rig == match act {
       :change(change) => was.rig.changed(change)
-      :start_again => was.request.before
+      :reset => was.request.before
     }
   }
 

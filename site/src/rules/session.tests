@@ -31,7 +31,7 @@ test "asking too soon costs a star" {
 test "the second star goes by a request's first asking alone" (is_muted_at_each: List<Bool>) {
   var session = two_requests()
   for is_muted in is_muted_at_each {
-    session.act(if is_muted { :start_again } else { :change(:mute(2, false)) })
+    session.act(if is_muted { :reset } else { :change(:mute(2, false)) })
     session.ask()
   }
 
@@ -55,7 +55,7 @@ test "a bang doesn't stop a request, and costs the third star whatever comes aft
   var session = two_requests()
   session.act(:change(:phantom(0, true)))
   for act in acts { session.act(act) }
-  session.act(:start_again)
+  session.act(:reset)
   meet(edit session, [:mute(2, false)])
   meet(edit session, [:send(0, :aux3, -6)])
   expect stars(session) == [:complete, :first_time]
@@ -84,7 +84,7 @@ test "Undo costs no star, even where it moves a plug on an open channel" {
   var session = two_requests()
   session.act(:change(:mute(3, true)))
   session.act(:change(:plug_source(:drums, none)))
-  session.act(:start_again)
+  session.act(:reset)
   for _ in 0..3 { session.undo() }
   meet(edit session, [:mute(2, false)])
   meet(edit session, [:send(0, :aux3, -6)])

@@ -1,5 +1,6 @@
 // What Undo does to the desk, stated from the volunteer's acts and not from their record.
-import ./round { Act, Round, is_same_control }
+import ./move { Act, is_same_knob_or_fader }
+import ./round { Round }
 
 fn after_act(round: Round, act: Act) -> Round {
   var next = round
@@ -20,7 +21,7 @@ pub proof fn undo_puts_everything_back(round: Round, act: Act) {
   spec is_a_new_move = moved.moves.size > round.moves.size
   spec could_join = round.moves.size > round.ended_count
     and round.moves.last() is some(last)
-    and is_same_control(last.act, act)
+    and is_same_knob_or_fader(last.act, act)
 
   claim if moved.rig != round.rig and not could_join { is_a_new_move }
   claim if is_a_new_move {
