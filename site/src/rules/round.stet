@@ -2,9 +2,10 @@
 import ./agreement { Agreement }
 import ./band { Listener, Part }
 import ./bangs { bangs }
+import ./causes { Causes }
 import ./cue { Cue }
 import ./move { Act, Move, Slip, is_same_knob_or_fader }
-import ./path { arrival, loudness }
+import ./path { loudness }
 import ./request { Fault, Request, Trouble, possible_troubles, tolerance }
 import ./rig { Rig }
 
@@ -26,9 +27,7 @@ pub type Round {
   pub readonly verdict: Verdict = :not_asked,
   // What they said the very first time that they were asked.
   pub readonly first_verdict: Verdict = :not_asked,
-  // The troubles that the request began with, and that haven't been cured since.
-  inherited: List<Trouble>,
-  caused: Set<Fault> = Set(),
+  causes: Causes,
 }
   claim @cue.request(@unharmed, @request.agreed) returns _
   claim identical(@request, @cue.request(@unharmed, @request.agreed))
@@ -81,13 +80,7 @@ pub fn Round.new(cue: Cue, rig: Rig, agreed: Agreement) -> Round {
   claim not result.has_banged() and result.just_banged.is_empty()
 
   request = cue.request(rig, agreed)
-  Round {
-    cue,
-    unharmed: rig,
-    rig: request.before,
-    inherited: request.troubles(request.before),
-    request,
-  }
+  Round { cue, unharmed: rig, rig: request.before, causes: Causes(request), request }
 }
 
 pub fn Round.act(edit self, act: Act) {
@@ -125,11 +118,10 @@ pub fn Round.act(edit self, act: Act) {
   @just_banged = banged
   troubles = @request.troubles(after)
   @record(act, after, troubles, banged)
-  @lay_blame(troubles)
+  @causes.attribute(troubles, @rig, @request)
 }
 
-// Takes back the latest move, but not what anyone heard of it. The blame goes back with the rig, so
-// a mishap's fault whose cure is taken back is still the mishap's.
+// Takes back the latest move, but not what anyone heard of it.
 pub fn Round.undo(edit self) {
   claim identical(@request, old @request)
   claim identical(@cue, old @cue) and identical(@unharmed, old @unharmed)
@@ -161,24 +153,9 @@ pub fn Round.undo(edit self) {
   @moves.pop()
   @ended_count = min(@ended_count, @moves.size)
   @just_banged = []
-  @inherited = move.inherited
-  heard =
-    move.brought_in.filter(it => it.fault is :feedback | :distortion and @has_caused(it.fault))
+  @causes.take_back(move)
+  heard = move.brought_in.filter(it => @causes.is_costly(it.fault))
   if not (move.banged.is_empty() and heard.is_empty()) { @costly_slips.push(Slip { move, heard }) }
-}
-
-// Cutting a sound off hides its trouble and doesn't cure it. And a desk that's put back as it was
-// found has only the mishaps' troubles.
-fn Round.lay_blame(edit self, troubles: [Trouble]) {
-  @inherited = if @rig == @request.before {
-    troubles
-  } else {
-    @inherited.filter(it => troubles.has(it) or arrival(@rig, it.part) is none)
-  }
-
-  for trouble in troubles {
-    if not @inherited.has(trouble) { @caused.add(trouble.fault) }
-  }
 }
 
 // One sweep of a control is one move, and an asking ends it. A sweep into trouble and out again is
@@ -208,7 +185,7 @@ fn Round.record(edit self, act: Act, after: Rig, troubles: [Trouble], banged: [L
 
   earlier = if continues_sweep { @moves.size - 1 } else { @moves.size }
   previous = @rig_after(earlier)
-  inherited = if continues_sweep { @moves[earlier].inherited } else { @inherited }
+  inherited = if continues_sweep { @moves[earlier].inherited } else { @causes.inherited }
   brought_in = troubles.filter(trouble => not @suffers(previous, trouble))
   move = Move { act, before: previous, after, brought_in, banged, inherited }
   if continues_sweep {
@@ -264,9 +241,14 @@ pub fn Round.broken_agreement(self, rig: Rig, part: Part) -> Int? {
 }
 
 // Whether this fault has ever been of the volunteer's making, and not a mishap's.
-pub fn Round.has_caused(self, fault: Fault) -> Bool { @caused.has(fault) }
+pub fn Round.has_caused(self, fault: Fault) -> Bool { @causes.caused.has(fault) }
 
 pub fn Round.has_banged(self) -> Bool {
   @moves.any(move => not move.banged.is_empty())
     or @costly_slips.any(slip => not slip.move.banged.is_empty())
+}
+
+// Whether nothing in it has cost the third star.
+pub fn Round.is_gentle(self) -> Bool {
+  not @has_banged() and not Fault.all.any(fault => @causes.is_costly(fault))
 }

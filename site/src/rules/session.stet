@@ -191,9 +191,7 @@ pub fn Session.has_earned(self, star: Star) -> Bool {
   match star {
     :complete => true
     :first_time => @rounds().all(round => round.first_verdict == :accepted)
-    :gentle => not @rounds().any(round => {
-      round.has_banged() or round.has_caused(:feedback) or round.has_caused(:distortion)
-    })
+    :gentle => @rounds().all(round => round.is_gentle())
   }
 }
 
