@@ -39,7 +39,7 @@ fn first_worth_a_look(session: Session) -> Size {
   session.finished.find_where(round => {
     round.has_banged()
       or not round.costly_slips.is_empty()
-      or round.moves.any(move => not move.brought_in.is_empty())
+      or round.history.moves.any(move => not move.brought_in.is_empty())
   }) else 0
 }
 

@@ -54,12 +54,12 @@ pub data Snapshot { move_count: Size, listener: Listener }
 // The troubles that came in with a move. With no moves made, they're those that were there already.
 pub fn new_troubles(round: Round, move_count: Size) -> List<Trouble> {
   if move_count == 0 { return round.request.troubles(round.request.before) }
-  round.moves[move_count - 1].brought_in
+  round.history.moves[move_count - 1].brought_in
 }
 
 // Who got the worst of a move, if anyone suffered by it.
 pub fn worst_off(round: Round, move_count: Size) -> Listener? {
-  if move_count > 0 and round.moves[move_count - 1].banged.first() is some(listener) {
+  if move_count > 0 and round.history.moves[move_count - 1].banged.first() is some(listener) {
     return listener
   }
 
@@ -68,7 +68,7 @@ pub fn worst_off(round: Round, move_count: Size) -> Listener? {
 
 // The first moment at which something was wrong, or else the end, with whoever is still waiting.
 pub fn best_snapshot(round: Round) -> Snapshot {
-  for move_count in 0..=round.moves.size {
+  for move_count in 0..=round.history.moves.size {
     if worst_off(round, move_count) is some(listener) { return Snapshot { move_count, listener } }
   }
 
@@ -76,5 +76,5 @@ pub fn best_snapshot(round: Round) -> Snapshot {
   served = (goals.filter(goal => not goal.is_reached(round.rig)) + goals).filter_map(
     goal => goal.listener()
   )
-  Snapshot { move_count: round.moves.size, listener: served.first() else round.cue.asker }
+  Snapshot { move_count: round.history.moves.size, listener: served.first() else round.cue.asker }
 }

@@ -11,7 +11,7 @@ import ./moves { best_snapshot, describe_move, new_troubles, worst_off }
 
 pub view Review(round: Round) {
   var shown = best_snapshot(round)
-  live rig = round.rig_after(@shown.move_count)
+  live rig = round.history.rig_after(@shown.move_count)
   live troubles = round.request.troubles(@rig)
 
   fn go_to(move_count: Size) {
@@ -58,7 +58,7 @@ view Timeline(round: Round, move_count: Size, on.choose: Size) {
   <section class="timeline" aria-label="Your moves">
     <h3>"“{round.cue.words}”"</h3>
     <p class="muted">
-      if round.moves.is_empty() {
+      if round.history.moves.is_empty() {
         if round.costly_slips.is_empty() {
           "You made no moves."
         } else {
@@ -69,7 +69,7 @@ view Timeline(round: Round, move_count: Size, on.choose: Size) {
       }
     </p>
     <ol>
-      for count in 0..=round.moves.size {
+      for count in 0..=round.history.moves.size {
         <li>
           <button
             type="button"
@@ -80,7 +80,7 @@ view Timeline(round: Round, move_count: Size, on.choose: Size) {
             if count == 0 {
               <span class="act">"When it was asked"</span>
             } else {
-              move = round.moves[count - 1]
+              move = round.history.moves[count - 1]
               <span class="act">{describe_move(move)}</span>
               <Bang move={move}/>
             }

@@ -10,7 +10,10 @@ fn bangs_at(lesson: Lesson, number: Int, changes: List<Change>) -> List<List<Lis
   var session = lesson.start(0)
   for _ in 1..number { session.move_on() }
   for change in changes { session.act(:change(change)) }
-  session.rounds().flat_map(it => it.moves).map(it => it.banged).filter(it => not it.is_empty())
+  session.rounds()
+    .flat_map(it => it.history.moves)
+    .map(it => it.banged)
+    .filter(it => not it.is_empty())
 }
 
 test "the voice moves off its broken line quietly only while the spare channel is closed" {

@@ -11,10 +11,10 @@ pub view BangNotice(round: Round) {
   var is_under_tip = false
 
   task announce {
-    restart on round.moves.size
+    restart on round.history.moves.size
 
     if replace(edit @has_just_appeared, false) or round.just_banged.is_empty() { return }
-    move = round.moves.last() else panic("a bang is a move")
+    move = round.history.moves.last() else panic("a bang is a move")
     :change(change) = move.act else panic("Reset never bangs")
     words = describe_bang(move.before, change)
     _ = await toasts.show_with_button(words, "OK", kind: :error)

@@ -123,7 +123,7 @@ view Buttons(round: Round, is_last: Bool) {
       type="button"
       class="small ghost"
       data-tip={tip_for_undo(round)}
-      disabled={round.moves.is_empty()}
+      disabled={round.history.moves.is_empty()}
       on.click={practice.undo()}
     >
       "Undo"
@@ -144,7 +144,7 @@ view Buttons(round: Round, is_last: Bool) {
 }
 
 fn tip_for_undo(round: Round) -> Text {
-  latest = round.moves.last() else return "There’s no move to take back"
+  latest = round.history.moves.last() else return "There’s no move to take back"
   "Take back “{describe_move(latest)}”"
 }
 

@@ -72,10 +72,10 @@ test "small steps add up against the tolerance" {
 
 test "a sweep of one control is one move, and none if it ends where it began" {
   round = played([:send(0, :aux3, -11), :send(0, :aux3, -10), :send(0, :aux2, -9)])
-  expect round.moves.map(move => move.act)
+  expect round.history.moves.map(move => move.act)
     == [:change(:send(0, :aux3, -10)), :change(:send(0, :aux2, -9))]
 
-  expect played([:fader(0, -3), :fader(0, -4)]).moves.is_empty()
+  expect played([:fader(0, -3), :fader(0, -4)]).history.moves.is_empty()
 }
 
 test "a howl stays on the record after it's turned down, or after Reset" {
@@ -89,17 +89,18 @@ test "a howl that's cured and started again in one sweep stays on the record" {
   for volume in [0, 9, 0] { round.act(:change(:master_fader(:aux1, volume))) }
 
   // At +9 the voice howls, and the guitar rings.
-  expect round.moves.map(move => move.brought_in.map(it => it.fault))
+  expect round.history.moves.map(move => move.brought_in.map(it => it.fault))
     == [[], [:feedback, :ringing], []]
 }
 
 test "a sweep through ringing is one move, and the one that cures a howl brings nothing in" {
   var cure = round_for(:as_it_was, mishaps: [:master_moved(:singer, 10)])
   for volume in reverse 0..10 { cure.act(:change(:master_fader(:aux1, volume))) }
-  expect cure.moves.map(move => move.brought_in) == [[]]
+  expect cure.history.moves.map(move => move.brought_in) == [[]]
 
   howl = played(List.filled_by(9, step => Change.send(0, :aux1, step - 5)))
-  expect howl.moves.map(move => move.brought_in.map(it => it.fault)) == [[:feedback, :change]]
+  expect howl.history.moves.map(move => move.brought_in.map(it => it.fault))
+    == [[:feedback, :change]]
 }
 
 test "a howl that a mishap began isn't blamed on the volunteer" {
@@ -133,7 +134,7 @@ test "neither a mishap nor Reset bangs, though they move plugs and 48V" {
 
   for change in mending { round.act(:change(change)) }
   round.act(:reset)
-  expect round.moves.size == 7 and not round.has_banged()
+  expect round.history.moves.size == 7 and not round.has_banged()
 }
 
 fn round_with_any_fault() -> Round {
@@ -188,8 +189,8 @@ test "the record ends at the rig, and has every trouble that was ever heard" (ac
     for trouble in with_rings(round.request.troubles(round.rig)) { heard.add(trouble) }
   }
 
-  expect round.rig_after(round.moves.size) == round.rig
-  expect Set.of(with_rings(round.moves.flat_map(move => move.brought_in))) == heard
+  expect round.history.rig_after(round.history.moves.size) == round.rig
+  expect Set.of(with_rings(round.history.moves.flat_map(move => move.brought_in))) == heard
 }
 
 // There are few controls here, so that steps often join up into sweeps.
@@ -213,8 +214,9 @@ test "the record has a trouble as many times as it began" (turns: List<Turn>) {
   }
 
   var recorded = List<Trouble>()
-  for index, move in round.moves {
-    rang_already = round.request.troubles(round.rig_after(index)).filter(it => it.fault == :ringing)
+  for index, move in round.history.moves {
+    rang_already =
+      round.request.troubles(round.history.rig_after(index)).filter(it => it.fault == :ringing)
     recorded += with_rings(move.brought_in).filter(it => not rang_already.has(it))
   }
 
@@ -231,7 +233,7 @@ test "Undo takes back a whole sweep, a pushed-out plug or a Reset, and then does
   round.undo()
   expect round.rig == working_rig().changed(:send(0, :aux3, -10))
   round.undo()
-  expect round.rig == working_rig() and round.moves.is_empty()
+  expect round.rig == working_rig() and round.history.moves.is_empty()
   round.ask()
   round.undo()
   expect round.rig == working_rig() and round.verdict == :refused
@@ -241,7 +243,7 @@ test "a sweep carries on once the slip that broke it is taken back" {
   var round = played([:send(0, :aux3, -6), :mute(2, true)])
   round.undo()
   round.act(:change(:send(0, :aux3, -5)))
-  expect round.moves.map(move => move.act) == [:change(:send(0, :aux3, -5))]
+  expect round.history.moves.map(move => move.act) == [:change(:send(0, :aux3, -5))]
 }
 
 test "an asking ends a sweep, even one that only becomes the last move with an Undo" {
@@ -249,7 +251,7 @@ test "an asking ends a sweep, even one that only becomes the last move with an U
   round.ask()
   round.undo()
   round.act(:change(:send(0, :aux3, -5)))
-  expect round.moves.map(move => move.act)
+  expect round.history.moves.map(move => move.act)
     == [:change(:send(0, :aux3, -6)), :change(:send(0, :aux3, -5))]
 }
 
@@ -303,8 +305,8 @@ test "Undo matches a model that forgets the rigs since the move began, but not t
     if act is some(made) {
       if made is :change(change) and not bangs(round.rig, change).is_empty() { has_banged = true }
       round.act(made)
-      if round.moves.size > starts.size { starts.push(rigs.size) }
-      starts.truncate(round.moves.size)
+      if round.history.moves.size > starts.size { starts.push(rigs.size) }
+      starts.truncate(round.history.moves.size)
       rigs.push(round.rig)
     } else {
       for _ in 0..if press is :undo { 1 } else { 2 } {
@@ -317,13 +319,13 @@ test "Undo matches a model that forgets the rigs since the move began, but not t
       if is_volunteers(trouble, round.request, rigs) { theirs.add(trouble.fault) }
     }
 
-    expect round.rig == rigs.last() and round.moves.size == starts.size
+    expect round.rig == rigs.last() and round.history.moves.size == starts.size
     expect round.has_banged() == has_banged
     for fault in Fault.all { expect round.has_caused(fault) == theirs.has(fault) }
   }
 
   // With every move taken back, the slips are left to account for just the faults that cost a star.
-  while not round.moves.is_empty() { round.undo() }
+  while not round.history.moves.is_empty() { round.undo() }
   expect round.rig == round.request.before
   owned_up = round.costly_slips.flat_map(slip => slip.heard).map(trouble => trouble.fault)
   for fault in Fault.all {

@@ -101,7 +101,9 @@ pub fn Session.undo(edit self) {
   claim if old @current is some(was) {
     @current is some(round)
       and identical(round.request, was.request)
-      and round.rig == was.rig_after(if was.moves.is_empty() { 0 } else { was.moves.size - 1 })
+      and round.rig == was.history.rig_after(
+        if was.history.moves.is_empty() { 0 } else { was.history.moves.size - 1 }
+      )
   }
 
   if edit @current is some(round) { round.undo() }
@@ -148,7 +150,9 @@ pub fn Session.was_set_afresh(self) -> Bool {
 // Whether it has been begun, and isn't over.
 pub fn Session.is_under_way(self) -> Bool {
   @current is some(round)
-    and not (@finished.is_empty() and round.moves.is_empty() and round.costly_slips.is_empty())
+    and not (@finished.is_empty()
+      and round.history.moves.is_empty()
+      and round.costly_slips.is_empty())
 }
 
 // Every round so far, including the one that's under way.

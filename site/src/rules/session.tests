@@ -59,7 +59,7 @@ test "a bang doesn't stop a request, and costs the third star whatever comes aft
   meet(edit session, [:mute(2, false)])
   meet(edit session, [:send(0, :aux3, -6)])
   expect stars(session) == [:complete, :first_time]
-  expect session.finished[0].moves[0].banged == [:audience, :singer, :keyboardist, :drummer]
+  expect session.finished[0].history.moves[0].banged == [:audience, :singer, :keyboardist, :drummer]
 }
 
 test "Undo wins back no star, whether it went on a bang, a howl, distortion or a refusal" {

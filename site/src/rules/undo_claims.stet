@@ -18,29 +18,29 @@ fn after_undo(round: Round) -> Round {
 pub proof fn undo_puts_everything_back(round: Round, act: Act) {
   spec moved = after_act(round, act)
   spec undone = after_undo(moved)
-  spec is_a_new_move = moved.moves.size > round.moves.size
-  spec could_join = round.moves.size > round.ended_count
-    and round.moves.last() is some(last)
+  spec is_a_new_move = moved.history.moves.size > round.history.moves.size
+  spec could_join = round.history.moves.size > round.history.ended_count
+    and round.history.moves.last() is some(last)
     and is_same_knob_or_fader(last.act, act)
 
   claim if moved.rig != round.rig and not could_join { is_a_new_move }
   claim if is_a_new_move {
-    undone.rig == round.rig and identical(undone.moves, round.moves)
+    undone.rig == round.rig and identical(undone.history.moves, round.history.moves)
   }
 }
 
 pub proof fn undo_takes_back_the_whole_of_a_sweep(round: Round, act: Act) {
   spec moved = after_act(round, act)
 
-  claim if moved.moves.size == round.moves.size { after_undo(moved).rig == after_undo(round).rig }
+  claim if moved.history.moves.size == round.history.moves.size { after_undo(moved).rig == after_undo(round).rig }
 }
 
 pub proof fn undo_never_goes_back_past_the_request(round: Round) {
   spec undone = after_undo(round)
   spec as_asked = round.cue.request(round.unharmed, round.request.agreed).before
 
-  claim if round.moves.size <= 1 { undone.rig == as_asked }
-  claim undone.rig == as_asked or any move in round.moves { undone.rig == move.after }
+  claim if round.history.moves.size <= 1 { undone.rig == as_asked }
+  claim undone.rig == as_asked or any move in round.history.moves { undone.rig == move.after }
   claim undone.rig.broken_line == as_asked.broken_line
 }
 
@@ -72,11 +72,11 @@ pub proof fn no_move_runs_across_an_asking(
       and identical(rounds[at + 1], after_step(rounds[at], step))
   }
 
-  require steps[0] == :ask and index < rounds[0].moves.size
-  require every at in 0..count { steps[at] != :undo or index < rounds[at + 1].moves.size }
+  require steps[0] == :ask and index < rounds[0].history.moves.size
+  require every at in 0..count { steps[at] != :undo or index < rounds[at + 1].history.moves.size }
 
-  claim identical(rounds[count].moves.get(index), some(rounds[0].moves[index]))
-  claim index < rounds[count].ended_count  // This carries the proof from one step to the next.
+  claim identical(rounds[count].history.moves.get(index), some(rounds[0].history.moves[index]))
+  claim index < rounds[count].history.ended_count  // This carries the proof from one step to the next.
 
   if count > 1 {
     no_move_runs_across_an_asking(rounds, steps, count - 1, index)
