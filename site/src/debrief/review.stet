@@ -1,10 +1,11 @@
 // One request gone over again: the moves that were made, and the diagrams after any one of them.
 import widgets/tabs
 import ../panels/bang_words { review_bang }
-import ../panels/findings { explain_repair }
 import ../rules/band { Listener, Part, Source }
+import ../rules/blame { is_marked }
 import ../rules/move { Move, Slip }
 import ../rules/request { Fault, Trouble }
+import ../rules/rig { Rig }
 import ../rules/round { Round }
 import ./chart { Chart, Key }
 import ./moves { best_snapshot, describe_move, new_troubles, worst_off }
@@ -12,7 +13,6 @@ import ./moves { best_snapshot, describe_move, new_troubles, worst_off }
 pub view Review(round: Round) {
   var shown = best_snapshot(round)
   live rig = round.history.rig_after(@shown.move_count)
-  live troubles = round.request.troubles(@rig)
 
   fn go_to(move_count: Size) {
     @shown.move_count = move_count
@@ -32,12 +32,8 @@ pub view Review(round: Round) {
         >
           view label(listener) {
             {listener.label}
-            if @troubles.first_where(trouble => trouble.part.listener == listener) is some(worst) {
-              <i class="lamp mark-{worst.fault.name}"></i>
-            } else if Source.all.any(
-              source => explain_repair(round, @rig, Part(source, listener)) is not none
-            ) {
-              <i class="lamp mark-change"></i>
+            if worst_fault(round, @rig, listener) is some(fault) {
+              <i class="lamp mark-{fault.name}"></i>
             }
           }
         </tabs.Tabs>
@@ -52,6 +48,13 @@ pub view Review(round: Round) {
       </tabs.Panel>
     </section>
   </div>
+}
+
+fn worst_fault(round: Round, rig: Rig, listener: Listener) -> Fault? {
+  parts = listener.parts()
+  Fault.all.first_where(fault => {
+    parts.any(part => is_marked(round.request, rig, Trouble { fault, part }))
+  })
 }
 
 view Timeline(round: Round, move_count: Size, on.choose: Size) {

@@ -1,9 +1,11 @@
 // What there is to say about one signal, and the stage of its path that each remark belongs to.
 import ../decibels { signed }
 import ../rules/band { Listener, Part }
+import ../rules/baseline { baseline_for }
+import ../rules/blame { blame_for, is_marked }
 import ../rules/faults { gain_before_feedback }
 import ../rules/path { Gap, Stage, arrival, first_gap, loudness, probe, skips_faders }
-import ../rules/request { Blame, Fault, Request, Trouble }
+import ../rules/request { Fault, Trouble }
 import ../rules/request_claims { is_beyond_blame }
 import ../rules/rig { Rig }
 import ../rules/round { Round }
@@ -44,11 +46,9 @@ pub fn findings(round: Round, rig: Rig, part: Part) -> List<Finding> {
   var found = List<Finding>()
   for fault in Fault.all {
     trouble = Trouble { fault, part }
-    if not round.request.has_trouble(rig, trouble) { continue }
+    if not is_marked(round.request, rig, trouble) { continue }
     found.push(explain(round, rig, trouble) else panic("a trouble came from nowhere"))
   }
-
-  if explain_repair(round, rig, part) is some(finding) { found.push(finding) }
 
   if first_gap(rig, part) is some(gap) {
     found.push(Finding { mark: :lost, stage: gap.stage, text: explain_gap(gap) })
@@ -61,7 +61,7 @@ fn explain(round: Round, rig: Rig, trouble: Trouble) -> Finding? {
   claim if result is some(finding) { not misleads(finding, round, rig, trouble.part) }
 
   Trouble { fault, part } = trouble
-  blame = try round.request.origin(rig, trouble)
+  blame = try blame_for(round, rig, trouble)
   text = match fault {
     :feedback => {
       cut = 1 - try gain_before_feedback(rig, part)
@@ -76,55 +76,31 @@ fn explain(round: Round, rig: Rig, trouble: Trouble) -> Finding? {
       "It’s only {signal.level - signal.hiss} dB above its hiss there, and later controls lift both."
     }
     :ringing => "Another {try gain_before_feedback(rig, part)} dB, and it will howl."
-    :change if round.broken_agreement(rig, part) is some(agreed) =>
-      describe_drift(loudness(rig, part), agreed)
-    :change => "{describe_shift(round.request, rig, part)}, and nobody asked for that."
+    :change => try describe_change(round, rig, part, blame.stage)
   }
 
-  finding_for(fault, blame, text)
-}
-
-fn finding_for(fault: Fault, blame: Blame, text: Str) -> Finding {
   cause = if blame.is_for_post { " Post was switched off." } else { "" }
   Finding { mark: :fault(fault), stage: blame.stage, text: "{text}{cause}" }
 }
 
-fn describe_shift(request: Request, rig: Rig, part: Part) -> Text {
-  if loudness(rig, part) == inaudible { return "It has left this mix" }
-  if loudness(request.before, part) == inaudible { return "It has joined this mix" }
-  "It’s {louder_or_quieter(request.shift(rig, part))}"
-}
+fn describe_change(round: Round, rig: Rig, part: Part, stage: Stage) -> Text? {
+  baseline = baseline_for(round, rig, part)
+  was = loudness(baseline.rig(round, part), part)
 
-// A sound that doesn't arrive at all is explained by its gap.
-pub fn explain_repair(round: Round, rig: Rig, part: Part) -> Finding? {
-  claim if result is some(finding) { not misleads(finding, round, rig, part) }
-
-  if not round.request.is_unmended(rig, part) { return none }
-  heard = try arrival(rig, part)
-  if round.broken_agreement(rig, part) is some(agreed) {
-    agreed_rig = round.request.agreed.rig_for(part)
-    blame = round.request.blame(agreed_rig, rig, part)
-    return finding_for(:change, blame, describe_drift(heard.level, agreed))
+  // A sound under repair is told its very level, even if that's too quiet to hear.
+  is_repair = round.request.is_under_repair(part)
+  now = if is_repair { try arrival(rig, part)?.level } else { loudness(rig, part) }
+  shift = louder_or_quieter(now - was)
+  match baseline {
+    :as_asked if now == inaudible => "It has left this mix, and nobody asked for that."
+    :as_asked if was == inaudible => "It has joined this mix, and nobody asked for that."
+    :as_asked => "It’s {shift}, and nobody asked for that."
+    :before_mishap if was == inaudible =>
+      "It was silent before the mishap, and now arrives at {signed(now)} dB."
+    :before_mishap => "It’s {shift} than before the mishap, from the {stage.label} on."
+    :as_agreed if was == inaudible => "It arrives at {signed(now)} dB, where silence was agreed."
+    :as_agreed => "It’s {shift} than the {signed(was)} dB that was agreed."
   }
-
-  was = loudness(round.unharmed, part)
-  blame = round.request.blame(round.unharmed, rig, part)
-  text = if was == inaudible {
-    "It was silent before the mishap, and now arrives at {signed(heard.level)} dB."
-  } else {
-    shift = louder_or_quieter(heard.level - was)
-    "It’s {shift} than before the mishap, from the {blame.stage.label} on."
-  }
-
-  finding_for(:change, blame, text)
-}
-
-fn describe_drift(level: Int, agreed: Int) -> Text {
-  if agreed == inaudible {
-    return "It arrives at {signed(level)} dB, where silence was agreed."
-  }
-
-  "It’s {louder_or_quieter(level - agreed)} than the {signed(agreed)} dB that was agreed."
 }
 
 fn louder_or_quieter(rise: Int) -> Text {

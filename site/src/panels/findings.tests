@@ -1,6 +1,7 @@
 import ../lessons/mending
 import ../rules/agreement { Agreement }
 import ../rules/band { all_parts }
+import ../rules/cue { Cue }
 import ../rules/rig { Change }
 
 test "in any repair, just the sounds that arrive out of range are told how far, and which way" (
@@ -34,9 +35,9 @@ fn expect_remark_on_level(round: Round, rig: Rig, part: Part) {
   )
 
   // The stage is the one that would be blamed if there had been no mishap, and no repair to make.
-  goals = round.request.goals.filter(it => it is :good_input(_))
-  unasked = Request { before: round.unharmed, agreed: round.request.agreed, goals }
-  expect said[0].stage == unasked.origin(rig, Trouble { fault: :change, part })?.stage
+  wishes = round.cue.wishes.filter(it => it is :goal(:good_input(_)))
+  unasked = Round(Cue { ..round.cue, wishes, mishaps: [] }, round.unharmed, round.request.agreed)
+  expect said[0].stage == blame_for(unasked, rig, Trouble { fault: :change, part })?.stage
 }
 
 test "a repair's remark passes the blame on too, from a gain that's right or a fader that's gone" {

@@ -2,6 +2,7 @@
 import ../decibels { signed }
 import ../following
 import ../rules/band { Listener, Part, Source }
+import ../rules/baseline { broken_agreement }
 import ../rules/path { loudness }
 import ../rules/request { Fault }
 import ../rules/round { Round }
@@ -50,7 +51,7 @@ view PartButton(round: Round, part: Part) {
   live level = loudness(round.rig, part)
   live mark = findings(round, round.rig, part).first_where(it => it.mark != :lost)?.mark
   live reminder =
-    round.broken_agreement(round.rig, part).map(agreed => " ({recall(agreed)})") else ""
+    broken_agreement(round, round.rig, part).map(agreed => " ({recall(agreed)})") else ""
   live spoken_level = if @level == inaudible { "silent" } else { "{@level} dB" }
 
   <button

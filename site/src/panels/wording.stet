@@ -1,6 +1,7 @@
 // Puts goals, hints and the musicians' replies into words.
 import ../decibels { signed }
 import ../rules/band { Listener, Part, Source }
+import ../rules/baseline { broken_agreement }
 import ../rules/desk { Aux }
 import ../rules/goals { Goal, greatest_lag, input_leeway, lead_needed, least_lag, quietest_backing }
 import ../rules/packing { Job }
@@ -18,7 +19,7 @@ pub fn name_of(listener: Listener) -> Text {
 pub fn describe_goal(goal: Goal, round: Round) -> Text {
   match goal {
     :good_input(source) => "{source.label} meter: {span(-input_leeway, input_leeway)}"
-    :repair(part, low, high) if round.broken_agreement(round.rig, part) is some(agreed) =>
+    :repair(part, low, high) if broken_agreement(round, round.rig, part) is some(agreed) =>
       "{route(part)}: {span(low, high)} ({recall(agreed)})"
     :level(part, low, high) | :repair(part, low, high) => "{route(part)}: {span(low, high)}"
     :on_top(part, under) => "{route(part)}: {lead_needed} dB over {under.name}, with {under.name} at {signed(quietest_backing)} or more"
@@ -37,7 +38,7 @@ fn route(part: Part) -> Text { "{part.source.label} → {part.listener.label}" }
 
 pub fn describe_tolerance(round: Round) -> Text {
   drifted = round.request.troubles(round.rig).filter(it => it.fault == :change).filter_map(it => {
-    agreed = try round.broken_agreement(round.rig, it.part)
+    agreed = try broken_agreement(round, round.rig, it.part)
     "{route(it.part)}: {recall(agreed)}"
   })
 
@@ -104,7 +105,7 @@ fn about_trouble(trouble: Trouble, round: Round) -> Text {
 }
 
 fn about_drift(round: Round, part: Part) -> Text? {
-  agreed = try round.broken_agreement(round.rig, part)
+  agreed = try broken_agreement(round, round.rig, part)
   way = if loudness(round.rig, part) > agreed { "up" } else { "down" }
   "You’ve let the {part.source.name} creep {way}, and {recall(agreed)}."
 }

@@ -1,13 +1,12 @@
 // The work on one request: what each act, Undo and asking does to its rig and its records.
 import ./agreement { Agreement }
-import ./band { Listener, Part }
+import ./band { Listener }
 import ./bangs { bangs }
 import ./causes { Causes }
 import ./cue { Cue }
 import ./history { History, is_noted, outcome, rig_at }
 import ./move { Act, Move, Slip }
-import ./path { loudness }
-import ./request { Fault, Request, Trouble, tolerance }
+import ./request { Fault, Request, Trouble }
 import ./rig { Rig }
 import ./sweep { carries_on, new_since, only_the_end_of_a_sweep_counts }
 
@@ -170,18 +169,6 @@ pub fn Round.ask(edit self) {
   @history.end_sweeps()
   @verdict = if @request.is_met(@rig) { :accepted } else { :refused }
   if @first_verdict == :not_asked { @first_verdict = @verdict }
-}
-
-// A part's agreed level, if that's the only limit that it breaks on `rig`.
-pub fn Round.broken_agreement(self, rig: Rig, part: Part) -> Int? {
-  if @request.goals.any(goal => goal.asks_to_change(part)) { return none }
-  was = if @request.frees(part) { @unharmed } else { @request.before }
-  shift = loudness(rig, part) - loudness(was, part)
-  if shift.abs() <= tolerance < @request.drift(rig, part).abs() {
-    @request.agreed.level(part)
-  } else {
-    none
-  }
 }
 
 // Whether this fault has ever been of the volunteer's making, and not a mishap's.

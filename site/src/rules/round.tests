@@ -1,3 +1,4 @@
+import ./band { Part }
 import ./cue { Wish }
 import ./desk { Volume }
 import ./rig { Change }

@@ -32,7 +32,9 @@ pub proof fn undo_puts_everything_back(round: Round, act: Act) {
 pub proof fn undo_takes_back_the_whole_of_a_sweep(round: Round, act: Act) {
   spec moved = after_act(round, act)
 
-  claim if moved.history.moves.size == round.history.moves.size { after_undo(moved).rig == after_undo(round).rig }
+  claim if moved.history.moves.size == round.history.moves.size {
+    after_undo(moved).rig == after_undo(round).rig
+  }
 }
 
 pub proof fn undo_never_goes_back_past_the_request(round: Round) {
@@ -73,10 +75,14 @@ pub proof fn no_move_runs_across_an_asking(
   }
 
   require steps[0] == :ask and index < rounds[0].history.moves.size
-  require every at in 0..count { steps[at] != :undo or index < rounds[at + 1].history.moves.size }
+  require every at in 0..count {
+    steps[at] != :undo or index < rounds[at + 1].history.moves.size
+  }
 
   claim identical(rounds[count].history.moves.get(index), some(rounds[0].history.moves[index]))
-  claim index < rounds[count].history.ended_count  // This carries the proof from one step to the next.
+
+  // This carries the proof from one step to the next.
+  claim index < rounds[count].history.ended_count
 
   if count > 1 {
     no_move_runs_across_an_asking(rounds, steps, count - 1, index)
