@@ -17,16 +17,16 @@ pub view BandStage(rig: Rig, banged: [Listener]) {
     class="stage"
     aria-label="Stage"
     on.pointermove={hand.move(event)}
-    on.pointerup={hand.release(event)}
-    on.pointerleave={hand.leave(event)}
-    on.pointercancel={hand.cancel(event)}
+    on.pointerup={hand.follow(:lift, event)}
+    on.pointerleave={hand.follow(:leave, event)}
+    on.pointercancel={hand.follow(:cancel, event)}
     on.keydown.escape={hand.put_down()}
   >
     <svg
       viewBox="0 0 {width} {height}"
       role="img"
       aria-label="Theo, Mara and Dev, each with a wedge"
-      on.pointerdown={hand.press_on_scenery(event)}
+      on.pointerdown={hand.follow(:press_scenery, event)}
     >
       <Scenery rig={rig}/>
       <StageBox/>
@@ -62,7 +62,7 @@ view Tag(rig: Rig, lead: Lead) {
       aria-pressed={hand.held == lead}
       on.pointerdown={hand.press_on(lead, event)}
       on.pointermove={}
-      on.click={hand.click_lead(lead, event)}
+      on.click={hand.click(:tag(lead), event)}
     >
       if lead.socket(rig) is none { <Icon name={icons.plug}/> }
       {lead.label()}
@@ -94,7 +94,7 @@ view SocketButton(rig: Rig, socket: Socket) {
       aria-label="Socket {socket.label()}: {@occupant?.label() else "empty"}"
       on.pointerdown={hand.press_on(@occupant, event, is_on_plug: true)}
       on.pointermove={}
-      on.click={hand.click_socket(socket, @occupant, event)}
+      on.click={hand.click(:socket(socket, @occupant), event)}
     ></button>
   </Placed>
 }
@@ -106,8 +106,12 @@ view Prompt(lead: Lead, is_plugged: Bool) {
       :speaker(listener) => <span>"Choose an output for {listener.speaker}."</span>
     }
     if is_plugged {
-      <button type="button" class="small" on.click={hand.click_unplug(event)}>"Unplug"</button>
+      <button type="button" class="small" on.click={hand.click(:unplug_button, event)}>
+        "Unplug"
+      </button>
     }
-    <button type="button" class="small ghost" on.click={hand.click_cancel(event)}>"Cancel"</button>
+    <button type="button" class="small ghost" on.click={hand.click(:cancel_button, event)}>
+      "Cancel"
+    </button>
   </div>
 }
