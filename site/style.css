@@ -45,7 +45,7 @@ h2 { font-family: var(--font-heading) }
 [role="tablist"] { flex-wrap: wrap; row-gap: 0 }
 [role="tabpanel"] { padding: 0 }
 
-/* It keeps its box, so that it can be seen to move clear. */
+/* bang_notice.stet draws this marker. The tip keeps its box, so that it can be seen to move clear. */
 .app:has(.notice-under-tip) .tip { visibility: hidden }
 
 .hall {

@@ -2,7 +2,7 @@
 // switches, with every mix drifting as far as the tolerance lets it.
 import random { Rng }
 import ../rules/band { Listener, Part, Source, all_parts }
-import ../rules/desk { Aux, Bus, Channel, Volume, aux_of, max_gain, max_volume, off }
+import ../rules/desk { Aux, Bus, Channel, Volume, aux_of, max_volume, off }
 import ../rules/faults { distortion_stage, distorts, feeds_back, hiss_stage, hisses }
 import ../rules/model_answer { model_answer }
 import ../rules/path { loudness }

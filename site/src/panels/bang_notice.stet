@@ -32,5 +32,6 @@ pub view BangNotice(round: Round) {
     }
   }
 
+  // Nobody sees this. style.css looks for it, and hides the tip, which is drawn outside this view.
   if announce.running and @is_under_tip { <i class="notice-under-tip" hidden></i> }
 }

@@ -1,7 +1,7 @@
 // Follows one signal through every stage as the desk is worked.
 import ../decibels { signed }
 import ../following
-import ../rules/path { Stage, follows_faders, loudness, probe }
+import ../rules/path { Stage, loudness, probe }
 import ../rules/round { Round }
 import ../rules/signal { inaudible }
 import ./findings { Finding, findings, stage_label }

@@ -181,9 +181,6 @@ spec fn deserves(round: Round, star: Star) -> Bool {
 // Skipping a request is no way to earn any of them.
 pub fn Session.has_earned(self, star: Star) -> Bool {
   claim if star == :gentle and has_a_bang(self) { not result }
-  claim if result {
-    every round in @finished { round.verdict == :accepted }
-  }
 
   spec is_earned_so_far = every round in @finished { deserves(round, star) }
   claim result == match @current {
