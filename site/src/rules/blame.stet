@@ -33,23 +33,23 @@ pub fn blame_for(round: Round, rig: Rig, trouble: Trouble) -> Blame? {
     :hiss => Blame { stage: try hiss_stage(rig, part) }
     :change => {
       before = baseline_for(round, rig, part).rig(round, part)
-      pass_blame_on(where_it_changed(before, rig, part), round.request, rig, part)
+      blame_for_change(before, rig, part, round.request)
     }
   }
 }
 
-// A gain that's where the request wants it can't put a change right, and nor can a fader that isn't
-// in the path. So those pass their blame on, and any other stage keeps it.
-fn pass_blame_on(stage: Stage, request: Request, rig: Rig, part: Part) -> Blame {
+// That's the stage where it changed, unless this is a gain that's where the request wants it, or a
+// fader that isn't in the path. Neither of those can put it right, so they pass the blame on.
+fn blame_for_change(before: Rig, rig: Rig, part: Part, request: Request) -> Blame {
   claim not is_beyond_blame(result.stage, request, rig, part)
 
   good_input = Goal.good_input(part.source)
-  match stage {
+  match where_it_changed(before, rig, part) {
     :gain if request.goals.has(good_input) and good_input.is_reached(rig) => Blame {
       stage: if skips_faders(rig, part.listener) { :send } else { :fader },
     }
     :fader if skips_faders(rig, part.listener) => Blame { stage: :send, is_for_post: true }
-    else => Blame { stage }
+    stage => Blame { stage }
   }
 }
 

@@ -11,10 +11,6 @@ fn first_round(before: Rig, wishes: [Wish]) -> Round {
   Round(Cue { asker: :drummer, words: "", wishes, hint: "", moral: "" }, before, Agreement(before))
 }
 
-fn blame_for_change(round: Round, rig: Rig, part: Part) -> Blame? {
-  blame_for(round, rig, Trouble { fault: :change, part })
-}
-
 // Each trouble and its stage, when these changes answer Dev's request for more voice.
 fn stages_blamed(changes: [Change]) -> List<(Fault, Source, Listener, Stage?)> {
   round = first_round(working_rig(), [:more(Part(:voice, :drummer))])
@@ -76,16 +72,16 @@ test "a speaker that's moved to another output is blamed for what changes" {
 
 test "a gain that's right passes its blame to the fader of a mix that's on Post, and no other's does" {
   before = working_rig().changed(:post_fader(:aux3, true))
-  round = first_round(before, [:goal(:good_input(:keys))])
+  request = first_round(before, [:goal(:good_input(:keys))]).request
   rig = before.after([:gain(2, 21), :gain(3, 31)])
-  expect blame_for_change(round, rig, Part(:keys, :drummer)) == Blame { stage: :fader }
-  expect blame_for_change(round, rig, Part(:drums, :drummer)) == Blame { stage: :gain }
+  expect blame_for_change(before, rig, Part(:keys, :drummer), request) == Blame { stage: :fader }
+  expect blame_for_change(before, rig, Part(:drums, :drummer), request) == Blame { stage: :gain }
 }
 
 test "a sound that gets past a closed fader when Post goes off is blamed on its send" {
   before = working_rig().after([:post_fader(:aux3, true), :fader(2, off)])
   rig = before.changed(:post_fader(:aux3, false))
-  expect blame_for_change(first_round(before, []), rig, Part(:keys, :drummer))
+  expect blame_for_change(before, rig, Part(:keys, :drummer), first_round(before, []).request)
     == Blame { stage: :send, is_for_post: true }
 }
 
