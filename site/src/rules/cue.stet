@@ -95,7 +95,17 @@ fn Wish.goals(self, agreed: Agreement, unharmed: Rig, rig: Rig) -> List<Goal> {
     :more(part) => [moved(rig, part, least_step, greatest_step)]
     :less(part) => [moved(rig, part, -greatest_step, -least_step)]
     :kept_up(part) => [:at_least(part, agreed.level(part) - tolerance)]
-    :as_it_was => repairs(agreed, unharmed, spoiled_parts(unharmed, rig))
+    :as_it_was => {
+      spoiled = spoiled_parts(unharmed, rig)
+      prove every now: Rig {
+        is_granted(self, agreed, unharmed, rig, now)
+          == (every part in spoiled { is_in_place(agreed, unharmed, now, part) })
+      } by {
+        unfold is_granted(self, agreed, unharmed, rig, now)
+      }
+
+      repairs(agreed, unharmed, spoiled)
+    }
   }
 }
 
