@@ -42,6 +42,22 @@ fn play_first_sound(tab: BrowserTab) {
   tab.click("Finish")
 }
 
+test "the first request in README.md runs as it's shown" {
+  set_time_limit(2m)
+  tab = open_lesson("More me")
+  expect tab.texts(css(".to-do")) == ["Voice → Dev: −8 to −4"]
+  tab.point_at(css(`[aria-label="Channel 1"] .bus-aux3 .slider`), 20, 20)
+  tab.pointer_down()
+  tab.pointer_up()
+  expect tab.value("Channel 1 send to Aux 3") == "-12"
+  for _ in 0..6 { tab.press("up") }
+  expect tab.value("Channel 1 send to Aux 3") == "-6" and tab.texts(css(".to-do")) == []
+  tab.click("How’s that?")
+  expect tab.has_text(css(".answer"), "That’s it, thank you!")
+  tab.click("Next request")
+  expect tab.is_visible("Mara · request 2 of 5")
+}
+
 test "the first lesson is played to three stars, and a reload opens the second" {
   set_time_limit(2m)
   tab = open_tab("/")
