@@ -143,6 +143,7 @@ pub fn Round.undo(edit self) {
 fn Round.record(edit self, act: Act, after: Rig, troubles: [Trouble], banged: [Listener]) {
   proved require @verdict == :not_asked and after == outcome(act, @rig, @request.before)
   proved require banged.is_empty() or not act.is_a_knob_or_fader()
+  claim identical(self, Round { ..old self, rig: after, history: @history })
 
   var before = @rig, inherited = @causes.inherited
   if @history.open_move() is some(last) and carries_on(last, act, after, @request) {
